@@ -1,0 +1,33 @@
+// The output folder. Stitches go into a hidden draft, which gets a visible name only by an atomic
+// rename, after its bytes are on the disk.
+import io
+
+// One run at a time holds the folder, and it converts one design at a time, so one name will do.
+const draft_name = ".nextcolor-draft"
+
+pub fn whole_name(design: Str) -> Text { "{design}.stitches" }
+
+pub type Folder { path: Path, lock: io.Lock }
+
+// Makes the folder if it's missing. Fails with :busy if another run is using it.
+pub fn Folder.open(path: Path) -> Folder {
+  io.make_folders(path)
+  folder = Folder { path, lock: io.lock("{path}/", 0s) }
+  folder.discard_draft()  // A run that was killed may have left one.
+  folder
+}
+
+fn Folder.file(self, name: Str) -> Path { "{@path}/{name}" }
+
+pub fn Folder.new_draft(self) -> Draft { Draft { file: io.create_new(@file(draft_name), none) } }
+
+pub fn Folder.discard_draft(self) { io.remove(@file(draft_name), durable: false) }
+
+pub fn Folder.save_whole(self, take draft: Draft, design: Str) {
+  draft.file.sync()
+  io.rename(@file(draft_name), @file(whole_name(design)))
+}
+
+pub type Draft { file: io.File }
+
+pub fn Draft.add(self, text: [u8]) { @file.add(text) }
