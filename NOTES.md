@@ -15,3 +15,13 @@
 4. The third press always gives me my computer back: nothing is left running, and no partial file.
 5. Each press tells me at once what will happen next.
 6. Running the command again converts what's left, and doesn't redo what's done.
+
+## Other rules
+- The batch is refused before it starts if a design is missing or isn't a file, if two designs have
+  the same file name (ignoring case), or if a design is one of the results in the output folder.
+- Only one run at a time can use an output folder. A second one is refused.
+- A design that fails doesn't stop the batch. A converter that can't be started does, and so does
+  a disk error.
+- A design is known by its file name and time, as in make. Changing the converter redoes nothing.
+- When an edited design is converted again, its old stitches stay until the new ones are whole.
+- The converter's helpers get one second to finish after it exits, and are then killed.

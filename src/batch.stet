@@ -3,16 +3,25 @@ import cli
 import io
 import ./converter
 import ./output
-import ./relay { Design }
+import ./plan { Design }
+import ./relay
 
 // Returns the exit code: 0 if every design is whole, 1 if one isn't, and 2 if it couldn't begin.
 pub fn run(program: cli.Setting, out: Path, paths: [Path]) -> u8 {
-  folder = output.Folder.open(out) catch e {
-    say(if e.reason is :busy { "Another run is using {out.display()}." } else { e.unquoted() })
+  (folder, designs) = prepare(out, paths) catch e {
+    say(match e {
+      plan.Refused(refused) => "Can't start: {refused.reason}"
+      io.Error(cause) => "Can't start: {cause.unquoted()}"
+    })
+
     return 2
   }
 
-  designs = paths.map(path => Design { name: file_name(path), path })
+  skipped = paths.size - designs.size
+  if skipped > 0 {
+    say("Skipping {skipped.with_noun("design", "designs")} already converted.")
+  }
+
   var whole = 0
   for index, design in designs {
     say("[{index + 1}/{designs.size}] {design.name}")
@@ -35,8 +44,21 @@ pub fn run(program: cli.Setting, out: Path, paths: [Path]) -> u8 {
     }
   }
 
-  say("Converted {whole} of {designs.size}.")
-  if whole == designs.size { 0 } else { 1 }
+  left = designs.size - whole
+  advice = if left > 0 { " Run the same command again for the rest." } else { "" }
+  say("Done: {paths.size - left} of {paths.size}.{advice}")
+  if left == 0 { 0 } else { 1 }
+}
+
+// Takes the output folder, and returns it with the designs that are left to do.
+fn prepare(out: Path, paths: [Path]) -> (output.Folder, List<Design>) {
+  designs = plan.designs(paths, out)
+  folder = output.Folder.open(out) catch io.Error { reason: :busy, .. } {
+    fail plan.Refused { reason: "another run is using {out.display()}" }
+  }
+
+  left = plan.remaining(designs, folder)
+  (folder, left)
 }
 
 fn convert_and_tidy(program: cli.Setting, design: Design, folder: output.Folder) -> relay.Outcome {
@@ -47,12 +69,6 @@ fn convert_and_tidy(program: cli.Setting, design: Design, folder: output.Folder)
 
   folder.discard_draft()
   outcome
-}
-
-fn file_name(path: Path) -> Text {
-  text = path.display()
-  (before, after) = text.cut_last('/')
-  copy (after else before)
 }
 
 fn say(line: Str) { io.print_error(line) }

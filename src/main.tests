@@ -1,7 +1,9 @@
 // These tests run the real main on a simulated machine, with a scripted converter.
 import exec { Script, ScriptStep }
 import io
-import server/scenarios { CommandResult, main_host, read_file, run_command }
+import server/scenarios {
+  CommandResult, main_host, read_file, run_command, start_command, wait, write_file,
+}
 
 with scenarios
 
@@ -41,7 +43,7 @@ test "each design is saved under its own name" {
         saved rose.stitches
       [2/2] fern
         saved fern.stitches
-      Converted 2 of 2.
+      Done: 2 of 2.
 
       """
     expect run_command(both) == CommandResult { stderr }
@@ -72,8 +74,81 @@ test "a design that isn't whole leaves no file, and the batch goes on" {
 test "a converter that can't be run stops the batch" {
   with_designs(() => {
     Exec.register("convert", Script { runnable: false })
-    stderr = "[1/2] rose\nCan't run convert: it isn't a program\nConverted 0 of 2.\n"
+    stderr = """
+      [1/2] rose
+      Can't run convert: it isn't a program
+      Done: 0 of 2. Run the same command again for the rest.
+
+      """
     expect run_command(both) == CommandResult { exit_code: 1, stderr }
     expect saved() == ""
+  })
+}
+
+test "a later run converts only what's left" {
+  with_designs(() => {
+    rose_plays([], code: 1)
+    expect run_command(both).exit_code == 1
+    stderr = """
+      Skipping 1 design already converted.
+      [1/1] rose
+        saved rose.stitches
+      Done: 2 of 2.
+
+      """
+    expect run_command(both) == CommandResult { stderr }
+    expect run_command(both).exit_code == 0 and Exec.calls.size == 3
+  })
+}
+
+test "a design that was edited after its conversion is converted again" {
+  with_designs(() => {
+    expect run_command(both).exit_code == 0
+    wait(1m)
+    write_file("rose", "now in red only")
+    rose_plays([:stdout("{red}end\n")])
+    expect run_command(both).exit_code == 0 and Exec.calls.size == 3
+    expect read_file("out/rose.stitches") == "{red}end\n"
+  })
+}
+
+table Mistake | designs: Str     | message: Str {
+  missing     | "rose tulip"     | "tulip: no such file or folder"
+  same_name   | "rose old/Rose"  | "rose and old/Rose would be saved under the same name"
+  result      | "out/x.stitches" | "out/x.stitches is a result in the output folder, and not a design"
+}
+
+test "a mistake in the batch is refused before any work starts" {
+  mistake = each(Mistake.all)
+  with_designs(() => {
+    write_file("old/Rose", "")
+    write_file("out/x.stitches", "")
+    expect run_command("-c convert -o out {mistake.designs}")
+      == CommandResult { exit_code: 2, stderr: "Can't start: {mistake.message}\n" }
+    expect Exec.calls.is_empty()
+  })
+}
+
+test "of two runs at once, the second is refused and the first is unharmed" {
+  with_designs(() => {
+    first = start_command(both)
+    wait(15s)
+    expect run_command(both)
+      == CommandResult { exit_code: 2, stderr: "Can't start: another run is using out\n" }
+    expect first.wait_for_exit(1m) == 0 and read_file("out/rose.stitches") == whole
+  })
+}
+
+test "whatever fails, a real name holds a whole design, and the next run finishes the batch" {
+  with_designs(() => {
+    Exec.register("convert", Script { steps: [:stdout(red), :stdout("{green}{blue}end\n")] })
+    run = simulate(() => run_command(both))
+    for name in ["rose", "fern"] {
+      text = read_file("out/{name}.stitches")
+      expect text == whole or (text is none and run.exit_code != 0)
+    }
+
+    expect run_command(both).exit_code == 0 and saved() == "fern.stitches rose.stitches"
+    expect read_file("out/rose.stitches") == whole and read_file("out/fern.stitches") == whole
   })
 }

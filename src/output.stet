@@ -1,11 +1,14 @@
 // The output folder. Stitches go into a hidden draft, which gets a visible name only by an atomic
 // rename, after its bytes are on the disk.
 import io
+import system
 
 // One run at a time holds the folder, and it converts one design at a time, so one name will do.
 const draft_name = ".nextcolor-draft"
 
 pub fn whole_name(design: Str) -> Text { "{design}.stitches" }
+
+pub fn is_result_name(name: Str) -> Bool { name.ends_with(".stitches") or name == draft_name }
 
 pub type Folder { path: Path, lock: io.Lock }
 
@@ -13,11 +16,20 @@ pub type Folder { path: Path, lock: io.Lock }
 pub fn Folder.open(path: Path) -> Folder {
   io.make_folders(path)
   folder = Folder { path, lock: io.lock("{path}/", 0s) }
-  folder.discard_draft()  // A run that was killed may have left one.
+
+  // A run that was killed may have left a draft, or a rename that isn't on the disk yet.
+  folder.discard_draft()
+  io.sync(path)
   folder
 }
 
 fn Folder.file(self, name: Str) -> Path { "{@path}/{name}" }
+
+// Returns when the design was saved whole, or none if it hasn't been.
+pub fn Folder.saved_at(self, design: Str) -> system.FileTime? {
+  stat = try io.stat(@file(whole_name(design)))
+  if stat.kind is :file { stat.modified } else { none }
+}
 
 pub fn Folder.new_draft(self) -> Draft { Draft { file: io.create_new(@file(draft_name), none) } }
 

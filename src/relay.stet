@@ -4,9 +4,8 @@ import exec
 import tasks
 import ./converter { Converter }
 import ./output
+import ./plan { Design }
 import ./stitches { Scanner }
-
-pub data Design { name: Text, path: Path }
 
 pub type Outcome = whole | failed(Text)
 

@@ -1,0 +1,52 @@
+// Checks the whole batch before any work starts, and finds what's left to do. The output folder is
+// the only record of that, so there's no journal that could disagree with it.
+import io
+import system
+import unicode
+import ./output
+
+pub data Design { name: Text, path: Path, modified: system.FileTime }
+
+// The batch can't be run as it was given.
+pub data Refused { reason: Text }
+
+pub fn designs(paths: [Path], out: Path) -> List<Design> {
+  var found = List<Design>(), path_by_name = Map<Text, Text>()
+  for path in paths {
+    shown = path.display()
+    stat = io.stat(path) else fail io.error(path, :missing)
+    if stat.kind is not :file { fail io.error(path, :not_file) }
+
+    name = file_name(shown)
+    if output.is_result_name(name) and io.is_within(path, out) {
+      fail Refused { reason: "{shown} is a result in the output folder, and not a design" }
+    }
+
+    // An embroidery machine's memory stick doesn't tell Rose from rose.
+    key = unicode.lower(name)
+    if path_by_name.get(key) is some(other) {
+      fail Refused { reason: "{other} and {shown} would be saved under the same name" }
+    }
+
+    path_by_name[key] = shown
+    found.push(Design { name, path, modified: stat.modified })
+  }
+
+  found
+}
+
+// A design is done if its stitches are saved, and it hasn't been edited since.
+pub fn remaining(batch: [Design], folder: output.Folder) -> List<Design> {
+  var left = List<Design>()
+  for design in batch {
+    is_done = folder.saved_at(design.name) is some(saved) and saved >= design.modified
+    if not is_done { left.push(design) }
+  }
+
+  left
+}
+
+fn file_name(path: Str) -> Str {
+  (before, after) = path.cut_last('/')
+  after else before
+}
