@@ -2,6 +2,7 @@
 import cli
 import io
 import ./converter
+import ./messages { Messages }
 import ./output
 import ./plan { Design }
 import ./relay
@@ -9,7 +10,7 @@ import ./relay
 // Returns the exit code: 0 if every design is whole, 1 if one isn't, and 2 if it couldn't begin.
 pub fn run(program: cli.Setting, out: Path, paths: [Path]) -> u8 {
   (folder, designs) = prepare(out, paths) catch e {
-    say(match e {
+    Messages.say(match e {
       plan.Refused(refused) => "Can't start: {refused.reason}"
       io.Error(cause) => "Can't start: {cause.unquoted()}"
     })
@@ -19,15 +20,15 @@ pub fn run(program: cli.Setting, out: Path, paths: [Path]) -> u8 {
 
   skipped = paths.size - designs.size
   if skipped > 0 {
-    say("Skipping {skipped.with_noun("design", "designs")} already converted.")
+    Messages.say("Skipping {skipped.with_noun("design", "designs")} already converted.")
   }
 
   var whole = 0
   for index, design in designs {
-    say("[{index + 1}/{designs.size}] {design.name}")
+    Messages.say("[{index + 1}/{designs.size}] {design.name}")
     outcome = convert_and_tidy(program, design, folder) catch e {
       // Neither is the design's fault, so the rest would fail too.
-      say(match e {
+      Messages.say(match e {
         converter.CannotStart(cause) => "Can't run {program.text()}: {cause.reason}"
         io.Error(cause) => "Can't save: {cause.unquoted()}"
       })
@@ -38,15 +39,15 @@ pub fn run(program: cli.Setting, out: Path, paths: [Path]) -> u8 {
     match outcome {
       :whole => {
         whole += 1
-        say("  saved {output.whole_name(design.name)}")
+        Messages.say("  saved {output.whole_name(design.name)}")
       }
-      :failed(why) => say("  failed: {why}")
+      :failed(why) => Messages.say("  failed: {why}")
     }
   }
 
   left = designs.size - whole
   advice = if left > 0 { " Run the same command again for the rest." } else { "" }
-  say("Done: {paths.size - left} of {paths.size}.{advice}")
+  Messages.say("Done: {paths.size - left} of {paths.size}.{advice}")
   if left == 0 { 0 } else { 1 }
 }
 
@@ -70,5 +71,3 @@ fn convert_and_tidy(program: cli.Setting, design: Design, folder: output.Folder)
   folder.discard_draft()
   outcome
 }
-
-fn say(line: Str) { io.print_error(line) }

@@ -1,6 +1,8 @@
 // nextcolor --converter PROGRAM --out FOLDER DESIGN...
 import cli
+import tasks
 import ./batch
+import ./messages { Messages }
 
 // Converts a batch of embroidery designs.
 data Options {
@@ -17,7 +19,16 @@ Options is cli.Cli {
   designs as "DESIGN"
 }
 
+fn run(options: Options) -> u8 {
+  designs = options.designs.map(design => design.path())
+  exit_code = batch.run(options.converter, options.out.path(), designs)
+  messages.wait_until_printed(forever)
+  exit_code
+}
+
 fn main() -> u8 {
   options = cli.read<Options>("nextcolor") catch e { return cli.report(e) }
-  batch.run(options.converter, options.out.path(), options.designs.map(design => design.path()))
+  with Messages = messages.Outbox.new() {
+    tasks.cancel_when(() => run(options), () => messages.keep_printing())
+  }
 }

@@ -38,7 +38,7 @@ fn saved() -> Text {
 
 test "each design is saved under its own name" {
   with_designs(() => {
-    stderr = """
+    stdout = """
       [1/2] rose
         saved rose.stitches
       [2/2] fern
@@ -46,7 +46,7 @@ test "each design is saved under its own name" {
       Done: 2 of 2.
 
       """
-    expect run_command(both) == CommandResult { stderr }
+    expect run_command(both) == CommandResult { stdout }
     expect saved() == "fern.stitches rose.stitches" and read_file("out/rose.stitches") == whole
   })
 }
@@ -66,7 +66,7 @@ test "a design that isn't whole leaves no file, and the batch goes on" {
   with_designs(() => {
     rose_plays([:stdout(failure.text)], failure.code)
     run = run_command(both)
-    expect run.exit_code == 1 and run.stderr.contains("  failed: {failure.message}")
+    expect run.exit_code == 1 and run.stdout.contains("  failed: {failure.message}")
     expect saved() == "fern.stitches"
   })
 }
@@ -74,13 +74,13 @@ test "a design that isn't whole leaves no file, and the batch goes on" {
 test "a converter that can't be run stops the batch" {
   with_designs(() => {
     Exec.register("convert", Script { runnable: false })
-    stderr = """
+    stdout = """
       [1/2] rose
       Can't run convert: it isn't a program
       Done: 0 of 2. Run the same command again for the rest.
 
       """
-    expect run_command(both) == CommandResult { exit_code: 1, stderr }
+    expect run_command(both) == CommandResult { exit_code: 1, stdout }
     expect saved() == ""
   })
 }
@@ -89,14 +89,14 @@ test "a later run converts only what's left" {
   with_designs(() => {
     rose_plays([], code: 1)
     expect run_command(both).exit_code == 1
-    stderr = """
+    stdout = """
       Skipping 1 design already converted.
       [1/1] rose
         saved rose.stitches
       Done: 2 of 2.
 
       """
-    expect run_command(both) == CommandResult { stderr }
+    expect run_command(both) == CommandResult { stdout }
     expect run_command(both).exit_code == 0 and Exec.calls.size == 3
   })
 }
@@ -124,7 +124,7 @@ test "a mistake in the batch is refused before any work starts" {
     write_file("old/Rose", "")
     write_file("out/x.stitches", "")
     expect run_command("-c convert -o out {mistake.designs}")
-      == CommandResult { exit_code: 2, stderr: "Can't start: {mistake.message}\n" }
+      == CommandResult { exit_code: 2, stdout: "Can't start: {mistake.message}\n" }
     expect Exec.calls.is_empty()
   })
 }
@@ -134,7 +134,7 @@ test "of two runs at once, the second is refused and the first is unharmed" {
     first = start_command(both)
     wait(15s)
     expect run_command(both)
-      == CommandResult { exit_code: 2, stderr: "Can't start: another run is using out\n" }
+      == CommandResult { exit_code: 2, stdout: "Can't start: another run is using out\n" }
     expect first.wait_for_exit(1m) == 0 and read_file("out/rose.stitches") == whole
   })
 }
@@ -150,5 +150,20 @@ test "whatever fails, a real name holds a whole design, and the next run finishe
 
     expect run_command(both).exit_code == 0 and saved() == "fern.stitches rose.stitches"
     expect read_file("out/rose.stitches") == whole and read_file("out/fern.stitches") == whole
+  })
+}
+
+test "a design's name can't send the terminal a command" {
+  with_designs(() => {
+    write_file("a\u{1b}[2J", "")
+    expect run_command("-c convert -o out 'a\u{1b}[2J'").stdout.starts_with("[1/1] a\u{fffd}[2J\n")
+  })
+}
+
+test "the batch finishes even if nobody reads its messages any more" {
+  with_designs(() => {
+    process = start_command(both)
+    process.close_output()
+    expect process.wait_for_exit(2m) == 0 and saved() == "fern.stitches rose.stitches"
   })
 }
