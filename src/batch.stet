@@ -1,10 +1,12 @@
 // Works through the designs in order, and says what became of each.
 import cli
 import io
+import tasks
 import ./converter
 import ./messages { Messages }
 import ./output
 import ./plan { Design }
+import ./presses { Presses }
 import ./relay
 
 // Returns the exit code: 0 if every design is whole, 1 if one isn't, and 2 if it couldn't begin.
@@ -25,6 +27,7 @@ pub fn run(program: cli.Setting, out: Path, paths: [Path]) -> u8 {
 
   var whole = 0
   for index, design in designs {
+    if Presses.urgency() is not :finish_batch { break }
     Messages.say("[{index + 1}/{designs.size}] {design.name}")
     outcome = convert_and_tidy(program, design, folder) catch e {
       // Neither is the design's fault, so the rest would fail too.
@@ -41,6 +44,7 @@ pub fn run(program: cli.Setting, out: Path, paths: [Path]) -> u8 {
         whole += 1
         Messages.say("  saved {output.whole_name(design.name)}")
       }
+      :discarded => Messages.say("  discarded")
       :failed(why) => Messages.say("  failed: {why}")
     }
   }
@@ -63,9 +67,14 @@ fn prepare(out: Path, paths: [Path]) -> (output.Folder, List<Design>) {
 }
 
 fn convert_and_tidy(program: cli.Setting, design: Design, folder: output.Folder) -> relay.Outcome {
-  outcome = relay.convert(program, design, folder) catch e {
-    folder.discard_draft()
-    fail e
+  outcome: relay.Outcome = relay.convert(program, design, folder) catch e {
+    // The last press makes whatever was under way fail.
+    if tasks.is_canceled() {
+      :discarded
+    } else {
+      folder.discard_draft()
+      fail e
+    }
   }
 
   folder.discard_draft()

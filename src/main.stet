@@ -1,8 +1,13 @@
 // nextcolor --converter PROGRAM --out FOLDER DESIGN...
 import cli
+import sockets
 import tasks
 import ./batch
 import ./messages { Messages }
+import ./presses { Presses }
+
+// How long the last messages may wait for a reader after a request to stop now.
+const last_words_wait = 500ms
 
 // Converts a batch of embroidery designs.
 data Options {
@@ -19,16 +24,32 @@ Options is cli.Cli {
   designs as "DESIGN"
 }
 
-fn run(options: Options) -> u8 {
+fn run_batch(options: Options) -> u8 {
   designs = options.designs.map(design => design.path())
   exit_code = batch.run(options.converter, options.out.path(), designs)
   messages.wait_until_printed(forever)
   exit_code
 }
 
+// The batch asks about the earlier presses when it reaches a place to stop. The last press doesn't
+// rely on that: it ends the listener, which cancels whatever the batch is waiting for.
+fn run_until_last_press(options: Options, signals: sockets.SignalQueue) -> u8 {
+  exit_code = tasks.cancel_when(() => run_batch(options), () => presses.listen(signals))
+  messages.wait_until_printed(last_words_wait)
+
+  // A shell stops its script only if the program ended by the signal.
+  if Presses.last_signal() is some(signal) { Signals.exit_with_signal(signal) }
+  exit_code
+}
+
 fn main() -> u8 {
   options = cli.read<Options>("nextcolor") catch e { return cli.report(e) }
-  with Messages = messages.Outbox.new() {
-    tasks.cancel_when(() => run(options), () => messages.keep_printing())
+  with Messages = messages.Outbox.new(), Presses = presses.Tally.new() {
+    sockets.receive_signals(presses.signals, signals => {
+      tasks.cancel_when(
+        () => run_until_last_press(options, signals),
+        () => messages.keep_printing(),
+      )
+    })
   }
 }

@@ -1,8 +1,10 @@
 // These tests run the real main on a simulated machine, with a scripted converter.
 import exec { Script, ScriptStep }
 import io
+import unix
 import server/scenarios {
-  CommandResult, main_host, read_file, run_command, start_command, wait, write_file,
+  CommandResult, HostProcess, becomes_true, main_host, read_file, run_command, start_command, wait,
+  write_file,
 }
 
 with scenarios
@@ -29,6 +31,19 @@ fn steady_steps() -> List<ScriptStep> {
 
 fn rose_plays(steps: List<ScriptStep>, code: Int = 0) {
   Exec.register_once("convert", Script { steps, code, ignores_signals: true }, ["rose"])
+}
+
+// Starts the batch, and presses Ctrl-C at each of these times.
+fn press_at(times: [Duration]) -> HostProcess {
+  process = start_command(both)
+  var now = 0s
+  for time in times {
+    wait(time - now)
+    now = time
+    process.signal(:int)
+  }
+
+  process
 }
 
 // Lists the output folder, with hidden files.
@@ -165,5 +180,41 @@ test "the batch finishes even if nobody reads its messages any more" {
     process = start_command(both)
     process.close_output()
     expect process.wait_for_exit(2m) == 0 and saved() == "fern.stitches rose.stitches"
+  })
+}
+
+test "one press finishes the design, and a later run does the rest" {
+  with_designs(() => {
+    process = press_at([5s])
+    expect becomes_true(100ms, () => process.stdout().contains("Finishing this design"))
+    expect process.wait_for_exit(1m) == 130
+    expect saved() == "rose.stitches" and read_file("out/rose.stitches") == whole
+    expect Exec.calls.size == 1
+
+    expect run_command(both).exit_code == 0 and Exec.calls.size == 2
+    expect saved() == "fern.stitches rose.stitches"
+  })
+}
+
+test "the last press kills a stubborn converter at once, and leaves no file" {
+  with_designs(() => {
+    process = press_at([11s, 12s])
+    expect process.wait_for_exit(200ms) == 130 and saved() == "" and Exec.signals.has(:kill)
+    expect process.stdout().ends_with("""
+        Stopping now, and discarding the partial file.
+        discarded
+      Done: 0 of 2. Run the same command again for the rest.
+
+      """)
+  })
+}
+
+test "any other request to stop counts as the last press" {
+  signal = each(unix.SignalKind.term, :hup, :quit)
+  with_designs(() => {
+    process = start_command(both)
+    wait(45s)
+    process.signal(signal)
+    expect process.wait_for_exit(200ms) == Int(signal.exit_code()) and saved() == "rose.stitches"
   })
 }

@@ -33,11 +33,15 @@ pub fn Folder.saved_at(self, design: Str) -> system.FileTime? {
 
 pub fn Folder.new_draft(self) -> Draft { Draft { file: io.create_new(@file(draft_name), none) } }
 
-pub fn Folder.discard_draft(self) { io.remove(@file(draft_name), durable: false) }
+pub fn Folder.discard_draft(self) {
+  as_cleanup(() => io.remove(@file(draft_name), durable: false))
+}
 
 pub fn Folder.save_whole(self, take draft: Draft, design: Str) {
   draft.file.sync()
-  io.rename(@file(draft_name), @file(whole_name(design)))
+
+  // A rename that has begun isn't canceled, or we couldn't say whether the design was saved.
+  as_cleanup(() => io.rename(@file(draft_name), @file(whole_name(design))))
 }
 
 pub type Draft { file: io.File }

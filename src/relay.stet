@@ -7,7 +7,7 @@ import ./output
 import ./plan { Design }
 import ./stitches { Scanner }
 
-pub type Outcome = whole | failed(Text)
+pub type Outcome = whole | discarded | failed(Text)
 
 // Why the relay stopped reading.
 type Ending = exited(exec.StopResult) | bad_line(stitches.BadLine)
@@ -22,6 +22,7 @@ pub fn convert(program: cli.Setting, design: Design, folder: output.Folder) -> O
   ending = copy_stitches(converter, edit scanner, draft)
   converter.kill()
 
+  if tasks.is_canceled() { return :discarded }
   if not (scanner.is_whole() and ending is :exited(:exited(0))) { return :failed(explain(ending)) }
 
   folder.save_whole(draft, design.name)
@@ -29,7 +30,8 @@ pub fn convert(program: cli.Setting, design: Design, folder: output.Folder) -> O
 }
 
 fn copy_stitches(converter: Converter, edit scanner: Scanner, draft: output.Draft) -> Ending {
-  while converter.read() is some(piece) {
+  // A converter that never pauses would otherwise keep the presses from being heard.
+  while tasks.yield_now() and converter.read() is some(piece) {
     draft.add(piece)
     _ = scanner.feed(piece, stops_at_change: false) catch e { return :bad_line(e) }
   }
