@@ -25,3 +25,4 @@
 - A design is known by its file name and time, as in make. Changing the converter redoes nothing.
 - When an edited design is converted again, its old stitches stay until the new ones are whole.
 - The converter's helpers get one second to finish after it exits, and are then killed.
+- A new sample replaces the design's earlier one, and saving the whole design removes it.

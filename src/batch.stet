@@ -44,8 +44,10 @@ pub fn run(program: cli.Setting, out: Path, paths: [Path]) -> u8 {
         whole += 1
         Messages.say("  saved {output.whole_name(design.name)}")
       }
+      :sample(colors) => Messages.say(
+        "  kept {colors.with_noun("color", "colors")} as {output.sample_name(design.name)}"
+      )
       :discarded => Messages.say("  discarded")
-      :failed(why) => Messages.say("  failed: {why}")
     }
   }
 

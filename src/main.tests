@@ -198,7 +198,7 @@ test "one press finishes the design, and a later run does the rest" {
 
 test "the last press kills a stubborn converter at once, and leaves no file" {
   with_designs(() => {
-    process = press_at([11s, 12s])
+    process = press_at([11s, 12s, 13s])
     expect process.wait_for_exit(200ms) == 130 and saved() == "" and Exec.signals.has(:kill)
     expect process.stdout().ends_with("""
         Stopping now, and discarding the partial file.
@@ -216,5 +216,87 @@ test "any other request to stop counts as the last press" {
     wait(45s)
     process.signal(signal)
     expect process.wait_for_exit(200ms) == Int(signal.exit_code()) and saved() == "rose.stitches"
+  })
+}
+
+const one_color = "{red}SAMPLE ONLY: 1 color of an unfinished design\n"
+const two_colors = "{red}{green}SAMPLE ONLY: 2 colors of an unfinished design\n"
+
+fn sample() -> Text? { read_file("out/SAMPLE-rose.sample") }
+
+test "two presses keep the finished colors as a sample, which the whole design later replaces" {
+  with_designs(() => {
+    process = press_at([11s, 12s])
+    expect becomes_true(100ms, () => process.stdout().contains("Finishing this color"))
+    expect process.wait_for_exit(9s) == 130
+    expect saved() == "SAMPLE-rose.sample" and sample() == two_colors
+    expect process.stdout() == """
+      [1/2] rose
+        Finishing this design, then stopping. Press again to stop at the next color.
+        Finishing this color, to keep a sample. Press again to stop now.
+        kept 2 colors as SAMPLE-rose.sample
+      Done: 0 of 2. Run the same command again for the rest.
+
+      """
+
+    expect run_command(both).exit_code == 0 and saved() == "fern.stitches rose.stitches"
+  })
+}
+
+test "two presses in the last color finish the design" {
+  with_designs(() => {
+    expect press_at([21s, 22s]).wait_for_exit(1m) == 130
+    expect saved() == "rose.stitches" and read_file("out/rose.stitches") == whole
+  })
+}
+
+test "the cut is exact wherever the marker is split, even if the converter dies just after it" {
+  marker = "color green\n"
+  split = each(0..marker.size)
+  dies = each(false, true)
+  with_designs(() => {
+    var steps: List<ScriptStep> = [
+      :stdout("{red}{marker[..split]}"),
+      :sleep(10s),
+      :stdout(marker[split..]),
+    ]
+    if not dies { steps.push(:sleep(1h)) }
+    rose_plays(steps, code: 1)
+    expect press_at([1s, 2s]).wait_for_exit(9s) == 130
+    expect saved() == "SAMPLE-rose.sample" and sample() == one_color
+  })
+}
+
+test "the cut is at the first of several changes in one read" {
+  with_designs(() => {
+    rose_plays([:sleep(10s), :stdout(whole)])
+    expect press_at([1s, 2s]).wait_for_exit(1m) == 130 and sample() == one_color
+  })
+}
+
+test "a converter that fails before the next change leaves only the colors that it had finished" {
+  last_words = each("", "stitch 9", "color blu", "oops\n{blue}", "end\n")
+  with_designs(() => {
+    rose_plays([:stdout("{red}{green}"), :sleep(10s), :stdout(last_words)], code: 1)
+    process = press_at([1s, 2s])
+    expect process.wait_for_exit(1m) == 130 and process.stdout().contains("  failed: ")
+    expect saved() == "SAMPLE-rose.sample" and sample() == one_color
+  })
+}
+
+test "there's no sample without a finished color" {
+  with_designs(() => {
+    rose_plays([:stdout(red), :sleep(10s), :stdout("color gre")], code: 1)
+    expect press_at([1s, 2s]).wait_for_exit(1m) == 130 and saved() == ""
+  })
+}
+
+test "whatever fails around the presses, a file is the whole design or a true sample" {
+  times: List<Duration> = each([1s], [1s, 2s], [1s, 2s, 10s])
+  with_designs(() => {
+    _ = simulate(() => press_at(times).wait_for_exit(3h))
+    expect read_file("out/rose.stitches") is none or read_file("out/rose.stitches") == whole
+    expect sample() is none or sample() == one_color or sample() == two_colors
+    expect run_command(both).exit_code == 0 and read_file("out/rose.stitches") == whole
   })
 }

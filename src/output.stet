@@ -8,7 +8,12 @@ const draft_name = ".nextcolor-draft"
 
 pub fn whole_name(design: Str) -> Text { "{design}.stitches" }
 
-pub fn is_result_name(name: Str) -> Bool { name.ends_with(".stitches") or name == draft_name }
+// The word comes first, where a narrow screen shows it, and the ending is never a whole design's.
+pub fn sample_name(design: Str) -> Text { "SAMPLE-{design}.sample" }
+
+pub fn is_result_name(name: Str) -> Bool {
+  name.ends_with(".stitches") or name.ends_with(".sample") or name == draft_name
+}
 
 pub type Folder { path: Path, lock: io.Lock }
 
@@ -38,10 +43,25 @@ pub fn Folder.discard_draft(self) {
 }
 
 pub fn Folder.save_whole(self, take draft: Draft, design: Str) {
+  @publish(draft, whole_name(design))
+
+  // The design is saved by now, and an old sample that can't be removed doesn't change that.
+  as_cleanup(() => io.remove(@file(sample_name(design)), durable: false)) catch _ {}
+}
+
+// Keeps the draft's first `size` bytes. Its last line isn't `end`, so a sample can't pass for the
+// design even if someone renames it.
+pub fn Folder.save_sample(self, take draft: Draft, design: Str, size: Int, colors: Int) {
+  draft.file.resize(size)
+  draft.add("SAMPLE ONLY: {colors.with_noun("color", "colors")} of an unfinished design\n")
+  @publish(draft, sample_name(design))
+}
+
+fn Folder.publish(self, take draft: Draft, name: Str) {
   draft.file.sync()
 
   // A rename that has begun isn't canceled, or we couldn't say whether the design was saved.
-  as_cleanup(() => io.rename(@file(draft_name), @file(whole_name(design))))
+  as_cleanup(() => io.rename(@file(draft_name), @file(name)))
 }
 
 pub type Draft { file: io.File }

@@ -7,15 +7,17 @@ pub const signals: List<unix.SignalKind> = [:int, :term, :hup, :quit]
 
 pub table Urgency | announcement: Str {
   finish_batch    | ""
-  finish_design   | "Finishing this design, then stopping. Press again to stop now."
+  finish_design   | "Finishing this design, then stopping. Press again to stop at the next color."
+  finish_color    | "Finishing this color, to keep a sample. Press again to stop now."
   stop_now        | "Stopping now, and discarding the partial file."
 }
 
 // Only an interrupt comes from someone who can press again. After any other signal, the terminal or
 // the machine may be going away.
 pub table raised(urgency: Urgency, signal: unix.SignalKind) -> Urgency {
-  :finish_batch | :int => :finish_design
-  _             | _    => :stop_now
+  :finish_batch  | :int => :finish_design
+  :finish_design | :int => :finish_color
+  _              | _    => :stop_now
 }
 
 pub shared port Presses = Tally { record, urgency, last_signal }

@@ -1,16 +1,18 @@
-// Relays one design's stitches from the converter to the output folder.
+// Relays one design's stitches from the converter to the output folder, and decides what to keep.
 import cli
 import exec
 import tasks
 import ./converter { Converter }
+import ./messages { Messages }
 import ./output
 import ./plan { Design }
+import ./presses { Presses, Urgency }
 import ./stitches { Scanner }
 
-pub type Outcome = whole | discarded | failed(Text)
+pub type Outcome = whole | sample(colors: Int) | discarded
 
 // Why the relay stopped reading.
-type Ending = exited(exec.StopResult) | bad_line(stitches.BadLine)
+type Ending = color_change | exited(exec.StopResult) | bad_line(stitches.BadLine)
 
 // A converter that closes its output too soon gets this long to exit, so that we can say how.
 const exit_wait = 2s
@@ -19,29 +21,57 @@ pub fn convert(program: cli.Setting, design: Design, folder: output.Folder) -> O
   draft = folder.new_draft()
   converter = Converter.start(program, design.path)
   var scanner = Scanner.new()
-  ending = copy_stitches(converter, edit scanner, draft)
+  ending = copy_stitches(converter, edit scanner, draft) catch e {
+    converter.kill()
+    fail e
+  }
+
   converter.kill()
 
-  if tasks.is_canceled() { return :discarded }
-  if not (scanner.is_whole() and ending is :exited(:exited(0))) { return :failed(explain(ending)) }
+  urgency = Presses.urgency()
+  if urgency is not :stop_now and trouble(scanner, ending) is some(why) {
+    Messages.say("  failed: {why}")
+  }
 
-  folder.save_whole(draft, design.name)
-  :whole
+  outcome = decide(urgency, scanner, ending)
+  match outcome {
+    :whole => folder.save_whole(draft, design.name)
+    :sample(colors) => folder.save_sample(draft, design.name, scanner.finished_bytes, colors)
+    :discarded => {}
+  }
+
+  outcome
 }
 
 fn copy_stitches(converter: Converter, edit scanner: Scanner, draft: output.Draft) -> Ending {
   // A converter that never pauses would otherwise keep the presses from being heard.
   while tasks.yield_now() and converter.read() is some(piece) {
     draft.add(piece)
-    _ = scanner.feed(piece, stops_at_change: false) catch e { return :bad_line(e) }
+    stops_at_change = Presses.urgency() is :finish_color
+    has_stopped = scanner.feed(piece, stops_at_change) catch e { return :bad_line(e) }
+    if has_stopped { return :color_change }
   }
 
   limit = if scanner.is_whole() { forever } else { exit_wait }
   :exited(tasks.limit_waits(limit, () => converter.wait()))
 }
 
-fn explain(ending: Ending) -> Text {
+// A sample doesn't depend on how the converter ended, since its colors were finished before that.
+fn decide(urgency: Urgency, scanner: Scanner, ending: Ending) -> Outcome {
+  if urgency is :stop_now { return :discarded }
+  if scanner.is_whole() and ending is :exited(:exited(0)) { return :whole }
+  if urgency is :finish_color and scanner.finished_colors > 0 {
+    return :sample(scanner.finished_colors)
+  }
+
+  :discarded
+}
+
+// Says what the converter did wrong, if anything.
+fn trouble(scanner: Scanner, ending: Ending) -> Text? {
   match ending {
+    :color_change => none
+    :exited(:exited(0)) if scanner.is_whole() => none
     :exited(:exited(0) | :timed_out | :gone) => "the stitches stop before their end line"
     :exited(:exited(code)) => "the converter exited with {code}"
     :exited(:killed(signal)) => "the converter was killed by signal {signal}"
