@@ -26,3 +26,5 @@
 - When an edited design is converted again, its old stitches stay until the new ones are whole.
 - The converter's helpers get one second to finish after it exits, and are then killed.
 - A new sample replaces the design's earlier one, and saving the whole design removes it.
+- If the disk has hung, the last press waits up to five seconds to remove the partial file. It then
+  says that it couldn't, and leaves that to the next run.

@@ -33,7 +33,7 @@ pub fn run(program: cli.Setting, out: Path, paths: [Path]) -> u8 {
       // Neither is the design's fault, so the rest would fail too.
       Messages.say(match e {
         converter.CannotStart(cause) => "Can't run {program.text()}: {cause.reason}"
-        io.Error(cause) => "Can't save: {cause.unquoted()}"
+        io.Error(cause) => "Disk error: {cause.unquoted()}"
       })
 
       break
@@ -79,6 +79,6 @@ fn convert_and_tidy(program: cli.Setting, design: Design, folder: output.Folder)
     }
   }
 
-  folder.discard_draft()
+  if outcome is :discarded { folder.discard_draft() }
   outcome
 }

@@ -3,8 +3,8 @@ import exec { Script, ScriptStep }
 import io
 import unix
 import server/scenarios {
-  CommandResult, HostProcess, becomes_true, main_host, read_file, run_command, start_command, wait,
-  write_file,
+  CommandResult, HostProcess, becomes_true, main_host, read_file, run_command, set_disk_fault,
+  start_command, wait, write_file,
 }
 
 with scenarios
@@ -298,5 +298,35 @@ test "whatever fails around the presses, a file is the whole design or a true sa
     expect read_file("out/rose.stitches") is none or read_file("out/rose.stitches") == whole
     expect sample() is none or sample() == one_color or sample() == two_colors
     expect run_command(both).exit_code == 0 and read_file("out/rose.stitches") == whole
+  })
+}
+
+test "presses are answered, and the last one works, while the disk is hung" {
+  hangs_at = each(0s, 5s, 25s)
+  with_designs(() => {
+    main_host().run_function(() => io.make_folders("out"))
+    process = start_command(both)
+    if hangs_at > 0s { wait(hangs_at) }
+    set_disk_fault(:stalled("out"))
+    wait(1m)
+    for answer in ["Finishing this design", "Finishing this color", "Stopping now"] {
+      process.signal(:int)
+      expect becomes_true(100ms, () => process.stdout().contains(answer))
+    }
+
+    expect process.wait_for_exit(6s) == 130
+    set_disk_fault(:ok)
+    expect read_file("out/rose.stitches") is none
+    expect run_command(both).exit_code == 0 and saved() == "fern.stitches rose.stitches"
+  })
+}
+
+test "a full disk stops the batch, and leaves no partial file" {
+  with_designs(() => {
+    process = start_command(both)
+    wait(35s)
+    set_disk_fault(:full)
+    expect process.wait_for_exit(1m) == 1 and process.stdout().contains("Disk error: ")
+    expect saved() == "rose.stitches" and Exec.signals.has(:kill)
   })
 }

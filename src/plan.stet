@@ -3,6 +3,7 @@
 import io
 import system
 import unicode
+import ./disk
 import ./output
 
 pub data Design { name: Text, path: Path, modified: system.FileTime }
@@ -14,11 +15,11 @@ pub fn designs(paths: [Path], out: Path) -> List<Design> {
   var found = List<Design>(), path_by_name = Map<Text, Text>()
   for path in paths {
     shown = path.display()
-    stat = io.stat(path) else fail io.error(path, :missing)
+    stat = disk.use(path, () => io.stat(path)) else fail io.error(path, :missing)
     if stat.kind is not :file { fail io.error(path, :not_file) }
 
     name = file_name(shown)
-    if output.is_result_name(name) and io.is_within(path, out) {
+    if output.is_result_name(name) and disk.use(out, () => io.is_within(path, out)) {
       fail Refused { reason: "{shown} is a result in the output folder, and not a design" }
     }
 
