@@ -1,11 +1,11 @@
 // The output folder. Stitches go into a hidden draft, which gets a visible name only by an atomic
 // rename, after its bytes are on the disk.
+import codec
 import io
 import system
 import ./disk
 
-// One run at a time holds the folder, and it converts one design at a time, so one name will do.
-const draft_name = ".nextcolor-draft"
+const draft_prefix = ".nextcolor-draft-"
 
 pub fn whole_name(design: Str) -> Text { "{design}.stitches" }
 
@@ -13,10 +13,12 @@ pub fn whole_name(design: Str) -> Text { "{design}.stitches" }
 pub fn sample_name(design: Str) -> Text { "SAMPLE-{design}.sample" }
 
 pub fn is_result_name(name: Str) -> Bool {
-  name.ends_with(".stitches") or name.ends_with(".sample") or name == draft_name
+  name.ends_with(".stitches") or name.ends_with(".sample") or name.starts_with(draft_prefix)
 }
 
-pub type Folder { path: Path, lock: io.Lock }
+// Each run has its own name for drafts. A lock on a network share may not keep out other machines,
+// and one run must never rename another's draft.
+pub type Folder { path: Path, lock: io.Lock, draft_name: Text }
 
 // Makes the folder if it's missing. Fails with :busy if another run is using it.
 pub fn Folder.open(path: Path) -> Folder {
@@ -26,10 +28,15 @@ pub fn Folder.open(path: Path) -> Folder {
   })
 
   // A run that was killed may have left a draft, or a rename that isn't on the disk yet.
-  folder = Folder { path, lock }
-  folder.discard_draft()
-  disk.use(path, () => io.sync(path))
-  folder
+  disk.use(path, () => {
+    for name in io.list_names(path) {
+      if name.starts_with(draft_prefix) { io.remove("{path}/{name}", durable: false) }
+    }
+
+    io.sync(path)
+  })
+
+  Folder { path, lock, draft_name: "{draft_prefix}{codec.hex(Random.bytes(8))}" }
 }
 
 fn Folder.file(self, name: Str) -> Path { "{@path}/{name}" }
@@ -42,11 +49,11 @@ pub fn Folder.saved_at(self, design: Str) -> system.FileTime? {
 }
 
 pub fn Folder.new_draft(self) -> Draft {
-  path = @file(draft_name)
+  path = @file(@draft_name)
   Draft { path, file: disk.use(path, () => io.create_new(path, none)) }
 }
 
-pub fn Folder.discard_draft(self) { @remove(draft_name) }
+pub fn Folder.discard_draft(self) { @remove(@draft_name) }
 
 pub fn Folder.save_whole(self, take draft: Draft, design: Str) {
   draft.publish(@file(whole_name(design)))

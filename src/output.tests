@@ -1,21 +1,22 @@
+import clock { FakeRandom }
 import io
 import system { FakeDisk }
 
-with Fs, Disk, FileInfo, FileControl = FakeDisk.new()
+with Fs, Disk, FileInfo, FileControl = FakeDisk.new(), Random = FakeRandom.new()
 
 test "a draft gets the design's name only when it's saved" {
   folder = Folder.open("out")
   draft = folder.new_draft()
   draft.add("one ")
   draft.add("two")
-  expect io.list_names("out") == [".nextcolor-draft"]
+  expect io.list_names("out") == [folder.draft_name]
   folder.save_whole(draft, "rose.svg")
   expect io.list_names("out") == ["rose.svg.stitches"]
   expect io.read_text("out/rose.svg.stitches") == "one two"
 }
 
 test "a draft that a killed run left is removed" {
-  Fs.files["out/.nextcolor-draft"] = copy "color red\n".bytes
+  Fs.files["out/.nextcolor-draft-0123"] = copy "color red\n".bytes
   _folder = Folder.open("out")
   expect io.list_names("out").is_empty()
 }
@@ -24,5 +25,19 @@ test "a second run can't use the folder, and leaves the first one's draft alone"
   folder = Folder.open("out")
   _draft = folder.new_draft()
   expect Folder.open("out") fails io.Error { reason: :busy, .. }
-  expect io.list_names("out") == [".nextcolor-draft"]
+  expect io.list_names("out") == [folder.draft_name]
+}
+
+test "a run that the lock didn't keep out can't get its draft saved by this one" {
+  ours = Folder.open("out")
+  draft = ours.new_draft()
+
+  // Another machine clears the folder's drafts, and starts its own.
+  io.remove("out/{ours.draft_name}")
+  var theirs = Folder.open("elsewhere")
+  theirs.path = "out"
+  theirs.new_draft().add("color red\n")
+
+  expect ours.save_whole(draft, "rose") fails io.Error { reason: :missing, .. }
+  expect io.list_names("out") == [theirs.draft_name]
 }
