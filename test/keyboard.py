@@ -1,0 +1,173 @@
+#!/usr/bin/env python3
+"""Types real Ctrl-Cs at the built program, on a pseudo-terminal, with real child processes.
+
+The converter is sh, so each design is a script that says how its conversion goes. A script that
+calls `gate` waits there until the test lets it go on.
+"""
+import fcntl, os, pty, select, signal, tempfile, time
+
+PROGRAM = os.environ["PROGRAM"]
+PATIENCE = 20  # seconds, for a busy machine
+ANSWERS = ["Finishing this design", "Finishing this color", "Stopping now"]
+RED = "color red\nstitch 1 1\n"
+GREEN = "color green\nstitch 2 2\n"
+PRELUDE = """
+echo $$ >> pids
+gate() { touch waiting; for _ in $(seq 3000); do [ -e go ] && return; sleep 0.02; done; exit 9; }
+"""
+
+# Ignores all that it can, with a helper in its group, one in a new session, and an orphan.
+STUBBORN = f"""
+trap '' INT TERM HUP QUIT PIPE
+sleep 60 & echo $! >> pids
+setsid sleep 60 & echo $! >> pids
+(setsid sleep 60 > /dev/null & echo $! >> pids)
+printf '{RED}{GREEN}'
+"""
+
+
+def until(condition, what):
+    deadline = time.monotonic() + PATIENCE
+    while not condition():
+        assert time.monotonic() < deadline, f"gave up waiting for {what}"
+        time.sleep(0.005)
+
+
+def is_running(pid):
+    try:
+        return open(f"/proc/{pid}/stat").read().rpartition(") ")[2][0] != "Z"
+    except (FileNotFoundError, ProcessLookupError):
+        return False
+
+
+def survivors():
+    return [pid for pid in open("pids").read().split() if is_running(pid)]
+
+
+def saved():
+    return {name: open(f"out/{name}").read() for name in os.listdir("out")}
+
+
+class Run:
+    """Runs the design `rose`, with the given script, and then a quick one, `fern`."""
+
+    def __init__(self, script, stdout=None):
+        for name, text in [("rose", script), ("fern", f"printf '{GREEN}end\\n'")]:
+            with open(name, "w") as design:
+                design.write(PRELUDE + text)
+        self.screen = ""
+        self.pid, self.terminal = pty.fork()
+        if self.pid == 0:
+            if stdout is not None:
+                os.dup2(stdout, 1)
+            for kind in [signal.SIGINT, signal.SIGHUP, signal.SIGPIPE]:
+                signal.signal(kind, signal.SIG_DFL)
+            os.execv(PROGRAM, [PROGRAM, "-c", "sh", "-o", "out", "rose", "fern"])
+        until(lambda: os.path.exists("waiting"), "the converter")
+
+    def shows(self, text):
+        if select.select([self.terminal], [], [], 0)[0]:
+            self.screen += os.read(self.terminal, 4096).decode()
+        return text in self.screen
+
+    def press(self, times):
+        for answer in ANSWERS[:times]:
+            os.write(self.terminal, b"\x03")
+            until(lambda: self.shows(answer), answer)
+
+    def finish(self, expected_signal=signal.SIGINT):
+        open("go", "w").close()
+        self.ends_by(expected_signal)
+
+    def ends_by(self, expected_signal):
+        until(lambda: not is_running(self.pid), "the exit")
+        code = os.waitstatus_to_exitcode(os.waitpid(self.pid, 0)[1])
+        assert code == -expected_signal, f"it ended with {code}: {self.screen}"
+
+
+def test_one_press_does_not_reach_the_converter():
+    run = Run(f"printf '{RED}'; gate; printf '{GREEN}end\\n'")
+    assert os.getpgid(int(open("pids").read())) != os.tcgetpgrp(run.terminal)
+    run.press(1)
+    run.finish()
+    assert saved() == {"rose.stitches": RED + GREEN + "end\n"}
+
+
+def test_two_presses_with_a_split_marker_and_a_death_just_after_it():
+    run = Run(f"printf '{RED}col'; gate; printf 'or green\\n'; kill -9 $$")
+    run.press(2)
+    run.finish()
+    assert saved() == {"SAMPLE-rose.sample": RED + "SAMPLE ONLY: 1 color of an unfinished design\n"}
+
+
+def test_two_presses_leave_no_helpers():
+    run = Run(STUBBORN + "gate; echo color blue; sleep 60")
+    until(lambda: any(GREEN in text for text in saved().values()), "the draft")
+    run.press(2)
+    run.finish()
+    assert survivors() == []
+    assert saved()["SAMPLE-rose.sample"].startswith(RED + GREEN + "SAMPLE ONLY: 2 colors")
+
+
+def test_three_presses_end_any_converter():
+    for ending in [
+        "gate",
+        "exec > /dev/null; echo end; gate",
+        "echo end; gate",
+        "touch waiting; kill -STOP $$",
+        "touch waiting; read line < /dev/tty",
+        "touch waiting; timeout --foreground 60 yes stitch 1 1",
+        "touch waiting; for _ in $(seq 2000); do setsid sleep 60 & echo $! >> pids; sleep 0.01; done",
+    ]:
+        os.chdir(tempfile.mkdtemp(dir="."))
+        run = Run(STUBBORN + ending)
+        run.press(3)
+        run.ends_by(signal.SIGINT)
+        assert survivors() == [] and saved() == {}, ending
+
+
+def test_three_presses_work_when_nobody_reads_the_messages():
+    reader, writer = os.pipe()
+    os.write(writer, b"x" * fcntl.fcntl(writer, fcntl.F_SETPIPE_SZ, 4096))
+    run = Run(STUBBORN + "gate", stdout=writer)
+    until(lambda: os.write(run.terminal, b"\x03") and not is_running(run.pid), "the exit")
+    run.ends_by(signal.SIGINT)
+    assert survivors() == [] and saved() == {}
+
+
+def test_a_press_that_ends_the_reader_is_still_answered():
+    reader, writer = os.pipe()
+    run = Run(f"printf '{RED}'; gate; echo end", stdout=writer)
+    os.close(reader)
+    run.press(1)
+    run.finish()
+    assert saved() == {"rose.stitches": RED + "end\n"}
+
+
+def test_closing_the_terminal_stops_everything():
+    run = Run(STUBBORN + "gate")
+    os.close(run.terminal)
+    run.ends_by(signal.SIGHUP)
+    assert survivors() == [] and saved() == {}
+
+
+def test_killing_the_relay_ends_the_converter_and_the_next_run_tidies_up():
+    run = Run(STUBBORN + "gate")
+    os.kill(run.pid, signal.SIGKILL)
+    run.ends_by(signal.SIGKILL)
+    until(lambda: survivors() == [], "the helpers to end")
+    assert all(name.startswith(".") for name in saved())
+
+    # This converter succeeds, but leaves helpers that hold its pipe open.
+    os.remove("waiting")
+    Run(STUBBORN + "gate; echo end").finish(expected_signal=0)
+    assert survivors() == []
+    assert saved() == {"rose.stitches": RED + GREEN + "end\n", "fern.stitches": GREEN + "end\n"}
+
+
+top = os.getcwd()
+for name, test in list(globals().items()):
+    if name.startswith("test_"):
+        print(name, flush=True)
+        os.chdir(tempfile.mkdtemp(dir=top))
+        test()

@@ -1,0 +1,23 @@
+#!/bin/sh
+# Runs a design and a batch that are both far larger than real ones through the built program.
+set -eu
+
+# The converter is cat, so the result has to equal the design.
+awk 'BEGIN {
+  for (color = 0; color < 100; color++) {
+    print "color thread " color
+    for (i = 0; i < 50000; i++) print "stitch " i " " (-color)
+  }
+  print "end"
+}' > huge
+"$PROGRAM" -c cat -o out huge
+cmp huge out/huge.stitches
+
+mkdir designs
+for n in $(seq 300); do printf 'color red\nstitch %s 0\nend\n' "$n" > "designs/-design $n"; done
+"$PROGRAM" -c cat -o many designs/* > log
+for n in $(seq 300); do cmp "designs/-design $n" "many/-design $n.stitches"; done
+
+# Nothing is left to do, so this converter is never run.
+"$PROGRAM" -c false -o many designs/* > log
+grep -qx 'Done: 300 of 300.' log
