@@ -43,7 +43,17 @@ table misplaced(phase: Phase, line: Line) -> Problem? {
   _              | _              => none
 }
 
+// Whether a complete color line, other than the first line of the text, begins at this offset.
+pub spec fn is_color_change(text: [u8], at: Int) -> Bool {
+  0 < at
+    and at + 6 < text.size
+    and text[at - 1] == '\n'
+    and text[at..at + 6] == "color "
+    and any end in at..text.size { text[end] == '\n' }
+}
+
 pub type Scanner {
+  pub readonly seen: ProofOnly<List<u8>> = proof_only([]),  // all the text so far
   phase: Phase = :before_design,
   line: List<u8> = [],  // the line that's still arriving
   line_start: Int = 0,
@@ -52,16 +62,49 @@ pub type Scanner {
   pub readonly finished_colors: Int = 0,
   pub readonly finished_bytes: Int = 0,
 }
+  // The finished colors end at a true color change, and no later one has been missed.
+  claim (@finished_colors > 0) == (@finished_bytes > 0)
+  claim @finished_bytes == 0 or is_color_change(@seen, @finished_bytes)
+  claim every at in 0..@seen.size {
+    if is_color_change(@seen, at) { at <= @finished_bytes }
+  }
+
+  claim if @phase is :ended { @seen.ends_with("\nend\n") }
+
+  // `line` is all that follows the last newline.
+  claim 0 <= @line_start <= @seen.size and @seen[@line_start..] == @line
+  claim @line_start == 0 or @seen[@line_start - 1] == '\n'
+  claim every at in @line_start..@seen.size { @seen[at] != '\n' }
+  claim (@phase is :before_design) == (@line_start == 0)
+  claim @finished_colors >= 0 and @finished_bytes <= @line_start
 
 pub fn Scanner.new() -> Scanner { Scanner {} }
 
 // Whether the text so far is a design from its first color to its end.
-pub fn Scanner.is_whole(self) -> Bool { @phase is :ended }
+pub fn Scanner.is_whole(self) -> Bool {
+  claim if result { @seen.ends_with("\nend\n") }
+
+  @phase is :ended
+}
 
 // Reads the next piece of text, which may begin or end anywhere in a line. With `stops_at_change`,
 // it reads no further than the next color change, and returns true if it has reached that.
 pub fn Scanner.feed(edit self, piece: [u8], stops_at_change: Bool) -> Bool {
-  for byte in piece {
+  claim (old @seen + piece).starts_with(@seen)
+  claim if succeeds and not result { @seen == old @seen + piece }
+  claim if succeeds {
+    result == (stops_at_change and @finished_bytes > old @finished_bytes)
+  }
+
+  // It doesn't pass one change to stop at a later one.
+  claim if stops_at_change {
+    every at in old @finished_bytes + 1..@finished_bytes { not is_color_change(@seen, at) }
+  }
+
+  for index, byte in piece {
+    invariant @seen == old @seen + piece[..index]
+    invariant if stops_at_change { @finished_bytes == old @finished_bytes }
+
     if @push(byte) and stops_at_change { return true }
   }
 
@@ -70,10 +113,20 @@ pub fn Scanner.feed(edit self, piece: [u8], stops_at_change: Bool) -> Bool {
 
 // Returns true if this byte completes a color change.
 fn Scanner.push(edit self, byte: u8) -> Bool {
+  claim @seen == if succeeds { old @seen + [byte] } else { old @seen }
+  claim if succeeds and result {
+    @finished_bytes > old @finished_bytes
+  } else {
+    @finished_bytes == old @finished_bytes
+  }
+
+  claim every at in old @finished_bytes + 1..@finished_bytes { not is_color_change(@seen, at) }
+
   if @phase is :ended { fail @bad_line(:after_end) }
   if byte != '\n' {
     if @line.size >= max_line_bytes { fail @bad_line(:long_line) }
     @line.push(byte)
+    @seen = proof_only(@seen + [byte])
     return false
   }
 
@@ -91,6 +144,7 @@ fn Scanner.push(edit self, byte: u8) -> Bool {
     :end => :ended
   }
 
+  @seen = proof_only(@seen + [byte])
   @line_start += @line.size + 1
   @line_number += 1
   @line.clear()
