@@ -11,6 +11,9 @@ import ./relay
 
 // Returns the exit code: 0 if every design is whole, 1 if one isn't, and 2 if it couldn't begin.
 pub fn run(program: cli.Setting, out: Path, paths: [Path]) -> u8 {
+  // After any press, no new design starts.
+  claim before relay.convert(_, _, _) { last Presses.urgency returned :finish_batch }
+
   (folder, designs) = prepare(out, paths) catch e {
     Messages.say(match e {
       plan.Refused(refused) => "Can't start: {refused.reason}"

@@ -4,6 +4,7 @@ import codec
 import io
 import system
 import ./disk
+import ./stitches { Scanner }
 
 const draft_prefix = ".nextcolor-draft-"
 
@@ -11,6 +12,10 @@ pub fn whole_name(design: Str) -> Text { "{design}.stitches" }
 
 // The word comes first, where a narrow screen shows it, and the ending is never a whole design's.
 pub fn sample_name(design: Str) -> Text { "SAMPLE-{design}.sample" }
+
+pub proof fn no_sample_has_a_real_name(sampled: Str, design: Str) {
+  claim sample_name(sampled) != whole_name(design)
+}
 
 pub fn is_result_name(name: Str) -> Bool {
   name.ends_with(".stitches") or name.ends_with(".sample") or name.starts_with(draft_prefix)
@@ -50,23 +55,31 @@ pub fn Folder.saved_at(self, design: Str) -> system.FileTime? {
 
 pub fn Folder.new_draft(self) -> Draft {
   path = @file(@draft_name)
-  Draft { path, file: disk.use(path, () => io.create_new(path, none)) }
+  Draft { path, file: disk.use(path, () => io.create_new(path, none)), scanner: Scanner.new() }
 }
 
 pub fn Folder.discard_draft(self) { @remove(@draft_name) }
 
 pub fn Folder.save_whole(self, take draft: Draft, design: Str) {
+  proved require draft.scanner.seen.ends_with("\nend\n")
+
   draft.publish(@file(whole_name(design)))
 
   // The design is saved by now, and an old sample that can't be removed doesn't change that.
   @remove(sample_name(design)) catch _ {}
 }
 
-// Keeps the draft's first `size` bytes. Its last line isn't `end`, so a sample can't pass for the
+// Keeps the draft's finished colors. Its last line isn't `end`, so a sample can't pass for the
 // design even if someone renames it.
-pub fn Folder.save_sample(self, take draft: Draft, design: Str, size: Int, colors: Int) {
-  disk.use(draft.path, () => draft.file.resize(size))
-  draft.add("SAMPLE ONLY: {colors.with_noun("color", "colors")} of an unfinished design\n")
+pub fn Folder.save_sample(self, take draft: Draft, design: Str) {
+  proved require stitches.is_color_change(draft.scanner.seen, draft.scanner.finished_bytes)
+
+  colors = draft.scanner.finished_colors.with_noun("color", "colors")
+  disk.use(draft.path, () => {
+    draft.file.resize(draft.scanner.finished_bytes)
+    draft.file.add("SAMPLE ONLY: {colors} of an unfinished design\n")
+  })
+
   draft.publish(@file(sample_name(design)))
 }
 
@@ -75,9 +88,14 @@ fn Folder.remove(self, name: Str) {
   as_cleanup(() => disk.use(path, () => io.remove(path, durable: false)))
 }
 
-pub type Draft { path: Path, file: io.File }
+// The scanner has read what's in the file, so it knows what the file may be saved as.
+pub type Draft { path: Path, file: io.File, pub readonly scanner: Scanner }
 
-pub fn Draft.add(self, text: [u8]) { disk.use(@path, () => @file.add(text)) }
+// Writes a piece of the converter's output, and scans it as `Scanner.feed` does.
+pub fn Draft.add(edit self, piece: [u8], stops_at_change: Bool = false) -> Bool {
+  disk.use(@path, () => @file.add(piece))
+  @scanner.feed(piece, stops_at_change)
+}
 
 fn Draft.publish(take self, target: Path) {
   disk.use(@path, () => @file.sync())

@@ -6,13 +6,13 @@ with Fs, Disk, FileInfo, FileControl = FakeDisk.new(), Random = FakeRandom.new()
 
 test "a draft gets the design's name only when it's saved" {
   folder = Folder.open("out")
-  draft = folder.new_draft()
-  draft.add("one ")
-  draft.add("two")
+  var draft = folder.new_draft()
+  _ = draft.add("color red\nsti")
+  _ = draft.add("tch 1 1\nend\n")
   expect io.list_names("out") == [folder.draft_name]
   folder.save_whole(draft, "rose.svg")
   expect io.list_names("out") == ["rose.svg.stitches"]
-  expect io.read_text("out/rose.svg.stitches") == "one two"
+  expect io.read_text("out/rose.svg.stitches") == "color red\nstitch 1 1\nend\n"
 }
 
 test "a draft that a killed run left is removed" {
@@ -30,13 +30,14 @@ test "a second run can't use the folder, and leaves the first one's draft alone"
 
 test "a run that the lock didn't keep out can't get its draft saved by this one" {
   ours = Folder.open("out")
-  draft = ours.new_draft()
+  var draft = ours.new_draft()
+  _ = draft.add("color red\nstitch 1 1\nend\n")
 
   // Another machine clears the folder's drafts, and starts its own.
   io.remove("out/{ours.draft_name}")
   var theirs = Folder.open("elsewhere")
   theirs.path = "out"
-  theirs.new_draft().add("color red\n")
+  _their_draft = theirs.new_draft()
 
   expect ours.save_whole(draft, "rose") fails io.Error { reason: :missing, .. }
   expect io.list_names("out") == [theirs.draft_name]

@@ -20,6 +20,11 @@ pub table raised(urgency: Urgency, signal: unix.SignalKind) -> Urgency {
   _              | _    => :stop_now
 }
 
+// No sequence of signals needs a fourth.
+claim every start: Urgency, a: unix.SignalKind, b: unix.SignalKind, c: unix.SignalKind {
+  raised(raised(raised(start, a), b), c) is :stop_now
+}
+
 pub shared port Presses = Tally { record, urgency, last_signal }
 
 pub type Tally { level: Urgency = :finish_batch, signal: unix.SignalKind? = none }

@@ -18,10 +18,19 @@ type Ending = color_change | exited(exec.StopResult) | bad_line(stitches.BadLine
 const exit_wait = 2s
 
 pub fn convert(program: cli.Setting, design: Design, folder: output.Folder) -> Outcome {
-  draft = folder.new_draft()
+  // Only a converter that succeeded gets the real name, and only the second press makes a sample.
+  claim before output.Folder.save_whole(_, _, name) {
+    name == design.name and exec.wait_for_end returned :exited(0)
+  }
+
+  claim before output.Folder.save_sample(_, _, _) { last Presses.urgency returned :finish_color }
+
+  // However it ends, a converter that started is killed.
+  claim after Converter.start(_, _) returned _ { Converter.kill called }
+
+  var draft = folder.new_draft()
   converter = Converter.start(program, design.path)
-  var scanner = Scanner.new()
-  ending = copy_stitches(converter, edit scanner, draft) catch e {
+  ending = copy_stitches(converter, edit draft) catch e {
     converter.kill()
     fail e
   }
@@ -29,35 +38,46 @@ pub fn convert(program: cli.Setting, design: Design, folder: output.Folder) -> O
   converter.kill()
 
   urgency = Presses.urgency()
-  if urgency is not :stop_now and trouble(scanner, ending) is some(why) {
+  if urgency is not :stop_now and trouble(draft.scanner, ending) is some(why) {
     Messages.say("  failed: {why}")
   }
 
-  outcome = decide(urgency, scanner, ending)
+  outcome = decide(urgency, draft.scanner, ending)
   match outcome {
     :whole => folder.save_whole(draft, design.name)
-    :sample(colors) => folder.save_sample(draft, design.name, scanner.finished_bytes, colors)
+    :sample(_) => folder.save_sample(draft, design.name)
     :discarded => {}
   }
 
   outcome
 }
 
-fn copy_stitches(converter: Converter, edit scanner: Scanner, draft: output.Draft) -> Ending {
+fn copy_stitches(converter: Converter, edit draft: output.Draft) -> Ending {
   // A converter that never pauses would otherwise keep the presses from being heard.
   while tasks.yield_now() and converter.read() is some(piece) {
-    draft.add(piece)
     stops_at_change = Presses.urgency() is :finish_color
-    has_stopped = scanner.feed(piece, stops_at_change) catch e { return :bad_line(e) }
+    has_stopped = draft.add(piece, stops_at_change) catch stitches.BadLine(e) {
+      return :bad_line(e)
+    }
+
     if has_stopped { return :color_change }
   }
 
-  limit = if scanner.is_whole() { forever } else { exit_wait }
+  limit = if draft.scanner.is_whole() { forever } else { exit_wait }
   :exited(tasks.limit_waits(limit, () => converter.wait()))
 }
 
 // A sample doesn't depend on how the converter ended, since its colors were finished before that.
 fn decide(urgency: Urgency, scanner: Scanner, ending: Ending) -> Outcome {
+  claim if urgency is :stop_now { result is :discarded }
+
+  // Short of the last press, good work isn't thrown away.
+  claim if urgency is not :stop_now and scanner.is_whole() and ending is :exited(:exited(0)) {
+    result is :whole
+  }
+
+  claim if urgency is :finish_color and scanner.finished_colors > 0 { result is not :discarded }
+
   if urgency is :stop_now { return :discarded }
   if scanner.is_whole() and ending is :exited(:exited(0)) { return :whole }
   if urgency is :finish_color and scanner.finished_colors > 0 {
