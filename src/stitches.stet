@@ -101,8 +101,7 @@ pub fn Scanner.feed(edit self, piece: [u8], stops_at_change: Bool) -> Bool {
     every at in old @finished_bytes + 1..@finished_bytes { not is_color_change(@seen, at) }
   }
 
-  for index, byte in piece {
-    invariant @seen == old @seen + piece[..index]
+  for byte in piece {
     invariant if stops_at_change { @finished_bytes == old @finished_bytes }
 
     if @push(byte) and stops_at_change { return true }
