@@ -28,3 +28,11 @@
 - A new sample replaces the design's earlier one, and saving the whole design removes it.
 - If the disk has hung, the last press waits up to five seconds to remove the partial file. It then
   says that it couldn't, and leaves that to the next run.
+- Messages go to standard output, or to standard error if that fails, as when Ctrl-C ends a `tee`.
+  After the last press, messages that nobody reads within half a second are dropped.
+- If the last press comes once the final rename has begun, the file is kept, and reported as saved.
+- Ctrl-Z pauses only the relay. The converter runs on until its pipe is full.
+- The converter can't read the keyboard. One that tries is paused until the last press kills it.
+- Linux merges interrupts that arrive together, so a script should pause between the ones it sends.
+- A helper that runs as another user, as under sudo, or that a service starts for the converter,
+  can't be killed.
