@@ -1,6 +1,9 @@
 // These tests run the real main on a simulated machine, with a scripted converter.
 import exec { Script, ScriptStep }
+import file_details
 import io
+import system { FileTime }
+import tasks
 import unix
 import server/scenarios {
   CommandResult, HostProcess, becomes_true, main_host, read_file, run_command, set_disk_fault,
@@ -328,5 +331,91 @@ test "a full disk stops the batch, and leaves no partial file" {
     set_disk_fault(:full)
     expect process.wait_for_exit(1m) == 1 and process.stdout().contains("Disk error: ")
     expect saved() == "rose.stitches" and Exec.signals.has(:kill)
+  })
+}
+
+// The tests below are about what's done, so their converter really reads its design. It does so
+// 10 s after it starts, and prints it unchanged 10 s later.
+fn slow_cat() -> u8 {
+  [design] = Env.args() else return 2
+  _ = tasks.sleep(10s)
+  contents = io.read("{design}") catch _ { return 1 }
+  _ = tasks.sleep(10s)
+  io.write_stdout(contents) catch _ { return 1 }
+  0
+}
+
+fn with_cat(scene: fn()) {
+  scenarios.run(main, autostart: false, other_programs: _ => slow_cat(), scene: scene)
+}
+
+const in_red = "{red}end\n"
+const in_green = "{green}end\n"
+
+const converted = CommandResult { stdout: "[1/1] logo\n  saved logo.stitches\nDone: 1 of 1.\n" }
+const skipped = CommandResult { stdout: "Skipping 1 design already converted.\nDone: 1 of 1.\n" }
+
+fn command_for(design: Str) -> Text { "-c cat -o out {design}" }
+
+fn run_on(design: Str) -> CommandResult { run_command(command_for(design)) }
+
+fn logo_stitches() -> Text? { read_file("out/logo.stitches") }
+
+fn set_date(path: Str, from_now: Duration) {
+  main_host().run_function(() => {
+    date = FileTime.of(Clock.now() + from_now)
+    file_details.set_times(system.any_path(path), date, date)
+  })
+}
+
+test "another customer's design of the same name is converted, and a copy of it isn't" {
+  with_cat(() => {
+    write_file("smith/logo", in_red)
+    write_file("jones/logo", in_green)
+    expect run_on("smith/logo") == converted
+    expect run_on("jones/logo") == converted and logo_stitches() == in_green
+    write_file("copy/logo", in_green)
+    expect run_on("copy/logo") == skipped
+  })
+}
+
+test "a correction that's saved during the conversion is converted by the next run" {
+  with_cat(() => {
+    write_file("logo", in_red)
+    process = start_command(command_for("logo"))
+    wait(15s)
+    write_file("logo", in_green)
+    expect process.wait_for_exit(1m) == 0 and process.stdout() == converted.stdout
+    expect run_on("logo") == converted and logo_stitches() == in_green
+    expect run_on("logo") == skipped
+  })
+}
+
+test "a revision that's dated before the last conversion is converted" {
+  with_cat(() => {
+    write_file("logo", in_red)
+    write_file("revised", in_green)
+    expect run_on("logo") == converted
+    main_host().run_function(() => io.rename("revised", "logo"))
+    expect run_on("logo") == converted and logo_stitches() == in_green
+  })
+}
+
+test "stitches that were cut short, or are of unknown origin, are converted once more" {
+  found = each("color green\nsti", in_green)
+  with_cat(() => {
+    write_file("logo", in_green)
+    write_file("out/logo.stitches", found)
+    expect run_on("logo") == converted and logo_stitches() == in_green
+    expect run_on("logo") == skipped
+  })
+}
+
+test "a design that's dated an hour ahead is converted only once" {
+  with_cat(() => {
+    write_file("logo", in_red)
+    set_date("logo", 1h)
+    expect run_on("logo") == converted
+    expect run_on("logo") == skipped
   })
 }
