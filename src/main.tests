@@ -6,8 +6,8 @@ import system { FileTime }
 import tasks
 import unix
 import server/scenarios {
-  CommandResult, HostProcess, becomes_true, main_host, read_file, run_command, set_disk_fault,
-  start_command, wait, write_file,
+  CommandResult, HostProcess, becomes_true, main_host, power_loss, read_file, remove_file,
+  run_command, set_disk_fault, start_command, wait, write_file,
 }
 
 with scenarios
@@ -417,5 +417,126 @@ test "a design that's dated an hour ahead is converted only once" {
     set_date("logo", 1h)
     expect run_on("logo") == converted
     expect run_on("logo") == skipped
+  })
+}
+
+table Customer | design: Str {
+  smith        | "smith/logo"
+  jones        | "jones/logo"
+}
+
+// These have the same size, so that only their bytes tell them apart.
+table Look | text: Str {
+  left     | "color red\nstitch 1 1\nend\n"
+  right    | "color red\nstitch 2 1\nend\n"
+}
+
+table Date | from_now: Duration {
+  past     | 0s - 24h
+  present  | 0s
+  future   | 24h
+}
+
+type Step =
+  | draw(Customer, Look, Date)
+  | run(Customer)
+  // The design is saved once before the converter reads it, and again afterward.
+  | run_while_editing(Customer, Look, Look, Date)
+  | run_until_stopped(Customer, by_power_cut: Bool)
+  | copy_in_stitches(Look, is_cut_short: Bool)
+  | delete_stitches
+
+type History = List<Step> where it.size <= 10
+
+// What the ticket says about `logo`, given that its stitches are the same as its design.
+type Model {
+  // Every design that has been saved with no edit meanwhile.
+  ever_saved: Set<Text> = Set(),
+  // The last of those, for as long as its stitches are left alone.
+  last_saved: Text? = none,
+}
+
+fn Model.check_run(edit self, design: Str) {
+  contents = read_file(design) else panic("the design exists")
+  may_skip = logo_stitches() == contents and @ever_saved.has(contents)
+  run = run_on(design)
+  if @last_saved == contents {
+    expect run == skipped
+  } else {
+    expect run == converted or (may_skip and run == skipped)
+  }
+
+  expect logo_stitches() == contents
+  @ever_saved.add(contents)
+  @last_saved = contents
+}
+
+fn draw(customer: Customer, look: Look, date: Date) {
+  write_file(customer.design, look.text)
+  set_date(customer.design, date.from_now)
+}
+
+fn Model.play(edit self, step: Step) {
+  match step {
+    :draw(customer, look, date) => draw(customer, look, date)
+    :run(customer) => @check_run(customer.design)
+    :run_while_editing(customer, first, second, date) => {
+      process = start_command(command_for(customer.design))
+      wait(5s)
+      draw(customer, first, date)
+      wait(10s)
+      draw(customer, second, date)
+      expect process.wait_for_exit(1m) == 0
+      if process.stdout() != skipped.stdout { @last_saved = none }
+    }
+    :run_until_stopped(customer, by_power_cut) => {
+      before = logo_stitches()
+      process = start_command(command_for(customer.design))
+      wait(15s)
+      if by_power_cut { power_loss() } else { process.signal(:term) }
+      expect process.wait_for_exit(1m) is not none and logo_stitches() == before
+    }
+    :copy_in_stitches(look, is_cut_short) => {
+      write_file("out/logo.stitches", look.text.first_bytes(if is_cut_short { 12 } else { 99 }))
+      @last_saved = none
+    }
+    :delete_stitches => {
+      if logo_stitches() is not none { remove_file("out/logo.stitches") }
+      @last_saved = none
+    }
+  }
+}
+
+test "after any history, a design is skipped only if it's done, and isn't redone if it is" (
+  history: History,
+  last: Customer,
+) {
+  with_cat(() => {
+    draw(:smith, :left, :present)
+    draw(:jones, :right, :present)
+    var model = Model {}
+    for step in history { model.play(step) }
+    model.check_run(last.design)
+  })
+}
+
+test "whatever fails while stitches are replaced, the next run is right about what's done" {
+  next = each(Customer.all)
+  with_cat(() => {
+    write_file("smith/logo", in_red)
+    write_file("jones/logo", in_green)
+    expect run_on("smith/logo") == converted
+    run = simulate(() => run_on("jones/logo"))
+    expect logo_stitches() == in_red or logo_stitches() == in_green
+
+    // Only the design that was being saved may be redone, and not once it's reported saved.
+    is_done = match next {
+      :smith => logo_stitches() == in_red
+      :jones => run.stdout.contains("saved logo.stitches")
+    }
+
+    rerun = run_on(next.design)
+    expect rerun == skipped or (rerun == converted and not is_done)
+    expect logo_stitches() == read_file(next.design)
   })
 }
