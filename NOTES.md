@@ -1,6 +1,9 @@
 # Notes
 
 ## Open questions
+- **Is a design edited if only its date, permissions or links change during its conversion?** We say
+  yes, and the next run converts it once more. Afterward that looks just like an edit that the
+  converter read and that was then undone, and rule 7 matters more than rule 8.
 - **Is a design whole if the converter reports a failure after its last stitch?** We say no. It has
   to write `end` and also exit with 0.
 - **What if the converter fails after the second press, before the next color change?** We keep the
@@ -15,15 +18,21 @@
 4. The third press always gives me my computer back: nothing is left running, and no partial file.
 5. Each press tells me at once what will happen next.
 6. Running the command again converts what's left, and doesn't redo what's done.
+7. A design is never skipped as done unless its file holds the whole stitches of that design as it
+   is now, whatever was pressed, killed or unplugged before.
+8. A design that was reported saved isn't converted again while it and its stitches are unchanged.
 
 ## Other rules
 - The batch is refused before it starts if a design is missing or isn't a file, if two designs have
   the same file name (ignoring case), or if a design is one of the results in the output folder.
 - Only one run at a time can use an output folder. A second one is refused.
 - A design that fails doesn't stop the batch. A converter that can't be started does, and so does
-  a disk error.
-- A design is known by its file name and time, as in make. Changing the converter redoes nothing.
-- When an edited design is converted again, its old stitches stay until the new ones are whole.
+  a disk error, except that one in reading a design fails just that design.
+- A design isn't done if it or its stitches can't be read. So one that only the converter is allowed
+  to read is converted by every run.
+- A design that's edited during its conversion is still saved and counted by that run.
+- After a kill or a power cut, the design that was being saved may be converted again.
+- Saving a design removes the receipts for its earlier stitches. Deleting its stitches doesn't.
 - The converter's helpers get one second to finish after it exits, and are then killed.
 - A new sample replaces the design's earlier one, and saving the whole design removes it.
 - If the disk has hung, the last press waits up to five seconds to remove the partial file. It then

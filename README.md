@@ -11,8 +11,18 @@ Ctrl-C, the sooner you get your computer back. Each press prints what will happe
 
 SIGTERM, Ctrl-\ and closing the terminal count as the third press.
 
-**To carry on later, run the same command again.** It skips each design whose `.stitches` file is
-there, unless you've edited the design since. To redo one, delete that file.
+**To carry on later, run the same command again.** It skips the designs that are done.
+
+A design is done only if its `.stitches` file holds exactly what was saved from a design of that
+file name, with the very bytes that this design holds now. Dates don't matter, nor does the folder
+that the design is in. Any other design is converted, and its old stitches stay until the new ones
+are whole. That includes one that you edited while it was being converted.
+
+**Changing the converter, or another file that a design refers to, redoes nothing.** To redo a
+design, delete its `.stitches` file.
+
+What was saved from what is kept in the names of empty, hidden files in the output folder, which
+begin with `.nextcolor-receipt-`. Stitches that have no receipt are converted once more.
 
 ## Try it
 

@@ -3,6 +3,7 @@ import cli
 import io
 import tasks
 import ./converter
+import ./fingerprint
 import ./messages { Messages }
 import ./output
 import ./plan { Design }
@@ -32,14 +33,15 @@ pub fn run(program: cli.Setting, out: Path, paths: [Path]) -> u8 {
   for index, design in designs {
     if Presses.urgency() is not :finish_batch { break }
     Messages.say("[{index + 1}/{designs.size}] {design.name}")
-    outcome = convert_and_tidy(program, design, folder) catch e {
-      // Neither is the design's fault, so the rest would fail too.
+    outcome: relay.Outcome = convert_and_tidy(program, design, folder) catch e {
       Messages.say(match e {
+        fingerprint.Unreadable(file) => "  failed: {file.cause.unquoted()}"
         converter.CannotStart(cause) => "Can't run {program.text()}: {cause.reason}"
         io.Error(cause) => "Disk error: {cause.unquoted()}"
       })
 
-      break
+      // Unless it's the design's fault, the rest would fail too.
+      if e is fingerprint.Unreadable(_) { :discarded } else { break }
     }
 
     match outcome {

@@ -49,9 +49,13 @@ fn press_at(times: [Duration]) -> HostProcess {
   process
 }
 
-// Lists the output folder, with hidden files.
+fn output_names() -> List<Text> { main_host().run_function(() => io.list_names("out")) }
+
+fn is_receipt(name: Str) -> Bool { name.starts_with(".nextcolor-receipt-") }
+
+// Lists the output folder, with any hidden files other than receipts.
 fn saved() -> Text {
-  main_host().run_function(() => io.list_names("out").join(" "))
+  output_names().filter(name => not is_receipt(name)).join(" ")
 }
 
 test "each design is saved under its own name" {
@@ -417,6 +421,51 @@ test "a design that's dated an hour ahead is converted only once" {
     set_date("logo", 1h)
     expect run_on("logo") == converted
     expect run_on("logo") == skipped
+  })
+}
+
+test "a design's receipts don't pile up, and other designs keep theirs" {
+  with_cat(() => {
+    write_file("fern", in_red)
+    expect run_on("fern").exit_code == 0
+    for contents in [in_red, in_green, whole] {
+      write_file("logo", contents)
+      expect run_on("logo") == converted and output_names().count(is_receipt) == 2
+    }
+
+    expect run_on("fern") == skipped
+  })
+}
+
+test "two designs of one name that give the same stitches are both done" {
+  with_designs(() => {
+    write_file("smith/logo", "Smith's")
+    write_file("jones/logo", "Jones's")
+    for expected in [converted, skipped] {
+      expect run_command("-c convert -o out smith/logo") == expected
+      expect run_command("-c convert -o out jones/logo") == expected
+    }
+  })
+}
+
+test "a design that goes missing before its turn doesn't stop the batch" {
+  with_cat(() => {
+    for name in ["rose", "logo", "fern"] { write_file(name, in_red) }
+    process = start_command(command_for("rose logo fern"))
+    wait(5s)
+    remove_file("logo")
+    expect process.wait_for_exit(2m) == 1 and saved() == "fern.stitches rose.stitches"
+    expect process.stdout().contains("[2/3] logo\n  failed: the converter exited with 1\n")
+  })
+}
+
+test "a design that the disk can't read fails, and doesn't stop the batch" {
+  with_designs(() => {
+    write_file("rose", "red")
+    Disk.read_at_yielding.answer_next(:failed(:other))
+    run = run_command(both)
+    expect run.exit_code == 1 and run.stdout.contains("  failed: ./rose: ")
+    expect saved() == "fern.stitches"
   })
 }
 

@@ -2,8 +2,10 @@
 // rename, after its bytes are on the disk.
 import codec
 import io
-import system
+import sha256 { Sha256 }
 import ./disk
+import ./fingerprint { Digest }
+import ./receipts
 import ./stitches { Scanner }
 
 const draft_prefix = ".nextcolor-draft-"
@@ -18,12 +20,15 @@ pub proof fn no_sample_has_a_real_name(sampled: Str, design: Str) {
 }
 
 pub fn is_result_name(name: Str) -> Bool {
-  name.ends_with(".stitches") or name.ends_with(".sample") or name.starts_with(draft_prefix)
+  name.ends_with(".stitches")
+    or name.ends_with(".sample")
+    or name.starts_with(draft_prefix)
+    or receipts.is_receipt(name)
 }
 
 // Each run has its own name for drafts. A lock on a network share may not keep out other machines,
 // and one run must never rename another's draft.
-pub type Folder { path: Path, lock: io.Lock, draft_name: Text }
+pub type Folder { path: Path, lock: io.Lock, draft_name: Text, earlier_receipts: Set<Text> }
 
 // Makes the folder if it's missing. Fails with :busy if another run is using it.
 pub fn Folder.open(path: Path) -> Folder {
@@ -33,40 +38,61 @@ pub fn Folder.open(path: Path) -> Folder {
   })
 
   // A run that was killed may have left a draft, or a rename that isn't on the disk yet.
+  names = disk.use(path, () => io.list_names(path))
   disk.use(path, () => {
-    for name in io.list_names(path) {
+    for name in names {
       if name.starts_with(draft_prefix) { io.remove("{path}/{name}", durable: false) }
     }
 
     io.sync(path)
   })
 
-  Folder { path, lock, draft_name: "{draft_prefix}{codec.hex(Random.bytes(8))}" }
+  draft_name = "{draft_prefix}{codec.hex(Random.bytes(8))}"
+  Folder { path, lock, draft_name, earlier_receipts: Set.of(names.filter(receipts.is_receipt)) }
 }
 
 fn Folder.file(self, name: Str) -> Path { "{@path}/{name}" }
 
-// Returns when the design was saved whole, or none if it hasn't been.
-pub fn Folder.saved_at(self, design: Str) -> system.FileTime? {
+// Whether the design's file holds just what was saved from the bytes that are now at `source`.
+pub fn Folder.is_done(self, design: Str, source: Path) -> Bool {
   path = @file(whole_name(design))
-  stat = try disk.use(path, () => io.stat(path))
-  if stat.kind is :file { stat.modified } else { none }
+  if not disk.use(path, () => io.exists(path)) { return false }
+
+  // A file that can't be read can't be shown to be right, and mustn't hold up the other designs.
+  saved = fingerprint.digest(path) catch _ { return false }
+  current = fingerprint.digest(source) catch _ { return false }
+  @earlier_receipts.has(receipts.name(design, saved, current))
 }
 
 pub fn Folder.new_draft(self) -> Draft {
   path = @file(@draft_name)
-  Draft { path, file: disk.use(path, () => io.create_new(path, none)), scanner: Scanner.new() }
+  file = disk.use(path, () => io.create_new(path, none))
+  Draft { path, file, hash: Sha256.new(), scanner: Scanner.new() }
 }
 
 pub fn Folder.discard_draft(self) { @remove(@draft_name) }
 
-pub fn Folder.save_whole(self, take draft: Draft, design: Str) {
+// `source` is the digest of what the converter read. If that isn't known, there's no receipt, and
+// the next run converts the design again.
+pub fn Folder.save_whole(self, take draft: Draft, design: Str, source: Digest?) {
   proved require draft.scanner.seen.ends_with("\nend\n")
 
+  // The receipt comes first, so that the rename alone decides whether the design is saved. The
+  // rename syncs the folder, and with it the receipt.
+  saved = draft.hash.digest()
+  if source is some(digest) { @add_receipt(receipts.name(design, saved, digest)) }
   draft.publish(@file(whole_name(design)))
 
-  // The design is saved by now, and an old sample that can't be removed doesn't change that.
+  // The design is saved by now, and an old file that can't be removed doesn't change that.
   @remove(sample_name(design)) catch _ {}
+  for name in receipts.outdated(@earlier_receipts, design, saved) {
+    @remove(name) catch _ {}
+  }
+}
+
+fn Folder.add_receipt(self, name: Str) {
+  path = @file(name)
+  disk.use(path, () => io.create_new(path, none).close()) catch io.Error { reason: :exists, .. } {}
 }
 
 // Keeps the draft's finished colors. Its last line isn't `end`, so a sample can't pass for the
@@ -89,11 +115,12 @@ fn Folder.remove(self, name: Str) {
 }
 
 // The scanner has read what's in the file, so it knows what the file may be saved as.
-pub type Draft { path: Path, file: io.File, pub readonly scanner: Scanner }
+pub type Draft { path: Path, file: io.File, hash: Sha256, pub readonly scanner: Scanner }
 
 // Writes a piece of the converter's output, and scans it as `Scanner.feed` does.
 pub fn Draft.add(edit self, piece: [u8], stops_at_change: Bool = false) -> Bool {
   disk.use(@path, () => @file.add(piece))
+  @hash.add(piece)
   @scanner.feed(piece, stops_at_change)
 }
 

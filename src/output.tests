@@ -10,7 +10,7 @@ test "a draft gets the design's name only when it's saved" {
   _ = draft.add("color red\nsti")
   _ = draft.add("tch 1 1\nend\n")
   expect io.list_names("out") == [folder.draft_name]
-  folder.save_whole(draft, "rose.svg")
+  folder.save_whole(draft, "rose.svg", none)
   expect io.list_names("out") == ["rose.svg.stitches"]
   expect io.read_text("out/rose.svg.stitches") == "color red\nstitch 1 1\nend\n"
 }
@@ -39,6 +39,6 @@ test "a run that the lock didn't keep out can't get its draft saved by this one"
   theirs.path = "out"
   _their_draft = theirs.new_draft()
 
-  expect ours.save_whole(draft, "rose") fails io.Error { reason: :missing, .. }
+  expect ours.save_whole(draft, "rose", none) fails io.Error { reason: :missing, .. }
   expect io.list_names("out") == [theirs.draft_name]
 }

@@ -1,12 +1,10 @@
-// Checks the whole batch before any work starts, and finds what's left to do. The output folder is
-// the only record of that, so there's no journal that could disagree with it.
+// Checks the whole batch before any work starts, and finds what's left to do.
 import io
-import system
 import unicode
 import ./disk
 import ./output
 
-pub data Design { name: Text, path: Path, modified: system.FileTime }
+pub data Design { name: Text, path: Path }
 
 // The batch can't be run as it was given.
 pub data Refused { reason: Text }
@@ -30,18 +28,16 @@ pub fn designs(paths: [Path], out: Path) -> List<Design> {
     }
 
     path_by_name[key] = shown
-    found.push(Design { name, path, modified: stat.modified })
+    found.push(Design { name, path })
   }
 
   found
 }
 
-// A design is done if its stitches are saved, and it hasn't been edited since.
 pub fn remaining(batch: [Design], folder: output.Folder) -> List<Design> {
   var left = List<Design>()
   for design in batch {
-    is_done = folder.saved_at(design.name) is some(saved) and saved >= design.modified
-    if not is_done { left.push(design) }
+    if not folder.is_done(design.name, design.path) { left.push(design) }
   }
 
   left

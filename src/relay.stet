@@ -3,6 +3,7 @@ import cli
 import exec
 import tasks
 import ./converter { Converter }
+import ./fingerprint { Digest, Version }
 import ./messages { Messages }
 import ./output
 import ./plan { Design }
@@ -19,7 +20,7 @@ const exit_wait = 2s
 
 pub fn convert(program: cli.Setting, design: Design, folder: output.Folder) -> Outcome {
   // Only a converter that succeeded gets the real name, and only the second press makes a sample.
-  claim before output.Folder.save_whole(_, _, name) {
+  claim before output.Folder.save_whole(_, _, name, _) {
     name == design.name and exec.wait_for_end returned :exited(0)
   }
 
@@ -28,6 +29,7 @@ pub fn convert(program: cli.Setting, design: Design, folder: output.Folder) -> O
   // However it ends, a converter that started is killed.
   claim after Converter.start(_, _) returned _ { Converter.kill called }
 
+  version = fingerprint.version(design.path)
   var draft = folder.new_draft()
   converter = Converter.start(program, design.path)
   ending = copy_stitches(converter, edit draft) catch e {
@@ -44,12 +46,17 @@ pub fn convert(program: cli.Setting, design: Design, folder: output.Folder) -> O
 
   outcome = decide(urgency, draft.scanner, ending)
   match outcome {
-    :whole => folder.save_whole(draft, design.name)
+    :whole => folder.save_whole(draft, design.name, digest_if_unedited(design.path, version))
     :sample(_) => folder.save_sample(draft, design.name)
     :discarded => {}
   }
 
   outcome
+}
+
+// After an edit, there's no telling which bytes the converter read.
+fn digest_if_unedited(path: Path, at_start: Version?) -> Digest? {
+  if fingerprint.version(path) == at_start { at_start?.digest } else { none }
 }
 
 fn copy_stitches(converter: Converter, edit draft: output.Draft) -> Ending {

@@ -45,7 +45,8 @@ def survivors():
 
 
 def saved():
-    return {name: open(f"out/{name}").read() for name in os.listdir("out")}
+    names = [name for name in os.listdir("out") if not name.startswith(".nextcolor-receipt-")]
+    return {name: open(f"out/{name}").read() for name in names}
 
 
 class Run:

@@ -1,0 +1,45 @@
+// Tells files apart by their bytes.
+import file_details
+import io
+import sha256 { Sha256 }
+import system
+import ./disk
+
+pub type Digest = [u8; 32]
+
+// Reads the file in pieces, and lets the presses be heard between them.
+pub fn digest(path: Path) -> Digest {
+  disk.use(path, () => {
+    var hash = Sha256.new()
+    file_details.open_regular_file(path).read_with(chunk => hash.add(chunk))
+    hash.digest()
+  })
+}
+
+// Two versions are equal only if the file wasn't edited between them. Equal bytes don't show that,
+// since the converter may have read an edit that was then undone.
+pub type Version { pub readonly digest: Digest, file: Stamp, link: Stamp }
+
+// The disk failed while a design was being read.
+pub data Unreadable { cause: io.Error }
+
+// Returns none if the file is gone, is being replaced or isn't ours to read. The converter may
+// still have better luck, and says so itself if it hasn't.
+pub fn version(path: Path) -> Version? {
+  Version {
+    file: stamp(path, follow: true),
+    link: stamp(path, follow: false),
+    digest: digest(path),
+  } catch e {
+    if e.reason is :other { fail Unreadable { cause: e } } else { none }
+  }
+}
+
+// The system sets `changed` at every edit. Unlike a file's date, no program can put it back.
+type Stamp { inode: Int, changed: system.FileTime }
+
+fn stamp(path: Path, follow: Bool) -> Stamp {
+  found =
+    disk.use(path, () => file_details.metadata(path, follow)) else fail io.error(path, :missing)
+  Stamp { inode: found.inode, changed: found.changed }
+}
