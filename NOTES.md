@@ -16,7 +16,8 @@
 2. A sample holds only whole colors, however the stitches arrived, and can't pass for the design.
 3. One press finishes this design, two finish this color, and after any press no new design starts.
 4. The third press always gives me my computer back: nothing is left running, and no partial file.
-5. Each press tells me at once what will happen next.
+5. Each press tells me at once what will happen next. This and rule 4 hold even while a large batch
+   is being checked for what's done.
 6. Running the command again converts what's left, and doesn't redo what's done.
 7. A design is never skipped as done unless its file holds the whole stitches of that design as it
    is now, whatever was pressed, killed or unplugged before.
@@ -30,6 +31,8 @@
   a disk error, except that one in reading a design fails just that design.
 - A design isn't done if it or its stitches can't be read. So one that only the converter is allowed
   to read is converted by every run.
+- Only the last press cuts short the check of what's done. After fewer, it finishes, so that the
+  count is right, and no design starts.
 - A design that's edited during its conversion is still saved and counted by that run.
 - After a kill or a power cut, the design that was being saved may be converted again.
 - Saving a design removes the receipts for its earlier stitches. Deleting its stitches doesn't.

@@ -469,6 +469,25 @@ test "a design that the disk can't read fails, and doesn't stop the batch" {
   })
 }
 
+test "presses are answered, and the last one works, while the check of what's done is hung" {
+  hung = each("logo", "out/logo.stitches")
+  with_cat(() => {
+    write_file("logo", in_red)
+    expect run_on("logo") == converted
+    set_disk_fault(:stalled(hung))
+    process = start_command(command_for("logo"))
+    wait(1m)
+    for answer in ["Finishing this design", "Finishing this color", "Stopping now"] {
+      process.signal(:int)
+      expect becomes_true(100ms, () => process.stdout().contains(answer))
+    }
+
+    expect process.wait_for_exit(200ms) == 130
+    set_disk_fault(:ok)
+    expect run_on("logo") == skipped
+  })
+}
+
 table Customer | design: Str {
   smith        | "smith/logo"
   jones        | "jones/logo"

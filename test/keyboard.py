@@ -9,6 +9,7 @@ import fcntl, os, pty, select, signal, tempfile, time
 PROGRAM = os.environ["PROGRAM"]
 PATIENCE = 20  # seconds, for a busy machine
 ANSWERS = ["Finishing this design", "Finishing this color", "Stopping now"]
+ENDLESS = 1 << 40  # bytes, of a file that's all a hole, and takes many minutes to read
 RED = "color red\nstitch 1 1\n"
 GREEN = "color green\nstitch 2 2\n"
 PRELUDE = """
@@ -50,9 +51,12 @@ def saved():
 
 
 class Run:
-    """Runs the design `rose`, with the given script, and then a quick one, `fern`."""
+    """Runs the design `rose`, with the given script, and then a quick one, `fern`.
 
-    def __init__(self, script, stdout=None):
+    Waits for the script to make `waiting`, or for the program to open the endless file `reading`.
+    """
+
+    def __init__(self, script, stdout=None, reading=None):
         for name, text in [("rose", script), ("fern", f"printf '{GREEN}end\\n'")]:
             with open(name, "w") as design:
                 design.write(PRELUDE + text)
@@ -64,7 +68,18 @@ class Run:
             for kind in [signal.SIGINT, signal.SIGHUP, signal.SIGPIPE]:
                 signal.signal(kind, signal.SIG_DFL)
             os.execv(PROGRAM, [PROGRAM, "-c", "sh", "-o", "out", "rose", "fern"])
-        until(lambda: os.path.exists("waiting"), "the converter")
+        if reading:
+            until(lambda: self.has_open(reading), f"a read of {reading}")
+        else:
+            until(lambda: os.path.exists("waiting"), "the converter")
+
+    def has_open(self, path):
+        try:
+            files = [os.stat(entry) for entry in os.scandir(f"/proc/{self.pid}/fd")]
+            wanted = os.stat(path)
+            return wanted.st_size == ENDLESS and any(os.path.samestat(wanted, f) for f in files)
+        except FileNotFoundError:
+            return False
 
     def shows(self, text):
         if select.select([self.terminal], [], [], 0)[0]:
@@ -134,6 +149,27 @@ def test_three_presses_work_when_nobody_reads_the_messages():
     until(lambda: os.write(run.terminal, b"\x03") and not is_running(run.pid), "the exit")
     run.ends_by(signal.SIGINT)
     assert survivors() == [] and saved() == {}
+
+
+def test_presses_work_while_checking_what_is_done():
+    os.mkdir("out")
+    with open("out/rose.stitches", "w") as stitches:
+        stitches.truncate(ENDLESS)
+    run = Run("", reading="out/rose.stitches")
+    run.press(3)
+    run.ends_by(signal.SIGINT)
+    assert os.listdir("out") == ["rose.stitches"] and not os.path.exists("pids")
+    os.remove("out/rose.stitches")
+
+
+def test_presses_work_while_a_design_is_read_before_or_after_its_conversion():
+    for design, kept in [("fern", {"rose.stitches": RED + "end\n"}), ("rose", {})]:
+        os.chdir(tempfile.mkdtemp(dir="."))
+        run = Run(f"truncate -s {ENDLESS} {design}; printf '{RED}end\\n'; exit\n", reading=design)
+        run.press(3)
+        run.ends_by(signal.SIGINT)
+        assert saved() == kept and len(open("pids").read().split()) == 1
+        os.remove(design)
 
 
 def test_a_press_that_ends_the_reader_is_still_answered():
