@@ -136,6 +136,9 @@ test "a design that was edited after its conversion is converted again" {
 
 table Mistake | designs: Str     | message: Str {
   missing     | "rose tulip"     | "tulip: no such file or folder"
+  folder      | "rose old"       | "old: it's a folder"
+  with_slash  | "rose old/"      | "old/: it's a folder"
+  pipe        | "rose pipe"      | "pipe: it's a pipe, a socket or a device that can't be used here"
   same_name   | "rose old/Rose"  | "rose and old/Rose would be saved under the same name"
   result      | "out/x.stitches" | "out/x.stitches is a result in the output folder, and not a design"
 }
@@ -145,6 +148,7 @@ test "a mistake in the batch is refused before any work starts" {
   with_designs(() => {
     write_file("old/Rose", "")
     write_file("out/x.stitches", "")
+    main_host().run_function(() => file_details.make_pipe("pipe", 0o600))
     expect run_command("-c convert -o out {mistake.designs}")
       == CommandResult { exit_code: 2, stdout: "Can't start: {mistake.message}\n" }
     expect Exec.calls.is_empty()
