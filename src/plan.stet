@@ -14,6 +14,7 @@ pub fn designs(paths: [Path], out: Path) -> List<Design> {
   for path in paths {
     shown = path.display()
     stat = disk.use(path, () => io.stat(path)) else fail io.error(path, :missing)
+    if stat.kind is :folder { fail io.error(path, :is_folder) }
     if stat.kind is not :file { fail io.error(path, :not_file) }
 
     name = file_name(shown)
