@@ -4,12 +4,6 @@
 - **Is a design edited if only its date, permissions or links change during its conversion?** We say
   yes, and the next run converts it once more. Afterward that looks just like an edit that the
   converter read and that was then undone, and rule 7 matters more than rule 8.
-- **Is a design whole if the converter reports a failure after its last stitch?** We say no. It has
-  to write `end` and also exit with 0.
-- **What if the converter fails after the second press, before the next color change?** We keep the
-  colors that it had finished as the sample. A failure with fewer presses leaves no sample.
-- **What if the second press comes during the last color?** No color change is left, so the design
-  finishes and gets its real name.
 
 ## Rules that must always hold
 1. A file with my design's real name is whole, whatever was pressed, killed or unplugged.
@@ -24,6 +18,10 @@
 8. A design that was reported saved isn't converted again while it and its stitches are unchanged.
 
 ## Other rules
+- A design is whole only if the converter both writes `end` and exits with 0.
+- A converter that fails after the second press leaves its finished colors as the sample. A failure
+  with fewer presses leaves no sample.
+- A second press in the last color finishes the design, which gets its real name.
 - The batch is refused before it starts if a design is missing or isn't a file, if two designs have
   the same file name (ignoring case), or if a design is one of the results in the output folder.
 - Only one run at a time can use an output folder. A second one is refused.
