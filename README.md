@@ -66,6 +66,10 @@ A sample has a line such as `SAMPLE ONLY: 2 colors of an unfinished design` in p
   complete `color` line other than the first. That holds however the text is split into reads and
   wherever it breaks off. Once the scanner is asked to stop, it passes no color change.
 - A sample's name never equals a whole design's.
+- A whole design is saved with a receipt only if its digest was taken before the converter started
+  and again after it ended, and both were the one that's passed on for the receipt.
+- A design is left out of the work only if the check of what's done said yes for it. That check
+  itself is only tested.
 - Before each design starts, the batch has checked that no press has been counted.
 - Any three signals raise the urgency to "stop now", and the decision is then to keep nothing.
 - Unless the program panics, it calls for the kill of every converter that it starts.
@@ -74,8 +78,10 @@ A sample has a line such as `SAMPLE ONLY: 2 colors of an unfinished design` in p
 
 - That the files hold the bytes that were scanned, and stay whole through kills, power cuts and disk
   errors. These run on a simulated machine, in src/main.tests, as does a disk that hangs.
-- That good stitches are accepted and bad ones refused, the count of a sample's colors, and which
-  designs a later run picks up.
+- That good stitches are accepted and bad ones refused, and the count of a sample's colors.
+- Which designs count as done. That's compared with a model over drawn histories of edits, stops and
+  damaged stitches, and tried with a fault at each step of a save. test/edits.sh makes real edits
+  during a conversion, including ones that are undone before it ends.
 - That each press is heard and answered at once, that it doesn't reach the converter, and that the
   kill leaves nothing running. test/keyboard.py does this with a real terminal and real processes.
 - Size: test/large.sh converts five million stitches, and a batch of 300 designs.

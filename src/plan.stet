@@ -36,6 +36,13 @@ pub fn designs(paths: [Path], out: Path) -> List<Design> {
 }
 
 pub fn remaining(batch: [Design], folder: output.Folder) -> List<Design> {
+  // A design is left out only if it was found to be done.
+  claim if succeeds {
+    every design in batch {
+      result.has(design) or output.Folder.is_done(_, design.name, design.path) returned true
+    }
+  }
+
   var left = List<Design>()
   for design in batch {
     if not folder.is_done(design.name, design.path) { left.push(design) }

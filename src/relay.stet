@@ -24,6 +24,17 @@ pub fn convert(program: cli.Setting, design: Design, folder: output.Folder) -> O
     name == design.name and exec.wait_for_end returned :exited(0)
   }
 
+  // A receipt is only for a digest that the design had both before the converter ran and after it.
+  claim before Converter.start(_, _) { fingerprint.version.calls.size == 1 }
+  claim before Converter.kill(_) { fingerprint.version.calls.size == 1 }
+  claim before fingerprint.version(path) { identical(path, design.path) }
+  claim before output.Folder.save_whole(_, _, _, source) {
+    if source is some(digest) {
+      fingerprint.version.calls.size == 2
+        and every fingerprint.version(_) returned found { found?.digest == digest }
+    }
+  }
+
   claim before output.Folder.save_sample(_, _, _) { last Presses.urgency returned :finish_color }
 
   // However it ends, a converter that started is killed.
