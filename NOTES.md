@@ -32,6 +32,9 @@
 - Only the last press cuts short the check of what's done. After fewer, it finishes, so that the
   count is right, and no design starts.
 - A design that's edited during its conversion is still saved and counted by that run.
+- An edit that's undone before the conversion ends is noticed only by the time at which the system
+  says that the file or its link last changed. So it can be missed on a disk with no exact time of
+  that kind, such as FAT, or if a folder above the design is swapped for another and back.
 - After a kill or a power cut, the design that was being saved may be converted again.
 - Saving a design removes the receipts for its earlier stitches. Deleting its stitches doesn't.
 - The converter's helpers get one second to finish after it exits, and are then killed.
