@@ -66,8 +66,8 @@ A sample has a line such as `SAMPLE ONLY: 2 colors of an unfinished design` in p
   complete `color` line other than the first. That holds however the text is split into reads and
   wherever it breaks off. Once the scanner is asked to stop, it passes no color change.
 - A sample's name never equals a whole design's.
-- A whole design is saved with a receipt only if its digest was taken before the converter started
-  and again after it ended, and both were the one that's passed on for the receipt.
+- A receipt is asked for only if the design had that same digest before the converter started and
+  after it ended. Working out digests and writing the receipt are only tested.
 - A design is left out of the work only if the check of what's done said yes for it. That check
   itself is only tested.
 - Before each design starts, the batch has checked that no press has been counted.
