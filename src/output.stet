@@ -5,6 +5,7 @@ import io
 import sha256 { Sha256 }
 import ./disk
 import ./fingerprint { Digest }
+import ./format
 import ./receipts
 import ./stitches { Scanner }
 
@@ -75,7 +76,7 @@ pub fn Folder.discard_draft(self) { @remove(@draft_name) }
 // `source` is the digest of what the converter read. If that isn't known, there's no receipt, and
 // the next run converts the design again.
 pub fn Folder.save_whole(self, take draft: Draft, design: Str, source: Digest?) {
-  proved require draft.scanner.seen.ends_with("\nend\n")
+  proved require format.is_design(draft.scanner.seen)
 
   // The receipt comes first, so that the rename alone decides whether the design is saved. The
   // rename syncs the folder, and with it the receipt.

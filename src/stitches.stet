@@ -6,6 +6,7 @@
 //     end               says that nothing is missing
 //
 // A line counts only once its newline has arrived, since "stitch 1 2" may yet become "stitch 1 25".
+import ./format
 
 const max_line_bytes = 1000
 
@@ -29,6 +30,11 @@ fn is_point(text: [u8]) -> Bool {
 }
 
 fn classify(line: [u8]) -> Line? {
+  proved require line.size <= max_line_bytes
+  claim (result == :color) == format.is_color(line)
+  claim (result == :move) == format.is_move(line)
+  claim (result == :end) == (line == "end")
+
   if line.starts_with("color ") { return :color }
   if line == "end" { return :end }
   point = try (line.strip_prefix("stitch ") else line.strip_prefix("jump "))
@@ -43,6 +49,12 @@ table misplaced(phase: Phase, line: Line) -> Problem? {
   _              | _              => none
 }
 
+table phase_after(line: Line) -> Phase {
+  :color => :color_started
+  :move  => :sewing
+  :end   => :ended
+}
+
 // Whether a complete color line, other than the first line of the text, begins at this offset.
 pub spec fn is_color_change(text: [u8], at: Int) -> Bool {
   0 < at
@@ -50,6 +62,35 @@ pub spec fn is_color_change(text: [u8], at: Int) -> Bool {
     and text[at - 1] == '\n'
     and text[at..at + 6] == "color "
     and any end in at..text.size { text[end] == '\n' }
+}
+
+// What the complete lines amount to in each phase.
+spec fn is_in_phase(text: [u8], phase: Phase) -> Bool {
+  lines = format.lines_of(text)
+  match phase {
+    :before_design => text.is_empty()
+    :color_started =>
+      format.is_in_order(lines) and lines.last() is some(last) and format.is_color(last)
+    :sewing => format.is_whole_colors(text)
+    :ended => format.is_design(text)
+  }
+}
+
+spec fn is_kind(line: [u8], kind: Line) -> Bool {
+  match kind {
+    :color => format.is_color(line)
+    :move => format.is_move(line)
+    :end => line == "end"
+  }
+}
+
+proof fn next_phase(text: [u8], line: [u8], phase: Phase, kind: Line) {
+  require text.is_empty() or text.ends_with("\n"), not line.has('\n')
+  require is_in_phase(text, phase), is_kind(line, kind), misplaced(phase, kind) is none
+  claim is_in_phase(text + line + ['\n'], phase_after(kind))
+  claim format.color_count(text + line + ['\n']) == format.color_count(text) + Int(kind is :color)
+
+  format.one_more_line(text, line)
 }
 
 pub type Scanner {
@@ -69,7 +110,9 @@ pub type Scanner {
     if is_color_change(@seen, at) { at <= @finished_bytes }
   }
 
-  claim if @phase is :ended { @seen.ends_with("\nend\n") }
+  // They're all in the format, and are counted right.
+  claim @finished_bytes == 0 or format.is_whole_colors(@seen[..@finished_bytes])
+  claim @finished_colors == format.color_count(@seen[..@finished_bytes])
 
   // `line` is all that follows the last newline.
   claim 0 <= @line_start <= @seen.size and @seen[@line_start..] == @line
@@ -77,12 +120,22 @@ pub type Scanner {
   claim every at in @line_start..@seen.size { @seen[at] != '\n' }
   claim (@phase is :before_design) == (@line_start == 0)
   claim @finished_colors >= 0 and @finished_bytes <= @line_start
+  claim @line.size <= max_line_bytes and (@phase is not :ended or @line.is_empty())
+
+  // All that comes before `line` is in the format, and only its last color is unfinished.
+  claim is_in_phase(@seen[..@line_start], @phase)
+  claim @phase is :before_design or format.color_count(@seen[..@line_start]) == @finished_colors + 1
 
 pub fn Scanner.new() -> Scanner { Scanner {} }
 
 // Whether the text so far is a design from its first color to its end.
 pub fn Scanner.is_whole(self) -> Bool {
-  claim if result { @seen.ends_with("\nend\n") }
+  claim result == format.is_design(@seen)
+
+  proof if format.is_design(@seen) {
+    format.lines_of_design(@seen)
+    prove @seen[..@line_start] == @seen
+  }
 
   @phase is :ended
 }
@@ -131,18 +184,15 @@ fn Scanner.push(edit self, byte: u8) -> Bool {
 
   kind = classify(@line) else fail @bad_line(:unknown_line)
   if misplaced(@phase, kind) is some(problem) { fail @bad_line(problem) }
+  proof next_phase(@seen[..@line_start], @line, @phase, kind)
+  prove @seen + [byte] == @seen[..@line_start] + @line + ['\n']
   is_change = kind is :color and @phase is :sewing
   if is_change {
     @finished_colors += 1
     @finished_bytes = @line_start
   }
 
-  @phase = match kind {
-    :color => :color_started
-    :move => :sewing
-    :end => :ended
-  }
-
+  @phase = phase_after(kind)
   @seen = proof_only(@seen + [byte])
   @line_start += @line.size + 1
   @line_number += 1

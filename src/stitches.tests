@@ -61,3 +61,10 @@ test "a line can't grow without limit" {
   expect scan("{red}color {"x".repeat(994)}\n").finished_colors == 1
   expect scan("{red}color {"x".repeat(995)}") fails BadLine { number: 4, problem: :long_line }
 }
+
+test "a point is two whole numbers that fit in 64 bits" {
+  expect scan("color a\njump +1 -0\nstitch 9223372036854775807 007\nend\n").is_whole()
+  point =
+    each("1.5 2", "1 2.5", "x 2", "1 y", "1  2", " 1 2", "1 2\r", "- 2", "9223372036854775808 0")
+  expect scan("color a\nstitch {point}\n") fails BadLine { number: 2, problem: :unknown_line }
+}

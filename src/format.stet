@@ -1,0 +1,72 @@
+// The stitch format as README.md gives it, for claims to use. None of this runs, and it shares no
+// code with the scanner that it judges.
+
+// The lines whose newline has arrived.
+pub spec fn lines_of(text: [u8]) -> List<List<u8>> {
+  parts = text.parts('\n')
+  parts[..parts.size - 1]
+}
+
+spec fn is_number(word: [u8]) -> Bool {
+  parsed_int(word) is some(number) and Int.min_value() <= number <= Int.max_value()
+}
+
+spec fn is_point(text: [u8]) -> Bool {
+  any gap in 0..text.size {
+    text[gap] == ' ' and is_number(text[..gap]) and is_number(text[gap + 1..])
+  }
+}
+
+pub spec fn is_color(line: [u8]) -> Bool { line.size <= 1000 and line.starts_with("color ") }
+
+pub spec fn is_move(line: [u8]) -> Bool {
+  line.size <= 1000
+    and ((line.starts_with("stitch ") and is_point(line[7..]))
+      or (line.starts_with("jump ") and is_point(line[5..])))
+}
+
+// Each line is a color or a move, the first is a color, and no color comes right after another.
+pub spec fn is_in_order(lines: [List<u8>]) -> Bool {
+  every at in 0..lines.size {
+    if at == 0 {
+      is_color(lines[at])
+    } else {
+      is_move(lines[at]) or (is_color(lines[at]) and is_move(lines[at - 1]))
+    }
+  }
+}
+
+// One or more colors, each with at least one stitch or jump, and nothing else.
+pub spec fn is_whole_colors(text: [u8]) -> Bool {
+  lines = lines_of(text)
+  text.ends_with("\n") and is_in_order(lines) and lines.last() is some(last) and is_move(last)
+}
+
+pub spec fn is_design(text: [u8]) -> Bool {
+  text.ends_with("end\n") and is_whole_colors(text[..text.size - 4])
+}
+
+pub spec fn color_count(text: [u8]) -> Int { lines_of(text).count(line => is_color(line)) }
+
+pub proof fn one_more_line(text: [u8], line: [u8]) {
+  require text.is_empty() or text.ends_with("\n"), not line.has('\n')
+  claim lines_of(text + line + ['\n']) == lines_of(text) + [line]
+
+  parts_join(text + line, '\n', [])
+  if text.size > 0 {
+    parts_join(text[..text.size - 1], '\n', line)
+    parts_join(text[..text.size - 1], '\n', [])
+    prove text + line == text[..text.size - 1] + ['\n'] + line
+    prove text == text[..text.size - 1] + ['\n'] + []
+  } else {
+    parts_one(line, '\n')
+  }
+}
+
+pub proof fn lines_of_design(text: [u8]) {
+  require is_design(text)
+  claim lines_of(text) == lines_of(text[..text.size - 4]) + ["end"]
+
+  one_more_line(text[..text.size - 4], "end")
+  prove text == text[..text.size - 4] + "end" + ['\n']
+}
