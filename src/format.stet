@@ -1,5 +1,6 @@
 // The stitch format as README.md gives it, for claims to use. None of this runs, and it shares no
 // code with the scanner that it judges.
+part proofs/format
 
 // The lines whose newline has arrived.
 pub spec fn lines_of(text: [u8]) -> List<List<u8>> {
@@ -47,26 +48,3 @@ pub spec fn is_design(text: [u8]) -> Bool {
 }
 
 pub spec fn color_count(text: [u8]) -> Int { lines_of(text).count(line => is_color(line)) }
-
-pub proof fn one_more_line(text: [u8], line: [u8]) {
-  require text.is_empty() or text.ends_with("\n"), not line.has('\n')
-  claim lines_of(text + line + ['\n']) == lines_of(text) + [line]
-
-  parts_join(text + line, '\n', [])
-  if text.size > 0 {
-    parts_join(text[..text.size - 1], '\n', line)
-    parts_join(text[..text.size - 1], '\n', [])
-    prove text + line == text[..text.size - 1] + ['\n'] + line
-    prove text == text[..text.size - 1] + ['\n'] + []
-  } else {
-    parts_one(line, '\n')
-  }
-}
-
-pub proof fn lines_of_design(text: [u8]) {
-  require is_design(text)
-  claim lines_of(text) == lines_of(text[..text.size - 4]) + ["end"]
-
-  one_more_line(text[..text.size - 4], "end")
-  prove text == text[..text.size - 4] + "end" + ['\n']
-}

@@ -6,6 +6,8 @@
 //     end               says that nothing is missing
 //
 // A line counts only once its newline has arrived, since "stitch 1 2" may yet become "stitch 1 25".
+part proofs/stitches
+
 import ./format
 
 const max_line_bytes = 1000
@@ -76,23 +78,6 @@ spec fn is_in_phase(text: [u8], phase: Phase) -> Bool {
   }
 }
 
-spec fn is_kind(line: [u8], kind: Line) -> Bool {
-  match kind {
-    :color => format.is_color(line)
-    :move => format.is_move(line)
-    :end => line == "end"
-  }
-}
-
-proof fn next_phase(text: [u8], line: [u8], phase: Phase, kind: Line) {
-  require text.is_empty() or text.ends_with("\n"), not line.has('\n')
-  require is_in_phase(text, phase), is_kind(line, kind), misplaced(phase, kind) is none
-  claim is_in_phase(text + line + ['\n'], phase_after(kind))
-  claim format.color_count(text + line + ['\n']) == format.color_count(text) + Int(kind is :color)
-
-  format.one_more_line(text, line)
-}
-
 pub type Scanner {
   pub readonly seen: ProofOnly<List<u8>> = proof_only([]),  // all the text so far
   phase: Phase = :before_design,
@@ -149,6 +134,11 @@ pub fn Scanner.feed(edit self, piece: [u8], stops_at_change: Bool) -> Bool {
     result == (stops_at_change and @finished_bytes > old @finished_bytes)
   }
 
+  // No part of a good design is refused.
+  claim every design: List<u8> {
+    if format.is_design(design) and design.starts_with(old @seen + piece) { succeeds }
+  }
+
   // It doesn't pass one change to stop at a later one.
   claim if stops_at_change {
     every at in old @finished_bytes + 1..@finished_bytes { not is_color_change(@seen, at) }
@@ -173,6 +163,14 @@ fn Scanner.push(edit self, byte: u8) -> Bool {
   }
 
   claim every at in old @finished_bytes + 1..@finished_bytes { not is_color_change(@seen, at) }
+  claim every design: List<u8> {
+    if format.is_design(design) and design.starts_with(old @seen + [byte]) { succeeds }
+  } by {
+    rest = design[old @seen.size + 1..]
+    prove design == (old @seen)[..old @line_start] + (old @line + [byte] + rest)
+    next_line_is_allowed((old @seen)[..old @line_start], old @line + [byte] + rest, old @phase)
+    format.first_line_so_far(old @line, byte, rest)
+  }
 
   if @phase is :ended { fail @bad_line(:after_end) }
   if byte != '\n' {
