@@ -7,6 +7,9 @@ import ./disk
 
 pub type Digest = [u8; 32]
 
+// std's proof of SHA-256 covers texts that are shorter than this, which is an exbibyte.
+pub const max_hashed_bytes = 1 << 60
+
 // Reads the file in pieces, and lets the presses be heard between them.
 pub fn digest(path: Path) -> Digest {
   disk.use(path, () => {

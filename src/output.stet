@@ -66,6 +66,14 @@ pub fn Folder.is_done(self, design: Str, source: Path) -> Bool {
 }
 
 pub fn Folder.new_draft(self) -> Draft {
+  // A draft starts as a new, empty file.
+  claim before io.create_new(path, _) { identical(path, @file(@draft_name)) }
+  claim if succeeds {
+    result.written.is_empty()
+      and identical(result.path, @file(@draft_name))
+      and any io.create_new(_, _) returned file { identical(file, result.file) }
+  }
+
   path = @file(@draft_name)
   file = disk.use(path, () => io.create_new(path, none))
   Draft { path, file, hash: Sha256.new(), scanner: Scanner.new() }
@@ -76,7 +84,10 @@ pub fn Folder.discard_draft(self) { @remove(@draft_name) }
 // `source` is the digest of what the converter read. If that isn't known, there's no receipt, and
 // the next run converts the design again.
 pub fn Folder.save_whole(self, take draft: Draft, design: Str, source: Digest?) {
-  proved require format.is_design(draft.scanner.seen)
+  proved require format.is_design(draft.written)
+
+  // The file is saved just as it was written.
+  claim io.File.add never called and io.File.resize never called
 
   // The receipt comes first, so that the rename alone decides whether the design is saved. The
   // rename syncs the folder, and with it the receipt.
@@ -96,10 +107,32 @@ fn Folder.add_receipt(self, name: Str) {
   disk.use(path, () => io.create_new(path, none).close()) catch io.Error { reason: :exists, .. } {}
 }
 
+spec fn sample_line(colors: Int) -> [u8] {
+  noun = if colors == 1 { "color" } else { "colors" }
+  "SAMPLE ONLY: " + decimal_with_commas(colors) + " " + noun + " of an unfinished design\n"
+}
+
 // Keeps the draft's finished colors. Its last line isn't `end`, so a sample can't pass for the
 // design even if someone renames it.
 pub fn Folder.save_sample(self, take draft: Draft, design: Str) {
-  proved require stitches.is_color_change(draft.scanner.seen, draft.scanner.finished_bytes)
+  spec cut = (old draft).scanner.finished_bytes
+  spec count = format.color_count((old draft).written[..cut])
+  proved require stitches.is_color_change(draft.written, cut)
+  proved require format.is_whole_colors(draft.written[..cut])
+
+  // The file is cut there, and then gets one more line, which counts its colors.
+  claim before io.File.resize(file, size) {
+    identical(file, draft.file) and size == cut and io.File.add never called
+  }
+
+  claim before io.File.add(file, line) {
+    identical(file, draft.file)
+      and io.File.resize returned _
+      and io.File.add never called
+      and line == sample_line(count)
+  }
+
+  claim before io.rename(_, _, _) { io.File.add returned _ }
 
   colors = draft.scanner.finished_colors.with_noun("color", "colors")
   disk.use(draft.path, () => {
@@ -116,12 +149,40 @@ fn Folder.remove(self, name: Str) {
 }
 
 // The scanner has read what's in the file, so it knows what the file may be saved as.
-pub type Draft { path: Path, file: io.File, hash: Sha256, pub readonly scanner: Scanner }
+pub type Draft {
+  path: Path,
+  file: io.File,
+  hash: Sha256,
+  pub readonly scanner: Scanner,
+  // All that was sent to the file. If a write failed, the part that wasn't scanned may be missing.
+  pub readonly written: ProofOnly<List<u8>> = proof_only([]),
+}
+  claim @written.starts_with(@scanner.seen)
+  claim @written.size >= fingerprint.max_hashed_bytes or @hash.has_input(@written)
 
 // Writes a piece of the converter's output, and scans it as `Scanner.feed` does.
 pub fn Draft.add(edit self, piece: [u8], stops_at_change: Bool = false) -> Bool {
-  disk.use(@path, () => @file.add(piece))
+  // Nothing is added once a write has failed or the scanner has stopped.
+  proved require @scanner.seen == @written
+
+  // The piece is written once, and counts as scanned only after that has succeeded.
+  claim @written == old @written + piece
+  claim identical(@file, old @file) and identical(@path, old @path)
+  claim before io.File.add(file, bytes) {
+    identical(file, old @file) and bytes == piece and io.File.add never called
+  }
+
+  claim io.File.add returned _ or (fails and @scanner.seen == old @scanner.seen)
+  claim if succeeds and not result { @scanner.seen == @written }
+
+  spec earlier = @hash
   @hash.add(piece)
+  proof if @written.size + piece.size < fingerprint.max_hashed_bytes {
+    @hash.add_appends_input(earlier, @written, piece)
+  }
+
+  @written = proof_only(@written + piece)
+  disk.use(@path, () => @file.add(piece))
   @scanner.feed(piece, stops_at_change)
 }
 

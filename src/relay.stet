@@ -71,8 +71,15 @@ fn digest_if_unedited(path: Path, at_start: Version?) -> Digest? {
 }
 
 fn copy_stitches(converter: Converter, edit draft: output.Draft) -> Ending {
+  proved require draft.scanner.seen == draft.written
+
+  // If the output was read to its end, all that was written has been scanned.
+  claim if succeeds and result is :exited(_) { draft.scanner.seen == draft.written }
+
   // A converter that never pauses would otherwise keep the presses from being heard.
   while tasks.yield_now() and converter.read() is some(piece) {
+    invariant draft.scanner.seen == draft.written
+
     stops_at_change = Presses.urgency() is :finish_color
     has_stopped = draft.add(piece, stops_at_change) catch stitches.BadLine(e) {
       return :bad_line(e)
