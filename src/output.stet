@@ -174,6 +174,15 @@ pub fn Draft.add(edit self, piece: [u8], stops_at_change: Bool = false) -> Bool 
 
   claim io.File.add returned _ or (fails and @scanner.seen == old @scanner.seen)
   claim if succeeds and not result { @scanner.seen == @written }
+  claim if succeeds {
+    result == (stops_at_change and @scanner.finished_bytes > old @scanner.finished_bytes)
+  }
+
+  claim if stops_at_change {
+    every at in old @scanner.finished_bytes + 1..@scanner.finished_bytes {
+      not stitches.is_color_change(@scanner.seen, at)
+    }
+  }
 
   spec earlier = @hash
   @hash.add(piece)

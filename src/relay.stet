@@ -73,6 +73,30 @@ fn digest_if_unedited(path: Path, at_start: Version?) -> Digest? {
 fn copy_stitches(converter: Converter, edit draft: output.Draft) -> Ending {
   proved require draft.scanner.seen == draft.written
 
+  // Each piece that's read goes into the draft, once, before the next is read.
+  claim before Converter.read(_) { output.Draft.add.calls.size == Converter.read.calls.size }
+  claim before output.Draft.add(_, piece, _) {
+    output.Draft.add.calls.size + 1 == Converter.read.calls.size
+      and last Converter.read returned some(arrived)
+      and arrived == piece
+  }
+
+  claim last Converter.read returned none
+    or output.Draft.add.calls.size == Converter.read.calls.size
+
+  // The scanner is asked to stop just if the second press was counted by the time the piece came.
+  claim before output.Draft.add(_, _, stops_at_change) {
+    stops_at_change == (last Presses.urgency returned :finish_color)
+      and after Converter.read(_) returned _ { Presses.urgency called }
+  }
+
+  // Once it has stopped, nothing more is read or waited for.
+  claim before Converter.read(_) { output.Draft.add never returned true }
+  claim before Converter.wait(_) { output.Draft.add never returned true }
+  claim if succeeds {
+    (result is :color_change) == (output.Draft.add returned true)
+  }
+
   // If the output was read to its end, all that was written has been scanned.
   claim if succeeds and result is :exited(_) { draft.scanner.seen == draft.written }
 
