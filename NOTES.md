@@ -44,6 +44,7 @@
 - Messages go to standard output, or to standard error if that fails, as when Ctrl-C ends a `tee`.
   After the last press, messages that nobody reads within half a second are dropped.
 - If the last press comes once the final rename has begun, the file is kept, and reported as saved.
+  If the disk then hangs for five seconds, it's reported as discarded, but may be there, whole.
 - Ctrl-Z pauses only the relay. The converter runs on until its pipe is full.
 - The converter can't read the keyboard. One that tries is paused until the last press kills it.
 - Linux merges interrupts that arrive together, so a script should pause between the ones it sends.

@@ -74,6 +74,18 @@ fn prepare(out: Path, paths: [Path]) -> (output.Folder, List<Design>) {
 }
 
 fn convert_and_tidy(program: cli.Setting, design: Design, folder: output.Folder) -> relay.Outcome {
+  // A draft that wasn't renamed is removed. If the disk refuses that too, the failure is passed on.
+  claim after io.create_new(_, _) returned _ {
+    io.rename returned _ or output.Folder.discard_draft called
+  }
+
+  claim if succeeds { output.Folder.discard_draft never failed }
+
+  // Nothing is written after the last sync of a file that's renamed.
+  claim before io.rename(_, _, _) {
+    after io.File.add(_, _) returned _ { io.File.sync returned _ }
+  }
+
   outcome: relay.Outcome = relay.convert(program, design, folder) catch e {
     // The last press makes whatever was under way fail.
     if tasks.is_canceled() {

@@ -1,10 +1,33 @@
 // nextcolor --converter PROGRAM --out FOLDER DESIGN...
 import cli
+import io
 import sockets
 import tasks
 import ./batch
+import ./converter
+import ./output
+import ./relay
 import ./messages { Messages }
 import ./presses { Presses }
+
+// Only these change files, so their claims cover every change. The last two are listed because they
+// start the converter and write to /dev/stderr.
+claim never uses files except [
+  files.read,
+  output.Folder.open,
+  output.Folder.new_draft,
+  output.Draft.add,
+  output.Folder.save_whole,
+  output.Folder.save_sample,
+  output.Folder.discard_draft,
+  converter.Converter.start,
+  messages.print,
+]
+
+claim never uses io.rename except [output.Draft.publish]
+claim never uses output.Draft.publish except [output.Folder.save_whole, output.Folder.save_sample]
+claim never uses output.Folder.save_whole except [relay.convert]
+claim never uses output.Folder.save_sample except [relay.convert]
 
 // How long the last messages may wait for a reader after a request to stop now.
 const last_words_wait = 500ms

@@ -79,7 +79,12 @@ pub fn Folder.new_draft(self) -> Draft {
   Draft { path, file, hash: Sha256.new(), scanner: Scanner.new() }
 }
 
-pub fn Folder.discard_draft(self) { @remove(@draft_name) }
+pub fn Folder.discard_draft(self) {
+  claim before io.remove(path, _) { identical(path, @file(@draft_name)) }
+  claim if succeeds { io.remove returned _ }
+
+  @remove(@draft_name)
+}
 
 // `source` is the digest of what the converter read. If that isn't known, there's no receipt, and
 // the next run converts the design again.
@@ -88,6 +93,11 @@ pub fn Folder.save_whole(self, take draft: Draft, design: Str, source: Digest?) 
 
   // The file is saved just as it was written.
   claim io.File.add never called and io.File.resize never called
+  claim before Draft.publish(published, target) {
+    identical(published, draft) and identical(target, @file(whole_name(design)))
+  }
+
+  claim if succeeds { io.rename returned _ }
 
   // The receipt comes first, so that the rename alone decides whether the design is saved. The
   // rename syncs the folder, and with it the receipt.
@@ -132,7 +142,13 @@ pub fn Folder.save_sample(self, take draft: Draft, design: Str) {
       and line == sample_line(count)
   }
 
-  claim before io.rename(_, _, _) { io.File.add returned _ }
+  claim before Draft.publish(published, target) {
+    identical(published, draft)
+      and identical(target, @file(sample_name(design)))
+      and io.File.add returned _
+  }
+
+  claim if succeeds { io.rename returned _ }
 
   colors = draft.scanner.finished_colors.with_noun("color", "colors")
   disk.use(draft.path, () => {
@@ -196,6 +212,16 @@ pub fn Draft.add(edit self, piece: [u8], stops_at_change: Bool = false) -> Bool 
 }
 
 fn Draft.publish(take self, target: Path) {
+  // The bytes are on the disk before they get a name, and so is the name before this returns.
+  claim before io.rename(from, to, durable) {
+    identical(from, @path)
+      and identical(to, target)
+      and durable
+      and any io.File.sync(file) returned _ { identical(file, @file) }
+  }
+
+  claim if succeeds { io.rename returned _ }
+
   disk.use(@path, () => @file.sync())
 
   // A rename that has begun gets time to finish, or we couldn't say whether the design was saved.
