@@ -12,11 +12,53 @@ pub const max_hashed_bytes = 1 << 60
 
 // Reads the file in pieces, and lets the presses be heard between them.
 pub fn digest(path: Path) -> Digest {
-  disk.use(path, () => {
-    var hash = Sha256.new()
-    file_details.open_regular_file(path).read_with(chunk => hash.add(chunk))
-    hash.digest()
-  })
+  claim before file_details.open_regular_file(opened) { identical(opened, path) }
+  claim before digest_of_file(file) {
+    any file_details.open_regular_file(_) returned opened { identical(opened, file) }
+  }
+
+  claim if succeeds { last digest_of_file returned found and found == result }
+
+  disk.use(path, () => digest_of_file(file_details.open_regular_file(path)))
+}
+
+fn digest_of_file(file: io.File) -> Digest {
+  // It's the SHA-256 of all that the file holds, if nothing changes that meanwhile.
+  claim never uses files except [files.read]
+  claim every contents: List<u8> {
+    if succeeds and io.holds(file.name, contents) { result == sha256.sha256_of(contents) }
+  }
+
+  var input = file.reader(), hash = Sha256.new()
+  while input.fill(1) > 0 {
+    invariant input.name == file.name and input.end == system.no_limit
+    invariant every contents: List<u8> {
+      if io.holds(file.name, contents) {
+        input.position() <= contents.size and hash.has_input(contents[..input.position()])
+      }
+    }
+
+    spec earlier = hash
+    spec at = input.position()
+    spec piece = input.buffered()
+    hash.add(input.buffered())
+    prove every contents: List<u8> {
+      if io.holds(file.name, contents) { hash.has_input(contents[..at + piece.size]) }
+    } by {
+      hash.add_appends_input(earlier, contents[..at], piece)
+      prove contents[..at + piece.size] == contents[..at] + piece
+    }
+
+    input.skip(input.buffered().size)
+  }
+
+  prove every contents: List<u8> {
+    if io.holds(file.name, contents) { hash.digest_spec() == sha256.sha256_of(contents) }
+  } by {
+    hash.digest_matches_spec(contents)
+  }
+
+  hash.digest()
 }
 
 // Two versions are equal only if the file wasn't edited between them. Equal bytes don't show that,
@@ -29,6 +71,12 @@ pub data Unreadable { cause: io.Error }
 // Returns none if the file is gone, is being replaced or isn't ours to read. The converter may
 // still have better luck, and says so itself if it hasn't.
 pub fn version(path: Path) -> Version? {
+  claim if succeeds and result is some(found) {
+    any digest(read_from) returned bytes_digest {
+      identical(read_from, path) and bytes_digest == found.digest
+    }
+  }
+
   Version {
     file: stamp(path, follow: true),
     link: stamp(path, follow: false),
