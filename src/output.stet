@@ -33,6 +33,15 @@ pub type Folder { path: Path, lock: io.Lock, draft_name: Text, earlier_receipts:
 
 // Makes the folder if it's missing. Fails with :busy if another run is using it.
 pub fn Folder.open(path: Path) -> Folder {
+  // The receipts that it knows of are just those in the folder.
+  claim if succeeds {
+    identical(result.path, path) and any io.list_names(listed) returned names {
+      identical(listed, path) and every name: Text {
+        result.earlier_receipts.has(name) == (names.has(name) and receipts.is_receipt(name))
+      }
+    }
+  }
+
   lock = disk.use(path, () => {
     io.make_folders(path)
     io.lock("{path}/", 0s)
@@ -54,8 +63,32 @@ pub fn Folder.open(path: Path) -> Folder {
 
 fn Folder.file(self, name: Str) -> Path { "{@path}/{name}" }
 
+// Whether the design and its stitches have both been read, and their receipt is there or isn't.
+spec fn Folder.has_looked_for_receipt(self, design: Str, source: Path, is_there: Bool) -> Bool {
+  any fingerprint.digest(stitches_path) returned saved {
+    any fingerprint.digest(source_path) returned current {
+      identical(stitches_path, @file(whole_name(design)))
+        and identical(source_path, source)
+        and @earlier_receipts.has(receipts.name(design, saved, current)) == is_there
+    }
+  }
+}
+
 // Whether the design's file holds just what was saved from the bytes that are now at `source`.
 pub fn Folder.is_done(self, design: Str, source: Path) -> Bool {
+  claim never uses files except [files.read]
+
+  // It says yes only for a receipt with this name and the digests that the two files have now.
+  claim if succeeds and result { @has_looked_for_receipt(design, source, true) }
+
+  // It says no only if the stitches are missing, a file can't be read, or there's no such receipt.
+  claim before io.exists(path) { identical(path, @file(whole_name(design))) }
+  claim if succeeds and not result {
+    io.exists returned false
+      or fingerprint.digest failed _
+      or @has_looked_for_receipt(design, source, false)
+  }
+
   path = @file(whole_name(design))
   if not disk.use(path, () => io.exists(path)) { return false }
 
