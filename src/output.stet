@@ -42,6 +42,24 @@ pub fn Folder.open(path: Path) -> Folder {
     }
   }
 
+  // It removes nothing but drafts, and only once no other run can be using them.
+  claim before io.remove(removed, _) {
+    io.lock returned _ and any io.list_names(_) returned names {
+      any name in names {
+        name.starts_with(draft_prefix) and identical(removed, file_in(path, name))
+      }
+    }
+  }
+
+  // It leaves no draft.
+  claim if succeeds {
+    after io.list_names(_) returned names {
+      every name in names {
+        not name.starts_with(draft_prefix) or io.remove(file_in(path, name), _) returned _
+      }
+    }
+  }
+
   lock = disk.use(path, () => {
     io.make_folders(path)
     io.lock("{path}/", 0s)
@@ -51,7 +69,7 @@ pub fn Folder.open(path: Path) -> Folder {
   names = disk.use(path, () => io.list_names(path))
   disk.use(path, () => {
     for name in names {
-      if name.starts_with(draft_prefix) { io.remove("{path}/{name}", durable: false) }
+      if name.starts_with(draft_prefix) { io.remove(file_in(path, name), durable: false) }
     }
 
     io.sync(path)
@@ -61,7 +79,9 @@ pub fn Folder.open(path: Path) -> Folder {
   Folder { path, lock, draft_name, earlier_receipts: Set.of(names.filter(receipts.is_receipt)) }
 }
 
-fn Folder.file(self, name: Str) -> Path { "{@path}/{name}" }
+fn file_in(folder: Path, name: Str) -> Path { "{folder}/{name}" }
+
+fn Folder.file(self, name: Str) -> Path { file_in(@path, name) }
 
 // Whether the design and its stitches have both been read, and their receipt is there or isn't.
 spec fn Folder.has_looked_for_receipt(self, design: Str, source: Path, is_there: Bool) -> Bool {
@@ -132,9 +152,43 @@ pub fn Folder.save_whole(self, take draft: Draft, design: Str, source: Digest?) 
 
   claim if succeeds { io.rename returned _ }
 
+  // The only receipt that's made is for the bytes that were written, and it's there in time.
+  claim before io.create_new(path, _) {
+    source is some(digest) and any saved: Digest {
+      identical(path, @file(receipts.name(design, saved, digest)))
+        and (draft.written.size >= fingerprint.max_hashed_bytes
+          or saved == sha256.sha256_of(draft.written))
+    }
+  }
+
+  claim before io.rename(_, _, _) {
+    source is none
+      or io.create_new returned _
+      or io.create_new failed io.Error { reason: :exists, .. }
+  }
+
+  // Nothing is removed until the design is saved, and then only what it makes out of date.
+  claim before Folder.remove(folder, name) {
+    io.rename returned _
+      and identical(folder, self)
+      and (name == sample_name(design)
+        or any receipts.outdated(known, of, saved) returned old_receipts {
+          identical(known, @earlier_receipts)
+            and of == design
+            and saved == draft.hash.digest()
+            and old_receipts.has(name)
+        })
+  }
+
+  claim never uses io.remove except [Folder.remove]
+
   // The receipt comes first, so that the rename alone decides whether the design is saved. The
   // rename syncs the folder, and with it the receipt.
   saved = draft.hash.digest()
+  proof if draft.written.size < fingerprint.max_hashed_bytes {
+    draft.hash.digest_matches_spec(draft.written)
+  }
+
   if source is some(digest) { @add_receipt(receipts.name(design, saved, digest)) }
   draft.publish(@file(whole_name(design)))
 
@@ -193,6 +247,8 @@ pub fn Folder.save_sample(self, take draft: Draft, design: Str) {
 }
 
 fn Folder.remove(self, name: Str) {
+  claim before io.remove(path, _) { identical(path, @file(name)) }
+
   path = @file(name)
   as_cleanup(() => disk.use(path, () => io.remove(path, durable: false)))
 }

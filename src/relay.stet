@@ -35,6 +35,15 @@ pub fn convert(program: cli.Setting, design: Design, folder: output.Folder) -> O
     }
   }
 
+  // And a design that wasn't edited does get one.
+  claim before output.Folder.save_whole(_, _, _, source) {
+    source is not none
+      or fingerprint.version returned none
+      or any fingerprint.version(_) returned first {
+        any fingerprint.version(_) returned second { first != second }
+      }
+  }
+
   claim before output.Folder.save_sample(_, _, _) { last Presses.urgency returned :finish_color }
 
   // However it ends, a converter that started is killed.
