@@ -9,9 +9,29 @@ pub data Design { name: Text, path: Path }
 // The batch can't be run as it was given.
 pub data Refused { reason: Text }
 
+// No two of them would be saved under the same name.
+pub spec fn have_own_names(batch: [Design]) -> Bool {
+  every later in 0..batch.size {
+    every earlier in 0..later { batch[earlier].name != batch[later].name }
+  }
+}
+
 pub fn designs(paths: [Path], out: Path) -> List<Design> {
+  claim if succeeds {
+    have_own_names(result) and result.size == paths.size and every at, design in result {
+      identical(design.path, paths[at]) and design.name == file_name(design.path.display())
+    }
+  }
+
   var found = List<Design>(), path_by_name = Map<Text, Text>()
-  for path in paths {
+  for index, path in paths {
+    invariant have_own_names(found) and found.size == index
+    invariant every at, design in found {
+      identical(design.path, paths[at])
+        and design.name == file_name(design.path.display())
+        and path_by_name.has(unicode.lower(design.name))
+    }
+
     shown = path.display()
     stat = disk.use(path, () => io.stat(path)) else fail io.error(path, :missing)
     if stat.kind is :folder { fail io.error(path, :is_folder) }
@@ -36,6 +56,21 @@ pub fn designs(paths: [Path], out: Path) -> List<Design> {
 }
 
 pub fn remaining(batch: [Design], folder: output.Folder) -> List<Design> {
+  proved require have_own_names(batch)
+
+  // No design is added or repeated.
+  claim before output.Folder.is_done(checked, _, _) { identical(checked, folder) }
+  claim if succeeds {
+    have_own_names(result) and result.all(design => batch.has(design))
+  }
+
+  // One that's found to be done is left out.
+  claim if succeeds {
+    every output.Folder.is_done(_, name, _) returned is_done {
+      is_done != result.any(design => design.name == name)
+    }
+  }
+
   // A design is left out only if it was found to be done.
   claim if succeeds {
     every design in batch {
