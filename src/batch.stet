@@ -10,10 +10,27 @@ import ./plan { Design }
 import ./presses { Presses }
 import ./relay
 
+// Whether this run has found the design at this path done, or has saved it whole.
+spec fn is_converted(path: Path) -> Bool {
+  (any output.Folder.is_done(_, _, checked) returned true { identical(checked, path) })
+    or (any relay.convert(_, design, _) returned :whole { identical(design.path, path) })
+}
+
 // Returns the exit code: 0 if every design is whole, 1 if one isn't, and 2 if it couldn't begin.
 pub fn run(program: cli.Setting, out: Path, paths: [Path]) -> u8 {
   // After any press, no new design starts.
   claim before relay.convert(_, _, _) { last Presses.urgency returned :finish_batch }
+
+  // It reports success only if every design is converted.
+  claim if result == 0 {
+    every path in paths { is_converted(path) }
+  }
+
+  claim (result == 0)
+    == (last Messages.say(line) returned _ and line == "Done: {paths.size} of {paths.size}.")
+  claim if result != 0 {
+    last Messages.say(line) returned _ and not line.starts_with("Done: {paths.size} of")
+  }
 
   (folder, designs) = prepare(out, paths) catch e {
     Messages.say(match e {
@@ -31,6 +48,11 @@ pub fn run(program: cli.Setting, out: Path, paths: [Path]) -> u8 {
 
   var whole = 0
   for index, design in designs {
+    invariant 0 <= whole <= index
+    invariant if whole == index {
+      every earlier in designs[..index] { is_converted(earlier.path) }
+    }
+
     if Presses.urgency() is not :finish_batch { break }
     Messages.say("[{index + 1}/{designs.size}] {design.name}")
     outcome: relay.Outcome = convert_and_tidy(program, design, folder) catch e {
@@ -64,6 +86,12 @@ pub fn run(program: cli.Setting, out: Path, paths: [Path]) -> u8 {
 
 // Takes the output folder, and returns it with the designs that are left to do.
 fn prepare(out: Path, paths: [Path]) -> (output.Folder, List<Design>) {
+  claim if succeeds {
+    result.1.size <= paths.size and every path in paths {
+      is_converted(path) or any design in result.1 { identical(design.path, path) }
+    }
+  }
+
   designs = plan.designs(paths, out)
   folder = output.Folder.open(out) catch io.Error { reason: :busy, .. } {
     fail plan.Refused { reason: "another run is using {out.display()}" }
@@ -80,6 +108,10 @@ fn convert_and_tidy(program: cli.Setting, design: Design, folder: output.Folder)
   }
 
   claim if succeeds { output.Folder.discard_draft never failed }
+
+  claim if succeeds and result is :whole {
+    any relay.convert(_, converted, _) returned :whole { identical(converted, design) }
+  }
 
   // Nothing is written after the last sync of a file that's renamed.
   claim before io.rename(_, _, _) {

@@ -66,6 +66,16 @@ fn run_until_last_press(options: Options, signals: sockets.SignalQueue) -> u8 {
 }
 
 fn main() -> u8 {
+  // The batch is the one that was asked for, and its exit code is the program's.
+  claim before batch.run(_, out, paths) {
+    any cli.read<Options>(_, _, _, _, _) returned options {
+      identical(out, options.out.path())
+        and identical(paths, options.designs.map(design => design.path()))
+    }
+  }
+
+  claim cli.read<Options> failed _ or batch.run returned result
+
   options = cli.read<Options>("nextcolor") catch e { return cli.report(e) }
   with Messages = messages.Outbox.new(), Presses = presses.Tally.new() {
     sockets.receive_signals(presses.signals, signals => {

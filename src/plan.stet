@@ -61,7 +61,7 @@ pub fn remaining(batch: [Design], folder: output.Folder) -> List<Design> {
   // No design is added or repeated.
   claim before output.Folder.is_done(checked, _, _) { identical(checked, folder) }
   claim if succeeds {
-    have_own_names(result) and result.all(design => batch.has(design))
+    have_own_names(result) and result.size <= batch.size and result.all(design => batch.has(design))
   }
 
   // One that's found to be done is left out.

@@ -46,6 +46,12 @@ pub fn convert(program: cli.Setting, design: Design, folder: output.Folder) -> O
 
   claim before output.Folder.save_sample(_, _, _) { last Presses.urgency returned :finish_color }
 
+  // The outcome says what was saved.
+  claim if succeeds {
+    (result is :whole) == (output.Folder.save_whole returned _)
+      and (result is :sample(_)) == (output.Folder.save_sample returned _)
+  }
+
   // However it ends, a converter that started is killed.
   claim after Converter.start(_, _) returned _ { Converter.kill called }
 
