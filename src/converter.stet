@@ -14,6 +14,8 @@ pub data CannotStart { reason: Text }
 pub type Converter { child: exec.Child, pipe: net.ConnId }
 
 pub fn Converter.start(program: cli.Setting, design: Path) -> Converter {
+  claim before exec.start(_, options) { options.group is :tree(_) }
+
   options = exec.Start {
     output: :pipe,
     error: :inherit,
@@ -42,4 +44,9 @@ pub fn Converter.read(self) -> List<u8>? {
 pub fn Converter.wait(self) -> exec.StopResult { exec.wait_for_end(@child) }
 
 // Kills whatever is still running, and waits for it to be gone.
-pub fn Converter.kill(self) { _ = exec.stop(@child, :kill, 0s) }
+pub fn Converter.kill(self) {
+  // It's the signal that can't be ignored, with no time to linger.
+  claim exec.stop(@child, :kill, 0s) called
+
+  _ = exec.stop(@child, :kill, 0s)
+}
