@@ -28,6 +28,7 @@ claim never uses io.rename except [output.Draft.publish]
 claim never uses output.Draft.publish except [output.Folder.save_whole, output.Folder.save_sample]
 claim never uses output.Folder.save_whole except [relay.convert]
 claim never uses output.Folder.save_sample except [relay.convert]
+claim never uses output.Draft.add except [relay.copy_stitches]
 claim never uses relay.convert except [batch.convert_and_tidy]
 claim never uses converter.Converter.start except [relay.convert]
 claim never uses presses.Presses.record except [presses.listen]

@@ -60,6 +60,9 @@ pub fn Folder.open(path: Path) -> Folder {
     }
   }
 
+  // What it finds in the folder can't be undone by a power cut.
+  claim if succeeds { io.sync(path) returned _ }
+
   lock = disk.use(path, () => {
     io.make_folders(path)
     io.lock("{path}/", 0s)

@@ -46,6 +46,13 @@ pub fn convert(program: cli.Setting, design: Design, folder: output.Folder) -> O
 
   claim before output.Folder.save_sample(_, _, _) { last Presses.urgency returned :finish_color }
 
+  // What's saved under a design's name came from that design, and the last press saves nothing.
+  claim before Converter.start(_, path) { identical(path, design.path) }
+  claim before output.Folder.save_sample(_, _, name) { name == design.name }
+  claim before output.Folder.save_whole(_, _, _, _) {
+    last Presses.urgency returned urgency and urgency is not :stop_now
+  }
+
   // The outcome says what was saved.
   claim if succeeds {
     (result is :whole) == (output.Folder.save_whole returned _)
