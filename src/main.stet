@@ -1,10 +1,12 @@
 // nextcolor --converter PROGRAM --out FOLDER DESIGN...
 import cli
+import file_details
 import io
 import sockets
 import tasks
 import ./batch
 import ./converter
+import ./disk
 import ./output
 import ./relay
 import ./messages { Messages }
@@ -32,6 +34,25 @@ claim never uses output.Draft.add except [relay.copy_stitches]
 claim never uses relay.convert except [batch.convert_and_tidy]
 claim never uses converter.Converter.start except [relay.convert]
 claim never uses presses.Presses.record except [presses.listen]
+
+// Calls on files go through `disk.use`, or a hung disk would keep the presses from being heard.
+claim before file_details.metadata inside disk.use { true }
+claim before file_details.open_regular_file inside disk.use { true }
+claim before io.File.add inside disk.use { true }
+claim before io.File.close inside disk.use { true }
+claim before io.File.resize inside disk.use { true }
+claim before io.File.sync inside disk.use { true }
+claim before io.Reader.fill inside disk.use { true }
+claim before io.create_new inside disk.use { true }
+claim before io.exists inside disk.use { true }
+claim before io.is_within inside disk.use { true }
+claim before io.list_names inside disk.use { true }
+claim before io.lock inside disk.use { true }
+claim before io.make_folders inside disk.use { true }
+claim before io.remove inside disk.use { true }
+claim before io.rename inside disk.use { true }
+claim before io.stat inside disk.use { true }
+claim before io.sync inside disk.use { true }
 
 // How long the last messages may wait for a reader after a request to stop now.
 const last_words_wait = 500ms

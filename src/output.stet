@@ -53,10 +53,8 @@ pub fn Folder.open(path: Path) -> Folder {
 
   // It leaves no draft.
   claim if succeeds {
-    after io.list_names(_) returned names {
-      every name in names {
-        not name.starts_with(draft_prefix) or io.remove(file_in(path, name), _) returned _
-      }
+    any io.list_names(_) returned names {
+      any remove_drafts(folder, cleared) returned _ { identical(folder, path) and cleared == names }
     }
   }
 
@@ -71,15 +69,24 @@ pub fn Folder.open(path: Path) -> Folder {
   // A run that was killed may have left a draft, or a rename that isn't on the disk yet.
   names = disk.use(path, () => io.list_names(path))
   disk.use(path, () => {
-    for name in names {
-      if name.starts_with(draft_prefix) { io.remove(file_in(path, name), durable: false) }
-    }
-
+    remove_drafts(path, names)
     io.sync(path)
   })
 
   draft_name = "{draft_prefix}{codec.hex(Random.bytes(8))}"
   Folder { path, lock, draft_name, earlier_receipts: Set.of(names.filter(receipts.is_receipt)) }
+}
+
+fn remove_drafts(folder: Path, names: [Text]) {
+  claim if succeeds {
+    every name in names {
+      not name.starts_with(draft_prefix) or io.remove(file_in(folder, name), _) returned _
+    }
+  }
+
+  for name in names {
+    if name.starts_with(draft_prefix) { io.remove(file_in(folder, name), durable: false) }
+  }
 }
 
 fn file_in(folder: Path, name: Str) -> Path { "{folder}/{name}" }
