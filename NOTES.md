@@ -4,6 +4,10 @@
 - **Is a design edited if only its date, permissions or links change during its conversion?** We say
   yes, and the next run converts it once more. Afterward that looks just like an edit that the
   converter read and that was then undone, and rule 7 matters more than rule 8.
+- **Does rule 4 allow a half-started converter to wait for a hung disk?** If the converter's own disk
+  hangs after it's been found but before it's loaded, the last press takes three seconds, and two
+  sleeping processes remain until the disk answers. They're killed then. We accept that, since the
+  toolchain gives us no way to signal a child that hasn't finished starting.
 
 ## Rules that must always hold
 1. A file with my design's real name is whole, whatever was pressed, killed or unplugged.
@@ -41,6 +45,8 @@
 - A new sample replaces the design's earlier one, and saving the whole design removes it.
 - If the disk has hung, the last press waits up to five seconds to remove the partial file. It then
   says that it couldn't, and leaves that to the next run.
+- A last press in the instant that the converter is being looked up may add a line that begins
+  "Limits: denied running" to standard error. It's the runtime's, and is harmless.
 - Messages go to standard output, or to standard error if that fails, as when Ctrl-C ends a `tee`.
   After the last press, messages that nobody reads within half a second are dropped.
 - If the last press comes once the final rename has begun, the file is kept, and reported as saved.

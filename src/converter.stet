@@ -2,6 +2,7 @@
 import cli
 import exec
 import net
+import ./disk
 
 // How long helpers get to finish writing after the converter exits by itself, as a `tee` needs to.
 // A kill doesn't wait for this.
@@ -16,6 +17,18 @@ pub type Converter { child: exec.Child, pipe: net.ConnId }
 pub fn Converter.start(program: cli.Setting, design: Path) -> Converter {
   claim before exec.start(_, options) { options.group is :tree(_) }
 
+  // Finding the program is a call on files too, and its disk may have hung.
+  child = match disk.use(design, () => launch(program, design)) {
+    :started(started) => started
+    :not_runnable => fail CannotStart { reason: "it isn't a program" }
+    :failed(cause) => fail CannotStart { reason: "{cause}" }
+  }
+
+  pipe = Exec.stream(child, :output) else panic("the output is a pipe")
+  Converter { child, pipe }
+}
+
+fn launch(program: cli.Setting, design: Path) -> exec.StartResult {
   options = exec.Start {
     output: :pipe,
     error: :inherit,
@@ -24,14 +37,7 @@ pub fn Converter.start(program: cli.Setting, design: Path) -> Converter {
     group: :tree(helper_grace),
   }
 
-  child = match exec.start("{program.setting()} {exec.any_argument(design)}", options) {
-    :started(started) => started
-    :not_runnable => fail CannotStart { reason: "it isn't a program" }
-    :failed(cause) => fail CannotStart { reason: "{cause}" }
-  }
-
-  pipe = Exec.stream(child, :output) else panic("the output is a pipe")
-  Converter { child, pipe }
+  exec.start("{program.setting()} {exec.any_argument(design)}", options)
 }
 
 // Returns the next piece of output, or none if there will be no more. Only the pipe decides that,

@@ -1,5 +1,6 @@
 // nextcolor --converter PROGRAM --out FOLDER DESIGN...
 import cli
+import exec
 import file_details
 import io
 import sockets
@@ -36,6 +37,7 @@ claim never uses converter.Converter.start except [relay.convert]
 claim never uses presses.Presses.record except [presses.listen]
 
 // Calls on files go through `disk.use`, or a hung disk would keep the presses from being heard.
+claim before exec.start inside disk.use { true }
 claim before file_details.metadata inside disk.use { true }
 claim before file_details.open_regular_file inside disk.use { true }
 claim before io.File.add inside disk.use { true }

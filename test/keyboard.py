@@ -34,15 +34,28 @@ def until(condition, what):
         time.sleep(0.005)
 
 
-def is_running(pid):
+def status(pid):
+    """Returns a process's state and its parent's id, or nothing if it's gone."""
     try:
-        return open(f"/proc/{pid}/stat").read().rpartition(") ")[2][0] != "Z"
+        return open(f"/proc/{pid}/stat").read().rpartition(") ")[2].split()[:2]
     except (FileNotFoundError, ProcessLookupError):
-        return False
+        return []
+
+
+def is_running(pid):
+    return status(pid)[:1] not in ([], ["Z"])
 
 
 def survivors():
     return [pid for pid in open("pids").read().split() if is_running(pid)]
+
+
+def descendants(ancestor):
+    found = []
+    for pid in filter(str.isdigit, os.listdir("/proc")):
+        if status(pid)[1:] == [str(ancestor)]:
+            found += [pid] + descendants(pid)
+    return found
 
 
 def saved():
@@ -56,7 +69,7 @@ class Run:
     Waits for the script to make `waiting`, or for the program to open the endless file `reading`.
     """
 
-    def __init__(self, script, stdout=None, reading=None):
+    def __init__(self, script, stdout=None, reading=None, converter="sh"):
         for name, text in [("rose", script), ("fern", f"printf '{GREEN}end\\n'")]:
             with open(name, "w") as design:
                 design.write(PRELUDE + text)
@@ -67,7 +80,7 @@ class Run:
                 os.dup2(stdout, 1)
             for kind in [signal.SIGINT, signal.SIGHUP, signal.SIGPIPE]:
                 signal.signal(kind, signal.SIG_DFL)
-            os.execv(PROGRAM, [PROGRAM, "-c", "sh", "-o", "out", "rose", "fern"])
+            os.execv(PROGRAM, [PROGRAM, "-c", converter, "-o", "out", "rose", "fern"])
         if reading:
             until(lambda: self.has_open(reading), f"a read of {reading}")
         else:
@@ -140,6 +153,28 @@ def test_three_presses_end_any_converter():
         run.press(3)
         run.ends_by(signal.SIGINT)
         assert survivors() == [] and saved() == {}, ending
+
+
+def test_three_presses_work_while_the_converter_cannot_be_loaded():
+    # Opening a file that someone has a lease on waits, as it would on a hung network share.
+    with open("leased", "w") as script:
+        script.write("#!/bin/sh\nsleep 60\n")
+    os.chmod("leased", 0o755)
+    signal.signal(signal.SIGIO, lambda *_: open("waiting", "w").close())
+    with open("leased") as lease:
+        try:
+            fcntl.fcntl(lease, fcntl.F_SETLEASE, fcntl.F_WRLCK)
+        except OSError as error:
+            print(f"not tried, as this file system has no leases: {error}")
+            return
+        run = Run("", converter="./leased")
+        with open("pids", "w") as pids:
+            assert pids.write(" ".join(descendants(run.pid))) > 0
+        run.press(3)
+        run.ends_by(signal.SIGINT)
+    # The half-started converter can be killed only once the disk answers. See NOTES.md.
+    until(lambda: survivors() == [], "the converter to end")
+    assert saved() == {}
 
 
 def test_three_presses_work_when_nobody_reads_the_messages():

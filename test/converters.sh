@@ -1,0 +1,38 @@
+#!/bin/sh
+# Tries real converters that end in unusual ways. The converter is sh, so a design is its script.
+set -eu
+
+red="printf 'color red\\nstitch 1 1\\n'"
+
+# Runs a design with this name and script, and checks what's reported and what's left.
+converts() {
+  printf '%s\n' "$2" > "$1"
+  echo 'typed by the user' | "$PROGRAM" -c sh -o "$1.out" "$1" > log 2> errors
+  grep -qx "  saved $1.stitches" log
+  printf 'color red\nstitch 1 1\nend\n' | cmp - "$1.out/$1.stitches"
+}
+
+fails() {
+  printf '%s\n' "$2" > "$1"
+  code=0
+  "$PROGRAM" -c sh -o "$1.out" "$1" > log || code=$?
+  test "$code" = 1
+  grep -qx "  failed: $3" log
+  test -z "$(ls -A "$1.out")"
+}
+
+# Its warnings reach the user, and it gets no input.
+converts warns "echo careful >&2; cat; $red; echo end"
+test "$(cat errors)" = careful
+
+# A helper may write the last line just after the converter has exited.
+converts helped "$red; (sleep 0.1; echo end) &"
+
+# Once the stitches are whole, it may take its time to exit, and its exit code still counts.
+converts lingers "$red; echo end; exec > /dev/null; sleep 3"
+fails sours "$red; echo end; exec > /dev/null; sleep 0.1; exit 4" 'the converter exited with 4'
+
+# If they can never be whole, it isn't waited for.
+fails mute "$red; exec > /dev/null; sleep 30; exit 4" 'the stitches stop before their end line'
+
+fails killed "$red; echo end; kill -9 \$\$" 'the converter was killed by signal 9'
