@@ -342,6 +342,129 @@ test "a full disk stops the batch, and leaves no partial file" {
   })
 }
 
+test "a disk error stops the batch before the next design" {
+  with_designs(() => {
+    process = start_command(both)
+    wait(5s)
+    set_disk_fault(:full)
+    expect process.wait_for_exit(1m) == 1 and saved() == "" and Exec.calls.size == 1
+    expect not process.stdout().contains("fern")
+  })
+}
+
+test "a command line with no design is refused" {
+  with_designs(() => {
+    expect run_command("-c convert -o out").exit_code == 2 and Exec.calls.is_empty()
+  })
+}
+
+test "a result's name is refused in the output folder, and is a design's name anywhere else" {
+  name = each("x.stitches", "SAMPLE-x.sample", ".nextcolor-draft-x", ".nextcolor-receipt-x")
+  with_designs(() => {
+    write_file("out/{name}", "mine")
+    run = run_command("-c convert -o out out/{name}")
+    expect run.exit_code == 2 and run.stdout.contains("is a result in the output folder")
+    expect read_file("out/{name}") == "mine"
+
+    write_file(name, "")
+    expect run_command("-c convert -o out {name}").exit_code == 0
+    expect read_file("out/{name}.stitches") == whole
+  })
+}
+
+test "a design that's reported saved is still done after a power cut" {
+  with_designs(() => {
+    process = start_command(both)
+    expect becomes_true(1m, () => process.stdout().contains("saved rose.stitches"))
+    power_loss()
+    expect run_command(both).stdout.starts_with("Skipping 1 design already converted.\n[1/1] fern")
+    expect read_file("out/rose.stitches") == whole
+  })
+}
+
+test "a new sample replaces the old one, and neither it nor a failure harms the old stitches" {
+  with_designs(() => {
+    expect run_command(both).exit_code == 0
+    write_file("rose", "revised")
+    expect press_at([11s, 12s]).wait_for_exit(1m) == 130 and sample() == two_colors
+    expect press_at([1s, 2s]).wait_for_exit(1m) == 130 and sample() == one_color
+    rose_plays([:stdout(green)], code: 1)
+    expect run_command(both).exit_code == 1
+    expect sample() == one_color and read_file("out/rose.stitches") == whole
+  })
+}
+
+test "a design is saved even if its old sample can't be removed" {
+  with_designs(() => {
+    write_file("out/SAMPLE-rose.sample/in_the_way", "")
+    expect run_command(both).exit_code == 0 and read_file("out/rose.stitches") == whole
+  })
+}
+
+test "a design isn't done if it or its stitches may not be read, and the batch goes on" {
+  locked = each("rose", "out/rose.stitches")
+  with_designs(() => {
+    expect run_command(both).exit_code == 0
+    main_host().run_function(() => file_details.chmod(system.any_path(locked), 0))
+    stdout = """
+      Skipping 1 design already converted.
+      [1/1] rose
+        saved rose.stitches
+      Done: 2 of 2.
+
+      """
+    expect run_command(both) == CommandResult { stdout }
+  })
+}
+
+test "wherever in a slow save the last press comes, the report matches the folder" {
+  at = each(0..8)
+  with_designs(() => {
+    process = start_command(both)
+    wait(29s)
+    set_disk_fault(:slow(1s))
+    wait(1250ms + 500ms * at)  // The save begins at 30 s.
+    process.signal(:term)
+    expect process.wait_for_exit(10s) == 143
+    is_reported = process.stdout().contains("saved rose.stitches")
+    expect saved() == if is_reported { "rose.stitches" } else { "" }
+  })
+}
+
+// What SPEC.md says is left after presses at these seconds. rose takes the first 30, and fern the
+// next 30. Each has a color change after 10 and 20, and no press comes at one of those moments.
+fn left_after(presses: [Int]) -> Map<Text, Text> {
+  var files = Map<Text, Text>()
+  name = if presses[0] < 30 { "rose" } else { "fern" }
+  if name == "fern" { files["rose.stitches"] = whole }
+
+  start = presses[0] / 30 * 30
+  next_change = if presses.get(1) is some(second) { second.round_up(10) - start } else { 30 }
+  stop = start + min(next_change, 30)
+  if presses.get(2) is some(third) and third < stop { return files }
+
+  match stop - start {
+    10 => files["SAMPLE-{name}.sample"] = one_color
+    20 => files["SAMPLE-{name}.sample"] = two_colors
+    else => files["{name}.stitches"] = whole
+  }
+
+  files
+}
+
+test "one, two or three presses, in any colors of the batch, leave exactly what they should" {
+  first = each(0..6) * 10 + 1
+  gaps: List<Int> = each([], [1], [11], [21], [1, 1], [1, 11], [11, 1], [11, 11], [21, 1])
+  var presses: List<Int> = [first]
+  for gap in gaps { presses.push(presses[presses.size - 1] + gap) }
+  with_designs(() => {
+    expect press_at(presses.map(second => 1s * second)).wait_for_exit(1m) == 130
+    names = output_names().filter(name => not is_receipt(name))
+    expect Map.of(names, name => (name, read_file("out/{name}") else "")) == left_after(presses)
+    expect Exec.calls.size == if first < 30 { 1 } else { 2 }
+  })
+}
+
 // The tests below are about what's done, so their converter really reads its design. It does so
 // 10 s after it starts, and prints it unchanged 10 s later.
 fn slow_cat() -> u8 {
