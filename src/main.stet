@@ -13,18 +13,39 @@ import ./relay
 import ./messages { Messages }
 import ./presses { Presses }
 
-// Only these change files, so their claims cover every change. The last two are listed because they
-// start the converter and write to /dev/stderr.
+// These are all its calls on files. `print` writes only to /dev/stderr.
 claim never uses files except [
-  files.read,
-  output.Folder.open,
-  output.Folder.new_draft,
-  output.Draft.add,
-  output.Folder.save_whole,
-  output.Folder.save_sample,
-  output.Folder.discard_draft,
-  converter.Converter.start,
+  exec.start,
+  file_details.metadata,
+  file_details.open_regular_file,
+  io.File.add,
+  io.File.close,
+  io.File.reader,
+  io.File.resize,
+  io.File.sync,
+  io.Reader.fill,
+  io.create_new,
+  io.exists,
+  io.is_within,
+  io.list_names,
+  io.lock,
+  io.make_folders,
+  io.remove,
+  io.rename,
+  io.stat,
+  io.sync,
   messages.print,
+]
+
+// Each step has only these callers, so nothing gets around their claims.
+claim never uses io.create_new except [output.Folder.new_draft, output.Folder.save_whole]
+claim never uses io.File.add except [output.Draft.add, output.Folder.save_sample]
+claim never uses io.File.resize except [output.Folder.save_sample]
+
+claim never uses io.remove except [
+  output.Folder.open,
+  output.Folder.save_whole,
+  output.Folder.discard_draft,
 ]
 
 claim never uses io.rename except [output.Draft.publish]
@@ -42,6 +63,7 @@ claim before file_details.metadata inside disk.use { true }
 claim before file_details.open_regular_file inside disk.use { true }
 claim before io.File.add inside disk.use { true }
 claim before io.File.close inside disk.use { true }
+claim before io.File.reader inside disk.use { true }
 claim before io.File.resize inside disk.use { true }
 claim before io.File.sync inside disk.use { true }
 claim before io.Reader.fill inside disk.use { true }
