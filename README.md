@@ -60,30 +60,66 @@ A sample has a line such as `SAMPLE ONLY: 2 colors of an unfinished design` in p
 
 ## What's proved
 
-- A draft is saved as a whole design only if the text that was read ends with the `end` line, and
-  the converter exited with 0.
-- A sample is made only after the second press, and the place chosen for its cut is the start of a
-  complete `color` line other than the first. That holds however the text is split into reads and
-  wherever it breaks off. Once the scanner is asked to stop, it passes no color change.
+**A file with the real name is whole.**
+- A draft gets that name only if the converter exited with 0, and all that was written to the draft
+  is a design in the format above: every line is valid, every color has a stitch or a jump, and `end`
+  comes last. No part of a valid design is ever refused as a bad line.
+- Each piece that's read from the converter is written to the draft once, in order, and nothing else
+  is.
+- A draft is synced after its last write and before its rename. One that isn't renamed is removed,
+  unless the disk refuses, and then the design ends in a disk error. A run starts by removing any
+  that were left.
+
+**A sample holds only whole colors.**
+- It's made only after the second press. The draft is cut at the start of a complete `color` line,
+  all that's kept is whole colors in the format, and the one line that's added counts them right.
+  That holds however the text is split into reads, and wherever it breaks off.
+- For each piece that's read once the second press is counted, the scanner is asked to stop. It then
+  passes no color change, and nothing more is read.
 - A sample's name never equals a whole design's.
-- A receipt is asked for only if the design had that same digest before the converter started and
-  after it ended. Working out digests and writing the receipt are only tested.
-- A design is left out of the work only if the check of what's done said yes for it. That check
-  itself is only tested.
-- Before each design starts, the batch has checked that no press has been counted.
-- Any three signals raise the urgency to "stop now", and the decision is then to keep nothing.
-- Unless the program panics, it calls for the kill of every converter that it starts.
+
+**Presses.**
+- Each signal that's received is counted once, and its answer is queued before the next is taken. An
+  interrupt raises the urgency by one step, and any other signal raises it to "stop now".
+- Before each design starts, the batch has checked that no press has been counted. No save begins
+  if the last press was counted by the time that the converter was gone.
+- A converter gets a process group of its own, and every one that has started is sent a kill for
+  itself and its helpers.
+- Every call on a file, and the start of the converter, goes through the one function that hands such
+  calls to another thread. The exceptions are printing, and closing a draft or the folder's lock.
+
+**What's done.**
+- A design is left out of the work if the check of what's done says yes for it, and only then.
+- The check says yes just if the folder had a receipt for this design's name, its present bytes and
+  its present stitches, and both files can be read.
+- A file's digest is the SHA-256 of all its bytes, if nothing changes it while it's read. Two
+  receipts are the same only if all three of their digests agree in the first 128 bits.
+- A receipt has the digest of the bytes that were written to the draft, and one that the design had
+  both before the converter started and after it ended. A design that looked the same both times
+  gets its receipt before the rename.
+- Nothing is removed but drafts and, once a design is saved, its sample and its receipts for other
+  stitches.
+- The exit code of a batch is 0 only if every design was saved whole or found done. The last line
+  that the batch queues says that all are done just if the code is 0.
+
+**Where the proofs stop.** They're about the calls that the program makes. They trust the system to
+carry those out, nobody else to write to a draft, and no two files to share those 128 bits. They say
+that a removal or a kill follows only if the program doesn't panic and isn't killed first.
 
 ## What's only tested
 
-- That the files hold the bytes that were scanned, and stay whole through kills, power cuts and disk
-  errors. These run on a simulated machine, in src/main.tests, as does a disk that hangs.
-- That good stitches are accepted and bad ones refused, and the count of a sample's colors.
-- Which designs count as done. That's compared with a model over drawn histories of edits, stops and
-  damaged stitches, and tried with a fault at each step of a save. test/edits.sh makes real edits
-  during a conversion, including ones that are undone before it ends.
-- That each press is heard and answered at once, that it doesn't reach the converter, and that the
-  kill leaves nothing running. test/keyboard.py does this with a real terminal and real processes.
+- That files stay whole through kills, power cuts and disk errors, and that a good batch does finish
+  with 0, under the right names. These run on a simulated machine, in src/main.tests.
+- Noticing an edit that's undone during a conversion, which test/edits.sh does on a real disk. What
+  counts as done over many runs is compared with a model, on drawn histories of edits, stops and
+  damaged stitches, and tried with a fault at each step of a save.
+- What one, two or three presses leave behind, in each color of a batch, and that they're answered
+  while the disk is hung.
+- That each press is heard and its answer printed at once, that it doesn't reach the converter, and
+  that the kill leaves nothing running. test/keyboard.py does this with a real terminal and real
+  processes.
+- Reading the converter's pipe, and waiting for it and its helpers, in test/converters.sh.
+- The batches that are refused, and which failures stop a batch.
 - Size: test/large.sh converts five million stitches, and a batch of 300 designs.
 
 NOTES.md has the open questions and the smaller rules.
