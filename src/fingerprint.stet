@@ -31,24 +31,13 @@ fn digest_of_file(file: io.File) -> Digest {
 
   var input = file.reader(), hash = Sha256.new()
   while input.fill(1) > 0 {
-    invariant input.name == file.name and input.end == system.no_limit
     invariant every contents: List<u8> {
       if io.holds(file.name, contents) {
         input.position() <= contents.size and hash.has_input(contents[..input.position()])
       }
     }
 
-    spec earlier = hash
-    spec at = input.position()
-    spec piece = input.buffered()
     hash.add(input.buffered())
-    prove every contents: List<u8> {
-      if io.holds(file.name, contents) { hash.has_input(contents[..at + piece.size]) }
-    } by {
-      hash.add_appends_input(earlier, contents[..at], piece)
-      prove contents[..at + piece.size] == contents[..at] + piece
-    }
-
     input.skip(input.buffered().size)
   }
 

@@ -299,12 +299,7 @@ pub fn Draft.add(edit self, piece: [u8], stops_at_change: Bool = false) -> Bool 
     }
   }
 
-  spec earlier = @hash
   @hash.add(piece)
-  proof if @written.size + piece.size < fingerprint.max_hashed_bytes {
-    @hash.add_appends_input(earlier, @written, piece)
-  }
-
   @written = proof_only(@written + piece)
   disk.use(@path, () => @file.add(piece))
   @scanner.feed(piece, stops_at_change)

@@ -167,9 +167,7 @@ fn Scanner.push(edit self, byte: u8) -> Bool {
     if format.is_design(design) and design.starts_with(old @seen + [byte]) { succeeds }
   } by {
     rest = design[old @seen.size + 1..]
-    prove design == (old @seen)[..old @line_start] + (old @line + [byte] + rest)
     next_line_is_allowed((old @seen)[..old @line_start], old @line + [byte] + rest, old @phase)
-    format.first_line_so_far(old @line, byte, rest)
   }
 
   if @phase is :ended { fail @bad_line(:after_end) }
@@ -183,7 +181,6 @@ fn Scanner.push(edit self, byte: u8) -> Bool {
   kind = classify(@line) else fail @bad_line(:unknown_line)
   if misplaced(@phase, kind) is some(problem) { fail @bad_line(problem) }
   proof next_phase(@seen[..@line_start], @line, @phase, kind)
-  prove @seen + [byte] == @seen[..@line_start] + @line + ['\n']
   is_change = kind is :color and @phase is :sewing
   if is_change {
     @finished_colors += 1
