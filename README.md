@@ -67,8 +67,8 @@ A sample has a line such as `SAMPLE ONLY: 2 colors of an unfinished design` in p
 - Each piece that's read from the converter is written to the draft once, in order, and nothing else
   is.
 - A draft is synced after its last write and before its rename. One that isn't renamed is removed,
-  unless the disk refuses, and then the design ends in a disk error. A run starts by removing any
-  that were left.
+  unless the disk refuses, and then the conversion fails. A run starts by removing any that were
+  left.
 
 **A sample holds only whole colors.**
 - It's made only after the second press. The draft is cut at the start of a complete `color` line,
@@ -81,10 +81,10 @@ A sample has a line such as `SAMPLE ONLY: 2 colors of an unfinished design` in p
 **Presses.**
 - Each signal that's received is counted once, and its answer is queued before the next is taken. An
   interrupt raises the urgency by one step, and any other signal raises it to "stop now".
-- Before each design starts, the batch has checked that no press has been counted. No save begins
-  if the last press was counted by the time that the converter was gone.
+- Before each design starts, the batch checks afresh that no press has been counted. Nothing is
+  saved if the last press was counted by the time that the converter had been killed or had ended.
 - A converter gets a process group of its own, and every one that has started is sent a kill for
-  itself and its helpers.
+  itself and its helpers. If the last press cuts its start short, that kill is left to the runtime.
 - Every call on a file, and the start of the converter, goes through the one function that hands such
   calls to another thread. The exceptions are printing, and closing a draft or the folder's lock.
 
@@ -95,8 +95,8 @@ A sample has a line such as `SAMPLE ONLY: 2 colors of an unfinished design` in p
 - A file's digest is the SHA-256 of all its bytes, if nothing changes it while it's read. Two
   receipts are the same only if all three of their digests agree in the first 128 bits.
 - A receipt has the digest of the bytes that were written to the draft, and one that the design had
-  both before the converter started and after it ended. A design that looked the same both times
-  gets its receipt before the rename.
+  both before the converter started and after it ended. A design that could be read, and looked the
+  same both times, gets its receipt before the rename.
 - Nothing is removed but drafts and, once a design is saved, its sample and its receipts for other
   stitches.
 - The exit code of a batch is 0 only if every design was saved whole or found done. The last line

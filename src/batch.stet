@@ -18,8 +18,13 @@ spec fn is_converted(path: Path) -> Bool {
 
 // Returns the exit code: 0 if every design is whole, 1 if one isn't, and 2 if it couldn't begin.
 pub fn run(program: cli.Setting, out: Path, paths: [Path]) -> u8 {
-  // After any press, no new design starts.
+  // After any press, no new design starts. It asks afresh each time.
   claim before relay.convert(_, _, _) { last Presses.urgency returned :finish_batch }
+  claim before relay.convert(_, _, _) {
+    (after prepare(_, _) returned _ { Presses.urgency called })
+      and (after convert_and_tidy(_, _, _) returned _ { Presses.urgency called })
+      and (after convert_and_tidy(_, _, _) failed _ { Presses.urgency called })
+  }
 
   // It reports success only if every design is converted.
   claim if result == 0 {

@@ -1,6 +1,7 @@
 // Relays one design's stitches from the converter to the output folder, and decides what to keep.
 import cli
 import exec
+import io
 import tasks
 import ./converter { Converter }
 import ./fingerprint { Digest, Version }
@@ -51,6 +52,10 @@ pub fn convert(program: cli.Setting, design: Design, folder: output.Folder) -> O
   claim before output.Folder.save_sample(_, _, name) { name == design.name }
   claim before output.Folder.save_whole(_, _, _, _) {
     last Presses.urgency returned urgency and urgency is not :stop_now
+  }
+
+  claim before io.rename(_, _, _) {
+    Converter.kill returned _ and after Converter.kill(_) returned _ { Presses.urgency called }
   }
 
   // The outcome says what was saved.
