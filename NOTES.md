@@ -4,10 +4,10 @@
 - **Is a design edited if only its date, permissions or links change during its conversion?** We say
   yes, and the next run converts it once more. Afterward that looks just like an edit that the
   converter read and that was then undone, and rule 7 matters more than rule 8.
-- **Does rule 4 allow a half-started converter to wait for a hung disk?** If the converter's own disk
-  hangs after it's been found but before it's loaded, the last press takes three seconds, and two
-  sleeping processes remain until the disk answers. They're killed then. We accept that, since the
-  toolchain gives us no way to signal a child that hasn't finished starting.
+- **Does rule 4 allow a half-started converter to wait for a hung disk?** If the converter's own
+  disk hangs after it's been found but before it's loaded, the last press takes three seconds, and
+  two sleeping processes remain until the disk answers. They're killed then. We accept that, since
+  the toolchain gives us no way to signal a child that hasn't finished starting.
 
 ## Rules that must always hold
 1. A file with my design's real name is whole, whatever was pressed, killed or unplugged.

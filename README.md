@@ -62,8 +62,8 @@ A sample has a line such as `SAMPLE ONLY: 2 colors of an unfinished design` in p
 
 **A file with the real name is whole.**
 - A draft gets that name only if the converter exited with 0, and all that was written to the draft
-  is a design in the format above: every line is valid, every color has a stitch or a jump, and `end`
-  comes last. No part of a valid design is ever refused as a bad line.
+  is a design in the format above: every line is valid, every color has a stitch or a jump, and
+  `end` comes last. No part of a valid design is ever refused as a bad line.
 - Each piece that's read from the converter is written to the draft once, in order, and nothing else
   is.
 - A draft is synced after its last write and before its rename. One that isn't renamed is removed,
@@ -85,8 +85,9 @@ A sample has a line such as `SAMPLE ONLY: 2 colors of an unfinished design` in p
   saved if the last press was counted by the time that the converter had been killed or had ended.
 - A converter gets a process group of its own, and every one that has started is sent a kill for
   itself and its helpers. If the last press cuts its start short, that kill is left to the runtime.
-- Every call on a file, and the start of the converter, goes through the one function that hands such
-  calls to another thread. The exceptions are printing, and closing a draft or the folder's lock.
+- Every call on a file, and the start of the converter, goes through the one function that hands
+  such calls to another thread. The exceptions are printing, and closing a draft or the folder's
+  lock.
 
 **What's done.**
 - A design is left out of the work if the check of what's done says yes for it, and only then.
