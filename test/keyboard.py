@@ -2,9 +2,9 @@
 """Types real Ctrl-Cs at the built program, on a pseudo-terminal, with real child processes.
 
 The converter is sh, so each design is a script that says how its conversion goes. A script that
-calls `gate` waits there until the test lets it go on.
+calls `gate` waits there until the test lets it go on. An argument picks the tests that it names.
 """
-import fcntl, os, pty, select, signal, tempfile, time
+import fcntl, os, pty, select, signal, subprocess, sys, tempfile, time
 
 PROGRAM = os.environ["PROGRAM"]
 PATIENCE = 20  # seconds, for a busy machine
@@ -63,13 +63,26 @@ def saved():
     return {name: open(f"out/{name}").read() for name in names}
 
 
+def strace(*options):
+    """Returns a command that writes a program's system calls to `trace`, out of Ctrl-C's reach."""
+    return ["strace", "-DDD", "-f", "-y", "-o", "trace", *options]
+
+
+def can_trace():
+    works = subprocess.run("strace -o /dev/null true", shell=True).returncode == 0
+    if not works:
+        print("not tried, as strace doesn't work here")
+    return works
+
+
 class Run:
     """Runs the design `rose`, with the given script, and then a quick one, `fern`.
 
     Waits for the script to make `waiting`, or for the program to open the endless file `reading`.
+    The command `under` has to turn into the program.
     """
 
-    def __init__(self, script, stdout=None, reading=None, converter="sh"):
+    def __init__(self, script, stdout=None, reading=None, converter="sh", under=[]):
         for name, text in [("rose", script), ("fern", f"printf '{GREEN}end\\n'")]:
             with open(name, "w") as design:
                 design.write(PRELUDE + text)
@@ -80,7 +93,8 @@ class Run:
                 os.dup2(stdout, 1)
             for kind in [signal.SIGINT, signal.SIGHUP, signal.SIGPIPE]:
                 signal.signal(kind, signal.SIG_DFL)
-            os.execv(PROGRAM, [PROGRAM, "-c", converter, "-o", "out", "rose", "fern"])
+            command = under + [PROGRAM, "-c", converter, "-o", "out", "rose", "fern"]
+            os.execvp(command[0], command)
         if reading:
             until(lambda: self.has_open(reading), f"a read of {reading}")
         else:
@@ -177,6 +191,26 @@ def test_three_presses_work_while_the_converter_cannot_be_loaded():
     assert saved() == {}
 
 
+def test_presses_work_while_the_disk_hangs_at_the_end_of_a_save():
+    if not can_trace():
+        return
+    for calls in ["/^rename", "close"]:
+        os.chdir(tempfile.mkdtemp(dir="."))
+        only = ["-P", os.path.abspath("out/rose.stitches")] if calls == "close" else []
+        hang = strace(*only, f"--trace={calls}", f"--inject={calls}:delay_enter={3 * PATIENCE}s")
+        run = Run(f"printf '{RED}'; gate; echo end", under=hang)
+        tracer = open(f"/proc/{run.pid}/status").read().split("TracerPid:")[1].split()[0]
+        try:
+            open("go", "w").close()
+            until(lambda: "rose.stitches" in open("trace").read(), f"the call {calls}")
+            run.press(3)
+            until(lambda: not is_running(run.pid), "the exit")
+        finally:
+            os.kill(int(tracer), signal.SIGKILL)
+        run.ends_by(signal.SIGINT)
+        assert saved() in [{}, {"rose.stitches": RED + "end\n"}]
+
+
 def test_three_presses_work_when_nobody_reads_the_messages():
     reader, writer = os.pipe()
     os.write(writer, b"x" * fcntl.fcntl(writer, fcntl.F_SETPIPE_SZ, 4096))
@@ -239,7 +273,7 @@ def test_killing_the_relay_ends_the_converter_and_the_next_run_tidies_up():
 
 top = os.getcwd()
 for name, test in list(globals().items()):
-    if name.startswith("test_"):
+    if name.startswith("test_") and all(word in name for word in sys.argv[1:]):
         print(name, flush=True)
         os.chdir(tempfile.mkdtemp(dir=top))
         test()
