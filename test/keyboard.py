@@ -4,7 +4,7 @@
 The converter is sh, so each design is a script that says how its conversion goes. A script that
 calls `gate` waits there until the test lets it go on. An argument picks the tests that it names.
 """
-import fcntl, os, pty, select, signal, subprocess, sys, tempfile, time
+import fcntl, os, pty, re, select, signal, subprocess, sys, tempfile, time
 
 PROGRAM = os.environ["PROGRAM"]
 PATIENCE = 20  # seconds, for a busy machine
@@ -209,6 +209,36 @@ def test_presses_work_while_the_disk_hangs_at_the_end_of_a_save():
             os.kill(int(tracer), signal.SIGKILL)
         run.ends_by(signal.SIGINT)
         assert saved() in [{}, {"rose.stitches": RED + "end\n"}]
+
+
+def test_the_thread_that_hears_presses_makes_no_call_on_a_file():
+    if not can_trace():
+        return
+    whole = f"printf '{RED}end\\n'"
+    for converter, script, presses, end in [
+        ("sh", f"gate; {whole}", 0, 0),
+        ("sh", f"printf '{RED}'; gate; echo oops", 1, signal.SIGINT),
+        ("sh", f"printf '{RED}'; gate; printf '{GREEN}'", 2, signal.SIGINT),
+        ("sh", f"printf '{RED}'; gate; sleep 60", 3, signal.SIGINT),
+        ("sh", f"mkdir out/rose.stitches; gate; {whole}", 1, signal.SIGINT),
+        ("./vanishing", f"rm vanishing; gate; {whole}", 0, -1),  # It exits with 1.
+    ]:
+        os.chdir(tempfile.mkdtemp(dir="."))
+        os.symlink("/bin/sh", "vanishing")
+        os.mkdir("out")
+        for name in [".nextcolor-draft-old", "fern.stitches"]:
+            open(f"out/{name}", "w").close()
+        run = Run(script, converter=converter, under=strace("--trace=%file,%desc"))
+        run.press(presses)
+        run.finish(end)
+        until(lambda: re.search(rf"(?m)^{run.pid} +\+\+\+", open("trace").read()), "the trace")
+
+        # The first call is its own start, and a message may name any file.
+        calls = re.findall(rf"(?m)^{run.pid} +(.*)", open("trace").read())[1:]
+        assert any("[1/2] rose" in call for call in calls)
+        calls = [call for call in calls if not re.match(r"write\(\d+</dev/pts", call)]
+        on_files = [call for call in calls if re.search(r"\b(out|rose|fern|vanishing)\b", call)]
+        assert on_files == [], script + "\n" + "\n".join(on_files)
 
 
 def test_three_presses_work_when_nobody_reads_the_messages():
