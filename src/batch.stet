@@ -83,6 +83,7 @@ pub fn run(program: cli.Setting, out: Path, paths: [Path]) -> u8 {
     }
   }
 
+  folder.close()
   left = designs.size - whole
   advice = if left > 0 { " Run the same command again for the rest." } else { "" }
   Messages.say("Done: {paths.size - left} of {paths.size}.{advice}")
@@ -102,7 +103,11 @@ fn prepare(out: Path, paths: [Path]) -> (output.Folder, List<Design>) {
     fail plan.Refused { reason: "another run is using {out.display()}" }
   }
 
-  left = plan.remaining(designs, folder)
+  left = plan.remaining(designs, folder) catch e {
+    folder.close()
+    fail e
+  }
+
   (folder, left)
 }
 

@@ -8,3 +8,20 @@ import io
 pub fn use<R: Owned>(path: Path, work: concurrent fn() -> R fails io.Error) -> R fails io.Error {
   cores.without_blocking(work) catch cores.Interrupted(_) { fail io.error(path, :canceled) }
 }
+
+pub type Handle = file(io.File) | lock(io.Lock)
+
+// Dropping a handle is a call on its disk too, and may have to write all that's been cached. If the
+// task is canceled, this doesn't wait for that.
+pub fn close(take handle: Handle) {
+  // The closure can't take what it captures, so it gets the handle through a port.
+  with Handover = Slot { handle } {
+    cores.without_blocking(() => { _handle = Handover.empty() }) catch cores.Interrupted(_) {}
+  }
+}
+
+locked port Handover = Slot { empty }
+
+type Slot { handle: Handle? }
+
+fn Slot.empty(edit self) -> Handle? { @handle.take() }

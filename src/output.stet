@@ -61,21 +61,22 @@ pub fn Folder.open(path: Path) -> Folder {
   // What it finds in the folder can't be undone by a power cut.
   claim if succeeds { io.sync(path) returned _ }
 
-  lock = disk.use(path, () => {
+  (lock, names) = disk.use(path, () => {
     io.make_folders(path)
-    io.lock("{path}/", 0s)
-  })
+    held = io.lock("{path}/", 0s)
 
-  // A run that was killed may have left a draft, or a rename that isn't on the disk yet.
-  names = disk.use(path, () => io.list_names(path))
-  disk.use(path, () => {
-    remove_drafts(path, names)
+    // A run that was killed may have left a draft, or a rename that isn't on the disk yet.
+    found = io.list_names(path)
+    remove_drafts(path, found)
     io.sync(path)
+    (held, found)
   })
 
   draft_name = "{draft_prefix}{codec.hex(Random.bytes(8))}"
   Folder { path, lock, draft_name, earlier_receipts: Set.of(names.filter(receipts.is_receipt)) }
 }
+
+pub fn Folder.close(take self) { disk.close(:lock(take @lock)) }
 
 fn remove_drafts(folder: Path, names: [Text]) {
   claim if succeeds {
@@ -151,7 +152,7 @@ pub fn Folder.discard_draft(self) {
 
 // `source` is the digest of what the converter read. If that isn't known, there's no receipt, and
 // the next run converts the design again.
-pub fn Folder.save_whole(self, take draft: Draft, design: Str, source: Digest?) {
+pub fn Folder.save_whole(self, draft: Draft, design: Str, source: Digest?) {
   proved require format.is_design(draft.written)
 
   // The file is saved just as it was written.
@@ -221,9 +222,9 @@ spec fn sample_line(colors: Int) -> [u8] {
 
 // Keeps the draft's finished colors. Its last line isn't `end`, so a sample can't pass for the
 // design even if someone renames it.
-pub fn Folder.save_sample(self, take draft: Draft, design: Str) {
-  spec cut = (old draft).scanner.finished_bytes
-  spec count = format.color_count((old draft).written[..cut])
+pub fn Folder.save_sample(self, draft: Draft, design: Str) {
+  spec cut = draft.scanner.finished_bytes
+  spec count = format.color_count(draft.written[..cut])
   proved require stitches.is_color_change(draft.written, cut)
   proved require format.is_whole_colors(draft.written[..cut])
 
@@ -305,7 +306,9 @@ pub fn Draft.add(edit self, piece: [u8], stops_at_change: Bool = false) -> Bool 
   @scanner.feed(piece, stops_at_change)
 }
 
-fn Draft.publish(take self, target: Path) {
+pub fn Draft.close(take self) { disk.close(:file(take @file)) }
+
+fn Draft.publish(self, target: Path) {
   // The bytes are on the disk before they get a name, and so is the name before this returns.
   claim before io.rename(from, to, durable) {
     identical(from, @path)

@@ -67,8 +67,30 @@ pub fn convert(program: cli.Setting, design: Design, folder: output.Folder) -> O
   // However it ends, a converter that started is killed.
   claim after Converter.start(_, _) returned _ { Converter.kill called }
 
+  // Nothing is written to a file once it has a visible name.
+  claim before io.File.add(_, _) { io.rename never called }
+  claim before io.File.resize(_, _) { io.rename never called }
+
   version = fingerprint.version(design.path)
   var draft = folder.new_draft()
+  outcome = fill_and_save(program, design, version, folder, edit draft) catch e {
+    draft.close()
+    fail e
+  }
+
+  draft.close()
+  outcome
+}
+
+fn fill_and_save(
+  program: cli.Setting,
+  design: Design,
+  version: Version?,
+  folder: output.Folder,
+  edit draft: output.Draft,
+) -> Outcome {
+  proved require draft.scanner.seen == draft.written
+
   converter = Converter.start(program, design.path)
   ending = copy_stitches(converter, edit draft) catch e {
     converter.kill()
