@@ -36,3 +36,14 @@ fails sours "$red; echo end; exec > /dev/null; sleep 0.1; exit 4" 'the converter
 fails mute "$red; exec > /dev/null; sleep 30; exit 4" 'the stitches stop before their end line'
 
 fails killed "$red; echo end; kill -9 \$\$" 'the converter was killed by signal 9'
+
+# It may be kept in the output folder or below it, however it's named.
+mkdir -p shop/bin
+printf '#!/bin/sh\nexec sh "$1"\n' > shop/bin/mine
+chmod +x shop/bin/mine
+cd shop
+for program in bin/mine "$PWD/bin/mine" mine; do
+  printf '%s\n' "$red; echo end # for $program" > rose
+  PATH="$PWD/bin:$PATH" "$PROGRAM" -c "$program" -o . rose > log
+  grep -qx '  saved rose.stitches' log
+done
