@@ -26,6 +26,12 @@ pub fn run(program: cli.Setting, out: Path, paths: [Path]) -> u8 {
       and (after convert_and_tidy(_, _, _) failed _ { Presses.urgency called })
   }
 
+  // Whatever it makes, renames or removes is directly in the output folder.
+  claim before io.make_folders(made, _) { identical(made, out) }
+  claim before io.create_new(path, _) { output.is_in(out, path) }
+  claim before io.remove(path, _) { output.is_in(out, path) }
+  claim before io.rename(from, to, _) { output.is_in(out, from) and output.is_in(out, to) }
+
   // It reports success only if every design is converted.
   claim if result == 0 {
     every path in paths { is_converted(path) }

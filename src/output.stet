@@ -42,6 +42,9 @@ pub fn Folder.open(path: Path) -> Folder {
     }
   }
 
+  claim before io.make_folders(made, _) { identical(made, path) }
+  claim before io.lock(locked, _, _) { identical(locked, as_folder(path)) }
+
   // It removes nothing but drafts, and only once no other run can be using them.
   claim before io.remove(removed, _) {
     io.lock returned _ and any io.list_names(_) returned names {
@@ -63,7 +66,7 @@ pub fn Folder.open(path: Path) -> Folder {
 
   (lock, names) = disk.use(path, () => {
     io.make_folders(path)
-    held = io.lock("{path}/", 0s)
+    held = io.lock(as_folder(path), 0s)
 
     // A run that was killed may have left a draft, or a rename that isn't on the disk yet.
     found = io.list_names(path)
@@ -90,7 +93,15 @@ fn remove_drafts(folder: Path, names: [Text]) {
   }
 }
 
+// With the slash, `io.lock` never makes a file.
+fn as_folder(path: Path) -> Path { "{path}/" }
+
 fn file_in(folder: Path, name: Str) -> Path { "{folder}/{name}" }
+
+// A name is data, so it can't lead out of the folder.
+pub spec fn is_in(folder: Path, path: Path) -> Bool {
+  any name: Text { identical(path, file_in(folder, name)) }
+}
 
 fn Folder.file(self, name: Str) -> Path { file_in(@path, name) }
 

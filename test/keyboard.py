@@ -194,7 +194,11 @@ def test_three_presses_work_while_the_converter_cannot_be_loaded():
 def test_presses_work_while_the_disk_hangs_at_the_end_of_a_save():
     if not can_trace():
         return
-    for calls in ["/^rename", "close"]:
+    # A hung rename uses up the five seconds, so the draft is left for the next run to remove.
+    for calls, report, left in [
+        ("/^rename", "Disk error: out/.nextcolor-draft-", ".nextcolor-draft-"),
+        ("close", "saved rose.stitches", "rose.stitches"),
+    ]:
         os.chdir(tempfile.mkdtemp(dir="."))
         only = ["-P", os.path.abspath("out/rose.stitches")] if calls == "close" else []
         hang = strace(*only, f"--trace={calls}", f"--inject={calls}:delay_enter={3 * PATIENCE}s")
@@ -204,11 +208,13 @@ def test_presses_work_while_the_disk_hangs_at_the_end_of_a_save():
             open("go", "w").close()
             until(lambda: "rose.stitches" in open("trace").read(), f"the call {calls}")
             run.press(3)
+            until(lambda: run.shows(report), report)
             until(lambda: not is_running(run.pid), "the exit")
         finally:
             os.kill(int(tracer), signal.SIGKILL)
         run.ends_by(signal.SIGINT)
-        assert saved() in [{}, {"rose.stitches": RED + "end\n"}]
+        [(name, text)] = saved().items()
+        assert name.startswith(left) and text == RED + "end\n"
 
 
 def test_the_thread_that_hears_presses_makes_no_call_on_a_file():
