@@ -82,15 +82,16 @@ class Run:
     The command `under` has to turn into the program.
     """
 
-    def __init__(self, script, stdout=None, reading=None, converter="sh", under=[]):
+    def __init__(self, script, stdout=None, stderr=None, reading=None, converter="sh", under=[]):
         for name, text in [("rose", script), ("fern", f"printf '{GREEN}end\\n'")]:
             with open(name, "w") as design:
                 design.write(PRELUDE + text)
         self.screen = ""
         self.pid, self.terminal = pty.fork()
         if self.pid == 0:
-            if stdout is not None:
-                os.dup2(stdout, 1)
+            for number, stream in [(1, stdout), (2, stderr)]:
+                if stream is not None:
+                    os.dup2(stream, number)
             for kind in [signal.SIGINT, signal.SIGHUP, signal.SIGPIPE]:
                 signal.signal(kind, signal.SIG_DFL)
             command = under + [PROGRAM, "-c", converter, "-o", "out", "rose", "fern"]
@@ -281,6 +282,23 @@ def test_a_press_that_ends_the_reader_is_still_answered():
     reader, writer = os.pipe()
     run = Run(f"printf '{RED}'; gate; echo end", stdout=writer)
     os.close(reader)
+    run.press(1)
+    run.finish()
+    assert saved() == {"rose.stitches": RED + "end\n"}
+
+
+def test_a_warning_is_harmless_after_a_press_has_ended_its_reader():
+    reader, writer = os.pipe()
+    run = Run(f"printf '{RED}'; gate; echo careful >&2; echo end", stderr=writer)
+    os.close(reader)
+    run.press(1)
+    run.finish()
+    assert saved() == {"rose.stitches": RED + "end\n"}
+
+
+def test_a_warning_does_not_pause_the_converter_under_tostop():
+    tostop = ["sh", "-c", 'stty tostop; exec "$@"', "sh"]
+    run = Run(f"printf '{RED}'; gate; echo careful >&2; echo end", under=tostop)
     run.press(1)
     run.finish()
     assert saved() == {"rose.stitches": RED + "end\n"}
