@@ -4,7 +4,7 @@
 The converter is sh, so each design is a script that says how its conversion goes. A script that
 calls `gate` waits there until the test lets it go on. An argument picks the tests that it names.
 """
-import fcntl, os, pty, re, select, signal, subprocess, sys, tempfile, time
+import fcntl, os, pty, re, select, signal, socket, subprocess, sys, tempfile, time
 
 PROGRAM = os.environ["PROGRAM"]
 PATIENCE = 20  # seconds, for a busy machine
@@ -111,7 +111,7 @@ class Run:
 
     def shows(self, text):
         if select.select([self.terminal], [], [], 0)[0]:
-            self.screen += os.read(self.terminal, 4096).decode()
+            self.screen += os.read(self.terminal, 4096).decode(errors="replace")
         return text in self.screen
 
     def press(self, times):
@@ -302,6 +302,40 @@ def test_a_warning_does_not_pause_the_converter_under_tostop():
     run.press(1)
     run.finish()
     assert saved() == {"rose.stitches": RED + "end\n"}
+
+
+def open_stream(kind, name):
+    """Returns a descriptor to write to, or none for the terminal, and one to read it back from."""
+    if kind == "terminal":
+        return None, None
+    if kind == "file":
+        return os.open(name, os.O_WRONLY | os.O_CREAT), os.open(name, os.O_RDONLY)
+    if kind == "full":
+        return os.open("/dev/full", os.O_WRONLY), None
+    reader, writer = os.pipe() if "pipe" in kind else [s.detach() for s in socket.socketpair()]
+    return writer, os.close(reader) if "dead" in kind else reader
+
+
+STREAMS = ["terminal", "file", "full", "pipe", "dead pipe", "socket", "dead socket"]
+
+
+def test_where_the_warnings_go_never_changes_what_is_saved():
+    warn = "printf 'careful \\377\\r' >&2 || exit 7"
+    script = f"{warn}; printf '{RED}'; gate; {warn}; printf '{GREEN}'; {warn}; echo end"
+    sample = RED + "SAMPLE ONLY: 1 color of an unfinished design\n"
+    for kind in STREAMS:
+        for presses, kept, warnings in [
+            (1, {"rose.stitches": RED + GREEN + "end\n"}, 3),
+            (2, {"SAMPLE-rose.sample": sample}, 2),
+        ]:
+            os.chdir(tempfile.mkdtemp(dir="."))
+            writer, reader = open_stream(kind, "errors")
+            run = Run(script, stderr=writer)
+            run.press(presses)
+            run.finish()
+            assert saved() == kept, kind
+            if reader:
+                assert os.read(reader, 4096).startswith(b"careful \xff\r" * warnings), kind
 
 
 def test_closing_the_terminal_stops_everything():
