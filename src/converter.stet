@@ -1,8 +1,11 @@
 // The user's converter, as a child process that writes one design's stitches to a pipe.
 import cli
 import exec
+import io
 import net
+import tasks
 import ./disk
+import ./messages
 
 // How long helpers get to finish writing after the converter exits by itself, as a `tee` needs to.
 // A kill doesn't wait for this.
@@ -10,9 +13,12 @@ const helper_grace = 1s
 
 const max_read_bytes = 65_536
 
+// How soon we stop waiting for warnings from a helper that couldn't be killed.
+const warning_wait = 1s
+
 pub data CannotStart { reason: Text }
 
-pub type Converter { child: exec.Child, pipe: net.ConnId }
+pub type Converter { child: exec.Child, pipe: net.ConnId, warnings: net.ConnId? }
 
 pub fn Converter.start(program: cli.Setting, design: Path) -> Converter {
   claim before exec.start(_, options) { options.group is :tree(_) }
@@ -25,13 +31,17 @@ pub fn Converter.start(program: cli.Setting, design: Path) -> Converter {
   }
 
   pipe = Exec.stream(child, :output) else panic("the output is a pipe")
-  Converter { child, pipe }
+  warnings = Exec.stream(child, :error)
+  Converter { child, pipe, warnings }
 }
 
 fn launch(program: cli.Setting, design: Path) -> exec.StartResult {
+  // We pass its warnings on, since a write to our own pipe or terminal could kill it or pause it.
+  // One to a file can't, and there it's we who could be held up.
+  logs_to_file = (io.stat("/dev/stderr")?.kind == :file) catch _ { false }
   options = exec.Start {
     output: :pipe,
-    error: :inherit,
+    error: if logs_to_file { :inherit } else { :pipe },
     // A tree has its own process group, where the keyboard's signals don't reach. It also ends
     // with the converter, including helpers that have left the group or lost their parent.
     group: :tree(helper_grace),
@@ -48,6 +58,48 @@ pub fn Converter.read(self) -> List<u8>? {
 }
 
 pub fn Converter.wait(self) -> exec.StopResult { exec.wait_for_end(@child) }
+
+// Runs `work`, and then kills the converter. Its warnings are passed on until then.
+pub fn Converter.attend<R: Owned, E>(self, work: fn() -> R fails E) -> R fails E {
+  with Killed = Flag {} {
+    tasks.all(
+      () => {
+        outcome = work() catch e {
+          @kill()
+          fail e
+        }
+
+        @kill()
+        Killed.set()
+        outcome
+      },
+      () => if @warnings is some(pipe) { pass_on_warnings(pipe) },
+    ).0
+  }
+}
+
+shared port Killed = Flag { set, is_set }
+
+type Flag { value: Bool = false }
+
+fn Flag.set(edit self) { @value = true }
+
+fn Flag.is_set(self) -> Bool { @value }
+
+fn pass_on_warnings(pipe: net.ConnId) {
+  while tasks.yield_now() {
+    // After the kill, one more read takes what's left in the pipe.
+    is_last = Killed.is_set()
+    var piece = List<u8>()
+    match tasks.limit_waits(warning_wait, () => Net.read(pipe, edit piece, max_read_bytes)) {
+      :ok(_) => messages.print_warning(piece)
+      :timed_out => {}
+      else => return
+    }
+
+    if is_last { return }
+  }
+}
 
 // Kills whatever is still running, and waits for it to be gone.
 pub fn Converter.kill(self) {

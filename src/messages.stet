@@ -36,9 +36,12 @@ pub fn keep_printing() {
 // Ctrl-C also ends the `tee` in `nextcolor … | tee log`. The design still has to finish, so the
 // messages then go to standard error. If that's gone too, there's nowhere left to report it.
 fn print(text: Str) {
-  io.write_stdout(text) catch _ {
-    exec.output_to("/dev/stderr", add => add(text)) catch _ {}
-  }
+  io.write_stdout(text) catch _ { print_warning(text) }
+}
+
+// Waits for the reader, as the converter itself would have.
+pub fn print_warning(text: [u8]) {
+  exec.output_to("/dev/stderr", add => add(text)) catch _ {}
 }
 
 pub fn wait_until_printed(limit: Duration) {

@@ -92,12 +92,7 @@ fn fill_and_save(
   proved require draft.scanner.seen == draft.written
 
   converter = Converter.start(program, design.path)
-  ending = copy_stitches(converter, edit draft) catch e {
-    converter.kill()
-    fail e
-  }
-
-  converter.kill()
+  ending = converter.attend(() => copy_stitches(converter, edit draft))
 
   urgency = Presses.urgency()
   if urgency is not :stop_now and trouble(draft.scanner, ending) is some(why) {

@@ -25,6 +25,11 @@ fails() {
 converts warns "echo careful >&2; cat; $red; echo end"
 test "$(cat errors)" = careful
 
+# Through a pipe too, more than it holds, and all before the report of how the design ended.
+echo 'seq 100000 >&2; exit 3' > noisy
+"$PROGRAM" -c sh -o noisy.out noisy 2>&1 | cat > log
+test "$(sed -n '2,100002p' log)" = "$(seq 100000; echo '  failed: the converter exited with 3')"
+
 # A helper may write the last line just after the converter has exited.
 converts helped "$red; (sleep 0.1; echo end) &"
 

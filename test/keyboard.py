@@ -257,6 +257,23 @@ def test_three_presses_work_when_nobody_reads_the_messages():
     assert survivors() == [] and saved() == {}
 
 
+def test_presses_work_when_warnings_never_stop_or_nobody_reads_them():
+    for stream in [os.open("/dev/null", os.O_WRONLY), os.pipe()[1]]:
+        os.chdir(tempfile.mkdtemp(dir="."))
+        run = Run(STUBBORN + "yes careful | head -c 999999999 >&2 & gate", stderr=stream)
+        run.press(3)
+        run.ends_by(signal.SIGINT)
+        assert survivors() == [] and saved() == {}
+
+
+def test_two_presses_do_not_wait_for_an_outsider_that_holds_the_warnings_open():
+    run = Run(f"printf '{RED}'; gate; printf '{GREEN}'")
+    with open(f"/proc/{int(open('pids').read())}/fd/2", "w"):
+        run.press(2)
+        run.finish()
+    assert list(saved()) == ["SAMPLE-rose.sample"]
+
+
 def test_presses_work_while_checking_what_is_done():
     os.mkdir("out")
     with open("out/rose.stitches", "w") as stitches:
