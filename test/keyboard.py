@@ -304,6 +304,14 @@ def test_a_press_that_ends_the_reader_is_still_answered():
     assert saved() == {"rose.stitches": RED + "end\n"}
 
 
+def test_a_press_is_answered_even_if_its_reader_ends_just_afterward():
+    reader, writer = os.pipe()
+    run = Run(f"printf '{RED}'; gate; echo end", stdout=writer)
+    run.press(1)
+    os.close(reader)
+    run.finish()
+
+
 def test_a_warning_is_harmless_after_a_press_has_ended_its_reader():
     reader, writer = os.pipe()
     run = Run(f"printf '{RED}'; gate; echo careful >&2; echo end", stderr=writer)
