@@ -4,7 +4,7 @@
 The converter is sh, so each design is a script that says how its conversion goes. A script that
 calls `gate` waits there until the test lets it go on. An argument picks the tests that it names.
 """
-import fcntl, os, pty, re, select, signal, socket, subprocess, sys, tempfile, time
+import fcntl, itertools, os, pty, re, select, signal, socket, subprocess, sys, tempfile, time
 
 PROGRAM = os.environ["PROGRAM"]
 PATIENCE = 20  # seconds, for a busy machine
@@ -110,7 +110,7 @@ class Run:
             return False
 
     def shows(self, text):
-        if select.select([self.terminal], [], [], 0)[0]:
+        if text not in self.screen and select.select([self.terminal], [], [], 0)[0]:
             self.screen += os.read(self.terminal, 4096).decode(errors="replace")
         return text in self.screen
 
@@ -361,6 +361,19 @@ def test_where_the_warnings_go_never_changes_what_is_saved():
             assert saved() == kept, kind
             if reader:
                 assert os.read(reader, 4096).startswith(b"careful \xff\r" * warnings), kind
+
+
+def test_wherever_the_messages_go_the_screen_shows_each_once_after_a_press():
+    for output, errors in itertools.product(STREAMS, STREAMS):
+        os.chdir(tempfile.mkdtemp(dir="."))
+        (stdout, reader), (stderr, _) = open_stream(output, "log"), open_stream(errors, "errors")
+        run = Run("gate", stdout=stdout, stderr=stderr)
+        run.press(3)
+        until(lambda: run.shows("Done: 0 of 2"), "the last line")
+        run.ends_by(signal.SIGINT)
+        for text in [run.screen] + ([os.read(reader, 4096).decode()] if reader else []):
+            counts = [text.count(line) for line in ANSWERS + ["discarded", "Done"]]
+            assert counts == [1] * 5, (output, errors, text)
 
 
 def test_closing_the_terminal_stops_everything():
