@@ -13,7 +13,7 @@ import ./relay
 import ./messages { Messages }
 import ./presses { Presses }
 
-// These are all its calls on files. `print_warning` writes only to /dev/stderr.
+// These are all its calls on files. `messages.write` is only for /dev/stderr and /dev/tty.
 claim never uses files except [
   exec.start,
   file_details.metadata,
@@ -34,7 +34,7 @@ claim never uses files except [
   io.rename,
   io.stat,
   io.sync,
-  messages.print_warning,
+  messages.write,
 ]
 
 // Each step has only these callers, so nothing gets around their claims.

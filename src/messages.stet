@@ -4,6 +4,7 @@ import exec
 import io
 import printf
 import tasks
+import ./presses { Presses }
 
 const changed = tasks.Notify.new()
 
@@ -34,14 +35,26 @@ pub fn keep_printing() {
 }
 
 // Ctrl-C also ends the `tee` in `nextcolor … | tee log`. The design still has to finish, so the
-// messages then go to standard error. If that's gone too, there's nowhere left to report it.
+// messages then go to standard error. A write can also succeed just before `tee` ends, and never be
+// read. So from the first press on, the terminal gets a copy of what went elsewhere.
 fn print(text: Str) {
-  io.write_stdout(text) catch _ { print_warning(text) }
+  is_on_screen = {
+    io.write_stdout(text)
+    Terminal.is_terminal(:output)
+  } catch _ {
+    write("/dev/stderr", text)
+    Terminal.is_terminal(:error)
+  }
+
+  if not is_on_screen and Presses.last_signal() is some(:int) { write("/dev/tty", text) }
 }
 
 // Waits for the reader, as the converter itself would have.
-pub fn print_warning(text: [u8]) {
-  exec.output_to("/dev/stderr", add => add(text)) catch _ {}
+pub fn print_warning(text: [u8]) { write("/dev/stderr", text) }
+
+// If it fails, there's nowhere left to report that.
+fn write(stream: Path, text: [u8]) {
+  exec.output_to(stream, add => add(text)) catch _ {}
 }
 
 pub fn wait_until_printed(limit: Duration) {
