@@ -254,6 +254,26 @@ test "two presses keep the finished colors as a sample, which the whole design l
   })
 }
 
+test "designs with the longest names each get a sample, which the whole design later replaces" {
+  stem = each("a".repeat(241), "a".repeat(245), "刺".repeat(81))
+  with_designs(() => {
+    for ending in ["1", "2"] {
+      write_file("{stem}{ending}", "")
+      process = start_command("-c convert -o out {stem}{ending}")
+      for _ in 0..2 {
+        wait(1s)
+        process.signal(:int)
+      }
+
+      expect process.wait_for_exit(1m) == 130 and process.stdout().contains("kept 1 color")
+    }
+
+    expect output_names().map(name => read_file("out/{name}") else "") == [one_color, one_color]
+    expect run_command("-c convert -o out {stem}1 {stem}2").exit_code == 0
+    expect saved() == "{stem}1.stitches {stem}2.stitches"
+  })
+}
+
 test "two presses in the last color finish the design" {
   with_designs(() => {
     expect press_at([21s, 22s]).wait_for_exit(1m) == 130
