@@ -14,7 +14,11 @@ const draft_prefix = ".nextcolor-draft-"
 pub fn whole_name(design: Str) -> Text { "{design}.stitches" }
 
 // The word comes first, where a narrow screen shows it, and the ending is never a whole design's.
-pub fn sample_name(design: Str) -> Text { "SAMPLE-{design}.sample" }
+pub fn sample_name(design: Str) -> Text {
+  claim result.size <= 255  // Linux allows no longer name.
+
+  "SAMPLE-{design}.sample"
+}
 
 pub proof fn no_sample_has_a_real_name(sampled: Str, design: Str) {
   claim sample_name(sampled) != whole_name(design)
