@@ -17,7 +17,15 @@ pub fn whole_name(design: Str) -> Text { "{design}.stitches" }
 pub fn sample_name(design: Str) -> Text {
   claim result.size <= 255  // Linux allows no longer name.
 
-  "SAMPLE-{design}.sample"
+  "SAMPLE-{shortened(design)}.sample"
+}
+
+// The digest keeps apart long names that begin alike.
+fn shortened(design: Str) -> Text {
+  claim result.size <= 241
+
+  if design.size <= 241 { return design }
+  "{design.first_bytes(208)}-{codec.hex(sha256.sha256(design)[..16])}"
 }
 
 pub proof fn no_sample_has_a_real_name(sampled: Str, design: Str) {
