@@ -392,6 +392,19 @@ test "a result's name is refused in the output folder, and is a design's name an
   })
 }
 
+test "a link to a result is refused, and a design below the output folder isn't a result" {
+  with_designs(() => {
+    write_file("out/old/fern.sample", "")
+    expect run_command("-c convert -o out out/old/fern.sample").exit_code == 0
+
+    write_file("out/rose.stitches", "mine")
+    main_host().run_function(() => file_details.make_symlink("out/rose.stitches", "lily"))
+    run = run_command("-c convert -o out rose lily")
+    expect run.exit_code == 2 and run.stdout.contains("lily is a result in the output folder")
+    expect read_file("out/rose.stitches") == "mine"
+  })
+}
+
 test "a design that's reported saved is still done after a power cut" {
   with_designs(() => {
     process = start_command(both)
