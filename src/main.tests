@@ -405,6 +405,25 @@ test "a link to a result is refused, and a design below the output folder isn't 
   })
 }
 
+test "a design is refused just if it's a result, however it and the output folder are named" {
+  folder = each("out", "out/old", "outer")
+  name = each("x", "x.stitches")
+  given = each("{folder}/{name}", "outer/../{folder}/{name}", "link", "link.stitches")
+  out = each("out", "./out/", "alias")
+  with_designs(() => {
+    for path in ["out/keep", "outer/keep", "{folder}/{name}"] { write_file(path, "mine") }
+    main_host().run_function(() => {
+      file_details.make_symlink("out", "alias")
+      file_details.make_symlink(system.any_path("{folder}/{name}"), "link")
+      file_details.make_symlink("link", "link.stitches")
+    })
+
+    is_result = folder == "out" and name == "x.stitches"
+    expect run_command("-c convert -o {out} {given}").exit_code == if is_result { 2 } else { 0 }
+    expect read_file("{folder}/{name}") == "mine"
+  })
+}
+
 test "a design that's reported saved is still done after a power cut" {
   with_designs(() => {
     process = start_command(both)
