@@ -26,10 +26,10 @@ claim never uses files except [
   io.Reader.fill,
   io.create_new,
   io.exists,
-  io.is_within,
   io.list_names,
   io.lock,
   io.make_folders,
+  io.real_path,
   io.remove,
   io.rename,
   io.stat,
@@ -69,10 +69,10 @@ claim before io.File.sync inside disk.use { true }
 claim before io.Reader.fill inside disk.use { true }
 claim before io.create_new inside disk.use { true }
 claim before io.exists inside disk.use { true }
-claim before io.is_within inside disk.use { true }
 claim before io.list_names inside disk.use { true }
 claim before io.lock inside disk.use { true }
 claim before io.make_folders inside disk.use { true }
+claim before io.real_path inside disk.use { true }
 claim before io.remove inside disk.use { true }
 claim before io.rename inside disk.use { true }
 claim before io.stat inside disk.use { true }

@@ -37,12 +37,12 @@ pub fn designs(paths: [Path], out: Path) -> List<Design> {
     if stat.kind is :folder { fail io.error(path, :is_folder) }
     if stat.kind is not :file { fail io.error(path, :not_file) }
 
-    name = file_name(shown)
-    if output.is_result_name(name) and disk.use(out, () => io.is_within(path, out)) {
+    if disk.use(path, () => is_result(path, out)) {
       fail Refused { reason: "{shown} is a result in the output folder, and not a design" }
     }
 
     // An embroidery machine's memory stick doesn't tell Rose from rose.
+    name = file_name(shown)
     key = unicode.lower(name)
     if path_by_name.get(key) is some(other) {
       fail Refused { reason: "{other} and {shown} would be saved under the same name" }
@@ -53,6 +53,15 @@ pub fn designs(paths: [Path], out: Path) -> List<Design> {
   }
 
   found
+}
+
+// Whether the path leads to a file that a run may replace or remove.
+fn is_result(path: Path, out: Path) -> Bool {
+  target = io.real_path(path)
+  name = file_name(target)
+  output.is_result_name(name)
+    and io.exists(out)
+    and target == "{io.real_path(out).trim_suffix("/")}/{name}"
 }
 
 pub fn remaining(batch: [Design], folder: output.Folder) -> List<Design> {
