@@ -13,7 +13,7 @@ import ./relay
 import ./messages { Messages }
 import ./presses { Presses }
 
-// These are all its calls on files. `messages.write` is only for /dev/stderr and /dev/tty.
+// These are all its calls on files. `messages.write` can reach only /dev/stderr and /dev/tty.
 claim never uses files except [
   exec.start,
   file_details.metadata,

@@ -42,19 +42,22 @@ fn print(text: Str) {
     io.write_stdout(text)
     Terminal.is_terminal(:output)
   } catch _ {
-    write("/dev/stderr", text)
+    write(:errors, text)
     Terminal.is_terminal(:error)
   }
 
-  if not is_on_screen and Presses.last_signal() is some(:int) { write("/dev/tty", text) }
+  if not is_on_screen and Presses.last_signal() is some(:int) { write(:terminal, text) }
 }
 
 // Waits for the reader, as the converter itself would have.
-pub fn print_warning(text: [u8]) { write("/dev/stderr", text) }
+pub fn print_warning(text: [u8]) { write(:errors, text) }
+
+type Stream = errors | terminal
 
 // If it fails, there's nowhere left to report that.
-fn write(stream: Path, text: [u8]) {
-  exec.output_to(stream, add => add(text)) catch _ {}
+fn write(stream: Stream, text: [u8]) {
+  path: Path = if stream is :errors { "/dev/stderr" } else { "/dev/tty" }
+  exec.output_to(path, add => add(text)) catch _ {}
 }
 
 pub fn wait_until_printed(limit: Duration) {
