@@ -1,9 +1,25 @@
 # Notes
 
 ## Open questions
+- **Should the converter get a terminal of its own?** One that opens /dev/tty and ignores SIGTTOU
+  can take over the keyboard. No press then reaches us, which falls short of rule 4. Its own
+  terminal would prevent that, but would hang up its helpers as it exits, so one such as `tee` could
+  lose the last stitches. We keep the helpers' second, and README.md says how to wrap such a
+  converter.
+- **Should the converter get a private copy of the design?** Without one, an edit that's undone
+  before the conversion ends is missed if it swapped a folder above the design, or a link that the
+  design's link leads to, or if the disk has no exact time of change, as on FAT. The wrong stitches
+  then count as done, against rule 7. A copy would prevent that, but would break designs that refer
+  to the files beside them. We pass the design itself.
 - **Is a design edited if only its date, permissions or links change during its conversion?** We say
   yes, and the next run converts it once more. Afterward that looks just like an edit that the
-  converter read and that was then undone, and rule 7 matters more than rule 8.
+  converter read and that was then undone, and rule 7 matters more than rule 8. So with a converter
+  that always touches or hard-links its design, nothing is ever done, and each run starts over.
+- **Does rule 4 cover a log on a hung disk?** With `> log` on a disk that has hung, no press is
+  heard until it answers. The toolchain prints to a file only on the thread that hears the presses.
+  With `| cat > log`, they're heard.
+- **Should a press that comes before the first design have its own answer?** It gets the usual one,
+  such as "Finishing this design", though no design has started and none will.
 - **Does rule 4 allow a half-started converter to wait for a hung disk?** If the converter's own
   disk hangs after it's been found but before it's loaded, the last press takes three seconds, and
   two sleeping processes remain until the disk answers. They're killed then. We accept that, since
@@ -27,7 +43,8 @@
   with fewer presses leaves no sample.
 - A second press in the last color finishes the design, which gets its real name.
 - The batch is refused before it starts if a design is missing or isn't a file, if two designs have
-  the same file name (ignoring case), or if a design is one of the results in the output folder.
+  the same file name (ignoring case), if a name is over 246 bytes, or if a design is one of the
+  results in the output folder, or a link to one.
 - Only one run at a time can use an output folder. A second one is refused.
 - A design that fails doesn't stop the batch. A converter that can't be started does, and so does
   a disk error, except that one in reading a design fails just that design.
@@ -37,20 +54,24 @@
   count is right, and no design starts.
 - A design that's edited during its conversion is still saved and counted by that run.
 - An edit that's undone before the conversion ends is noticed only by the time at which the system
-  says that the file or its link last changed. So it can be missed on a disk with no exact time of
-  that kind, such as FAT, or if a folder above the design is swapped for another and back.
+  says that the file or its link last changed.
 - After a kill or a power cut, the design that was being saved may be converted again.
 - Saving a design removes the receipts for its earlier stitches. Deleting its stitches doesn't.
 - The converter's helpers get one second to finish after it exits, and are then killed.
 - A new sample replaces the design's earlier one, and saving the whole design removes it.
+- In a sample's name, a design's name of over 241 bytes is cut short, and ends with a digest.
 - If the disk has hung, the last press waits up to five seconds to remove the partial file. It then
   says that it couldn't, and leaves that to the next run.
 - A last press in the instant that the converter is being looked up may add a line that begins
   "Limits: denied running" to standard error. It's the runtime's, and is harmless.
 - Messages go to standard output, or to standard error if that fails, as when Ctrl-C ends a `tee`.
-  After the last press, messages that nobody reads within half a second are dropped.
+  From the first Ctrl-C on, the terminal also shows each one that went elsewhere. They stay in
+  order, so a full pipe that nobody reads holds them all up. After the last press, those that nobody
+  reads within half a second are dropped.
+- The converter's standard error is a pipe, whose text is passed on unchanged, or dropped if ours is
+  broken. If ours is a file, the converter writes straight to it.
 - If the last press comes once the final rename has begun, the file is kept, and reported as saved.
-  If the disk then hangs for five seconds, it's reported as discarded, but may be there, whole.
+  If the disk then hangs for five seconds, a disk error is reported, but it may be there, whole.
 - Ctrl-Z pauses only the relay. The converter runs on until its pipe is full.
 - The converter can't read the keyboard. One that tries is paused until the last press kills it.
 - Linux merges interrupts that arrive together, so a script should pause between the ones it sends.

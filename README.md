@@ -56,6 +56,9 @@ A design is one or more colors and then `end`. A color is its `color` line and a
 or `jump`, with whole numbers. Any other line fails the design, so print warnings to standard error.
 Flush after each `color` line, or the second press has to wait for the converter's buffer.
 
+A converter that takes over the terminal keeps the presses from being heard. Run such a one from a
+script, as `exec setsid -w PROGRAM "$1"`.
+
 A sample has a line such as `SAMPLE ONLY: 2 colors of an unfinished design` in place of `end`.
 
 ## What's proved
@@ -64,11 +67,12 @@ A sample has a line such as `SAMPLE ONLY: 2 colors of an unfinished design` in p
 - A draft gets that name only if the converter exited with 0, and all that was written to the draft
   is a design in the format above: every line is valid, every color has a stitch or a jump, and
   `end` comes last. No part of a valid design is ever refused as a bad line.
-- Each piece that's read from the converter is written to the draft once, in order, and nothing else
-  is.
+- Each piece that's read from the converter's standard output is written to the draft once, in
+  order, and nothing else is.
 - A draft is synced after its last write and before its rename. One that isn't renamed is removed,
   unless the disk refuses, and then the conversion fails. A run starts by removing any that were
   left.
+- Every file that `nextcolor` makes, renames or removes is directly in the output folder.
 
 **A sample holds only whole colors.**
 - It's made only after the second press. The draft is cut at the start of a complete `color` line,
@@ -76,7 +80,7 @@ A sample has a line such as `SAMPLE ONLY: 2 colors of an unfinished design` in p
   That holds however the text is split into reads, and wherever it breaks off.
 - For each piece that's read once the second press is counted, the scanner is asked to stop. It then
   passes no color change, and nothing more is read.
-- A sample's name never equals a whole design's.
+- A sample's name never equals a whole design's, and is never over Linux's 255 bytes.
 
 **Presses.**
 - Each signal that's received is counted once, and its answer is queued before the next is taken. An
@@ -85,9 +89,9 @@ A sample has a line such as `SAMPLE ONLY: 2 colors of an unfinished design` in p
   saved if the last press was counted by the time that the converter had been killed or had ended.
 - A converter gets a process group of its own, and every one that has started is sent a kill for
   itself and its helpers. If the last press cuts its start short, that kill is left to the runtime.
-- Every call on a file, and the start of the converter, goes through the one function that hands
-  such calls to another thread. The exceptions are printing, and closing a draft or the folder's
-  lock.
+- Apart from printing and closing, every call on a file, and the start of the converter, goes
+  through the one function that asks for another thread to make it. That another thread does make
+  it, so that a hung disk can't hold up a press, is only tested.
 
 **What's done.**
 - A design is left out of the work if the check of what's done says yes for it, and only then.
@@ -118,8 +122,11 @@ that a removal or a kill follows only if the program doesn't panic and isn't kil
   while the disk is hung.
 - That each press is heard and its answer printed at once, that it doesn't reach the converter, and
   that the kill leaves nothing running. test/keyboard.py does this with a real terminal and real
-  processes.
-- Reading the converter's pipe, and waiting for it and its helpers, in test/converters.sh.
+  processes, and with each kind of standard output and standard error.
+- That the thread which hears presses makes no call on a design, the converter or the output folder,
+  not even a close. test/keyboard.py needs strace for this, and skips it otherwise.
+- Reading the converter's pipe, passing on its warnings, and waiting for it and its helpers, in
+  test/converters.sh.
 - The batches that are refused, and which failures stop a batch.
 - Size: test/large.sh converts five million stitches, and a batch of 300 designs.
 
