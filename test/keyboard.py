@@ -26,6 +26,8 @@ setsid sleep 60 & echo $! >> pids
 printf '{RED}{GREEN}'
 """
 
+TAKE_FOREGROUND = """python3 -c 'import os; os.tcsetpgrp(os.open("/dev/tty", 2), os.getpgrp())'"""
+
 
 def until(condition, what):
     deadline = time.monotonic() + PATIENCE
@@ -135,6 +137,26 @@ def test_one_press_does_not_reach_the_converter():
     run.press(1)
     run.finish()
     assert saved() == {"rose.stitches": RED + GREEN + "end\n"}
+
+
+def test_three_presses_end_a_converter_that_asks_for_a_raw_terminal():
+    run = Run("trap '' TTOU; stty raw < /dev/tty; gate")
+    run.press(3)
+    run.ends_by(signal.SIGINT)
+    assert survivors() == [] and saved() == {}
+
+
+def test_one_press_spares_a_converter_that_asks_to_be_the_foreground_job():
+    run = Run(f"(trap '' TTOU; {TAKE_FOREGROUND}); printf '{RED}'; gate; echo end")
+    run.press(1)
+    run.finish()
+    assert saved() == {"rose.stitches": RED + "end\n"}
+
+
+def test_a_converter_in_an_interactive_shell_converts():
+    run = Run(f"""bash --norc -ic "printf '{RED}'"; gate; echo end""")
+    run.finish(expected_signal=0)
+    assert saved() == {"rose.stitches": RED + "end\n", "fern.stitches": GREEN + "end\n"}
 
 
 def test_two_presses_with_a_split_marker_and_a_death_just_after_it():
