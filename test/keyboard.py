@@ -159,6 +159,59 @@ def test_a_converter_in_an_interactive_shell_converts():
     assert saved() == {"rose.stitches": RED + "end\n", "fern.stitches": GREEN + "end\n"}
 
 
+# Has its way with /dev/tty if it can open it, and then does one color's work.
+MEDDLER = f"""
+import fcntl, os, signal, sys, termios, time, tty
+open("pids", "a").write(f"{{os.getpid()}}\\n")
+signal.signal(signal.SIGTTOU, signal.SIG_IGN)
+try:
+    terminal = os.open("/dev/tty", os.O_RDWR)
+    exec(sys.argv[1])
+except OSError:
+    pass
+print({RED!r}, end="", flush=True)
+os.mkdir("waiting")
+for _ in range(3000):
+    if os.path.exists("go"):
+        sys.exit(print("end"))
+    time.sleep(0.02)
+"""
+
+MEDDLING = [
+    "pass",
+    "tty.setraw(terminal)",
+    "os.setpgid(0, 0); os.tcsetpgrp(terminal, os.getpid())",
+    "os.read(terminal, 1)",
+    "os.write(terminal, b'scribble')",
+    "fcntl.ioctl(terminal, termios.TIOCSTI, b'\\x03')",
+    "termios.tcflow(terminal, termios.TCOOFF)",
+]
+
+
+def can_reach(pid, terminal):
+    """Whether a process has this device as its /dev/tty, or has it open."""
+    own = int(open(f"/proc/{pid}/stat").read().rpartition(") ")[2].split()[4])
+    return terminal in [own] + [os.stat(entry).st_rdev for entry in os.scandir(f"/proc/{pid}/fd")]
+
+
+def test_nothing_that_the_converter_or_a_helper_does_reaches_the_terminal():
+    with open("meddler", "w") as script:
+        script.write(MEDDLER)
+    command = f"{sys.executable} {os.path.abspath('meddler')}"
+    for who, what, (presses, kept) in itertools.product(
+        ["exec {}", "{} & wait"],
+        MEDDLING,
+        [(1, {"rose.stitches": RED + "end\n"}), (3, {})],
+    ):
+        os.chdir(tempfile.mkdtemp(dir="."))
+        run = Run(who.format(f'{command} "{what}"'))
+        terminal = os.stat(f"/proc/{run.pid}/fd/0").st_rdev
+        assert not any(can_reach(pid, terminal) for pid in survivors()), (who, what)
+        run.press(presses)
+        run.finish()
+        assert survivors() == [] and saved() == kept and "scribble" not in run.screen, (who, what)
+
+
 def test_two_presses_with_a_split_marker_and_a_death_just_after_it():
     run = Run(f"printf '{RED}col'; gate; printf 'or green\\n'; kill -9 $$")
     run.press(2)
