@@ -1,11 +1,6 @@
 # Notes
 
 ## Open questions
-- **Should the converter get a terminal of its own?** One that opens /dev/tty and ignores SIGTTOU
-  can take over the keyboard. No press then reaches us, which falls short of rule 4. Its own
-  terminal would prevent that, but would hang up its helpers as it exits, so one such as `tee` could
-  lose the last stitches. We keep the helpers' second, and README.md says how to wrap such a
-  converter.
 - **Should the converter get a private copy of the design?** Without one, an edit that's undone
   before the conversion ends is missed if it swapped a folder above the design, or a link that the
   design's link leads to, or if the disk has no exact time of change, as on FAT. The wrong stitches
@@ -36,6 +31,8 @@
 7. A design is never skipped as done unless its file holds the whole stitches of that design as it
    is now, whatever was pressed, killed or unplugged before.
 8. A design that was reported saved isn't converted again while it and its stitches are unchanged.
+9. Each press is heard, and the third gives me my computer back, whatever the converter and its
+   helpers do with /dev/tty. They can't reach my terminal by it.
 
 ## Other rules
 - A design is whole only if the converter both writes `end` and exits with 0.
@@ -73,7 +70,8 @@
 - If the last press comes once the final rename has begun, the file is kept, and reported as saved.
   If the disk then hangs for five seconds, a disk error is reported, but it may be there, whole.
 - Ctrl-Z pauses only the relay. The converter runs on until its pipe is full.
-- The converter can't read the keyboard. One that tries is paused until the last press kills it.
+- The converter's parent is a second copy of `nextcolor`, which `ps` shows as /proc/self/exe. It
+  ignores every signal that it can. The variable NEXTCOLOR_GO_BETWEEN_FOR is reserved for it.
 - Linux merges interrupts that arrive together, so a script should pause between the ones it sends.
 - A helper that runs as another user, as under sudo, or that a service starts for the converter,
   can't be killed.

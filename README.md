@@ -56,8 +56,8 @@ A design is one or more colors and then `end`. A color is its `color` line and a
 or `jump`, with whole numbers. Any other line fails the design, so print warnings to standard error.
 Flush after each `color` line, or the second press has to wait for the converter's buffer.
 
-A converter that takes over the terminal keeps the presses from being heard. Run such a one from a
-script, as `exec setsid -w PROGRAM "$1"`.
+It and its helpers have no terminal, so they can't take your keyboard. Opening /dev/tty fails, and
+so does asking for a password there.
 
 A sample has a line such as `SAMPLE ONLY: 2 colors of an unfinished design` in place of `end`.
 
@@ -87,9 +87,11 @@ A sample has a line such as `SAMPLE ONLY: 2 colors of an unfinished design` in p
   interrupt raises the urgency by one step, and any other signal raises it to "stop now".
 - Before each design starts, the batch checks afresh that no press has been counted. Nothing is
   saved if the last press was counted by the time that the converter had been killed or had ended.
-- A converter gets a process group of its own, and every one that has started is sent a kill for
-  itself and its helpers. If the last press cuts its start short, that kill is left to the runtime.
-- Apart from printing and closing, every call on a file, and the start of the converter, goes
+- A converter is started by a second copy of `nextcolor`, the go-between, with no input and in a
+  session of its own. That this keeps it from your terminal is only tested.
+- Every go-between that has started is sent a kill for itself and all below it. If the last press
+  cuts its start short, that kill is left to the runtime.
+- Apart from printing and closing, every call on a file, and the start of the go-between, goes
   through the one function that asks for another thread to make it. That another thread does make
   it, so that a hung disk can't hold up a press, is only tested.
 
@@ -123,10 +125,12 @@ that a removal or a kill follows only if the program doesn't panic and isn't kil
 - That each press is heard and its answer printed at once, that it doesn't reach the converter, and
   that the kill leaves nothing running. test/keyboard.py does this with a real terminal and real
   processes, and with each kind of standard output and standard error.
+- That neither the converter nor a helper has your terminal, whatever they try with /dev/tty, also
+  in test/keyboard.py.
 - That the thread which hears presses makes no call on a design, the converter or the output folder,
   not even a close. test/keyboard.py needs strace for this, and skips it otherwise.
-- Reading the converter's pipe, passing on its warnings, and waiting for it and its helpers, in
-  test/converters.sh.
+- Reading the converter's pipe, passing on its warnings, waiting for it and its helpers, and saying
+  how it failed, in test/converters.sh.
 - The batches that are refused, and which failures stop a batch.
 - Size: test/large.sh converts five million stitches, and a batch of 300 designs.
 

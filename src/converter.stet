@@ -2,9 +2,12 @@
 import cli
 import exec
 import io
+import json
 import net
+import sockets
 import tasks
 import ./disk
+import ./go_between
 import ./messages
 
 // How long helpers get to finish writing after the converter exits by itself, as a `tee` needs to.
@@ -18,13 +21,20 @@ const warning_wait = 1s
 
 pub data CannotStart { reason: Text }
 
-pub type Converter { child: exec.Child, pipe: net.ConnId, warnings: net.ConnId? }
+// `child` is the go-between, whose output and errors are the converter's own.
+pub type Converter { child: exec.Child, pipe: net.ConnId, warnings: net.ConnId?, reports: net.Conn }
 
 pub fn Converter.start(program: cli.Setting, design: Path) -> Converter {
   claim before exec.start(_, options) { options.group is :tree(_) }
 
-  // Finding the program is a call on files too, and its disk may have hung.
-  child = match disk.use(design, () => launch(program, design)) {
+  (reports, far_end) = match Sockets.pair() {
+    :ok(ours, theirs) => (ours, theirs)
+    :failed(cause) => fail CannotStart { reason: "{cause}" }
+  }
+
+  // Loading the go-between is a call on files too, and its disk may have hung.
+  key = far_end.id().key()
+  child = match disk.use(design, () => launch(program, design, key)) {
     :started(started) => started
     :not_runnable => fail CannotStart { reason: "it isn't a program" }
     :failed(cause) => fail CannotStart { reason: "{cause}" }
@@ -32,22 +42,25 @@ pub fn Converter.start(program: cli.Setting, design: Path) -> Converter {
 
   pipe = Exec.stream(child, :output) else panic("the output is a pipe")
   warnings = Exec.stream(child, :error)
-  Converter { child, pipe, warnings }
+  Converter { child, pipe, warnings, reports }
 }
 
-fn launch(program: cli.Setting, design: Path) -> exec.StartResult {
+fn launch(program: cli.Setting, design: Path, far_end: net.ConnKey) -> exec.StartResult {
   // We pass its warnings on, since a write to our own pipe or terminal could kill it or pause it.
   // One to a file can't, and there it's we who could be held up.
   logs_to_file = (io.stat("/dev/stderr")?.kind == :file) catch _ { false }
   options = exec.Start {
     output: :pipe,
     error: if logs_to_file { :inherit } else { :pipe },
+    extra_fds: [far_end.id() else panic("disk.use stays on this core")],
+    input_permit: exec.any_input(),
+    settings: [go_between.setting(program)],
     // A tree has its own process group, where the keyboard's signals don't reach. It also ends
-    // with the converter, including helpers that have left the group or lost their parent.
+    // with the go-between, including helpers that have left the group or lost their parent.
     group: :tree(helper_grace),
   }
 
-  exec.start("{program.setting()} {exec.any_argument(design)}", options)
+  exec.start(go_between.command(design), options)
 }
 
 // Returns the next piece of output, or none if there will be no more. Only the pipe decides that,
@@ -57,7 +70,19 @@ pub fn Converter.read(self) -> List<u8>? {
   if Net.read(@pipe, edit piece, max_read_bytes) is :ok(_) { piece } else { none }
 }
 
-pub fn Converter.wait(self) -> exec.StopResult { exec.wait_for_end(@child) }
+// Returns how the converter ended, or fails if it turns out that it never started.
+pub fn Converter.wait(self) -> exec.StopResult {
+  ending = exec.wait_for_end(@child)
+  if ending != :exited(go_between.reported) { return ending }
+
+  var sent = List<u8>()
+  _ = Net.read(@reports, edit sent, max_read_bytes)
+  report = json.try_decode<go_between.Report>(sent.utf8_lossy()) else return ending
+  match report {
+    :cannot_start(reason) => fail CannotStart { reason }
+    :killed(signal) => :killed(signal)
+  }
+}
 
 // Runs `work`, and then kills the converter. Its warnings are passed on until then.
 pub fn Converter.attend<R: Owned, E>(self, work: fn() -> R fails E) -> R fails E {

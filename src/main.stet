@@ -8,6 +8,7 @@ import tasks
 import ./batch
 import ./converter
 import ./disk
+import ./go_between
 import ./output
 import ./relay
 import ./messages { Messages }
@@ -57,8 +58,15 @@ claim never uses relay.convert except [batch.convert_and_tidy]
 claim never uses converter.Converter.start except [relay.convert]
 claim never uses presses.Presses.record except [presses.listen]
 
+// Any program but this one starts with no input, and in a session of its own, with no terminal.
+claim before exec.start(command, options) {
+  (options.group is :new_session and options.input is :default)
+    or any go_between.command(_) returned own { identical(own, command) }
+}
+
 // Calls on files go through `disk.use`, or a hung disk would keep the presses from being heard.
-claim before exec.start inside disk.use { true }
+// The go-between is another process, which hears none.
+claim before exec.start inside disk.use, go_between.run { true }
 claim before file_details.metadata inside disk.use { true }
 claim before file_details.open_regular_file inside disk.use { true }
 claim before io.File.add inside disk.use { true }
@@ -123,7 +131,9 @@ fn main() -> u8 {
     }
   }
 
-  claim cli.read<Options> failed _ or batch.run returned result
+  claim cli.read<Options> failed _ or batch.run returned result or go_between.run returned result
+
+  if go_between.job() is some((program, design)) { return go_between.run(program, design) }
 
   options = cli.read<Options>("nextcolor") catch e { return cli.report(e) }
   with Messages = messages.Outbox.new(), Presses = presses.Tally.new() {

@@ -21,10 +21,16 @@ const both = "-c convert -o out rose fern"
 
 // Unless a test says otherwise, each design takes 30 s, and its colors change at 10 s and 20 s.
 fn with_designs(scene: fn()) {
-  scenarios.run(main, autostart: false, files: [("rose", ""), ("fern", "")], () => {
-    Exec.register("convert", Script { steps: steady_steps(), ignores_signals: true })
-    scene()
-  })
+  scenarios.run(
+    main,
+    autostart: false,
+    files: [("rose", ""), ("fern", "")],
+    other_programs: _ => main(),
+    () => {
+      Exec.register("convert", Script { steps: steady_steps(), ignores_signals: true })
+      scene()
+    },
+  )
 }
 
 fn steady_steps() -> List<ScriptStep> {
@@ -48,6 +54,9 @@ fn press_at(times: [Duration]) -> HostProcess {
 
   process
 }
+
+// Counts the starts of the converter, and not those of the go-between.
+fn conversions() -> Int { Exec.calls.count(words => words[0] == "convert") }
 
 fn output_names() -> List<Text> { main_host().run_function(() => io.list_names("out")) }
 
@@ -119,7 +128,7 @@ test "a later run converts only what's left" {
 
       """
     expect run_command(both) == CommandResult { stdout }
-    expect run_command(both).exit_code == 0 and Exec.calls.size == 3
+    expect run_command(both).exit_code == 0 and conversions() == 3
   })
 }
 
@@ -129,7 +138,7 @@ test "a design that was edited after its conversion is converted again" {
     wait(1m)
     write_file("rose", "now in red only")
     rose_plays([:stdout("{red}end\n")])
-    expect run_command(both).exit_code == 0 and Exec.calls.size == 3
+    expect run_command(both).exit_code == 0 and conversions() == 3
     expect read_file("out/rose.stitches") == "{red}end\n"
   })
 }
@@ -200,9 +209,9 @@ test "one press finishes the design, and a later run does the rest" {
     expect becomes_true(100ms, () => process.stdout().contains("Finishing this design"))
     expect process.wait_for_exit(1m) == 130
     expect saved() == "rose.stitches" and read_file("out/rose.stitches") == whole
-    expect Exec.calls.size == 1
+    expect conversions() == 1
 
-    expect run_command(both).exit_code == 0 and Exec.calls.size == 2
+    expect run_command(both).exit_code == 0 and conversions() == 2
     expect saved() == "fern.stitches rose.stitches"
   })
 }
@@ -367,7 +376,7 @@ test "a disk error stops the batch before the next design" {
     process = start_command(both)
     wait(5s)
     set_disk_fault(:full)
-    expect process.wait_for_exit(1m) == 1 and saved() == "" and Exec.calls.size == 1
+    expect process.wait_for_exit(1m) == 1 and saved() == "" and conversions() == 1
     expect not process.stdout().contains("fern")
   })
 }
@@ -513,7 +522,7 @@ test "one, two or three presses, in any colors of the batch, leave exactly what 
     expect press_at(presses.map(second => 1s * second)).wait_for_exit(1m) == 130
     names = output_names().filter(name => not is_receipt(name))
     expect Map.of(names, name => (name, read_file("out/{name}") else "")) == left_after(presses)
-    expect Exec.calls.size == if first < 30 { 1 } else { 2 }
+    expect conversions() == if first < 30 { 1 } else { 2 }
   })
 }
 
@@ -529,7 +538,12 @@ fn slow_cat() -> u8 {
 }
 
 fn with_cat(scene: fn()) {
-  scenarios.run(main, autostart: false, other_programs: _ => slow_cat(), scene: scene)
+  scenarios.run(
+    main,
+    autostart: false,
+    other_programs: name => if name == "cat" { slow_cat() } else { main() },
+    scene: scene,
+  )
 }
 
 const in_red = "{red}end\n"

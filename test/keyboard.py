@@ -262,7 +262,7 @@ def test_three_presses_work_while_the_converter_cannot_be_loaded():
             assert pids.write(" ".join(descendants(run.pid))) > 0
         run.press(3)
         run.ends_by(signal.SIGINT)
-    # The half-started converter can be killed only once the disk answers. See NOTES.md.
+    # A half-started converter may be killed only once the disk answers. See NOTES.md.
     until(lambda: survivors() == [], "the converter to end")
     assert saved() == {}
 
