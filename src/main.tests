@@ -341,6 +341,20 @@ test "whatever fails around the presses, a file is the whole design or a true sa
   })
 }
 
+const answers_in_a_design: List<Text> = [
+  "  Finishing this design, then stopping. Press again to stop at the next color.\n",
+  "  Finishing this color, to keep a sample. Press again to stop now.\n",
+  "  Stopping now, and discarding the partial file.\n",
+]
+
+const answers_before_a_design: List<Text> = [
+  "  No design will start. Finishing the check of what's done. Press twice more to stop now.\n",
+  "  No design will start. Finishing the check of what's done. Press again to stop now.\n",
+  "  Stopping now.\n",
+]
+
+const stopped_early = "Stopped before the first design.\n"
+
 test "presses are answered, and the last one works, while the disk is hung" {
   hangs_at = each(0s, 5s, 25s)
   with_designs(() => {
@@ -349,7 +363,8 @@ test "presses are answered, and the last one works, while the disk is hung" {
     if hangs_at > 0s { wait(hangs_at) }
     set_disk_fault(:stalled("out"))
     wait(1m)
-    for answer in ["Finishing this design", "Finishing this color", "Stopping now"] {
+    answers = if hangs_at > 0s { answers_in_a_design } else { answers_before_a_design }
+    for answer in answers {
       process.signal(:int)
       expect becomes_true(100ms, () => process.stdout().contains(answer))
     }
@@ -670,12 +685,13 @@ test "presses are answered, and the last one works, while the check of what's do
     set_disk_fault(:stalled(hung))
     process = start_command(command_for("logo"))
     wait(1m)
-    for answer in ["Finishing this design", "Finishing this color", "Stopping now"] {
+    for answer in answers_before_a_design {
       process.signal(:int)
       expect becomes_true(100ms, () => process.stdout().contains(answer))
     }
 
     expect process.wait_for_exit(200ms) == 130
+    expect process.stdout() == answers_before_a_design.join("") + stopped_early
     set_disk_fault(:ok)
     expect run_on("logo") == skipped
   })

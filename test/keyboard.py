@@ -9,6 +9,11 @@ import fcntl, itertools, os, pty, re, select, signal, socket, subprocess, sys, t
 PROGRAM = os.environ["PROGRAM"]
 PATIENCE = 20  # seconds, for a busy machine
 ANSWERS = ["Finishing this design", "Finishing this color", "Stopping now"]
+EARLY_ANSWERS = [
+    "  No design will start. Finishing the check of what's done. Press twice more to stop now.",
+    "  No design will start. Finishing the check of what's done. Press again to stop now.",
+    "  Stopping now.",
+]
 ENDLESS = 1 << 40  # bytes, of a file that's all a hole, and takes many minutes to read
 RED = "color red\nstitch 1 1\n"
 GREEN = "color green\nstitch 2 2\n"
@@ -116,8 +121,8 @@ class Run:
             self.screen += os.read(self.terminal, 4096).decode(errors="replace")
         return text in self.screen
 
-    def press(self, times):
-        for answer in ANSWERS[:times]:
+    def press(self, times, answers=ANSWERS):
+        for answer in answers[:times]:
             os.write(self.terminal, b"\x03")
             until(lambda: self.shows(answer), answer)
 
@@ -354,8 +359,11 @@ def test_presses_work_while_checking_what_is_done():
     with open("out/rose.stitches", "w") as stitches:
         stitches.truncate(ENDLESS)
     run = Run("", reading="out/rose.stitches")
-    run.press(3)
+    run.press(3, EARLY_ANSWERS)
+    until(lambda: run.shows("first design.\r\n"), "the last line")
     run.ends_by(signal.SIGINT)
+    lines = run.screen.replace("^C", "").splitlines()
+    assert lines == EARLY_ANSWERS + ["Stopped before the first design."], lines
     assert os.listdir("out") == ["rose.stitches"] and not os.path.exists("pids")
     os.remove("out/rose.stitches")
 
