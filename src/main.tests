@@ -2,6 +2,7 @@
 import exec { Script, ScriptStep }
 import file_details
 import io
+import sim
 import system { FileTime }
 import tasks
 import unix
@@ -373,6 +374,56 @@ test "presses are answered, and the last one works, while the disk is hung" {
     set_disk_fault(:ok)
     expect read_file("out/rose.stitches") is none
     expect run_command(both).exit_code == 0 and saved() == "fern.stitches rose.stitches"
+  })
+}
+
+// Each signal comes with the number of the answer that it should get.
+table Pressing | signals: List<(unix.SignalKind, Int)> {
+  once         | [(:int, 0)]
+  twice        | [(:int, 0), (:int, 1)]
+  three_times  | [(:int, 0), (:int, 1), (:int, 2)]
+  terminated   | [(:term, 2)]
+  hung_up      | [(:int, 0), (:hup, 2)]
+}
+
+test "at whichever call on a file the presses come, what's said is just what happens" {
+  last_call = 60
+  call = each(1..=last_call)
+  pressing = each(Pressing.all)
+  with_designs(() => {
+    for name in ["first", "last"] { write_file(name, name) }
+    expect run_command("-c convert -o out first last").exit_code == 0
+    (process, _) = sim.pause_at_file_operation(
+      call,
+      1m,
+      () => {
+        started = start_command("-c convert -o out first rose last")
+        wait(1s)
+        started
+      },
+      _ => set_disk_fault(:stalled(".")),
+    )
+
+    skipping = "Skipping 2 designs already converted.\n"
+    has_begun = process.stdout() != ""
+    expect has_begun or call < last_call  // So no call of the check is left out.
+    answers = if has_begun { answers_in_a_design } else { answers_before_a_design }
+    var expected = if has_begun { "{skipping}[1/1] rose\n" } else { "" }
+    for (signal, answer) in pressing.signals {
+      process.signal(signal)
+      wait(100ms)
+      expected += answers[answer]
+      expect process.stdout().starts_with(expected)
+    }
+
+    set_disk_fault(:ok)
+    (last_signal, last_answer) = pressing.signals[pressing.signals.size - 1]
+    expect process.wait_for_exit(1m) == Int(last_signal.exit_code())
+    if has_begun { return }
+
+    counted = "{skipping}Done: 2 of 3. Run the same command again for the rest.\n"
+    expect process.stdout() == expected + if last_answer == 2 { stopped_early } else { counted }
+    expect conversions() == 2 and saved() == "first.stitches last.stitches"
   })
 }
 
