@@ -13,8 +13,6 @@
 - **Does rule 4 cover a log on a hung disk?** With `> log` on a disk that has hung, no press is
   heard until it answers. The toolchain prints to a file only on the thread that hears the presses.
   With `| cat > log`, they're heard.
-- **Should a press that comes before the first design have its own answer?** It gets the usual one,
-  such as "Finishing this design", though no design has started and none will.
 - **Does rule 4 allow a half-started converter to wait for a hung disk?** If the converter's own
   disk hangs after it's been found but before it's loaded, the last press takes three seconds, and
   two sleeping processes remain until the disk answers. They're killed then. We accept that, since
@@ -33,6 +31,8 @@
 8. A design that was reported saved isn't converted again while it and its stitches are unchanged.
 9. Each press is heard, and the third gives me my computer back, whatever the converter and its
    helpers do with /dev/tty. They can't reach my terminal by it.
+10. Once I'm told that no design will start, none does, and I'm never told "Finishing this design"
+    before one has been announced.
 
 ## Other rules
 - A design is whole only if the converter both writes `end` and exits with 0.
@@ -47,8 +47,8 @@
   a disk error, except that one in reading a design fails just that design.
 - A design isn't done if it or its stitches can't be read. So one that only the converter is allowed
   to read is converted by every run.
-- Only the last press cuts short the check of what's done. After fewer, it finishes, so that the
-  count is right, and no design starts.
+- Only the last press cuts short the check of what's done, and then no count is given. After fewer,
+  it finishes, so that the count is right.
 - A design that's edited during its conversion is still saved and counted by that run.
 - An edit that's undone before the conversion ends is noticed only by the time at which the system
   says that the file or its link last changed.

@@ -11,6 +11,10 @@ Ctrl-C, the sooner you get your computer back. Each press prints what will happe
 
 SIGTERM, Ctrl-\ and closing the terminal count as the third press.
 
+A run begins by checking what's done. If you press before its `[1/N]` line, no design starts, and
+the answers say so. The check finishes unless you press three times, and then the last line is
+`Stopped before the first design.`
+
 **To carry on later, run the same command again.** It skips the designs that are done.
 
 A design is done only if its `.stitches` file holds exactly what was saved from a design of that
@@ -85,8 +89,11 @@ A sample has a line such as `SAMPLE ONLY: 2 colors of an unfinished design` in p
 **Presses.**
 - Each signal that's received is counted once, and its answer is queued before the next is taken. An
   interrupt raises the urgency by one step, and any other signal raises it to "stop now".
-- Before each design starts, the batch checks afresh that no press has been counted. Nothing is
-  saved if the last press was counted by the time that the converter had been killed or had ended.
+- Before each design starts, the batch checks afresh that no press has been counted, and queues its
+  `[n/N]` line. Only that makes a press's answer speak of "this design". Until then, the answer
+  never does. That no press slips in between the check and the line is only tested.
+- Nothing is saved if the last press was counted by the time that the converter had been killed or
+  had ended.
 - A converter is started by a second copy of `nextcolor`, the go-between, with no input and in a
   session of its own. That this keeps it from your terminal is only tested.
 - Every go-between that has started is sent a kill for itself and all below it. If the last press
@@ -98,7 +105,7 @@ A sample has a line such as `SAMPLE ONLY: 2 colors of an unfinished design` in p
 **What's done.**
 - A design is left out of the work if the check of what's done says yes for it, and only then.
 - The check says yes just if the folder had a receipt for this design's name, its present bytes and
-  its present stitches, and both files can be read.
+  its present stitches, and both files can be read. It gives no answer if a read was cut short.
 - A file's digest is the SHA-256 of all its bytes, if nothing changes it while it's read. Two
   receipts are the same only if all three of their digests agree in the first 128 bits.
 - A receipt has the digest of the bytes that were written to the draft, and one that the design had
@@ -121,7 +128,8 @@ that a removal or a kill follows only if the program doesn't panic and isn't kil
   counts as done over many runs is compared with a model, on drawn histories of edits, stops and
   damaged stitches, and tried with a fault at each step of a save.
 - What one, two or three presses leave behind, in each color of a batch, and that they're answered
-  while the disk is hung.
+  while the disk is hung. Also all that's printed if they come at any call on a file before the
+  first design.
 - That each press is heard and its answer printed at once, that it doesn't reach the converter, and
   that the kill leaves nothing running. test/keyboard.py does this with a real terminal and real
   processes, and with each kind of standard output and standard error.

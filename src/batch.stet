@@ -26,6 +26,9 @@ pub fn run(program: cli.Setting, out: Path, paths: [Path]) -> u8 {
       and (after convert_and_tidy(_, _, _) failed _ { Presses.urgency called })
   }
 
+  // Each design is announced before it starts, so a press from then on is told of it.
+  claim before relay.convert(_, _, _) { last presses.announce_design returned true }
+
   // Whatever it makes, renames or removes is directly in the output folder.
   claim before io.make_folders(made, _) { identical(made, out) }
   claim before io.create_new(path, _) { output.is_in(out, path) }
@@ -46,6 +49,7 @@ pub fn run(program: cli.Setting, out: Path, paths: [Path]) -> u8 {
   (folder, designs) = prepare(out, paths) catch e {
     Messages.say(match e {
       plan.Refused(refused) => "Can't start: {refused.reason}"
+      io.Error(cause) if cause.reason is :canceled => "Stopped before the first design."
       io.Error(cause) => "Can't start: {cause.unquoted()}"
     })
 
@@ -64,8 +68,7 @@ pub fn run(program: cli.Setting, out: Path, paths: [Path]) -> u8 {
       every earlier in designs[..index] { is_converted(earlier.path) }
     }
 
-    if Presses.urgency() is not :finish_batch { break }
-    Messages.say("[{index + 1}/{designs.size}] {design.name}")
+    if not presses.announce_design("[{index + 1}/{designs.size}] {design.name}") { break }
     outcome: relay.Outcome = convert_and_tidy(program, design, folder) catch e {
       Messages.say(match e {
         fingerprint.Unreadable(file) => "  failed: {file.cause.unquoted()}"

@@ -57,6 +57,7 @@ claim never uses output.Draft.add except [relay.copy_stitches]
 claim never uses relay.convert except [batch.convert_and_tidy]
 claim never uses converter.Converter.start except [relay.convert]
 claim never uses presses.Presses.record except [presses.listen]
+claim never uses presses.Presses.begin except [presses.announce_design]
 
 // Any program but this one starts with no input, and in a session of its own, with no terminal.
 claim before exec.start(command, options) {

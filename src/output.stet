@@ -137,6 +137,10 @@ pub fn Folder.is_done(self, design: Str, source: Path) -> Bool {
 
   // It says no only if the stitches are missing, a file can't be read, or there's no such receipt.
   claim before io.exists(path) { identical(path, @file(whole_name(design))) }
+  claim if succeeds {
+    fingerprint.digest never failed io.Error { reason: :canceled, .. }
+  }
+
   claim if succeeds and not result {
     io.exists returned false
       or fingerprint.digest failed _
@@ -147,8 +151,12 @@ pub fn Folder.is_done(self, design: Str, source: Path) -> Bool {
   if not disk.use(path, () => io.exists(path)) { return false }
 
   // A file that can't be read can't be shown to be right, and mustn't hold up the other designs.
-  saved = fingerprint.digest(path) catch _ { return false }
-  current = fingerprint.digest(source) catch _ { return false }
+  // But a read that the last press cut short says nothing about its file.
+  (saved, current) = (fingerprint.digest(path), fingerprint.digest(source)) catch e {
+    if e.reason is :canceled { fail e }
+    return false
+  }
+
   @earlier_receipts.has(receipts.name(design, saved, current))
 }
 

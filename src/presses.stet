@@ -5,11 +5,23 @@ import ./messages { Messages }
 
 pub const signals: List<unix.SignalKind> = [:int, :term, :hup, :quit]
 
-pub table Urgency | announcement: Str {
-  finish_batch    | ""
-  finish_design   | "Finishing this design, then stopping. Press again to stop at the next color."
-  finish_color    | "Finishing this color, to keep a sample. Press again to stop now."
-  stop_now        | "Stopping now, and discarding the partial file."
+pub type Urgency = finish_batch | finish_design | finish_color | stop_now
+
+// What a press is told. `has_begun` is whether any design has been announced.
+table answer(has_begun: Bool, urgency: Urgency) -> Str {
+  _     | :finish_batch  => ""
+  true  | :finish_design => "Finishing this design, then stopping. Press again to stop at the next color."
+  true  | :finish_color  => "Finishing this color, to keep a sample. Press again to stop now."
+  true  | :stop_now      => "Stopping now, and discarding the partial file."
+  false | :finish_design => "No design will start. Finishing the check of what's done. Press twice more to stop now."
+  false | :finish_color  => "No design will start. Finishing the check of what's done. Press again to stop now."
+  false | :stop_now      => "Stopping now."
+}
+
+// Nobody is told of a design before there is one, or that there will be none once there is.
+claim every urgency: Urgency {
+  not answer(false, urgency).starts_with("Finishing this")
+    and not answer(true, urgency).starts_with("No design")
 }
 
 // Only an interrupt comes from someone who can press again. After any other signal, the terminal or
@@ -30,22 +42,48 @@ claim every start: Urgency, signal: unix.SignalKind {
   Int(raised(start, signal)) == if signal is :int { min(Int(start) + 1, 3) } else { 3 }
 }
 
-pub shared port Presses = Tally { record, urgency, last_signal }
+pub shared port Presses = Tally { record, begin, urgency, has_begun, last_signal }
 
-pub type Tally { level: Urgency = :finish_batch, signal: unix.SignalKind? = none }
+pub type Tally {
+  level: Urgency = :finish_batch,
+  signal: unix.SignalKind? = none,
+  is_begun: Bool = false,
+}
 
 pub fn Tally.new() -> Tally { Tally {} }
 
 pub fn Tally.record(edit self, signal: unix.SignalKind) {
   claim @urgency() == raised((old self).urgency(), signal) and @last_signal() == signal
+  claim @has_begun() == (old self).has_begun()
 
   @level = raised(@level, signal)
   @signal = signal
 }
 
+pub fn Tally.begin(edit self) {
+  claim @has_begun() and @urgency() == (old self).urgency()
+
+  @is_begun = true
+}
+
 pub fn Tally.urgency(self) -> Urgency { @level }
 
+pub fn Tally.has_begun(self) -> Bool { @is_begun }
+
 pub fn Tally.last_signal(self) -> unix.SignalKind? { @signal }
+
+// Announces a design, or returns false if a press has come and none may start. Neither of these
+// ports waits, so no press can be counted between its steps.
+pub fn announce_design(line: Str) -> Bool uses Presses, Messages {
+  claim result == (last Presses.urgency returned :finish_batch)
+  claim result == (Messages.say(line) called) and result == (Presses.begin called)
+  claim before Presses.begin() { Messages.say(line) returned _ }
+
+  if Presses.urgency() is not :finish_batch { return false }
+  Messages.say(line)
+  Presses.begin()
+  true
+}
 
 // Returns when it's time to stop now, or when it's canceled.
 pub fn listen(queue: sockets.SignalQueue) {
@@ -58,8 +96,9 @@ pub fn listen(queue: sockets.SignalQueue) {
 
   claim before Messages.say(line) {
     last Presses.urgency returned urgency
-      and line == "  {urgency.announcement}"
-      and after Presses.record(_) returned _ { Presses.urgency called }
+      and last Presses.has_begun returned has_begun
+      and line == "  {answer(has_begun, urgency)}"
+      and after Presses.record(_) returned _ { Presses.urgency called and Presses.has_begun called }
   }
 
   claim before sockets.SignalQueue.next(_) {
@@ -73,6 +112,6 @@ pub fn listen(queue: sockets.SignalQueue) {
 
   while Presses.urgency() is not :stop_now and queue.next() is some(signal) {
     Presses.record(signal)
-    Messages.say("  {Presses.urgency().announcement}")
+    Messages.say("  {answer(Presses.has_begun(), Presses.urgency())}")
   }
 }
