@@ -533,11 +533,12 @@ test "a design isn't done if it or its stitches may not be read, and the batch g
   with_designs(() => {
     expect run_command(both).exit_code == 0
     main_host().run_function(() => file_details.chmod(system.any_path(locked), 0))
+    note = if locked == "rose" { touched } else { "" }
     stdout = """
       Skipping 1 design already converted.
       [1/1] rose
         saved rose.stitches
-      Done: 2 of 2.
+      {note}Done: 2 of 2.
 
       """
     expect run_command(both) == CommandResult { stdout }
@@ -616,6 +617,14 @@ const in_red = "{red}end\n"
 const in_green = "{green}end\n"
 
 const converted = CommandResult { stdout: "[1/1] logo\n  saved logo.stitches\nDone: 1 of 1.\n" }
+
+const touched =
+  "  note: the design was touched or unreadable, so the next run may convert it again\n"
+
+const noted = CommandResult {
+  stdout: "[1/1] logo\n  saved logo.stitches\n{touched}Done: 1 of 1.\n",
+}
+
 const skipped = CommandResult { stdout: "Skipping 1 design already converted.\nDone: 1 of 1.\n" }
 
 fn command_for(design: Str) -> Text { "-c cat -o out {design}" }
@@ -648,7 +657,7 @@ test "a correction that's saved during the conversion is converted by the next r
     process = start_command(command_for("logo"))
     wait(15s)
     write_file("logo", in_green)
-    expect process.wait_for_exit(1m) == 0 and process.stdout() == converted.stdout
+    expect process.wait_for_exit(1m) == 0 and process.stdout() == noted.stdout
     expect run_on("logo") == converted and logo_stitches() == in_green
     expect run_on("logo") == skipped
   })

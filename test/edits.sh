@@ -9,6 +9,15 @@ converts() {
 Done: 1 of 1."
 }
 
+note='  note: the design was touched or unreadable, so the next run may convert it again'
+
+converts_with_note() {
+  test "$("$PROGRAM" -c sh -o out "$1")" = "[1/1] $1
+  saved $1.stitches
+$note
+Done: 1 of 1."
+}
+
 skips() {
   test "$("$PROGRAM" -c sh -o out "$1")" = "Skipping 1 design already converted.
 Done: 1 of 1."
@@ -20,7 +29,7 @@ printf '%s\n' "$green" > revised
 
 # A revision is moved over the design.
 printf '%s\n' "cp revised next; mv next rose; sleep 0.2; $red" > rose
-converts rose
+converts_with_note rose
 converts rose
 skips rose
 sh revised | cmp - out/rose.stitches
@@ -29,7 +38,7 @@ sh revised | cmp - out/rose.stitches
 undone() {
   printf '%s\n' "if [ -e once ]; then rm once; sleep 0.05; $2; sh $1; $3; exit; fi; $red" > "$1"
   touch once
-  converts "$1"
+  converts_with_note "$1"
   grep -q green "out/$1.stitches"
   converts "$1"
   grep -q red "out/$1.stitches"
@@ -42,6 +51,38 @@ ln -s target relinked
 undone relinked 'ln -sf revised relinked' 'ln -sf target relinked'
 ln -s behind linked
 undone linked 'cp -p behind kept; cp revised behind' 'cp -p kept behind'
+
+# A converter that hard-links its design gets the note from every run. One that copies it doesn't.
+printf '%s\n' "sleep 0.05; ln hard work; rm work; $red" > hard
+printf '%s\n' "sleep 0.05; cp -p copied work; rm work; $red" > copied
+log=$("$PROGRAM" -c sh -o out hard copied)
+test "$log" = "[1/2] hard
+  saved hard.stitches
+$note
+[2/2] copied
+  saved copied.stitches
+Done: 2 of 2."
+log=$("$PROGRAM" -c sh -o out hard copied)
+test "$log" = "Skipping 1 design already converted.
+[1/1] hard
+  saved hard.stitches
+$note
+Done: 2 of 2."
+
+# So does one that moves its design away.
+printf '%s\n' "mv gone finished; $red" > gone
+converts_with_note gone
+
+# A failure has no note.
+printf '%s\n' "sleep 0.05; touch sour; $red; exit 3" > sour
+printf '%s\n' "$red" > fern
+test "$("$PROGRAM" -c sh -o out sour fern || echo "exit $?")" = "[1/2] sour
+  failed: the converter exited with 3
+  discarded
+[2/2] fern
+  saved fern.stitches
+Done: 1 of 2. Run the same command again for the rest.
+exit 1"
 
 # The longest name that leaves room for ".stitches" has room for its receipt too.
 long=$(printf '%0246d' 0)
