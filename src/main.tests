@@ -663,6 +663,70 @@ test "a correction that's saved during the conversion is converted by the next r
   })
 }
 
+type Meddling = read | rewrite | touch | chmod | link | remove | lock
+
+fn meddle(meddling: Meddling) {
+  match meddling {
+    :read => _ = read_file("logo")
+    :rewrite => write_file("logo", in_green)
+    :touch => set_date("logo", 1h)
+    :chmod => main_host().run_function(() => file_details.chmod("logo", 0o400))
+    :link => main_host().run_function(() => file_details.make_hard_link("logo", "work"))
+    :remove => remove_file("logo")
+    :lock => main_host().run_function(() => file_details.chmod("logo", 0))
+  }
+}
+
+test "whatever is done to a design, it gets the note just if the next run converts it again" {
+  meddling = each(Meddling.all)
+  at = each(5s, 25s)
+  with_designs(() => {
+    write_file("logo", in_red)
+    process = start_command("-c convert -o out logo")
+    wait(at)
+    meddle(meddling)
+    expect process.wait_for_exit(1m) == 0
+    expect process.stdout() == if meddling is :read { converted.stdout } else { noted.stdout }
+
+    if meddling is :remove { write_file("logo", in_red) }
+    expect (run_command("-c convert -o out logo") == skipped) == (meddling is :read)
+  })
+}
+
+test "a sample or a failure never gets the note" {
+  meddling = each(Meddling.all)
+  (presses, ending) = each((0, "discarded"), (2, "as SAMPLE-logo.sample"), (3, "discarded"))
+  with_designs(() => {
+    Exec.register("convert", Script { steps: steady_steps(), code: 1 })
+    write_file("logo", in_red)
+    process = start_command("-c convert -o out logo")
+    wait(1s)
+    meddle(meddling)
+    for _ in 0..presses {
+      wait(1s)
+      process.signal(:int)
+    }
+
+    expect process.wait_for_exit(1m) is not none and not process.stdout().contains("note:")
+    expect process.stdout().contains("{ending}\nDone: 0 of 1.")
+  })
+}
+
+test "whatever fails, a design that's reported saved without the note is done" {
+  meddling = each(Meddling.read, :touch)
+  with_cat(() => {
+    write_file("logo", in_red)
+    process = start_command(command_for("logo"))
+    wait(15s)
+    meddle(meddling)
+    _ = simulate(() => process.wait_for_exit(3h))
+    output = process.stdout()
+    if output.contains("saved logo.stitches") and not output.contains(touched) {
+      expect run_on("logo") == skipped
+    }
+  })
+}
+
 test "a revision that's dated before the last conversion is converted" {
   with_cat(() => {
     write_file("logo", in_red)
@@ -824,7 +888,10 @@ fn Model.play(edit self, step: Step) {
       wait(10s)
       draw(customer, second, date)
       expect process.wait_for_exit(1m) == 0
-      if process.stdout() != skipped.stdout { @last_saved = none }
+      if process.stdout() != skipped.stdout {
+        expect process.stdout() == noted.stdout
+        @last_saved = none
+      }
     }
     :run_until_stopped(customer, by_power_cut) => {
       before = logo_stitches()
