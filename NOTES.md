@@ -6,10 +6,6 @@
   design's link leads to, or if the disk has no exact time of change, as on FAT. The wrong stitches
   then count as done, against rule 7. A copy would prevent that, but would break designs that refer
   to the files beside them. We pass the design itself.
-- **Is a design edited if only its date, permissions or links change during its conversion?** We say
-  yes, and the next run converts it once more. Afterward that looks just like an edit that the
-  converter read and that was then undone, and rule 7 matters more than rule 8. So with a converter
-  that always touches or hard-links its design, nothing is ever done, and each run starts over.
 - **Does rule 4 cover a log on a hung disk?** With `> log` on a disk that has hung, no press is
   heard until it answers. The toolchain prints to a file only on the thread that hears the presses.
   With `| cat > log`, they're heard.
@@ -28,7 +24,8 @@
 6. Running the command again converts what's left, and doesn't redo what's done.
 7. A design is never skipped as done unless its file holds the whole stitches of that design as it
    is now, whatever was pressed, killed or unplugged before.
-8. A design that was reported saved isn't converted again while it and its stitches are unchanged.
+8. A design that was reported saved without the note isn't converted again while it and its stitches
+   are unchanged.
 9. Each press is heard, and the third gives me my computer back, whatever the converter and its
    helpers do with /dev/tty. They can't reach my terminal by it.
 10. Once I'm told that no design will start, none does, and I'm never told "Finishing this design"
@@ -46,7 +43,8 @@
 - A design that fails doesn't stop the batch. A converter that can't be started does, and so does
   a disk error, except that one in reading a design fails just that design.
 - A design isn't done if it or its stitches can't be read. So one that only the converter is allowed
-  to read is converted by every run.
+  to read is converted by every run, with the note. The note isn't given for stitches that can't be
+  read, as under a umask that shuts out their owner.
 - Only the last press cuts short the check of what's done, and then no count is given. After fewer,
   it finishes, so that the count is right.
 - A design that's edited during its conversion is still saved and counted by that run.

@@ -20,7 +20,23 @@ the answers say so. The check finishes unless you press three times, and then th
 A design is done only if its `.stitches` file holds exactly what was saved from a design of that
 file name, with the very bytes that this design holds now. Dates don't matter, nor does the folder
 that the design is in. Any other design is converted, and its old stitches stay until the new ones
-are whole. That includes one that you edited while it was being converted.
+are whole.
+
+A design that's edited while it's being converted is saved, but isn't recorded as done. A change of
+its date, permissions or links in that time counts as an edit. The same goes for a design that's
+gone or can't be read. Its `saved` line is then followed by:
+
+      note: the design was touched or unreadable, so the next run may convert it again
+
+If every design gets that note, your converter probably touches or hard-links its design. Have it
+copy the design instead, or run it from a script that hands it a copy:
+
+    #!/bin/sh
+    copy="$(dirname "$1")/.copy-$$-$(basename "$1")"
+    trap 'rm -f "$copy"' EXIT
+    cp -p "$1" "$copy" && PROGRAM "$copy"
+
+A second or third press can kill that script before it removes the hidden copy.
 
 **Changing the converter, or another file that a design refers to, redoes nothing.** To redo a
 design, delete its `.stitches` file.
@@ -111,6 +127,8 @@ A sample has a line such as `SAMPLE ONLY: 2 colors of an unfinished design` in p
 - A receipt has the digest of the bytes that were written to the draft, and one that the design had
   both before the converter started and after it ended. A design that could be read, and looked the
   same both times, gets its receipt before the rename.
+- A design that's reported saved without the note got its receipt before the rename. The note is
+  queued just for one that was saved with no receipt.
 - Nothing is removed but drafts and, once a design is saved, its sample and its receipts for other
   stitches.
 - The exit code of a batch is 0 only if every design was saved whole or found done. The last line
@@ -127,6 +145,8 @@ that a removal or a kill follows only if the program doesn't panic and isn't kil
 - Noticing an edit that's undone during a conversion, which test/edits.sh does on a real disk. What
   counts as done over many runs is compared with a model, on drawn histories of edits, stops and
   damaged stitches, and tried with a fault at each step of a save.
+- The note's words, that it's printed in one piece with its `saved` line, and that the next run does
+  skip a design that didn't get it.
 - What one, two or three presses leave behind, in each color of a batch, and that they're answered
   while the disk is hung. Also all that's printed if they come at any call on a file before the
   first design.

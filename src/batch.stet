@@ -13,7 +13,7 @@ import ./relay
 // Whether this run has found the design at this path done, or has saved it whole.
 spec fn is_converted(path: Path) -> Bool {
   (any output.Folder.is_done(_, _, checked) returned true { identical(checked, path) })
-    or (any relay.convert(_, design, _) returned :whole { identical(design.path, path) })
+    or (any relay.convert(_, design, _) returned :whole(_) { identical(design.path, path) })
 }
 
 // Returns the exit code: 0 if every design is whole, 1 if one isn't, and 2 if it couldn't begin.
@@ -35,11 +35,19 @@ pub fn run(program: cli.Setting, out: Path, paths: [Path]) -> u8 {
   claim before io.remove(path, _) { output.is_in(out, path) }
   claim before io.rename(from, to, _) { output.is_in(out, from) and output.is_in(out, to) }
 
+  // A design is reported as it was saved, and nothing else gets a note.
+  claim before report_saved(_, has_receipt) {
+    last convert_and_tidy returned outcome and outcome == :whole(has_receipt)
+  }
+
+  claim never uses Messages.say_with_note except [report_saved]
+
   // It reports success only if every design is converted.
   claim if result == 0 {
     every path in paths { is_converted(path) }
   }
 
+  claim after Messages.say_with_note(_, _) returned _ { Messages.say called }
   claim (result == 0)
     == (last Messages.say(line) returned _ and line == "Done: {paths.size} of {paths.size}.")
   claim if result != 0 {
@@ -81,9 +89,9 @@ pub fn run(program: cli.Setting, out: Path, paths: [Path]) -> u8 {
     }
 
     match outcome {
-      :whole => {
+      :whole(has_receipt) => {
         whole += 1
-        Messages.say("  saved {output.whole_name(design.name)}")
+        report_saved(design, has_receipt)
       }
       :sample(colors) => Messages.say(
         "  kept {colors.with_noun("color", "colors")} as {output.sample_name(design.name)}"
@@ -97,6 +105,14 @@ pub fn run(program: cli.Setting, out: Path, paths: [Path]) -> u8 {
   advice = if left > 0 { " Run the same command again for the rest." } else { "" }
   Messages.say("Done: {paths.size - left} of {paths.size}.{advice}")
   if left == 0 { 0 } else { 1 }
+}
+
+fn report_saved(design: Design, has_receipt: Bool) {
+  claim has_receipt == (Messages.say_with_note never called)
+
+  line = "  saved {output.whole_name(design.name)}"
+  note = "the design was touched or unreadable, so the next run may convert it again"
+  if has_receipt { Messages.say(line) } else { Messages.say_with_note(line, note) }
 }
 
 // Takes the output folder, and returns it with the designs that are left to do.
@@ -128,8 +144,10 @@ fn convert_and_tidy(program: cli.Setting, design: Design, folder: output.Folder)
 
   claim if succeeds { output.Folder.discard_draft never failed }
 
-  claim if succeeds and result is :whole {
-    any relay.convert(_, converted, _) returned :whole { identical(converted, design) }
+  claim if succeeds and result is :whole(_) {
+    any relay.convert(_, converted, _) returned made {
+      identical(converted, design) and made == result
+    }
   }
 
   // Nothing is written after the last sync of a file that's renamed.

@@ -8,7 +8,7 @@ import ./presses { Presses }
 
 const changed = tasks.Notify.new()
 
-pub shared port Messages = Outbox { say, oldest, remove_oldest }
+pub shared port Messages = Outbox { say, say_with_note, oldest, remove_oldest }
 
 pub type Outbox { lines: Deque<Text> = Deque() }
 
@@ -16,6 +16,12 @@ pub fn Outbox.new() -> Outbox { Outbox {} }
 
 pub fn Outbox.say(edit self, line: Str) {
   @lines.push_back(printf.replace_control_chars(line))  // A design's name can hold anything.
+  changed.wake_all()
+}
+
+// They're printed in one write, so that nobody reads the line without its note.
+pub fn Outbox.say_with_note(edit self, line: Str, note: Str) {
+  @lines.push_back("{printf.replace_control_chars(line)}\n  note: {note}")
   changed.wake_all()
 }
 

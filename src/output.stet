@@ -278,6 +278,7 @@ pub fn Folder.save_sample(self, draft: Draft, design: Str) {
   }
 
   claim before io.File.add(_, _) { io.rename never called }
+  claim before io.File.resize(_, _) { io.rename never called }
   claim if succeeds { io.rename returned _ }
 
   colors = draft.scanner.finished_colors.with_noun("color", "colors")

@@ -5,13 +5,18 @@ import io
 import tasks
 import ./converter { Converter }
 import ./fingerprint { Digest, Version }
+import ./format
 import ./messages { Messages }
 import ./output
 import ./plan { Design }
 import ./presses { Presses, Urgency }
 import ./stitches { Scanner }
 
-pub type Outcome = whole | sample(colors: Int) | discarded
+// Without a receipt, a whole design doesn't count as done in the next run.
+pub type Outcome = whole(has_receipt: Bool) | sample(colors: Int) | discarded
+
+// What a draft is to become.
+type Decision = whole | sample | discarded
 
 // Why the relay stopped reading.
 type Ending = color_change | exited(exec.StopResult) | bad_line(stitches.BadLine)
@@ -60,8 +65,14 @@ pub fn convert(program: cli.Setting, design: Design, folder: output.Folder) -> O
 
   // The outcome says what was saved.
   claim if succeeds {
-    (result is :whole) == (output.Folder.save_whole returned _)
+    (result is :whole(_)) == (output.Folder.save_whole returned _)
       and (result is :sample(_)) == (output.Folder.save_sample returned _)
+  }
+
+  claim if succeeds and result is :whole(has_receipt) {
+    every output.Folder.save_whole(_, _, _, source) returned _ {
+      has_receipt == (source is not none)
+    }
   }
 
   // However it ends, a converter that started is killed.
@@ -99,14 +110,18 @@ fn fill_and_save(
     Messages.say("  failed: {why}")
   }
 
-  outcome = decide(urgency, draft.scanner, ending)
-  match outcome {
-    :whole => folder.save_whole(draft, design.name, digest_if_unedited(design.path, version))
-    :sample(_) => folder.save_sample(draft, design.name)
-    :discarded => {}
+  match decide(urgency, draft.scanner, ending) {
+    :whole => {
+      source = digest_if_unedited(design.path, version)
+      folder.save_whole(draft, design.name, source)
+      :whole(source is not none)
+    }
+    :sample => {
+      folder.save_sample(draft, design.name)
+      :sample(draft.scanner.finished_colors)
+    }
+    :discarded => :discarded
   }
-
-  outcome
 }
 
 // After an edit, there's no telling which bytes the converter read.
@@ -161,8 +176,9 @@ fn copy_stitches(converter: Converter, edit draft: output.Draft) -> Ending {
 }
 
 // A sample doesn't depend on how the converter ended, since its colors were finished before that.
-fn decide(urgency: Urgency, scanner: Scanner, ending: Ending) -> Outcome {
+fn decide(urgency: Urgency, scanner: Scanner, ending: Ending) -> Decision {
   claim if urgency is :stop_now { result is :discarded }
+  claim if result is :whole { format.is_design(scanner.seen) and ending is :exited(:exited(0)) }
 
   // Short of the last press, good work isn't thrown away.
   claim if urgency is not :stop_now and scanner.is_whole() and ending is :exited(:exited(0)) {
@@ -173,9 +189,7 @@ fn decide(urgency: Urgency, scanner: Scanner, ending: Ending) -> Outcome {
 
   if urgency is :stop_now { return :discarded }
   if scanner.is_whole() and ending is :exited(:exited(0)) { return :whole }
-  if urgency is :finish_color and scanner.finished_colors > 0 {
-    return :sample(scanner.finished_colors)
-  }
+  if urgency is :finish_color and scanner.finished_colors > 0 { return :sample }
 
   :discarded
 }
