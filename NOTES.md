@@ -1,29 +1,24 @@
 # Notes
 
 ## Open questions
-- **Should the converter get a private copy of the design?** Without one, an edit that's undone
-  before the conversion ends is missed if it swapped a folder above the design, or a link that the
-  design's link leads to, or if the disk has no exact time of change, as on FAT. The wrong stitches
-  then count as done, against rule 7. A copy would prevent that, but would break designs that refer
-  to the files beside them. We pass the design itself.
-- **Does rule 4 cover a log on a hung disk?** With `> log` on a disk that has hung, no press is
-  heard until it answers. The toolchain prints to a file only on the thread that hears the presses.
-  With `| cat > log`, they're heard.
-- **Does rule 4 allow a half-started converter to wait for a hung disk?** If the converter's own
-  disk hangs after it's been found but before it's loaded, the last press takes three seconds, and
-  two sleeping processes remain until the disk answers. They're killed then. We accept that, since
-  the toolchain gives us no way to signal a child that hasn't finished starting.
+None.
 
 ## Rules that must always hold
 1. A file with my design's real name is whole, whatever was pressed, killed or unplugged.
 2. A sample holds only whole colors, however the stitches arrived, and can't pass for the design.
 3. One press finishes this design, two finish this color, and after any press no new design starts.
 4. The third press always gives me my computer back: nothing is left running, and no partial file.
+   There are two limits. A log on a hung disk may hold up the presses until that disk answers, and
+   a half-started converter may wait for its own hung disk before it can be killed.
 5. Each press tells me at once what will happen next. This and rule 4 hold even while a large batch
-   is being checked for what's done.
+   is being checked for what's done, and have the same two limits: a log on a hung disk, and a
+   half-started converter on one.
 6. Running the command again converts what's left, and doesn't redo what's done.
 7. A design is never skipped as done unless its file holds the whole stitches of that design as it
-   is now, whatever was pressed, killed or unplugged before.
+   is now, whatever was pressed, killed or unplugged before. The converter gets the design itself,
+   so an edit that's undone before the conversion ends is missed if it swapped a folder above the
+   design, or a link that the design's link leads to, or if the disk has no exact time of change, as
+   on FAT.
 8. A design that was reported saved without the note isn't converted again while it and its stitches
    are unchanged.
 9. Each press is heard, and the third gives me my computer back, whatever the converter and its
@@ -57,7 +52,7 @@
 - In a sample's name, a design's name of over 241 bytes is cut short, and ends with a digest.
 - If the disk has hung, the last press waits up to five seconds to remove the partial file. It then
   says that it couldn't, and leaves that to the next run.
-- A last press in the instant that the converter is being looked up may add a line that begins
+- A last press in the instant that a conversion is being started may add a line that begins
   "Limits: denied running" to standard error. It's the runtime's, and is harmless.
 - Messages go to standard output, or to standard error if that fails, as when Ctrl-C ends a `tee`.
   From the first Ctrl-C on, the terminal also shows each one that went elsewhere. They stay in

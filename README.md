@@ -15,6 +15,13 @@ A run begins by checking what's done. If you press before its `[1/N]` line, no d
 the answers say so. The check finishes unless you press three times, and then the last line is
 `Stopped before the first design.`
 
+A disk that has hung can get in the way twice. With `> log` on that disk, no press is heard until it
+answers, though with `| cat > log` they are. And a half-started converter may wait for its own hung
+disk, and only be killed once that answers.
+
+After a press, the terminal gets a copy of each message that goes elsewhere, since the press may
+have ended its reader. So under `| tee -i log`, each message after a press shows twice.
+
 **To carry on later, run the same command again.** It skips the designs that are done.
 
 A design is done only if its `.stitches` file holds exactly what was saved from a design of that
@@ -37,6 +44,11 @@ copy the design instead, or run it from a script that hands it a copy:
     cp -p "$1" "$copy" && PROGRAM "$copy"
 
 A second or third press can kill that script before it removes the hidden copy.
+
+The converter gets the design itself, and no private copy. An edit that's undone before the
+conversion ends is noticed, unless it swapped a folder above the design, or a link that the design's
+link leads to, or the disk has no exact time of change, as on FAT. Then the wrong stitches may count
+as done.
 
 **Changing the converter, or another file that a design refers to, redoes nothing.** To redo a
 design, delete its `.stitches` file.
@@ -162,4 +174,4 @@ that a removal or a kill follows only if the program doesn't panic and isn't kil
 - The batches that are refused, and which failures stop a batch.
 - Size: test/large.sh converts five million stitches, and a batch of 300 designs.
 
-NOTES.md has the open questions and the smaller rules.
+NOTES.md has the rules that must always hold, and the smaller ones.
