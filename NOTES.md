@@ -64,7 +64,7 @@ None.
   If the disk then hangs for five seconds, a disk error is reported, but it may be there, whole.
 - Ctrl-Z pauses only the relay. The converter runs on until its pipe is full.
 - The converter's parent is a second copy of `nextcolor`, which `ps` shows as /proc/self/exe. It
-  ignores every signal that it can. The variable NEXTCOLOR_GO_BETWEEN_FOR is reserved for it.
+  ignores Ctrl-C, SIGTERM and the like. The variable NEXTCOLOR_GO_BETWEEN_FOR is reserved for it.
 - Linux merges interrupts that arrive together, so a script should pause between the ones it sends.
 - A helper that runs as another user, as under sudo, or that a service starts for the converter,
   can't be killed.

@@ -96,9 +96,12 @@ A sample has a line such as `SAMPLE ONLY: 2 colors of an unfinished design` in p
 ## What's proved
 
 **A file with the real name is whole.**
-- A draft gets that name only if the converter exited with 0, and all that was written to the draft
-  is a design in the format above: every line is valid, every color has a stitch or a jump, and
-  `end` comes last. No part of a valid design is ever refused as a bad line.
+- A draft gets that name only if all that was written to it is a design in the format above: every
+  line is valid, every color has a stitch or a jump, and `end` comes last. No part of a valid design
+  is ever refused as a bad line.
+- The batch's child also has to have exited with 0. That child is the go-between, a second copy of
+  `nextcolor` that runs the converter, and it exits with 0 just if the converter did. That the child
+  does act as the go-between is only tested.
 - Each piece that's read from the converter's standard output is written to the draft once, in
   order, and nothing else is.
 - A draft is synced after its last write and before its rename. One that isn't renamed is removed,
@@ -122,13 +125,13 @@ A sample has a line such as `SAMPLE ONLY: 2 colors of an unfinished design` in p
   never does. That no press slips in between the check and the line is only tested.
 - Nothing is saved if the last press was counted by the time that the converter had been killed or
   had ended.
-- A converter is started by a second copy of `nextcolor`, the go-between, with no input and in a
-  session of its own. That this keeps it from your terminal is only tested.
+- The go-between starts the converter with no input, and in a session of its own. That this keeps it
+  from your terminal is only tested.
 - Every go-between that has started is sent a kill for itself and all below it. If the last press
   cuts its start short, that kill is left to the runtime.
-- Apart from printing and closing, every call on a file, and the start of the go-between, goes
-  through the one function that asks for another thread to make it. That another thread does make
-  it, so that a hung disk can't hold up a press, is only tested.
+- Apart from printing and closing, each of the batch's calls on a file, and its start of the
+  go-between, goes through the one function that asks for another thread to make it. That another
+  thread does make it, so that a hung disk can't hold up a press, is only tested.
 
 **What's done.**
 - A design is left out of the work if the check of what's done says yes for it, and only then.

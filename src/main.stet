@@ -59,10 +59,17 @@ claim never uses converter.Converter.start except [relay.convert]
 claim never uses presses.Presses.record except [presses.listen]
 claim never uses presses.Presses.begin except [presses.announce_design]
 
-// Any program but this one starts with no input, and in a session of its own, with no terminal.
+// Any program but this one starts in a session of its own, which has no terminal.
 claim before exec.start(command, options) {
-  (options.group is :new_session and options.input is :default)
+  options.group is :new_session
     or any go_between.command(_) returned own { identical(own, command) }
+}
+
+// None gets input, and no start makes a file, which could be outside the output folder.
+claim before exec.start(_, options) {
+  options.input is :default
+    and options.output is :pipe | :inherit
+    and options.error is :pipe | :inherit
 }
 
 // Calls on files go through `disk.use`, or a hung disk would keep the presses from being heard.

@@ -178,7 +178,9 @@ fn copy_stitches(converter: Converter, edit draft: output.Draft) -> Ending {
 // A sample doesn't depend on how the converter ended, since its colors were finished before that.
 fn decide(urgency: Urgency, scanner: Scanner, ending: Ending) -> Decision {
   claim if urgency is :stop_now { result is :discarded }
-  claim if result is :whole { format.is_design(scanner.seen) and ending is :exited(:exited(0)) }
+  claim if result is :whole {
+    format.is_design(scanner.seen) and ending is :exited(:exited(0))
+  }
 
   // Short of the last press, good work isn't thrown away.
   claim if urgency is not :stop_now and scanner.is_whole() and ending is :exited(:exited(0)) {
