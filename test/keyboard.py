@@ -94,6 +94,7 @@ class Run:
             with open(name, "w") as design:
                 design.write(PRELUDE + text)
         self.screen = ""
+        self.is_traced = under[:1] == ["strace"]
         self.pid, self.terminal = pty.fork()
         if self.pid == 0:
             for number, stream in [(1, stdout), (2, stderr)]:
@@ -133,6 +134,10 @@ class Run:
     def ends_by(self, expected_signal):
         until(lambda: not is_running(self.pid), "the exit")
         code = os.waitstatus_to_exitcode(os.waitpid(self.pid, 0)[1])
+        # Linux doesn't end a traced process at once by a fatal signal. Another thread may then take
+        # the one that the program sends itself, and it exits with the shell's code for that signal.
+        if self.is_traced and code == 128 + signal.SIGINT:
+            code = -signal.SIGINT
         assert code == -expected_signal, f"it ended with {code}: {self.screen}"
 
 
@@ -462,7 +467,8 @@ def test_wherever_the_messages_go_the_screen_shows_each_once_after_a_press():
 def test_a_reader_never_gets_a_saved_line_without_its_note():
     # This kind of socket keeps each write apart, and a reader can be lost between any two.
     reader, writer = socket.socketpair(type=socket.SOCK_SEQPACKET)
-    Run(f"sleep 0.05; gate; touch rose; printf '{RED}end\\n'", stdout=writer.fileno()).finish(expected_signal=0)
+    run = Run(f"sleep 0.05; gate; touch rose; printf '{RED}end\\n'", stdout=writer.fileno())
+    run.finish(expected_signal=0)
     assert reader.recv(4096) == b"[1/2] rose\n"
     assert reader.recv(4096).startswith(b"  saved rose.stitches\n  note: ")
 
