@@ -333,6 +333,7 @@ test "there's no sample without a finished color" {
 }
 
 test "whatever fails around the presses, a file is the whole design or a true sample" {
+  set_time_limit(120s)
   times: List<Duration> = each([1s], [1s, 2s], [1s, 2s, 10s])
   with_designs(() => {
     _ = simulate(() => press_at(times).wait_for_exit(3h))
