@@ -1,7 +1,9 @@
 # Notes
 
 ## Open questions
-None.
+- With `--dst`, the third press is to leave both new files or neither, but they take two renames. If
+  the disk hangs or fails between those, rule 4 wins: the run ends, and the new machine file is
+  there, whole, with no sheet. The next run converts it again. Is that acceptable?
 
 ## Rules that must always hold
 1. A file with my design's real name is whole, whatever was pressed, killed or unplugged.
@@ -25,6 +27,14 @@ None.
    helpers do with /dev/tty. They can't reach my terminal by it.
 10. Once I'm told that no design will start, none does, and I'm never told "Finishing this design"
     before one has been announced.
+11. A machine file sews exactly what the converter gave: the needle goes down at each `stitch` point,
+    in order and in its color, and nowhere else, however long the moves.
+12. A color sheet is never beside a machine file that it doesn't describe, whatever was pressed,
+    killed or unplugged.
+13. Rules 1 to 10 also hold with `--dst`, where a design's file and its stitches mean both the machine
+    file and the color sheet. The third press leaves both new files or neither, if the disk works.
+14. Runs with and without `--dst` can share an output folder. Neither counts the other's results as
+    done, removes them, or causes them to be redone.
 
 ## Other rules
 - A design is whole only if the converter both writes `end` and exits with 0.
@@ -32,8 +42,9 @@ None.
   with fewer presses leaves no sample.
 - A second press in the last color finishes the design, which gets its real name.
 - The batch is refused before it starts if a design is missing or isn't a file, if two designs have
-  the same file name (ignoring case), if a name is over 246 bytes, or if a design is one of the
-  results in the output folder, or a link to one.
+  the same file name (ignoring case), if a name is over 246 bytes (248 with `--dst`), or if a design
+  is one of the results in the output folder, or a link to one. `.dst` and `.colors` files count as
+  results only with `--dst`. A result that's also named like a sample is refused as a result.
 - Only one run at a time can use an output folder. A second one is refused.
 - A design that fails doesn't stop the batch. A converter that can't be started does, and so does
   a disk error, except that one in reading a design fails just that design.
@@ -45,7 +56,12 @@ None.
 - A design that's edited during its conversion is still saved and counted by that run.
 - An edit that's undone before the conversion ends is noticed only by the time at which the system
   says that the file or its link last changed.
-- After a kill or a power cut, the design that was being saved may be converted again.
+- After a kill or a power cut, the design that was being saved may be converted again. With `--dst`,
+  those or a disk error may leave its old or new machine file with no sheet, and so may a sample's.
+- The count of records includes the last one, so the line that's too large is the first that leaves
+  no room for it.
+- A `color` line that's too large finishes no color, like any other bad line.
+- A sheet's size leaves out 0 0, unless a `stitch` or a `jump` is there.
 - Saving a design removes the receipts for its earlier stitches. Deleting its stitches doesn't.
 - The converter's helpers get one second to finish after it exits, and are then killed.
 - A new sample replaces the design's earlier one, and saving the whole design removes it.
@@ -62,6 +78,8 @@ None.
   broken. If ours is a file, the converter writes straight to it.
 - If the last press comes once the final rename has begun, the file is kept, and reported as saved.
   If the disk then hangs for five seconds, a disk error is reported, but it may be there, whole.
+  With `--dst` that point is the removal of the old sheet. It and the two renames each get five
+  seconds, so that a slow disk doesn't leave half of a pair.
 - Ctrl-Z pauses only the relay. The converter runs on until its pipe is full.
 - The converter's parent is a second copy of `nextcolor`, which `ps` shows as /proc/self/exe. It
   ignores Ctrl-C, SIGTERM and the like. The variable NEXTCOLOR_GO_BETWEEN_FOR is reserved for it.
