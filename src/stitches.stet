@@ -9,6 +9,7 @@
 part proofs/stitches
 
 import ./format
+import ./pattern { Move, Pattern }
 
 const max_line_bytes = 1000
 
@@ -20,15 +21,17 @@ pub table Problem | message: Str {
   no_color        | "a design has to start with a color"
   empty_color     | "a color needs at least one stitch or jump"
   after_end       | "nothing can follow the end"
+  too_large       | "too large for a machine file"
 }
 
 pub data BadLine { number: Int, problem: Problem }
 
 type Phase = before_design | color_started | sewing | ended
 
-fn is_point(text: [u8]) -> Bool {
-  (x, some(y)) = text.cut(' ') else return false
-  x.to_int() is not none and y.to_int() is not none
+fn parse_move(line: [u8]) -> Move? {
+  point = try (line.strip_prefix("stitch ") else line.strip_prefix("jump "))
+  (x, some(y)) = point.cut(' ') else return none
+  Move { x: try x.to_int(), y: try y.to_int(), is_stitch: line.starts_with("stitch ") }
 }
 
 fn classify(line: [u8]) -> Line? {
@@ -39,8 +42,15 @@ fn classify(line: [u8]) -> Line? {
 
   if line.starts_with("color ") { return :color }
   if line == "end" { return :end }
-  point = try (line.strip_prefix("stitch ") else line.strip_prefix("jump "))
-  if is_point(point) { :move } else { none }
+  if parse_move(line) is not none { :move } else { none }
+}
+
+// Returns false if the line is too large for a machine file.
+fn add_line(edit pattern: Pattern, line: [u8]) -> Bool {
+  if line.strip_prefix("color ") is some(name) { return pattern.add_color(name) }
+  if parse_move(line) is some(move) { return pattern.add_move(move) }
+
+  true
 }
 
 // Returns why a line can't come in this phase, or none if it can.
@@ -87,6 +97,8 @@ pub type Scanner {
   // How many colors a color change has ended, and how many bytes they take up.
   pub readonly finished_colors: Int = 0,
   pub readonly finished_bytes: Int = 0,
+  // Gets each complete line, if a machine file is wanted.
+  pub readonly pattern: Pattern?,
 }
   // The finished colors end at a true color change, and no later one has been missed.
   claim (@finished_colors > 0) == (@finished_bytes > 0)
@@ -111,7 +123,7 @@ pub type Scanner {
   claim is_in_phase(@seen[..@line_start], @phase)
   claim @phase is :before_design or format.color_count(@seen[..@line_start]) == @finished_colors + 1
 
-pub fn Scanner.new() -> Scanner { Scanner {} }
+pub fn Scanner.new(take pattern: Pattern? = none) -> Scanner { Scanner { pattern } }
 
 // Whether the text so far is a design from its first color to its end.
 pub fn Scanner.is_whole(self) -> Bool {
@@ -134,9 +146,11 @@ pub fn Scanner.feed(edit self, piece: [u8], stops_at_change: Bool) -> Bool {
     result == (stops_at_change and @finished_bytes > old @finished_bytes)
   }
 
-  // No part of a good design is refused.
+  // No part of a good design is refused, unless a machine file is wanted and can't hold it.
   claim every design: List<u8> {
-    if format.is_design(design) and design.starts_with(old @seen + piece) { succeeds }
+    if format.is_design(design) and design.starts_with(old @seen + piece) {
+      succeeds or (@pattern is not none and fails BadLine { problem: :too_large, .. })
+    }
   }
 
   // It doesn't pass one change to stop at a later one.
@@ -164,7 +178,9 @@ fn Scanner.push(edit self, byte: u8) -> Bool {
 
   claim every at in old @finished_bytes + 1..@finished_bytes { not is_color_change(@seen, at) }
   claim every design: List<u8> {
-    if format.is_design(design) and design.starts_with(old @seen + [byte]) { succeeds }
+    if format.is_design(design) and design.starts_with(old @seen + [byte]) {
+      succeeds or (@pattern is not none and fails BadLine { problem: :too_large, .. })
+    }
   } by {
     rest = design[old @seen.size + 1..]
     next_line_is_allowed((old @seen)[..old @line_start], old @line + [byte] + rest, old @phase)
@@ -180,6 +196,10 @@ fn Scanner.push(edit self, byte: u8) -> Bool {
 
   kind = classify(@line) else fail @bad_line(:unknown_line)
   if misplaced(@phase, kind) is some(problem) { fail @bad_line(problem) }
+  if edit @pattern is some(pattern) and not add_line(edit pattern, @line) {
+    fail @bad_line(:too_large)
+  }
+
   proof next_phase(@seen[..@line_start], @line, @phase, kind)
   is_change = kind is :color and @phase is :sewing
   if is_change {

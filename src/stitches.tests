@@ -1,3 +1,5 @@
+import ./machine
+
 const red = "color red\njump 0 0\nstitch 5 -5\n"
 const green = "color color end\nstitch 6 7\n"  // A name can look like a marker.
 const blue = "color blue\nstitch 8 9\n"
@@ -67,4 +69,51 @@ test "a point is two whole numbers that fit in 64 bits" {
   point =
     each("1.5 2", "1 2.5", "x 2", "1 y", "1  2", " 1 2", "1 2\r", "- 2", "9223372036854775808 0")
   expect scan("color a\nstitch {point}\n") fails BadLine { number: 2, problem: :unknown_line }
+}
+
+fn scan_for_machine(text: Str) -> Scanner {
+  var scanner = Scanner.new(Pattern.new())
+  _ = scanner.feed(text, stops_at_change: false)
+  scanner
+}
+
+fn Scanner.drawn(self) -> Pattern { @pattern else panic("a machine file is wanted") }
+
+test "the pattern gets each line once, wherever a read ends" {
+  split = each(0..=design.size)
+  var scanner = scan_for_machine(design[..split])
+  _ = scanner.feed(design[split..], stops_at_change: false)
+  files = scanner.drawn().whole("rose")
+  expect files.sheet.utf8()
+    == "1. red: 1 stitch\n2. color end: 1 stitch\n3. blue: 1 stitch\nSize: 0.8 x 1.4 mm\n"
+  expect machine.run(files.machine[512..]) == [
+    :jump(0, 0),
+    :stitch(5, -5),
+    :color_change,
+    :stitch(6, 7),
+    :color_change,
+    :stitch(8, 9),
+    :end,
+  ]
+}
+
+test "a line is too large only if a machine file is wanted" {
+  (text, number) = each(
+    ("{red}stitch -100000 0\n", 4),
+    ("{red}jump 0 -9223372036854775808\n", 4),
+    ("{blue.repeat(1000)}color one more\n", 2001),
+  )
+
+  expect scan_for_machine(text) fails BadLine { number, problem: :too_large }
+  expect not scan(text).is_whole()
+}
+
+test "a line that's out of order is refused for that, however large it is" {
+  expect scan_for_machine("jump 100000 0\n") fails BadLine { number: 1, problem: :no_color }
+}
+
+test "a line that's too large doesn't matter once the scanner has stopped" {
+  var scanner = scan_for_machine(red)
+  expect scanner.feed("color blue\nstitch 100000 0\n", stops_at_change: true)
+  expect scanner.drawn().finished_colors("rose") == scan_for_machine(red).drawn().whole("rose")
 }
