@@ -94,7 +94,7 @@ pub fn run(program: cli.Setting, out: Path, paths: [Path]) -> u8 {
         report_saved(design, has_receipt)
       }
       :sample(colors) => Messages.say(
-        "  kept {colors.with_noun("color", "colors")} as {output.sample_name(design.name)}"
+        "  kept {colors.with_noun("color", "colors")} as {output.sample_name(:text, design.name)}"
       )
       :discarded => Messages.say("  discarded")
     }
@@ -110,7 +110,7 @@ pub fn run(program: cli.Setting, out: Path, paths: [Path]) -> u8 {
 fn report_saved(design: Design, has_receipt: Bool) {
   claim has_receipt == (Messages.say_with_note never called)
 
-  line = "  saved {output.whole_name(design.name)}"
+  line = "  saved {output.whole_name(:text, design.name)}"
   note = "the design was touched or unreadable, so the next run may convert it again"
   if has_receipt { Messages.say(line) } else { Messages.say_with_note(line, note) }
 }
@@ -124,7 +124,7 @@ fn prepare(out: Path, paths: [Path]) -> (output.Folder, List<Design>) {
   }
 
   designs = plan.designs(paths, out)
-  folder = output.Folder.open(out) catch io.Error { reason: :busy, .. } {
+  folder = output.Folder.open(out, :text) catch io.Error { reason: :busy, .. } {
     fail plan.Refused { reason: "another run is using {out.display()}" }
   }
 

@@ -39,18 +39,36 @@ claim never uses files except [
 ]
 
 // Each step has only these callers, so nothing gets around their claims.
-claim never uses io.create_new except [output.Folder.new_draft, output.Folder.save_whole]
-claim never uses io.File.add except [output.Draft.add, output.Folder.save_sample]
-claim never uses io.File.resize except [output.Folder.save_sample]
+claim never uses io.create_new except [
+  output.Folder.new_draft,
+  output.Folder.add_receipt,
+  output.Folder.save_pair,
+]
+
+claim never uses io.File.add except [
+  output.Draft.add,
+  output.Folder.save_text_sample,
+  output.Folder.save_pair,
+]
+
+claim never uses io.File.resize except [output.Folder.save_text_sample]
 
 claim never uses io.remove except [
   output.Folder.open,
   output.Folder.save_whole,
+  output.Folder.save_pair,
   output.Folder.discard_draft,
 ]
 
-claim never uses io.rename except [output.Draft.publish]
+claim never uses io.rename except [output.Draft.publish, output.Folder.save_pair]
 claim never uses output.Draft.publish except [output.Folder.save_whole, output.Folder.save_sample]
+
+claim never uses output.Folder.save_pair except [
+  output.Folder.save_whole,
+  output.Folder.save_sample,
+]
+
+claim never uses output.Folder.add_receipt except [output.Folder.save_whole]
 claim never uses output.Folder.save_whole except [relay.convert]
 claim never uses output.Folder.save_sample except [relay.convert]
 claim never uses output.Draft.add except [relay.copy_stitches]

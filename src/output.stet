@@ -1,24 +1,35 @@
 // The output folder. Stitches go into a hidden draft, which gets a visible name only by an atomic
 // rename, after its bytes are on the disk.
+part pair
+
 import codec
 import io
 import sha256 { Sha256 }
 import ./disk
 import ./fingerprint { Digest }
 import ./format
+import ./pattern { Files, Pattern }
 import ./receipts
 import ./stitches { Scanner }
 
 const draft_prefix = ".nextcolor-draft-"
 
-pub fn whole_name(design: Str) -> Text { "{design}.stitches" }
+// What a run saves: the converter's text, or a machine file with its color sheet.
+pub type Form = text | dst
 
-// The word comes first, where a narrow screen shows it, and the ending is never a whole design's.
-pub fn sample_name(design: Str) -> Text {
+pub fn whole_name(form: Form, design: Str) -> Text {
+  if form is :dst { machine_name(design) } else { "{design}.stitches" }
+}
+
+// As text, its ending is never a whole design's. A machine needs the same ending for both.
+pub fn sample_name(form: Form, design: Str) -> Text {
   claim result.size <= 255  // Linux allows no longer name.
 
-  "SAMPLE-{shortened(design)}.sample"
+  if form is :dst { machine_name(sample_stem(design)) } else { "{sample_stem(design)}.sample" }
 }
+
+// The word comes first, where a narrow screen shows it.
+fn sample_stem(design: Str) -> Text { "SAMPLE-{shortened(design)}" }
 
 // The digest keeps apart long names that begin alike.
 fn shortened(design: Str) -> Text {
@@ -29,7 +40,13 @@ fn shortened(design: Str) -> Text {
 }
 
 pub proof fn no_sample_has_a_real_name(sampled: Str, design: Str) {
-  claim sample_name(sampled) != whole_name(design)
+  claim sample_name(:text, sampled) != whole_name(:text, design)
+}
+
+// The name that a design has in its receipts. No design's own has a slash, so the two forms never
+// count or remove each other's.
+fn receipt_subject(form: Form, design: Str) -> Text {
+  if form is :dst { "dst/{design}" } else { design }
 }
 
 pub fn is_result_name(name: Str) -> Bool {
@@ -41,10 +58,16 @@ pub fn is_result_name(name: Str) -> Bool {
 
 // Each run has its own name for drafts. A lock on a network share may not keep out other machines,
 // and one run must never rename another's draft.
-pub type Folder { path: Path, lock: io.Lock, draft_name: Text, earlier_receipts: Set<Text> }
+pub type Folder {
+  path: Path,
+  pub readonly form: Form,
+  lock: io.Lock,
+  draft_name: Text,
+  earlier_receipts: Set<Text>,
+}
 
 // Makes the folder if it's missing. Fails with :busy if another run is using it.
-pub fn Folder.open(path: Path) -> Folder {
+pub fn Folder.open(path: Path, form: Form) -> Folder {
   // The receipts that it knows of are just those in the folder.
   claim if succeeds {
     identical(result.path, path) and any io.list_names(listed) returned names {
@@ -88,7 +111,13 @@ pub fn Folder.open(path: Path) -> Folder {
   })
 
   draft_name = "{draft_prefix}{codec.hex(Random.bytes(8))}"
-  Folder { path, lock, draft_name, earlier_receipts: Set.of(names.filter(receipts.is_receipt)) }
+  Folder {
+    path,
+    form,
+    lock,
+    draft_name,
+    earlier_receipts: Set.of(names.filter(receipts.is_receipt)),
+  }
 }
 
 pub fn Folder.close(take self) { disk.close(:lock(take @lock)) }
@@ -119,13 +148,18 @@ fn Folder.file(self, name: Str) -> Path { file_in(@path, name) }
 
 // Whether the design and its stitches have both been read, and their receipt is there or isn't.
 spec fn Folder.has_looked_for_receipt(self, design: Str, source: Path, is_there: Bool) -> Bool {
-  any fingerprint.digest(stitches_path) returned saved {
+  any Folder.digest_of_saved(folder, of) returned saved {
     any fingerprint.digest(source_path) returned current {
-      identical(stitches_path, @file(whole_name(design)))
+      identical(folder, self)
+        and of == design
         and identical(source_path, source)
-        and @earlier_receipts.has(receipts.name(design, saved, current)) == is_there
+        and @earlier_receipts.has(@receipt(design, saved, current)) == is_there
     }
   }
+}
+
+fn Folder.receipt(self, design: Str, saved: Digest, source: Digest) -> Text {
+  receipts.name(receipt_subject(@form, design), saved, source)
 }
 
 // Whether the design's file holds just what was saved from the bytes that are now at `source`.
@@ -136,7 +170,7 @@ pub fn Folder.is_done(self, design: Str, source: Path) -> Bool {
   claim if succeeds and result { @has_looked_for_receipt(design, source, true) }
 
   // It says no only if the stitches are missing, a file can't be read, or there's no such receipt.
-  claim before io.exists(path) { identical(path, @file(whole_name(design))) }
+  claim before io.exists(path) { identical(path, @file(longest_name(@form, design))) }
   claim if succeeds {
     fingerprint.digest never failed io.Error { reason: :canceled, .. }
   }
@@ -147,17 +181,41 @@ pub fn Folder.is_done(self, design: Str, source: Path) -> Bool {
       or @has_looked_for_receipt(design, source, false)
   }
 
-  path = @file(whole_name(design))
+  // This is also where a name that's too long for the folder is refused.
+  path = @file(longest_name(@form, design))
   if not disk.use(path, () => io.exists(path)) { return false }
 
   // A file that can't be read can't be shown to be right, and mustn't hold up the other designs.
   // But a read that the last press cut short says nothing about its file.
-  (saved, current) = (fingerprint.digest(path), fingerprint.digest(source)) catch e {
+  (saved, current) = (@digest_of_saved(design), fingerprint.digest(source)) catch e {
     if e.reason is :canceled { fail e }
     return false
   }
 
-  @earlier_receipts.has(receipts.name(design, saved, current))
+  @earlier_receipts.has(@receipt(design, saved, current))
+}
+
+fn longest_name(form: Form, design: Str) -> Text {
+  if form is :dst { sheet_name(design) } else { whole_name(form, design) }
+}
+
+fn Folder.digest_of_saved(self, design: Str) -> Digest {
+  claim if succeeds {
+    any fingerprint.digest(path) returned digest {
+      identical(path, @file(whole_name(@form, design))) and match @form {
+        :text => result == digest
+        :dst => any fingerprint.digest(sheet_path) returned sheet {
+          identical(sheet_path, @file(sheet_name(design)))
+            and result == receipts.digest_of_pair(digest, sheet)
+        }
+      }
+    }
+  }
+
+  digest = fingerprint.digest(@file(whole_name(@form, design)))
+  if @form is :text { return digest }
+
+  receipts.digest_of_pair(digest, fingerprint.digest(@file(sheet_name(design))))
 }
 
 pub fn Folder.new_draft(self) -> Draft {
@@ -171,14 +229,22 @@ pub fn Folder.new_draft(self) -> Draft {
 
   path = @file(@draft_name)
   file = disk.use(path, () => io.create_new(path, none))
-  Draft { path, file, hash: Sha256.new(), scanner: Scanner.new() }
+  pattern = if @form is :dst { Pattern.new() } else { none }
+  Draft { path, file, hash: Sha256.new(), scanner: Scanner.new(pattern) }
 }
 
 pub fn Folder.discard_draft(self) {
-  claim before io.remove(path, _) { identical(path, @file(@draft_name)) }
-  claim if succeeds { io.remove returned _ }
+  claim before io.remove(path, _) {
+    identical(path, @file(@draft_name)) or identical(path, @file(@sheet_draft_name()))
+  }
+
+  claim if succeeds {
+    io.remove(@file(@draft_name), _) returned _
+      and (@form is :text or io.remove(@file(@sheet_draft_name()), _) returned _)
+  }
 
   @remove(@draft_name)
+  if @form is :dst { @remove(@sheet_draft_name()) }
 }
 
 // `source` is the digest of what the converter read. If that isn't known, there's no receipt, and
@@ -186,62 +252,74 @@ pub fn Folder.discard_draft(self) {
 pub fn Folder.save_whole(self, draft: Draft, design: Str, source: Digest?) {
   proved require format.is_design(draft.written)
 
+  claim if succeeds { io.rename returned _ }
+
+  // The receipt is there in time. The rename syncs the folder, and with it the receipt.
+  claim before io.rename(_, _, _) { source is none or Folder.add_receipt returned _ }
+
+  // Receipts are removed only once the design is saved, and only those that it makes out of date.
+  claim before Folder.remove(folder, name) {
+    io.rename returned _
+      and identical(folder, self)
+      and ((@form is :text and name == sample_name(:text, design))
+        or any receipts.outdated(known, of, saved) returned old_receipts {
+          identical(known, @earlier_receipts)
+            and of == receipt_subject(@form, design)
+            and (Folder.save_text returned saved or Folder.save_machine_file returned saved)
+            and old_receipts.has(name)
+        })
+  }
+
+  claim never uses io.remove except [Folder.remove, Folder.save_machine_file]
+
+  saved = match draft.scanner.pattern {
+    some(pattern) => @save_machine_file(draft, pattern.whole(design), design, source)
+    none => @save_text(draft, design, source)
+  }
+
+  // The design is saved by now, and an old file that can't be removed doesn't change that.
+  for name in receipts.outdated(@earlier_receipts, receipt_subject(@form, design), saved) {
+    @remove(name) catch _ {}
+  }
+}
+
+// Returns the digest of what it saved.
+fn Folder.save_text(self, draft: Draft, design: Str, source: Digest?) -> Digest {
   // The file is saved just as it was written.
   claim io.File.add never called and io.File.resize never called
   claim before Draft.publish(published, target) {
-    identical(published, draft) and identical(target, @file(whole_name(design)))
+    identical(published, draft) and identical(target, @file(whole_name(:text, design)))
   }
 
-  claim if succeeds { io.rename returned _ }
-
-  // The only receipt that's made is for the bytes that were written, and it's there in time.
+  // The only receipt that's made is for the bytes that were written.
   claim before io.create_new(path, _) {
     source is some(digest) and any saved: Digest {
-      identical(path, @file(receipts.name(design, saved, digest)))
+      identical(path, @file(@receipt(design, saved, digest)))
         and (draft.written.size >= fingerprint.max_hashed_bytes
           or saved == sha256.sha256_of(draft.written))
     }
   }
 
-  claim before io.rename(_, _, _) {
-    source is none
-      or io.create_new returned _
-      or io.create_new failed io.Error { reason: :exists, .. }
-  }
+  claim if succeeds { result == draft.hash.digest() }
 
-  // Nothing is removed until the design is saved, and then only what it makes out of date.
-  claim before Folder.remove(folder, name) {
-    io.rename returned _
-      and identical(folder, self)
-      and (name == sample_name(design)
-        or any receipts.outdated(known, of, saved) returned old_receipts {
-          identical(known, @earlier_receipts)
-            and of == design
-            and saved == draft.hash.digest()
-            and old_receipts.has(name)
-        })
-  }
-
-  claim never uses io.remove except [Folder.remove]
-
-  // The receipt comes first, so that the rename alone decides whether the design is saved. The
-  // rename syncs the folder, and with it the receipt.
+  // The receipt comes first, so that the rename alone decides whether the design is saved.
   saved = draft.hash.digest()
   proof if draft.written.size < fingerprint.max_hashed_bytes {
     draft.hash.digest_matches_spec(draft.written)
   }
 
-  if source is some(digest) { @add_receipt(receipts.name(design, saved, digest)) }
-  draft.publish(@file(whole_name(design)))
-
-  // The design is saved by now, and an old file that can't be removed doesn't change that.
-  @remove(sample_name(design)) catch _ {}
-  for name in receipts.outdated(@earlier_receipts, design, saved) {
-    @remove(name) catch _ {}
-  }
+  if source is some(digest) { @add_receipt(@receipt(design, saved, digest)) }
+  draft.publish(@file(whole_name(:text, design)))
+  @remove(sample_name(:text, design)) catch _ {}
+  saved
 }
 
 fn Folder.add_receipt(self, name: Str) {
+  claim before io.create_new(path, _) { identical(path, @file(name)) }
+  claim if succeeds {
+    io.create_new returned _ or io.create_new failed io.Error { reason: :exists, .. }
+  }
+
   path = @file(name)
   disk.use(path, () => io.create_new(path, none).close()) catch io.Error { reason: :exists, .. } {}
 }
@@ -251,13 +329,28 @@ spec fn sample_line(colors: Int) -> [u8] {
   "SAMPLE ONLY: " + decimal_with_commas(colors) + " " + noun + " of an unfinished design\n"
 }
 
-// Keeps the draft's finished colors. Its last line isn't `end`, so a sample can't pass for the
-// design even if someone renames it.
+// Keeps the draft's finished colors.
 pub fn Folder.save_sample(self, draft: Draft, design: Str) {
   spec cut = draft.scanner.finished_bytes
-  spec count = format.color_count(draft.written[..cut])
   proved require stitches.is_color_change(draft.written, cut)
   proved require format.is_whole_colors(draft.written[..cut])
+
+  claim if succeeds { io.rename returned _ }
+
+  colors = draft.scanner.finished_colors.with_noun("color", "colors")
+  last_line = "SAMPLE ONLY: {colors} of an unfinished design\n"
+  some(pattern) = draft.scanner.pattern else return @save_text_sample(draft, design, last_line)
+
+  var files = pattern.finished_colors(sample_stem(design))
+  files.sheet.extend(last_line)
+  @save_pair(draft, files, sample_stem(design))
+}
+
+// Its last line isn't `end`, so a sample can't pass for the design even if someone renames it.
+fn Folder.save_text_sample(self, draft: Draft, design: Str, last_line: Str) {
+  spec cut = draft.scanner.finished_bytes
+  proved require 0 <= cut <= draft.written.size
+  proved require last_line == sample_line(format.color_count(draft.written[..cut]))
 
   // The file is cut there, and then gets one more line, which counts its colors.
   claim before io.File.resize(file, size) {
@@ -268,12 +361,12 @@ pub fn Folder.save_sample(self, draft: Draft, design: Str) {
     identical(file, draft.file)
       and io.File.resize returned _
       and io.File.add never called
-      and line == sample_line(count)
+      and line == last_line
   }
 
   claim before Draft.publish(published, target) {
     identical(published, draft)
-      and identical(target, @file(sample_name(design)))
+      and identical(target, @file(sample_name(:text, design)))
       and io.File.add returned _
   }
 
@@ -281,13 +374,12 @@ pub fn Folder.save_sample(self, draft: Draft, design: Str) {
   claim before io.File.resize(_, _) { io.rename never called }
   claim if succeeds { io.rename returned _ }
 
-  colors = draft.scanner.finished_colors.with_noun("color", "colors")
   disk.use(draft.path, () => {
     draft.file.resize(draft.scanner.finished_bytes)
-    draft.file.add("SAMPLE ONLY: {colors} of an unfinished design\n")
+    draft.file.add(last_line)
   })
 
-  draft.publish(@file(sample_name(design)))
+  draft.publish(@file(sample_name(:text, design)))
 }
 
 fn Folder.remove(self, name: Str) {
@@ -297,17 +389,24 @@ fn Folder.remove(self, name: Str) {
   as_cleanup(() => disk.use(path, () => io.remove(path, durable: false)))
 }
 
-// The scanner has read what's in the file, so it knows what the file may be saved as.
+// The scanner has read what's in the file, so it knows what the file may be saved as. For a machine
+// file, the text goes only to the scanner, and the file stays empty until it's saved.
 pub type Draft {
   path: Path,
   file: io.File,
   hash: Sha256,
   pub readonly scanner: Scanner,
-  // All that was sent to the file. If a write failed, the part that wasn't scanned may be missing.
+  // All the text that was added. If a write failed, the part that wasn't scanned may be missing.
   pub readonly written: ProofOnly<List<u8>> = proof_only([]),
 }
   claim @written.starts_with(@scanner.seen)
-  claim @written.size >= fingerprint.max_hashed_bytes or @hash.has_input(@written)
+  claim if @form() is :text {
+    @written.size >= fingerprint.max_hashed_bytes or @hash.has_input(@written)
+  }
+
+pub fn Draft.form(self) -> Form {
+  if @scanner.pattern is none { :text } else { :dst }
+}
 
 // Writes a piece of the converter's output, and scans it as `Scanner.feed` does.
 pub fn Draft.add(edit self, piece: [u8], stops_at_change: Bool = false) -> Bool {
@@ -316,12 +415,15 @@ pub fn Draft.add(edit self, piece: [u8], stops_at_change: Bool = false) -> Bool 
 
   // The piece is written once, and counts as scanned only after that has succeeded.
   claim @written == old @written + piece
-  claim identical(@file, old @file) and identical(@path, old @path)
+  claim identical(@file, old @file) and identical(@path, old @path) and @form() == (old self).form()
   claim before io.File.add(file, bytes) {
-    identical(file, old @file) and bytes == piece and io.File.add never called
+    (old self).form() is :text
+      and identical(file, old @file)
+      and bytes == piece
+      and io.File.add never called
   }
 
-  claim io.File.add returned _ or (fails and @scanner.seen == old @scanner.seen)
+  claim @form() is :dst or io.File.add returned _ or (fails and @scanner.seen == old @scanner.seen)
   claim if succeeds and not result { @scanner.seen == @written }
   claim if succeeds {
     result == (stops_at_change and @scanner.finished_bytes > old @scanner.finished_bytes)
@@ -333,9 +435,12 @@ pub fn Draft.add(edit self, piece: [u8], stops_at_change: Bool = false) -> Bool 
     }
   }
 
-  @hash.add(piece)
   @written = proof_only(@written + piece)
-  disk.use(@path, () => @file.add(piece))
+  if @scanner.pattern is none {
+    @hash.add(piece)
+    disk.use(@path, () => @file.add(piece))
+  }
+
   @scanner.feed(piece, stops_at_change)
 }
 

@@ -15,6 +15,11 @@ pub fn name(design: Str, stitches: Digest, source: Digest) -> Text {
   "{prefix_for(design)}{short(stitches)}-{short(source)}"
 }
 
+// Stands for the stitches of a machine file and its sheet, so that one receipt covers both.
+pub fn digest_of_pair(machine: Digest, sheet: Digest) -> Digest {
+  sha256.sha256(concat([machine, sheet]))
+}
+
 // A receipt is for one design name, one design and one set of stitches, as far as the first 128
 // bits of their digests tell.
 pub proof fn name_is_unique(
