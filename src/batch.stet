@@ -17,11 +17,11 @@ spec fn is_converted(path: Path) -> Bool {
 }
 
 // Returns the exit code: 0 if every design is whole, 1 if one isn't, and 2 if it couldn't begin.
-pub fn run(program: cli.Setting, out: Path, paths: [Path]) -> u8 {
+pub fn run(program: cli.Setting, out: Path, form: output.Form, paths: [Path]) -> u8 {
   // After any press, no new design starts. It asks afresh each time.
   claim before relay.convert(_, _, _) { last Presses.urgency returned :finish_batch }
   claim before relay.convert(_, _, _) {
-    (after prepare(_, _) returned _ { Presses.urgency called })
+    (after prepare(_, _, _) returned _ { Presses.urgency called })
       and (after convert_and_tidy(_, _, _) returned _ { Presses.urgency called })
       and (after convert_and_tidy(_, _, _) failed _ { Presses.urgency called })
   }
@@ -36,7 +36,7 @@ pub fn run(program: cli.Setting, out: Path, paths: [Path]) -> u8 {
   claim before io.rename(from, to, _) { output.is_in(out, from) and output.is_in(out, to) }
 
   // A design is reported as it was saved, and nothing else gets a note.
-  claim before report_saved(_, has_receipt) {
+  claim before report_saved(_, _, has_receipt) {
     last convert_and_tidy returned outcome and outcome == :whole(has_receipt)
   }
 
@@ -54,7 +54,7 @@ pub fn run(program: cli.Setting, out: Path, paths: [Path]) -> u8 {
     last Messages.say(line) returned _ and not line.starts_with("Done: {paths.size} of")
   }
 
-  (folder, designs) = prepare(out, paths) catch e {
+  (folder, designs) = prepare(out, form, paths) catch e {
     Messages.say(match e {
       plan.Refused(refused) => "Can't start: {refused.reason}"
       io.Error(cause) if cause.reason is :canceled => "Stopped before the first design."
@@ -91,10 +91,10 @@ pub fn run(program: cli.Setting, out: Path, paths: [Path]) -> u8 {
     match outcome {
       :whole(has_receipt) => {
         whole += 1
-        report_saved(design, has_receipt)
+        report_saved(form, design, has_receipt)
       }
       :sample(colors) => Messages.say(
-        "  kept {colors.with_noun("color", "colors")} as {output.sample_name(:text, design.name)}"
+        "  kept {colors.with_noun("color", "colors")} as {output.sample_name(form, design.name)}"
       )
       :discarded => Messages.say("  discarded")
     }
@@ -107,24 +107,24 @@ pub fn run(program: cli.Setting, out: Path, paths: [Path]) -> u8 {
   if left == 0 { 0 } else { 1 }
 }
 
-fn report_saved(design: Design, has_receipt: Bool) {
+fn report_saved(form: output.Form, design: Design, has_receipt: Bool) {
   claim has_receipt == (Messages.say_with_note never called)
 
-  line = "  saved {output.whole_name(:text, design.name)}"
+  line = "  saved {output.whole_name(form, design.name)}"
   note = "the design was touched or unreadable, so the next run may convert it again"
   if has_receipt { Messages.say(line) } else { Messages.say_with_note(line, note) }
 }
 
 // Takes the output folder, and returns it with the designs that are left to do.
-fn prepare(out: Path, paths: [Path]) -> (output.Folder, List<Design>) {
+fn prepare(out: Path, form: output.Form, paths: [Path]) -> (output.Folder, List<Design>) {
   claim if succeeds {
     result.1.size <= paths.size and every path in paths {
       is_converted(path) or any design in result.1 { identical(design.path, path) }
     }
   }
 
-  designs = plan.designs(paths, out)
-  folder = output.Folder.open(out, :text) catch io.Error { reason: :busy, .. } {
+  designs = plan.designs(paths, out, form)
+  folder = output.Folder.open(out, form) catch io.Error { reason: :busy, .. } {
     fail plan.Refused { reason: "another run is using {out.display()}" }
   }
 

@@ -1,4 +1,4 @@
-// nextcolor --converter PROGRAM --out FOLDER DESIGN...
+// nextcolor [--dst] --converter PROGRAM --out FOLDER DESIGN...
 import cli
 import exec
 import file_details
@@ -119,6 +119,7 @@ const last_words_wait = 500ms
 data Options {
   converter: cli.Setting,  // is given a design's path, and prints its stitches
   out: cli.File,           // where to save the stitches
+  dst: Bool,               // save a Tajima machine file and a color sheet for each design
   designs: Designs,
 }
 
@@ -132,7 +133,8 @@ Options is cli.Cli {
 
 fn run_batch(options: Options) -> u8 {
   designs = options.designs.map(design => design.path())
-  exit_code = batch.run(options.converter, options.out.path(), designs)
+  form: output.Form = if options.dst { :dst } else { :text }
+  exit_code = batch.run(options.converter, options.out.path(), form, designs)
   messages.wait_until_printed(forever)
   exit_code
 }
@@ -150,9 +152,10 @@ fn run_until_last_press(options: Options, signals: sockets.SignalQueue) -> u8 {
 
 fn main() -> u8 {
   // The batch is the one that was asked for, and its exit code is the program's.
-  claim before batch.run(_, out, paths) {
+  claim before batch.run(_, out, form, paths) {
     any cli.read<Options>(_, _, _, _, _) returned options {
       identical(out, options.out.path())
+        and (form is :dst) == options.dst
         and identical(paths, options.designs.map(design => design.path()))
     }
   }

@@ -1,4 +1,5 @@
 // These tests run the real main on a simulated machine, with a scripted converter.
+import codec
 import exec { Script, ScriptStep }
 import file_details
 import io
@@ -7,8 +8,8 @@ import system { FileTime }
 import tasks
 import unix
 import server/scenarios {
-  CommandResult, HostProcess, becomes_true, main_host, power_loss, read_file, remove_file,
-  run_command, set_disk_fault, start_command, wait, write_file,
+  CommandResult, HostProcess, becomes_true, main_host, power_loss, read_file, read_file_bytes,
+  remove_file, run_command, set_disk_fault, start_command, wait, write_file,
 }
 
 with scenarios
@@ -943,5 +944,134 @@ test "whatever fails while stitches are replaced, the next run is right about wh
     rerun = run_on(next.design)
     expect rerun == skipped or (rerun == converted and not is_done)
     expect logo_stitches() == read_file(next.design)
+  })
+}
+
+// The tests below are about --dst.
+const both_dst = "--dst {both}"
+
+fn dst_on(designs: Str) -> CommandResult { run_on("--dst {designs}") }
+
+const logo_saved = CommandResult { stdout: "[1/1] logo\n  saved logo.dst\nDone: 1 of 1.\n" }
+
+test "the ticket's rose gets a machine file and a sheet, and shares their folder with its text" {
+  rose =
+    "color deep red\njump 10 -5\nstitch 10 -5\nstitch 131 -5\ncolor gold\nstitch -119 40\nend\n"
+  as_dst = CommandResult { stdout: "[1/1] rose\n  saved rose.dst\nDone: 1 of 1.\n" }
+  with_cat(() => {
+    write_file("rose", rose)
+    expect dst_on("rose") == as_dst and saved() == "rose.colors rose.dst"
+    expect run_on("rose").stdout == "[1/1] rose\n  saved rose.stitches\nDone: 1 of 1.\n"
+    expect dst_on("rose") == skipped
+
+    file = read_file_bytes("out/rose.dst") else panic("it was saved")
+    expect file[..512].utf8_lossy()
+      == "LA:rose            \rST:      8\rCO:  1\r+X:  131\r-X:  119\r+Y:   40\r-Y:    5\r"
+        + "AX:-  119\rAY:+   40\rMX:+    0\rMY:+    0\rPD:******\r\u{1a}{" ".repeat(387)}"
+    expect codec.hex(file[512..]) == "9580830000030505070000c311628b11628b10620b0000f3"
+    sheet = "1. deep red: 2 stitches\n2. gold: 1 stitch\nSize: 25.0 x 4.5 mm\n"
+    expect read_file("out/rose.colors") == sheet and read_file("out/rose.stitches") == rose
+
+    write_file("out/rose.colors", "{sheet}3. blue: 9 stitches\n")
+    expect dst_on("rose") == as_dst and read_file("out/rose.colors") == sheet
+    expect run_on("rose") == skipped
+  })
+}
+
+test "a design that's too large for a machine file fails at that line, and the batch goes on" {
+  with_cat(() => {
+    write_file("wide", "color red\nstitch 1 1\nstitch -100000 0\nend\n")
+    write_file("far", "color red\njump 0 -9223372036854775808\nend\n")
+    write_file("edge", "color red\njump -99999 99999\nstitch 99999 -99999\nend\n")
+    stdout = """
+      [1/3] wide
+        failed: line 3 of the stitches: too large for a machine file
+        discarded
+      [2/3] far
+        failed: line 2 of the stitches: too large for a machine file
+        discarded
+      [3/3] edge
+        saved edge.dst
+      Done: 1 of 3. Run the same command again for the rest.
+
+      """
+    expect dst_on("wide far edge") == CommandResult { exit_code: 1, stdout }
+    expect saved() == "edge.colors edge.dst"
+  })
+}
+
+test "a design that isn't whole leaves neither a machine file nor a sheet" {
+  failure = each(Failure.all)
+  with_designs(() => {
+    rose_plays([:stdout(failure.text)], failure.code)
+    run = run_command(both_dst)
+    expect run.exit_code == 1 and run.stdout.contains("  failed: {failure.message}")
+    expect saved() == "fern.colors fern.dst"
+  })
+}
+
+test "only --dst refuses a design that's named like a sample, or is one of its own results" {
+  result = "is a result in the output folder, and not a design"
+  (design, why) = each(
+    ("new/Sample-fern", "is named like a sample"),
+    ("SAMPLE-", "is named like a sample"),
+    ("out/rose.dst", result),
+    ("out/rose.colors", result),
+    ("out/SAMPLE-rose.dst", result),
+  )
+
+  with_cat(() => {
+    for path in ["old/fern.dst", "sample-book/sampler", design] { write_file(path, in_red) }
+    expect dst_on("old/fern.dst sample-book/sampler {design}")
+      == CommandResult { exit_code: 2, stdout: "Can't start: {design} {why}\n" }
+    expect run_on(design).exit_code == 0 and read_file(design) == in_red
+  })
+}
+
+test "a design is done only while it and both of its files are as they were" {
+  (path, is_deleted) = each(
+    ("logo", false),
+    ("out/logo.dst", false),
+    ("out/logo.dst", true),
+    ("out/logo.colors", false),
+    ("out/logo.colors", true),
+  )
+
+  with_cat(() => {
+    write_file("logo", in_red)
+    expect dst_on("logo") == logo_saved and dst_on("logo") == skipped
+    if is_deleted { remove_file(path) } else { write_file(path, in_green) }
+    expect dst_on("logo") == logo_saved and dst_on("logo") == skipped
+    expect output_names().count(is_receipt) == 1
+  })
+}
+
+test "a machine file whose design was edited meanwhile gets the note, and isn't done" {
+  with_cat(() => {
+    write_file("logo", in_red)
+    process = start_command(command_for("--dst logo"))
+    wait(15s)
+    meddle(:touch)
+    expect process.wait_for_exit(1m) == 0
+    expect process.stdout() == "[1/1] logo\n  saved logo.dst\n{touched}Done: 1 of 1.\n"
+    expect dst_on("logo") == logo_saved
+  })
+}
+
+test "neither form counts, removes or undoes the other's results, whatever the designs' names" {
+  other = each("logo", "logo.dst", "logo.colors")
+  with_cat(() => {
+    samples = ["SAMPLE-logo.dst", "SAMPLE-logo.colors", "SAMPLE-logo.sample"]
+    for name in samples { write_file("out/{name}", "kept") }
+    for name in ["logo", other] { write_file(name, in_red) }
+    expect run_on(other).exit_code == 0 and read_file("out/SAMPLE-logo.dst") == "kept"
+    expect read_file("out/SAMPLE-logo.colors") == "kept"
+
+    write_file("out/SAMPLE-logo.sample", "kept")
+    expect dst_on("logo") == logo_saved and read_file("out/SAMPLE-logo.sample") == "kept"
+    expect run_on(other) == skipped
+
+    write_file("new/{other}", in_green)
+    expect run_on("new/{other}").stdout.contains("saved") and dst_on("logo") == skipped
   })
 }

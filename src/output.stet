@@ -39,8 +39,12 @@ fn shortened(design: Str) -> Text {
   "{design.first_bytes(208)}-{codec.hex(sha256.sha256(design)[..16])}"
 }
 
-pub proof fn no_sample_has_a_real_name(sampled: Str, design: Str) {
-  claim sample_name(:text, sampled) != whole_name(:text, design)
+// Such a design's machine file could be taken for another's sample, or be replaced by it.
+pub fn is_named_like_sample(design: Str) -> Bool { design.starts_with_no_case_ascii("SAMPLE-") }
+
+pub proof fn no_sample_has_a_real_name(sampled_as: Form, sampled: Str, form: Form, design: Str) {
+  require form is :text or not is_named_like_sample(design)
+  claim sample_name(sampled_as, sampled) != whole_name(form, design)
 }
 
 // The name that a design has in its receipts. No design's own has a slash, so the two forms never
@@ -49,9 +53,10 @@ fn receipt_subject(form: Form, design: Str) -> Text {
   if form is :dst { "dst/{design}" } else { design }
 }
 
-pub fn is_result_name(name: Str) -> Bool {
+pub fn is_result_name(form: Form, name: Str) -> Bool {
   name.ends_with(".stitches")
     or name.ends_with(".sample")
+    or (form is :dst and (name.ends_with(".dst") or name.ends_with(".colors")))
     or name.starts_with(draft_prefix)
     or receipts.is_receipt(name)
 }

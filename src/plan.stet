@@ -16,7 +16,7 @@ pub spec fn have_own_names(batch: [Design]) -> Bool {
   }
 }
 
-pub fn designs(paths: [Path], out: Path) -> List<Design> {
+pub fn designs(paths: [Path], out: Path, form: output.Form) -> List<Design> {
   claim if succeeds {
     have_own_names(result) and result.size == paths.size and every at, design in result {
       identical(design.path, paths[at]) and design.name == file_name(design.path.display())
@@ -37,12 +37,16 @@ pub fn designs(paths: [Path], out: Path) -> List<Design> {
     if stat.kind is :folder { fail io.error(path, :is_folder) }
     if stat.kind is not :file { fail io.error(path, :not_file) }
 
-    if disk.use(path, () => is_result(path, out)) {
+    if disk.use(path, () => is_result(path, out, form)) {
       fail Refused { reason: "{shown} is a result in the output folder, and not a design" }
     }
 
-    // An embroidery machine's memory stick doesn't tell Rose from rose.
     name = file_name(shown)
+    if form is :dst and output.is_named_like_sample(name) {
+      fail Refused { reason: "{shown} is named like a sample" }
+    }
+
+    // An embroidery machine's memory stick doesn't tell Rose from rose.
     key = unicode.lower(name)
     if path_by_name.get(key) is some(other) {
       fail Refused { reason: "{other} and {shown} would be saved under the same name" }
@@ -56,10 +60,10 @@ pub fn designs(paths: [Path], out: Path) -> List<Design> {
 }
 
 // Whether the path leads to a file that a run may replace or remove.
-fn is_result(path: Path, out: Path) -> Bool {
+fn is_result(path: Path, out: Path, form: output.Form) -> Bool {
   target = io.real_path(path)
   name = file_name(target)
-  output.is_result_name(name)
+  output.is_result_name(form, name)
     and io.exists(out)
     and target == "{io.real_path(out).trim_suffix("/")}/{name}"
 }
