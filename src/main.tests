@@ -45,8 +45,8 @@ fn rose_plays(steps: List<ScriptStep>, code: Int = 0) {
 }
 
 // Starts the batch, and presses Ctrl-C at each of these times.
-fn press_at(times: [Duration]) -> HostProcess {
-  process = start_command(both)
+fn press_at(times: [Duration], command: Str = both) -> HostProcess {
+  process = start_command(command)
   var now = 0s
   for time in times {
     wait(time - now)
@@ -1073,5 +1073,184 @@ test "neither form counts, removes or undoes the other's results, whatever the d
 
     write_file("new/{other}", in_green)
     expect run_on("new/{other}").stdout.contains("saved") and dst_on("logo") == skipped
+  })
+}
+
+data Pair { machine: List<u8>?, sheet: Text? }
+
+fn pair_named(stem: Str) -> Pair {
+  Pair { machine: read_file_bytes("out/{stem}.dst"), sheet: read_file("out/{stem}.colors") }
+}
+
+// The files for the first colors of `whole`, worked out by hand.
+fn pair_for(stem: Str, colors: Int) -> Pair {
+  reach = "{colors + 1}".pad_start(5)
+  header = "LA:{stem.pad_end(16)}\rST:      {2 * colors + 1}\rCO:  {colors - 1}\r+X:{reach}\r"
+    + "-X:    0\r+Y:{reach}\r-Y:    0\rAX:+{reach}\rAY:+{reach}\rMX:+    0\rMY:+    0\rPD:******\r"
+  records =
+    codec.from_hex("810003810003{"0000c3810003".repeat(colors - 1)}0000f3") else panic("hex")
+  entries = ["1. red: 2 stitches\n", "2. green: 1 stitch\n", "3. blue: 1 stitch\n"]
+  notice = "SAMPLE ONLY: {colors.with_noun("color", "colors")} of an unfinished design\n"
+  Pair {
+    machine: concat(["{header}\u{1a}".pad_end(512), records]),
+    sheet: "{entries[..colors].join("")}Size: 0.{colors} x 0.{colors} mm\n"
+      + if colors < 3 { notice } else { "" },
+  }
+}
+
+test "with --dst, presses in any colors of the batch leave the same designs and samples" {
+  first = each(0..6) * 10 + 1
+  gaps: List<Int> = each([], [1], [11], [21], [1, 1], [1, 11], [11, 1], [11, 11], [21, 1])
+  var presses: List<Int> = [first]
+  for gap in gaps { presses.push(presses[presses.size - 1] + gap) }
+  with_designs(() => {
+    expect press_at(presses.map(second => 1s * second), both_dst).wait_for_exit(1m) == 130
+    var names = List<Text>()
+    for name, text in left_after(presses) {
+      stem = name.cut('.').0
+      expect pair_named(stem) == pair_for(stem, text.count("\ncolor ") + 1)
+      names.extend(["{stem}.colors", "{stem}.dst"])
+    }
+
+    expect saved() == names.sorted().join(" ")
+  })
+}
+
+test "a machine sample leaves out an unfinished color, and the whole design later replaces it" {
+  last_words = each("", "stitch 100000 0\n")
+  with_designs(() => {
+    unfinished = "color far\njump -500 -600\nstitch 700 800\n"
+    rose_plays([:stdout("{red}{green}{unfinished}"), :sleep(10s), :stdout(last_words)], code: 1)
+    process = press_at([1s, 2s], both_dst)
+    expect process.wait_for_exit(1m) == 130
+    expect process.stdout().contains("\n  kept 2 colors as SAMPLE-rose.dst\n")
+    expect pair_named("SAMPLE-rose") == pair_for("SAMPLE-rose", 2)
+    expect run_command(both_dst).exit_code == 0
+    expect saved() == "fern.colors fern.dst rose.colors rose.dst"
+  })
+}
+
+test "a design with one of the longest names gets a machine sample, and then its own files" {
+  name = each("a".repeat(241), "a".repeat(248), "刺".repeat(82))
+  with_designs(() => {
+    write_file(name, "")
+    command = "--dst -c convert -o out {name}"
+    expect press_at([1s, 2s], command).wait_for_exit(1m) == 130
+    stem = saved().cut('.').0
+    label = if name.is_ascii() { "SAMPLE-aaaaaaaaa" } else { "SAMPLE-_________" }
+    expect saved() == "{stem}.colors {stem}.dst" and pair_named(stem) == pair_for(label, 1)
+    expect run_command(command).exit_code == 0 and saved() == "{name}.colors {name}.dst"
+  })
+}
+
+const rose_dst = "--dst -c convert -o out rose"
+
+// Leaves files that the next run of `rose_dst` has to replace, and returns the design's.
+fn save_old_rose() -> Pair {
+  rose_plays([:stdout(in_green)])
+  expect run_command(rose_dst).exit_code == 0
+  write_file("rose", "revised")
+  for name in ["dst", "colors"] { write_file("out/SAMPLE-rose.{name}", "old {name}") }
+  pair_named("rose")
+}
+
+// Whether a machine file is there, old or new, with its own sheet or with none.
+fn Pair.is_from(self, earlier: Pair, later: Pair) -> Bool {
+  [earlier, later].any(pair => self == pair or self == Pair { ..pair, sheet: none })
+}
+
+test "whatever fails while a machine file is replaced, it's whole and has no other's sheet" {
+  set_time_limit(120s)
+  with_designs(() => {
+    (earlier, later) = (save_old_rose(), pair_for("rose", 3))
+    run = simulate(() => run_command(rose_dst))
+    found = pair_named("rose")
+    is_reported = run.stdout.contains("saved rose.dst")
+    expect found.is_from(earlier, later) and (found == later or not is_reported)
+
+    rerun = run_command(rose_dst)
+    expect rerun.exit_code == 0 and pair_named("rose") == later and not saved().contains("draft")
+    if is_reported and not run.stdout.contains(touched) { expect rerun == skipped }
+  })
+}
+
+test "whatever fails while a machine sample is replaced, it's whole and has no other's sheet" {
+  set_time_limit(120s)
+  with_designs(() => {
+    design = save_old_rose()
+    earlier = pair_named("SAMPLE-rose")
+    process = press_at([1s, 2s], rose_dst)
+    _ = simulate(() => process.wait_for_exit(3h))
+    expect pair_named("SAMPLE-rose").is_from(earlier, pair_for("SAMPLE-rose", 1))
+    expect pair_named("rose") == design
+  })
+}
+
+// After the last press, the report is true, and there's no draft and no half of a pair.
+fn expect_both_or_neither(report: Str, earlier: Pair) {
+  if report.contains("saved rose.dst") {
+    expect pair_named("rose") == pair_for("rose", 3) and saved() == "rose.colors rose.dst"
+  } else {
+    expect report.contains("  discarded\n") and pair_named("rose") == earlier
+    expect saved() == "SAMPLE-rose.colors SAMPLE-rose.dst rose.colors rose.dst"
+  }
+}
+
+test "at whichever call of a save the last press comes, it leaves both new files or neither" {
+  last_call = 70
+  call = each(1..=last_call)
+  with_designs(() => {
+    earlier = save_old_rose()
+    process = start_command(rose_dst)
+    wait(29s)
+    (_, stalled) = sim.pause_at_file_operation(
+      call,
+      1m,
+      () => wait(2s),
+      _ => set_disk_fault(:stalled("."), optional: true),
+    )
+
+    expect stalled is none or call < last_call  // So no call of the save is left out.
+    process.signal(:term)
+    wait(100ms)
+    set_disk_fault(:ok)
+    expect process.wait_for_exit(1s) is not none
+    expect_both_or_neither(process.stdout(), earlier)
+  })
+}
+
+test "on a disk that takes over five seconds to save a pair, the last press still leaves no half" {
+  at = each(0..15)
+  with_designs(() => {
+    earlier = save_old_rose()
+    process = start_command(rose_dst)
+    wait(29s)
+    set_disk_fault(:slow(2s))
+    wait(1500ms + 1s * at)  // The save begins at 30 s.
+    process.signal(:term)
+    expect process.wait_for_exit(15s) is not none
+    set_disk_fault(:ok)
+    expect_both_or_neither(process.stdout(), earlier)
+  })
+}
+
+test "at whichever call of a save the disk hangs for good, the last press works" {
+  call = each(1..=70)
+  with_designs(() => {
+    earlier = save_old_rose()
+    process = start_command(rose_dst)
+    wait(29s)
+    _ = sim.pause_at_file_operation(
+      call,
+      1m,
+      () => wait(2s),
+      _ => set_disk_fault(:stalled("."), optional: true),
+    )
+
+    process.signal(:term)
+    expect process.wait_for_exit(6s) is not none
+    set_disk_fault(:ok)
+    expect pair_named("rose").is_from(earlier, pair_for("rose", 3))
+    expect run_command(rose_dst).exit_code == 0 and pair_named("rose") == pair_for("rose", 3)
   })
 }
