@@ -67,7 +67,7 @@ def descendants(ancestor):
 
 def saved():
     names = [name for name in os.listdir("out") if not name.startswith(".nextcolor-receipt-")]
-    return {name: open(f"out/{name}").read() for name in names}
+    return {name: open(f"out/{name}", encoding="latin-1").read() for name in names}
 
 
 def strace(*options):
@@ -89,7 +89,9 @@ class Run:
     The command `under` has to turn into the program.
     """
 
-    def __init__(self, script, stdout=None, stderr=None, reading=None, converter="sh", under=[]):
+    def __init__(
+        self, script, stdout=None, stderr=None, reading=None, converter="sh", under=[], options=[]
+    ):
         for name, text in [("rose", script), ("fern", f"printf '{GREEN}end\\n'")]:
             with open(name, "w") as design:
                 design.write(PRELUDE + text)
@@ -102,7 +104,7 @@ class Run:
                     os.dup2(stream, number)
             for kind in [signal.SIGINT, signal.SIGHUP, signal.SIGPIPE]:
                 signal.signal(kind, signal.SIG_DFL)
-            command = under + [PROGRAM, "-c", converter, "-o", "out", "rose", "fern"]
+            command = under + [PROGRAM, *options, "-c", converter, "-o", "out", "rose", "fern"]
             os.execvp(command[0], command)
         if reading:
             until(lambda: self.has_open(reading), f"a read of {reading}")
@@ -303,24 +305,39 @@ def test_presses_work_while_the_disk_hangs_at_the_end_of_a_save():
         assert name.startswith(left) and text == RED + "end\n"
 
 
+def test_three_presses_between_slow_renames_leave_both_files():
+    if not can_trace():
+        return
+    # Together they take longer than the five seconds that either may.
+    slow = strace("--trace=/^rename", "--inject=/^rename:delay_enter=3s")
+    run = Run(f"printf '{RED}'; gate; echo end", under=slow, options=["--dst"])
+    open("go", "w").close()
+    until(lambda: "rose.dst" in open("trace").read(), "the first rename")
+    run.press(3)
+    until(lambda: run.shows("saved rose.dst"), "the report")
+    run.ends_by(signal.SIGINT)
+    assert sorted(saved()) == ["rose.colors", "rose.dst"]
+
+
 def test_the_thread_that_hears_presses_makes_no_call_on_a_file():
     if not can_trace():
         return
     whole = f"printf '{RED}end\\n'"
-    for converter, script, presses, end in [
+    endings = [
         ("sh", f"gate; {whole}", 0, 0),
         ("sh", f"printf '{RED}'; gate; echo oops", 1, signal.SIGINT),
         ("sh", f"printf '{RED}'; gate; printf '{GREEN}'", 2, signal.SIGINT),
         ("sh", f"printf '{RED}'; gate; sleep 60", 3, signal.SIGINT),
-        ("sh", f"mkdir out/rose.stitches; gate; {whole}", 1, signal.SIGINT),
+        ("sh", f"mkdir out/rose.stitches out/rose.dst; gate; {whole}", 1, signal.SIGINT),
         ("./vanishing", f"rm vanishing; gate; {whole}", 0, -1),  # It exits with 1.
-    ]:
+    ]
+    for (converter, script, presses, end), options in itertools.product(endings, [[], ["--dst"]]):
         os.chdir(tempfile.mkdtemp(dir="."))
         os.symlink("/bin/sh", "vanishing")
         os.mkdir("out")
-        for name in [".nextcolor-draft-old", "fern.stitches"]:
+        for name in [".nextcolor-draft-old", "fern.stitches", "fern.dst", "fern.colors"]:
             open(f"out/{name}", "w").close()
-        run = Run(script, converter=converter, under=strace("--trace=%file,%desc"))
+        run = Run(script, converter=converter, under=strace("--trace=%file,%desc"), options=options)
         run.press(presses)
         run.finish(end)
         until(lambda: re.search(rf"(?m)^{run.pid} +\+\+\+", open("trace").read()), "the trace")
