@@ -35,6 +35,11 @@ pub fn run(program: cli.Setting, out: Path, form: output.Form, paths: [Path]) ->
   claim before io.remove(path, _) { output.is_in(out, path) }
   claim before io.rename(from, to, _) { output.is_in(out, from) and output.is_in(out, to) }
 
+  // It saves in the form that was asked for. No machine file gets a name like a sample's.
+  claim before relay.convert(_, design, folder) {
+    folder.form == form and (form is :text or not output.is_named_like_sample(design.name))
+  }
+
   // A design is reported as it was saved, and nothing else gets a note.
   claim before report_saved(_, _, has_receipt) {
     last convert_and_tidy returned outcome and outcome == :whole(has_receipt)
@@ -123,6 +128,12 @@ fn prepare(out: Path, form: output.Form, paths: [Path]) -> (output.Folder, List<
     }
   }
 
+  claim if succeeds {
+    identical(result.0.path, out) and result.0.form == form and every design in result.1 {
+      form is :text or not output.is_named_like_sample(design.name)
+    }
+  }
+
   designs = plan.designs(paths, out, form)
   folder = output.Folder.open(out, form) catch io.Error { reason: :busy, .. } {
     fail plan.Refused { reason: "another run is using {out.display()}" }
@@ -141,6 +152,9 @@ fn convert_and_tidy(program: cli.Setting, design: Design, folder: output.Folder)
   claim after io.create_new(_, _) returned _ {
     io.rename returned _ or output.Folder.discard_draft called
   }
+
+  // That includes a sheet's, when only its machine file was renamed.
+  claim relay.convert never failed or output.Folder.discard_draft called
 
   claim if succeeds { output.Folder.discard_draft never failed }
 

@@ -64,7 +64,7 @@ pub fn is_result_name(form: Form, name: Str) -> Bool {
 // Each run has its own name for drafts. A lock on a network share may not keep out other machines,
 // and one run must never rename another's draft.
 pub type Folder {
-  path: Path,
+  pub readonly path: Path,
   pub readonly form: Form,
   lock: io.Lock,
   draft_name: Text,
@@ -75,11 +75,13 @@ pub type Folder {
 pub fn Folder.open(path: Path, form: Form) -> Folder {
   // The receipts that it knows of are just those in the folder.
   claim if succeeds {
-    identical(result.path, path) and any io.list_names(listed) returned names {
-      identical(listed, path) and every name: Text {
-        result.earlier_receipts.has(name) == (names.has(name) and receipts.is_receipt(name))
+    identical(result.path, path)
+      and result.form == form
+      and any io.list_names(listed) returned names {
+        identical(listed, path) and every name: Text {
+          result.earlier_receipts.has(name) == (names.has(name) and receipts.is_receipt(name))
+        }
       }
-    }
   }
 
   claim before io.make_folders(made, _) { identical(made, path) }
@@ -149,7 +151,11 @@ pub spec fn is_in(folder: Path, path: Path) -> Bool {
   any name: Text { identical(path, file_in(folder, name)) }
 }
 
-fn Folder.file(self, name: Str) -> Path { file_in(@path, name) }
+fn Folder.file(self, name: Str) -> Path {
+  claim is_in(@path, result)
+
+  file_in(@path, name)
+}
 
 // Whether the design and its stitches have both been read, and their receipt is there or isn't.
 spec fn Folder.has_looked_for_receipt(self, design: Str, source: Path, is_there: Bool) -> Bool {
@@ -225,10 +231,12 @@ fn Folder.digest_of_saved(self, design: Str) -> Digest {
 
 pub fn Folder.new_draft(self) -> Draft {
   // A draft starts as a new, empty file.
-  claim before io.create_new(path, _) { identical(path, @file(@draft_name)) }
+  claim before io.create_new(path, _) { identical(path, @file(@draft_name)) and is_in(@path, path) }
   claim if succeeds {
     result.written.is_empty()
+      and result.form() == @form
       and identical(result.path, @file(@draft_name))
+      and is_in(@path, result.path)
       and any io.create_new(_, _) returned file { identical(file, result.file) }
   }
 
@@ -255,9 +263,29 @@ pub fn Folder.discard_draft(self) {
 // `source` is the digest of what the converter read. If that isn't known, there's no receipt, and
 // the next run converts the design again.
 pub fn Folder.save_whole(self, draft: Draft, design: Str, source: Digest?) {
-  proved require format.is_design(draft.written)
+  proved require format.is_design(draft.written) and draft.form() == @form
 
-  claim if succeeds { io.rename returned _ }
+  // The draft is saved under this design's name, in the folder's form.
+  claim before Folder.save_text(folder, saved, name, digest) {
+    identical(folder, self)
+      and identical(saved, draft)
+      and name == design
+      and digest == source
+      and @form is :text
+  }
+
+  claim before Folder.save_machine_file(folder, saved, files, name, digest) {
+    identical(folder, self)
+      and identical(saved, draft)
+      and name == design
+      and digest == source
+      and draft.scanner.pattern is some(pattern)
+      and files == pattern.whole(design)
+  }
+
+  claim if succeeds {
+    io.rename returned _ and after io.create_new(_, _) returned _ { io.rename returned _ }
+  }
 
   // The receipt is there in time. The rename syncs the folder, and with it the receipt.
   claim before io.rename(_, _, _) { source is none or Folder.add_receipt returned _ }
@@ -276,6 +304,8 @@ pub fn Folder.save_whole(self, draft: Draft, design: Str, source: Digest?) {
   }
 
   claim never uses io.remove except [Folder.remove, Folder.save_machine_file]
+  claim before io.create_new(path, _) { is_in(@path, path) }
+  claim before io.remove(path, _) { is_in(@path, path) }
 
   saved = match draft.scanner.pattern {
     some(pattern) => @save_machine_file(draft, pattern.whole(design), design, source)
@@ -290,6 +320,8 @@ pub fn Folder.save_whole(self, draft: Draft, design: Str, source: Digest?) {
 
 // Returns the digest of what it saved.
 fn Folder.save_text(self, draft: Draft, design: Str, source: Digest?) -> Digest {
+  proved require draft.form() is :text
+
   // The file is saved just as it was written.
   claim io.File.add never called and io.File.resize never called
   claim before Draft.publish(published, target) {
@@ -320,7 +352,7 @@ fn Folder.save_text(self, draft: Draft, design: Str, source: Digest?) -> Digest 
 }
 
 fn Folder.add_receipt(self, name: Str) {
-  claim before io.create_new(path, _) { identical(path, @file(name)) }
+  claim before io.create_new(path, _) { identical(path, @file(name)) and is_in(@path, path) }
   claim if succeeds {
     io.create_new returned _ or io.create_new failed io.Error { reason: :exists, .. }
   }
@@ -337,10 +369,31 @@ spec fn sample_line(colors: Int) -> [u8] {
 // Keeps the draft's finished colors.
 pub fn Folder.save_sample(self, draft: Draft, design: Str) {
   spec cut = draft.scanner.finished_bytes
+  spec count = format.color_count(draft.written[..cut])
   proved require stitches.is_color_change(draft.written, cut)
-  proved require format.is_whole_colors(draft.written[..cut])
+  proved require format.is_whole_colors(draft.written[..cut]) and draft.form() == @form
 
-  claim if succeeds { io.rename returned _ }
+  claim before Folder.save_text_sample(folder, saved, name, line) {
+    identical(folder, self)
+      and identical(saved, draft)
+      and name == design
+      and @form is :text
+      and line == sample_line(count)
+  }
+
+  // Both files are of the finished colors, and the sheet ends with a line that counts them.
+  claim before Folder.save_pair(folder, saved, files, stem) {
+    identical(folder, self)
+      and identical(saved, draft)
+      and stem == sample_stem(design)
+      and draft.scanner.pattern is some(pattern)
+      and files.machine == pattern.finished_colors(stem).machine
+      and files.sheet == pattern.finished_colors(stem).sheet + sample_line(count)
+  }
+
+  claim if succeeds {
+    io.rename returned _ and after io.create_new(_, _) returned _ { io.rename returned _ }
+  }
 
   colors = draft.scanner.finished_colors.with_noun("color", "colors")
   last_line = "SAMPLE ONLY: {colors} of an unfinished design\n"
@@ -354,8 +407,6 @@ pub fn Folder.save_sample(self, draft: Draft, design: Str) {
 // Its last line isn't `end`, so a sample can't pass for the design even if someone renames it.
 fn Folder.save_text_sample(self, draft: Draft, design: Str, last_line: Str) {
   spec cut = draft.scanner.finished_bytes
-  proved require 0 <= cut <= draft.written.size
-  proved require last_line == sample_line(format.color_count(draft.written[..cut]))
 
   // The file is cut there, and then gets one more line, which counts its colors.
   claim before io.File.resize(file, size) {
@@ -388,7 +439,7 @@ fn Folder.save_text_sample(self, draft: Draft, design: Str, last_line: Str) {
 }
 
 fn Folder.remove(self, name: Str) {
-  claim before io.remove(path, _) { identical(path, @file(name)) }
+  claim before io.remove(path, _) { identical(path, @file(name)) and is_in(@path, path) }
 
   path = @file(name)
   as_cleanup(() => disk.use(path, () => io.remove(path, durable: false)))
@@ -397,7 +448,7 @@ fn Folder.remove(self, name: Str) {
 // The scanner has read what's in the file, so it knows what the file may be saved as. For a machine
 // file, the text goes only to the scanner, and the file stays empty until it's saved.
 pub type Draft {
-  path: Path,
+  pub readonly path: Path,
   file: io.File,
   hash: Sha256,
   pub readonly scanner: Scanner,
@@ -405,6 +456,8 @@ pub type Draft {
   pub readonly written: ProofOnly<List<u8>> = proof_only([]),
 }
   claim @written.starts_with(@scanner.seen)
+  claim @written[..@scanner.finished_bytes] == @scanner.seen[..@scanner.finished_bytes]
+  claim @scanner.finished_bytes == 0 or stitches.is_color_change(@written, @scanner.finished_bytes)
   claim if @form() is :text {
     @written.size >= fingerprint.max_hashed_bytes or @hash.has_input(@written)
   }

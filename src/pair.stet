@@ -16,6 +16,25 @@ fn Folder.save_machine_file(
   design: Str,
   source: Digest?,
 ) -> Digest {
+  claim before Folder.save_pair(folder, filled, pair, stem) {
+    identical(folder, self) and identical(filled, draft) and pair == files and stem == design
+  }
+
+  // The only receipt that's made is for these two files.
+  spec both = receipts.digest_of_pair(sha256.sha256(files.machine), sha256.sha256(files.sheet))
+  claim if succeeds { result == both }
+  claim before Folder.add_receipt(folder, name) {
+    identical(folder, self) and source is some(digest) and name == @receipt(design, both, digest)
+  }
+
+  // The sample is removed once the design is saved, and not before.
+  claim if succeeds { Folder.save_pair returned _ and Folder.remove_pair called }
+  claim before Folder.remove_pair(folder, stem) {
+    Folder.save_pair returned _ and identical(folder, self) and stem == sample_stem(design)
+  }
+
+  claim never uses io.remove except [Folder.save_pair, Folder.remove_pair]
+
   saved = receipts.digest_of_pair(sha256.sha256(files.machine), sha256.sha256(files.sheet))
   if source is some(digest) { @add_receipt(@receipt(design, saved, digest)) }
   @save_pair(draft, files, design)
@@ -24,6 +43,47 @@ fn Folder.save_machine_file(
 }
 
 fn Folder.save_pair(self, draft: Draft, files: Files, stem: Str) {
+  spec machine_path = @file(machine_name(stem))
+  spec sheet_path = @file(sheet_name(stem))
+  spec sheet_draft_path = @file(@sheet_draft_name())
+
+  claim before io.create_new(path, _) { is_in(@path, path) }
+  claim before io.remove(path, _) { is_in(@path, path) }
+  claim before io.rename(from, to, _) {
+    is_in(@path, to) and (is_in(@path, from) or identical(from, draft.path))
+  }
+
+  // Nothing visible changes until both drafts are on the disk, each written once.
+  claim fill.calls.size <= 2
+  claim never uses io.File.add except [fill]
+  claim before io.create_new(path, _) { identical(path, sheet_draft_path) }
+  claim before io.remove(path, _) {
+    identical(path, sheet_path)
+      and io.rename never called
+      and (any fill(file, bytes) returned _ {
+        identical(file, draft.file) and bytes == files.machine
+      })
+      and any io.create_new(_, _) returned made {
+        any fill(file, bytes) returned _ { identical(file, made) and bytes == files.sheet }
+      }
+  }
+
+  // The machine file changes only once the old sheet is gone for good. The new sheet comes only
+  // once its machine file is there for good.
+  claim before io.rename(from, to, durable) {
+    durable
+      and io.remove(sheet_path, true) returned _
+      and if io.rename never called {
+        identical(from, draft.path) and identical(to, machine_path)
+      } else {
+        io.rename(draft.path, machine_path, true) returned _
+          and identical(from, sheet_draft_path)
+          and identical(to, sheet_path)
+      }
+  }
+
+  claim if succeeds { io.rename(sheet_draft_path, sheet_path, true) returned _ }
+
   (machine, sheet) = (@file(machine_name(stem)), @file(sheet_name(stem)))
   sheet_draft = @file(@sheet_draft_name())
   disk.use(draft.path, () => fill(draft.file, files.machine))
@@ -36,11 +96,23 @@ fn Folder.save_pair(self, draft: Draft, files: Files, stem: Str) {
 }
 
 fn fill(file: io.File, bytes: [u8]) {
+  claim before io.File.add(target, added) {
+    identical(target, file) and added == bytes and io.File.add never called
+  }
+
+  claim before io.File.sync(target) { identical(target, file) and io.File.add returned _ }
+  claim if succeeds { io.File.sync returned _ }
+
   file.add(bytes)
   file.sync()
 }
 
 fn Folder.remove_pair(self, stem: Str) {
+  claim before io.remove(path, _) {
+    is_in(@path, path)
+      and (identical(path, @file(sheet_name(stem))) or identical(path, @file(machine_name(stem))))
+  }
+
   (machine, sheet) = (@file(machine_name(stem)), @file(sheet_name(stem)))
   disk.finish(machine, () => {
     io.remove(sheet, durable: false)

@@ -23,6 +23,10 @@ pub fn designs(paths: [Path], out: Path, form: output.Form) -> List<Design> {
     }
   }
 
+  claim if succeeds and form is :dst {
+    every design in result { not output.is_named_like_sample(design.name) }
+  }
+
   var found = List<Design>(), path_by_name = Map<Text, Text>()
   for index, path in paths {
     invariant have_own_names(found) and found.size == index

@@ -64,6 +64,10 @@ pub fn convert(program: cli.Setting, design: Design, folder: output.Folder) -> O
   }
 
   // The outcome says what was saved.
+  claim if succeeds and result is not :discarded {
+    after io.create_new(_, _) returned _ { io.rename returned _ }
+  }
+
   claim if succeeds {
     (result is :whole(_)) == (output.Folder.save_whole returned _)
       and (result is :sample(_)) == (output.Folder.save_sample returned _)
@@ -73,6 +77,13 @@ pub fn convert(program: cli.Setting, design: Design, folder: output.Folder) -> O
     every output.Folder.save_whole(_, _, _, source) returned _ {
       has_receipt == (source is not none)
     }
+  }
+
+  // It touches nothing outside the folder.
+  claim before io.create_new(path, _) { output.is_in(folder.path, path) }
+  claim before io.remove(path, _) { output.is_in(folder.path, path) }
+  claim before io.rename(from, to, _) {
+    output.is_in(folder.path, from) and output.is_in(folder.path, to)
   }
 
   // However it ends, a converter that started is killed.
@@ -100,7 +111,7 @@ fn fill_and_save(
   folder: output.Folder,
   edit draft: output.Draft,
 ) -> Outcome {
-  proved require draft.scanner.seen == draft.written
+  proved require draft.scanner.seen == draft.written and draft.form() == folder.form
 
   converter = Converter.start(program, design.path)
   ending = converter.attend(() => copy_stitches(converter, edit draft))
@@ -117,6 +128,7 @@ fn fill_and_save(
       :whole(source is not none)
     }
     :sample => {
+      prove format.is_whole_colors(draft.written[..draft.scanner.finished_bytes])
       folder.save_sample(draft, design.name)
       :sample(draft.scanner.finished_colors)
     }
@@ -131,6 +143,8 @@ fn digest_if_unedited(path: Path, at_start: Version?) -> Digest? {
 
 fn copy_stitches(converter: Converter, edit draft: output.Draft) -> Ending {
   proved require draft.scanner.seen == draft.written
+
+  claim draft.form() == (old draft).form() and identical(draft.path, old draft.path)
 
   // Each piece that's read goes into the draft, once, before the next is read.
   claim before Converter.read(_) { output.Draft.add.calls.size == Converter.read.calls.size }
@@ -161,7 +175,7 @@ fn copy_stitches(converter: Converter, edit draft: output.Draft) -> Ending {
 
   // A converter that never pauses would otherwise keep the presses from being heard.
   while tasks.yield_now() and converter.read() is some(piece) {
-    invariant draft.scanner.seen == draft.written
+    invariant draft.scanner.seen == draft.written and draft.form() == (old draft).form()
 
     stops_at_change = Presses.urgency() is :finish_color
     has_stopped = draft.add(piece, stops_at_change) catch stitches.BadLine(e) {

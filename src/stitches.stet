@@ -141,6 +141,7 @@ pub fn Scanner.is_whole(self) -> Bool {
 // it reads no further than the next color change, and returns true if it has reached that.
 pub fn Scanner.feed(edit self, piece: [u8], stops_at_change: Bool) -> Bool {
   claim (old @seen + piece).starts_with(@seen)
+  claim (@pattern is none) == (old @pattern is none)
   claim if succeeds and not result { @seen == old @seen + piece }
   claim if succeeds {
     result == (stops_at_change and @finished_bytes > old @finished_bytes)
@@ -170,6 +171,7 @@ pub fn Scanner.feed(edit self, piece: [u8], stops_at_change: Bool) -> Bool {
 // Returns true if this byte completes a color change.
 fn Scanner.push(edit self, byte: u8) -> Bool {
   claim @seen == if succeeds { old @seen + [byte] } else { old @seen }
+  claim (@pattern is none) == (old @pattern is none)
   claim if succeeds and result {
     @finished_bytes > old @finished_bytes
   } else {
