@@ -8,8 +8,9 @@ import sha256 { Sha256 }
 import ./disk
 import ./fingerprint { Digest }
 import ./format
-import ./pattern { Files, Pattern }
+import ./pattern { Files }
 import ./receipts
+import ./sewing
 import ./stitches { Scanner }
 
 const draft_prefix = ".nextcolor-draft-"
@@ -242,8 +243,7 @@ pub fn Folder.new_draft(self) -> Draft {
 
   path = @file(@draft_name)
   file = disk.use(path, () => io.create_new(path, none))
-  pattern = if @form is :dst { Pattern.new() } else { none }
-  Draft { path, file, hash: Sha256.new(), scanner: Scanner.new(pattern) }
+  Draft { path, file, hash: Sha256.new(), scanner: Scanner.new(wants_pattern: @form is :dst) }
 }
 
 pub fn Folder.discard_draft(self) {
@@ -264,6 +264,12 @@ pub fn Folder.discard_draft(self) {
 // the next run converts the design again.
 pub fn Folder.save_whole(self, draft: Draft, design: Str, source: Digest?) {
   proved require format.is_design(draft.written) and draft.form() == @form
+  proved require draft.scanner.is_whole() and draft.scanner.seen == draft.written
+
+  // A machine file sews just what the converter gave.
+  claim before Folder.save_machine_file(_, _, files, _, _) {
+    sewing.sews(files.machine, sewing.holes_in(draft.written))
+  }
 
   // The draft is saved under this design's name, in the folder's form.
   claim before Folder.save_text(folder, saved, name, digest) {
@@ -379,6 +385,11 @@ pub fn Folder.save_sample(self, draft: Draft, design: Str) {
       and name == design
       and @form is :text
       and line == sample_line(count)
+  }
+
+  // A machine file sews just the finished colors.
+  claim before Folder.save_pair(_, _, files, _) {
+    sewing.sews(files.machine, sewing.holes_in(draft.written[..cut]))
   }
 
   // Both files are of the finished colors, and the sheet ends with a line that counts them.

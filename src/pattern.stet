@@ -3,6 +3,7 @@
 // about 30 MB.
 import system
 import ./records
+import ./sewing { Hole }
 
 const header_bytes = 512
 const label_bytes = 16
@@ -38,13 +39,47 @@ pub type Pattern {
   y: Axis = Axis {},
   finished: Mark = Mark {},  // just before the latest color change
 }
+  // A machine that has run the records is where the pattern says it is, and is in its color.
+  claim @records.size % 3 == 0 and not sewing.run(@records).has_stopped
+  claim sewing.run(@records).x == @x.position and sewing.run(@records).y == @y.position
+  claim sewing.run(@records).color == max(@colors.size, 1)
+  claim @is_valid(@finished)
+
+spec fn Pattern.is_valid(self, mark: Mark) -> Bool {
+  0 <= mark.record_bytes <= @records.size
+    and mark.record_bytes % 3 == 0
+    and not sewing.run(@records[..mark.record_bytes]).has_stopped
+}
+
+pub spec fn Pattern.holes(self) -> List<Hole> { sewing.run(@records).holes }
+
+pub spec fn Pattern.finished_holes(self) -> List<Hole> {
+  sewing.run(@records.first_items(@finished.record_bytes)).holes
+}
+
+pub spec fn Pattern.color_count(self) -> Int { @colors.size }
 
 pub data Files { machine: List<u8>, sheet: List<u8> }
 
-pub fn Pattern.new() -> Pattern { Pattern {} }
+pub fn Pattern.new() -> Pattern {
+  claim result.holes().is_empty()
+    and result.finished_holes().is_empty()
+    and result.color_count() == 0
+
+  Pattern {}
+}
 
 // Returns false, and changes nothing, if the header can't hold another color.
 pub fn Pattern.add_color(edit self, name: [u8]) -> Bool {
+  claim result or identical(self, old self)
+  claim if result {
+    @color_count() == (old self).color_count() + 1 and @holes() == (old self).holes()
+  }
+
+  claim if result {
+    @finished_holes() == if @color_count() > 1 { @holes() } else { (old self).finished_holes() }
+  }
+
   if not @colors.is_empty() {
     if @colors.size > max_changes or not @has_room_for(1) { return false }
     @finished = @mark()
@@ -55,9 +90,19 @@ pub fn Pattern.add_color(edit self, name: [u8]) -> Bool {
   true
 }
 
-// Returns false, and changes nothing, if the header can't hold this move. A color has to come
-// first.
+// Returns false, and changes nothing, if the header can't hold this move.
 pub fn Pattern.add_move(edit self, move: Move) -> Bool {
+  proved require @color_count() > 0
+  claim result or identical(self, old self)
+  claim @color_count() == (old self).color_count()
+    and @finished_holes() == (old self).finished_holes()
+  claim @holes()
+    == if result and move.is_stitch {
+      (old self).holes() + [Hole { color: @color_count(), x: move.x, y: move.y }]
+    } else {
+      (old self).holes()
+    }
+
   x = Coordinate.of(move.x) else return false
   y = Coordinate.of(move.y) else return false
   (across, up) = (x - @x.position, y - @y.position)
@@ -78,12 +123,23 @@ fn Pattern.mark(self) -> Mark {
 }
 
 // `name` is for the label.
-pub fn Pattern.whole(self, name: Str) -> Files { @files_up_to(@mark(), name) }
+pub fn Pattern.whole(self, name: Str) -> Files {
+  claim sewing.sews(result.machine, @holes())
+
+  @files_up_to(@mark(), name)
+}
 
 // Describes only the colors that a color change has ended.
-pub fn Pattern.finished_colors(self, name: Str) -> Files { @files_up_to(@finished, name) }
+pub fn Pattern.finished_colors(self, name: Str) -> Files {
+  claim sewing.sews(result.machine, @finished_holes())
+
+  @files_up_to(@finished, name)
+}
 
 fn Pattern.files_up_to(self, mark: Mark, name: Str) -> Files {
+  proved require @is_valid(mark)
+  claim sewing.sews(result.machine, sewing.run(@records[..mark.record_bytes]).holes)
+
   Files {
     machine: concat([header(mark, name), @records[..mark.record_bytes], records.end]),
     sheet: sheet(@colors[..mark.colors], mark),
@@ -91,6 +147,8 @@ fn Pattern.files_up_to(self, mark: Mark, name: Str) -> Files {
 }
 
 fn header(mark: Mark, name: Str) -> List<u8> {
+  claim result.size == 512
+
   fields = [
     "ST:{field(mark.record_bytes / 3 + 1, 7)}",
     "CO:{field(mark.colors - 1, 3)}",
@@ -105,8 +163,9 @@ fn header(mark: Mark, name: Str) -> List<u8> {
     "PD:******",
   ]
 
-  var bytes = concat(["LA:", label(name), "\r", fields.join("\r"), "\r\u{1a}"])
-  bytes.grow_to(header_bytes, ' ')
+  text = concat(["LA:", label(name), "\r", fields.join("\r"), "\r\u{1a}"])
+  var bytes = List.filled(header_bytes, u8(' '))
+  bytes[..text.size].copy_from(text)
   bytes
 }
 

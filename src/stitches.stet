@@ -10,6 +10,7 @@ part proofs/stitches
 
 import ./format
 import ./pattern { Move, Pattern }
+import ./sewing
 
 const max_line_bytes = 1000
 
@@ -29,6 +30,12 @@ pub data BadLine { number: Int, problem: Problem }
 type Phase = before_design | color_started | sewing | ended
 
 fn parse_move(line: [u8]) -> Move? {
+  claim if line.size <= max_line_bytes { (result is not none) == format.is_move(line) }
+  claim if result is some(move) {
+    move.is_stitch == line.starts_with("stitch ")
+      and (not move.is_stitch or (move.x, move.y) == sewing.point_of(line[7..]))
+  }
+
   point = try (line.strip_prefix("stitch ") else line.strip_prefix("jump "))
   (x, some(y)) = point.cut(' ') else return none
   Move { x: try x.to_int(), y: try y.to_int(), is_stitch: line.starts_with("stitch ") }
@@ -47,6 +54,27 @@ fn classify(line: [u8]) -> Line? {
 
 // Returns false if the line is too large for a machine file.
 fn add_line(edit pattern: Pattern, line: [u8]) -> Bool {
+  proved require line.size <= max_line_bytes
+    and (format.is_color(line) or pattern.color_count() > 0)
+  claim result or identical(pattern, old pattern)
+  claim if result {
+    pattern.color_count() == (old pattern).color_count() + Int(format.is_color(line))
+  }
+
+  claim if result and (format.is_move(line) or not line.starts_with("stitch ")) {
+    pattern.holes()
+      == (old pattern).holes() + sewing.holes_in_line(line, (old pattern).color_count())
+  }
+
+  claim if result {
+    pattern.finished_holes()
+      == if format.is_color(line) and pattern.color_count() > 1 {
+        (old pattern).holes()
+      } else {
+        (old pattern).finished_holes()
+      }
+  }
+
   if line.strip_prefix("color ") is some(name) { return pattern.add_color(name) }
   if parse_move(line) is some(move) { return pattern.add_move(move) }
 
@@ -123,11 +151,21 @@ pub type Scanner {
   claim is_in_phase(@seen[..@line_start], @phase)
   claim @phase is :before_design or format.color_count(@seen[..@line_start]) == @finished_colors + 1
 
-pub fn Scanner.new(take pattern: Pattern? = none) -> Scanner { Scanner { pattern } }
+  // The pattern has a hole for each complete `stitch` line, and knows which are in finished colors.
+  claim if @pattern is some(pattern) {
+    pattern.holes() == sewing.holes_in(@seen[..@line_start])
+      and pattern.finished_holes() == sewing.holes_in(@seen[..@finished_bytes])
+      and pattern.color_count() == format.color_count(@seen[..@line_start])
+  }
+
+pub fn Scanner.new(wants_pattern: Bool = false) -> Scanner {
+  Scanner { pattern: if wants_pattern { Pattern.new() } else { none } }
+}
 
 // Whether the text so far is a design from its first color to its end.
 pub fn Scanner.is_whole(self) -> Bool {
   claim result == format.is_design(@seen)
+  claim if result and @pattern is some(pattern) { pattern.holes() == sewing.holes_in(@seen) }
 
   proof if format.is_design(@seen) {
     format.lines_of_design(@seen)

@@ -72,7 +72,7 @@ test "a point is two whole numbers that fit in 64 bits" {
 }
 
 fn scan_for_machine(text: Str) -> Scanner {
-  var scanner = Scanner.new(Pattern.new())
+  var scanner = Scanner.new(wants_pattern: true)
   _ = scanner.feed(text, stops_at_change: false)
   scanner
 }

@@ -14,6 +14,8 @@ proof fn next_phase(text: [u8], line: [u8], phase: Phase, kind: Line) {
   require is_in_phase(text, phase), is_kind(line, kind), misplaced(phase, kind) is none
   claim is_in_phase(text + line + ['\n'], phase_after(kind))
   claim format.color_count(text + line + ['\n']) == format.color_count(text) + Int(kind is :color)
+  claim sewing.holes_in(text + line + ['\n'])
+    == sewing.holes_in(text) + sewing.holes_in_line(line, format.color_count(text))
 
   format.one_more_line(text, line)
 }
