@@ -47,11 +47,11 @@ claim never uses io.create_new except [
 
 claim never uses io.File.add except [
   output.Draft.add,
-  output.Folder.save_text_sample,
+  output.Folder.save_sample,
   output.Folder.save_pair,
 ]
 
-claim never uses io.File.resize except [output.Folder.save_text_sample]
+claim never uses io.File.resize except [output.Folder.save_sample]
 
 claim never uses io.remove except [
   output.Folder.open,

@@ -54,6 +54,11 @@ fn receipt_subject(form: Form, design: Str) -> Text {
   if form is :dst { "dst/{design}" } else { design }
 }
 
+pub proof fn forms_share_no_receipt_subject(as_text: Str, as_dst: Str) {
+  require not as_text.has('/')
+  claim receipt_subject(:text, as_text) != receipt_subject(:dst, as_dst)
+}
+
 pub fn is_result_name(form: Form, name: Str) -> Bool {
   name.ends_with(".stitches")
     or name.ends_with(".sample")
@@ -309,7 +314,7 @@ pub fn Folder.save_whole(self, draft: Draft, design: Str, source: Digest?) {
         })
   }
 
-  claim never uses io.remove except [Folder.remove, Folder.save_machine_file]
+  claim never uses files except [Folder.save_text, Folder.save_machine_file, Folder.remove]
   claim before io.create_new(path, _) { is_in(@path, path) }
   claim before io.remove(path, _) { is_in(@path, path) }
 
@@ -324,7 +329,7 @@ pub fn Folder.save_whole(self, draft: Draft, design: Str, source: Digest?) {
   }
 }
 
-// Returns the digest of what it saved.
+// Saves a whole design as text, and returns its digest.
 fn Folder.save_text(self, draft: Draft, design: Str, source: Digest?) -> Digest {
   proved require draft.form() is :text
 
@@ -344,6 +349,7 @@ fn Folder.save_text(self, draft: Draft, design: Str, source: Digest?) -> Digest 
   }
 
   claim if succeeds { result == draft.hash.digest() }
+  claim never uses io.remove except [Folder.remove]
 
   // The receipt comes first, so that the rename alone decides whether the design is saved.
   saved = draft.hash.digest()
@@ -379,6 +385,7 @@ pub fn Folder.save_sample(self, draft: Draft, design: Str) {
   proved require stitches.is_color_change(draft.written, cut)
   proved require format.is_whole_colors(draft.written[..cut]) and draft.form() == @form
 
+  claim never uses files except [Folder.save_text_sample, Folder.save_pair]
   claim before Folder.save_text_sample(folder, saved, name, line) {
     identical(folder, self)
       and identical(saved, draft)

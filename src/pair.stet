@@ -33,7 +33,7 @@ fn Folder.save_machine_file(
     Folder.save_pair returned _ and identical(folder, self) and stem == sample_stem(design)
   }
 
-  claim never uses io.remove except [Folder.save_pair, Folder.remove_pair]
+  claim never uses files except [Folder.add_receipt, Folder.save_pair, Folder.remove_pair]
 
   saved = receipts.digest_of_pair(sha256.sha256(files.machine), sha256.sha256(files.sheet))
   if source is some(digest) { @add_receipt(@receipt(design, saved, digest)) }
