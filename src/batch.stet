@@ -170,8 +170,10 @@ fn convert_and_tidy(program: cli.Setting, design: Design, folder: output.Folder)
   }
 
   outcome: relay.Outcome = relay.convert(program, design, folder) catch e {
-    // The last press makes whatever was under way fail.
-    if tasks.is_canceled() {
+    // The last press makes whatever was under way fail. But a pair may be half replaced when the
+    // disk itself fails, so that's still reported.
+    is_disk_error = e is io.Error(cause) and cause.reason is not :canceled
+    if tasks.is_canceled() and not (folder.form is :dst and is_disk_error) {
       :discarded
     } else {
       folder.discard_draft()

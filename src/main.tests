@@ -1196,21 +1196,28 @@ fn expect_both_or_neither(report: Str, earlier: Pair) {
   }
 }
 
+const last_save_call = 70
+
+// Starts `rose_dst`, and hangs the disk at this call on a file, counted from just before its save.
+fn stall_save_at(call: Int) -> HostProcess {
+  process = start_command(rose_dst)
+  wait(29s)
+  (_, stalled) = sim.pause_at_file_operation(
+    call,
+    1m,
+    () => wait(2s),
+    _ => set_disk_fault(:stalled("."), optional: true),
+  )
+
+  expect stalled is none or call < last_save_call  // So no call of the save is left out.
+  process
+}
+
 test "at whichever call of a save the last press comes, it leaves both new files or neither" {
-  last_call = 70
-  call = each(1..=last_call)
+  call = each(1..=last_save_call)
   with_designs(() => {
     earlier = save_old_rose()
-    process = start_command(rose_dst)
-    wait(29s)
-    (_, stalled) = sim.pause_at_file_operation(
-      call,
-      1m,
-      () => wait(2s),
-      _ => set_disk_fault(:stalled("."), optional: true),
-    )
-
-    expect stalled is none or call < last_call  // So no call of the save is left out.
+    process = stall_save_at(call)
     process.signal(:term)
     wait(100ms)
     set_disk_fault(:ok)
@@ -1235,22 +1242,28 @@ test "on a disk that takes over five seconds to save a pair, the last press stil
 }
 
 test "at whichever call of a save the disk hangs for good, the last press works" {
-  call = each(1..=70)
+  call = each(1..=last_save_call)
   with_designs(() => {
     earlier = save_old_rose()
-    process = start_command(rose_dst)
-    wait(29s)
-    _ = sim.pause_at_file_operation(
-      call,
-      1m,
-      () => wait(2s),
-      _ => set_disk_fault(:stalled("."), optional: true),
-    )
-
+    process = stall_save_at(call)
     process.signal(:term)
     expect process.wait_for_exit(6s) is not none
     set_disk_fault(:ok)
     expect pair_named("rose").is_from(earlier, pair_for("rose", 3))
     expect run_command(rose_dst).exit_code == 0 and pair_named("rose") == pair_for("rose", 3)
+  })
+}
+
+test "if the disk fails after the last press, a machine file that's in place isn't called discarded" {
+  call = each(1..=last_save_call)
+  with_designs(() => {
+    earlier = save_old_rose()
+    process = stall_save_at(call)
+    process.signal(:term)
+    wait(100ms)
+    set_disk_fault(:error_after(0), optional: true)
+    expect process.wait_for_exit(1s) is not none
+    set_disk_fault(:ok)
+    expect pair_named("rose") == earlier or not process.stdout().contains("  discarded\n")
   })
 }
