@@ -41,6 +41,7 @@ fn digest_of_file(file: io.File) -> Digest {
     input.skip(input.buffered().size)
   }
 
+  // The whole file has been hashed, and std proves that this gives SHA-256's digest.
   prove every contents: List<u8> {
     if io.holds(file.name, contents) { hash.digest_spec() == sha256.sha256_of(contents) }
   } by {

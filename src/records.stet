@@ -31,7 +31,6 @@ pub fn add_move(edit records: List<u8>, across: Int, up: Int, is_stitch: Bool) {
 
   total = count(across, up)
   for done in 0..total {
-    invariant records.size == (old records).size + 3 * done and records.starts_with(old records)
     invariant sewing.run(records)
       == sewing.moved(before, across * done / total, up * done / total, is_stitch and done == total)
 

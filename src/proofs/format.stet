@@ -4,8 +4,6 @@ part of format
 pub proof fn one_more_line(text: [u8], line: [u8]) {
   require text.is_empty() or text.ends_with("\n"), not line.has('\n')
   claim lines_of(text + line + ['\n']) == lines_of(text) + [line]
-
-  if text.size > 0 { parts_join(text[..text.size - 1], '\n', []) }
 }
 
 pub proof fn lines_of_design(text: [u8]) {
