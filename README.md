@@ -56,6 +56,36 @@ design, delete its `.stitches` file.
 What was saved from what is kept in the names of empty, hidden files in the output folder, which
 begin with `.nextcolor-receipt-`. Stitches that have no receipt are converted once more.
 
+## Files for your machine
+
+With `--dst`, each design is saved as a Tajima machine file, `NAME.dst`, and a color sheet,
+`NAME.colors`, in place of `NAME.stitches`. Messages name the machine file. The sheet lists your
+threads in order, with the width and height that the stitches and jumps span:
+
+    1. deep red: 1204 stitches
+    2. gold: 1 stitch
+    Size: 25.0 x 4.5 mm
+
+The converter's X and Y are positions in tenths of a millimeter, with Y upward, and the needle starts
+at 0 0. A move of over 12.1 mm on either axis is split evenly into jumps, and only its last part can
+sew. The label is the first 16 bytes of the design's name, with `_` for each that isn't printable
+ASCII.
+
+A machine file can hold points up to 99,999 from 0 on each axis, 1,000 colors and 9,999,999 records.
+A line that goes past one of those fails the design, as `too large for a machine file`.
+
+- Two presses keep `SAMPLE-NAME.dst` and `SAMPLE-NAME.colors`, which describe only the finished
+  colors. The label begins with `SAMPLE-` too, and the sheet ends with the `SAMPLE ONLY` line. Saving
+  the whole design removes both.
+- Three presses leave both new files or neither. If they come while the files are being put in place,
+  that's finished first, unless the disk fails or takes over five seconds for one step.
+- A sheet is never beside a machine file that it doesn't describe. But a kill, a power cut or a disk
+  that fails or hangs during a save can leave the old or the new machine file with no sheet.
+- A design is done only if both files are just as they were saved. To redo it, delete either.
+- Runs with and without `--dst` can take turns in one folder, and leave each other's results alone.
+- A design is refused if its name begins with `SAMPLE-`, in any case, or if it's a `.dst` or
+  `.colors` file in the output folder.
+
 ## Try it
 
     stet build
@@ -96,23 +126,36 @@ A sample has a line such as `SAMPLE ONLY: 2 colors of an unfinished design` in p
 ## What's proved
 
 **A file with the real name is whole.**
-- A draft gets that name only if all that was written to it is a design in the format above: every
-  line is valid, every color has a stitch or a jump, and `end` comes last. No part of a valid design
-  is ever refused as a bad line.
+- A draft gets that name only if all the text that it was given is a design in the format above:
+  every line is valid, every color has a stitch or a jump, and `end` comes last. No part of a valid
+  design is ever refused as a bad line, except as too large, with `--dst`.
 - The batch's child also has to have exited with 0. That child is the go-between, a second copy of
   `nextcolor` that runs the converter, and it exits with 0 just if the converter did. That the child
   does act as the go-between is only tested.
-- Each piece that's read from the converter's standard output is written to the draft once, in
-  order, and nothing else is.
+- Each piece that's read from the converter's standard output is given to the draft once, in
+  order, and nothing else is. Without `--dst`, that's just what's written to its file.
 - A draft is synced after its last write and before its rename. One that isn't renamed is removed,
   unless the disk refuses, and then the conversion fails. A run starts by removing any that were
   left.
 - Every file that `nextcolor` makes, renames or removes is directly in the output folder.
 
+**A machine file sews what the converter gave.**
+- Read by the table of bits, the records that are saved put the needle down at each `stitch` point,
+  in order and in its color, and nowhere else, and then end. A sample's do that for just the finished
+  colors.
+- Each move takes the fewest records that can make it. Where its jumps land is only tested.
+
+**A sheet is never beside the wrong machine file.**
+- Both files are written and synced before anything visible changes. Then the old sheet is removed,
+  the machine file is renamed, and the new sheet is renamed, and each of those is on the disk before
+  the next begins.
+- The two are made together, from the same lines. What the sheet and the header say is only tested.
+
 **A sample holds only whole colors.**
 - It's made only after the second press. The draft is cut at the start of a complete `color` line,
   all that's kept is whole colors in the format, and the one line that's added counts them right.
-  That holds however the text is split into reads, and wherever it breaks off.
+  That holds however the text is split into reads, and wherever it breaks off. With `--dst`, that
+  line ends the sheet.
 - For each piece that's read once the second press is counted, the scanner is asked to stop. It then
   passes no color change, and nothing more is read.
 - A sample's name never equals a whole design's, and is never over Linux's 255 bytes.
@@ -136,16 +179,17 @@ A sample has a line such as `SAMPLE ONLY: 2 colors of an unfinished design` in p
 **What's done.**
 - A design is left out of the work if the check of what's done says yes for it, and only then.
 - The check says yes just if the folder had a receipt for this design's name, its present bytes and
-  its present stitches, and both files can be read. It gives no answer if a read was cut short.
+  its present stitches, and the files can be read. It gives no answer if a read was cut short. With
+  `--dst`, the stitches are both the machine file and the sheet.
 - A file's digest is the SHA-256 of all its bytes, if nothing changes it while it's read. Two
   receipts are the same only if all three of their digests agree in the first 128 bits.
-- A receipt has the digest of the bytes that were written to the draft, and one that the design had
+- A receipt has the digest of the bytes that were written to the drafts, and one that the design had
   both before the converter started and after it ended. A design that could be read, and looked the
   same both times, gets its receipt before the rename.
 - A design that's reported saved without the note got its receipt before the rename. The note is
   queued just for one that was saved with no receipt.
 - Nothing is removed but drafts and, once a design is saved, its sample and its receipts for other
-  stitches.
+  stitches. With `--dst`, so is the sheet that's about to be replaced.
 - The exit code of a batch is 0 only if every design was saved whole or found done. The last line
   that the batch queues says that all are done just if the code is 0.
 
@@ -175,6 +219,10 @@ that a removal or a kill follows only if the program doesn't panic and isn't kil
 - Reading the converter's pipe, passing on its warnings, waiting for it and its helpers, and saying
   how it failed, in test/converters.sh.
 - The batches that are refused, and which failures stop a batch.
+- With `--dst`: the header, the sheet's words and numbers, just which lines are too large, and that
+  runs of the two kinds leave each other alone. That the last press leaves both files or neither is
+  tried at each call of a save, and on a slow disk.
 - Size: test/large.sh converts five million stitches, and a batch of 300 designs.
+  test/machine_files.py makes the largest machine file that there can be.
 
 NOTES.md has the rules that must always hold, and the smaller ones.
