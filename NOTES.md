@@ -27,12 +27,13 @@
    helpers do with /dev/tty. They can't reach my terminal by it.
 10. Once I'm told that no design will start, none does, and I'm never told "Finishing this design"
     before one has been announced.
-11. A machine file sews exactly what the converter gave: the needle goes down at each `stitch` point,
-    in order and in its color, and nowhere else, however long the moves.
+11. A machine file sews exactly what the converter gave: the needle goes down at each `stitch`
+    point, in order and in its color, and nowhere else, however long the moves.
 12. A color sheet is never beside a machine file that it doesn't describe, whatever was pressed,
     killed or unplugged.
-13. Rules 1 to 10 also hold with `--dst`, where a design's file and its stitches mean both the machine
-    file and the color sheet. The third press leaves both new files or neither, if the disk works.
+13. Rules 1 to 10 also hold with `--dst`, where a design's file and its stitches mean both the
+    machine file and the color sheet. The third press leaves both new files or neither, if the disk
+    works.
 14. Runs with and without `--dst` can share an output folder. Neither counts the other's results as
     done, removes them, or causes them to be redone.
 
@@ -78,8 +79,9 @@
   broken. If ours is a file, the converter writes straight to it.
 - If the last press comes once the final rename has begun, the file is kept, and reported as saved.
   If the disk then hangs for five seconds, a disk error is reported, but it may be there, whole.
-  With `--dst` that point is the removal of the old sheet. It and the two renames each get five
-  seconds, so that a slow disk doesn't leave half of a pair.
+  With `--dst` that point is the removal of the old sheet. It, the two renames and the removal of
+  the sample each get five seconds, so that a slow disk doesn't leave half of a pair. If the disk
+  fails in one of the first three, that's reported as a disk error.
 - Ctrl-Z pauses only the relay. The converter runs on until its pipe is full.
 - The converter's parent is a second copy of `nextcolor`, which `ps` shows as /proc/self/exe. It
   ignores Ctrl-C, SIGTERM and the like. The variable NEXTCOLOR_GO_BETWEEN_FOR is reserved for it.

@@ -66,19 +66,19 @@ threads in order, with the width and height that the stitches and jumps span:
     2. gold: 1 stitch
     Size: 25.0 x 4.5 mm
 
-The converter's X and Y are positions in tenths of a millimeter, with Y upward, and the needle starts
-at 0 0. A move of over 12.1 mm on either axis is split evenly into jumps, and only its last part can
-sew. The label is the first 16 bytes of the design's name, with `_` for each that isn't printable
-ASCII.
+The converter's X and Y are positions in tenths of a millimeter, with Y upward, and the needle
+starts at 0 0. A move of over 12.1 mm on either axis is split evenly into jumps, and only its last
+part can sew. The label is the first 16 bytes of the design's name, with `_` for each that isn't
+printable ASCII.
 
 A machine file can hold points up to 99,999 from 0 on each axis, 1,000 colors and 9,999,999 records.
 A line that goes past one of those fails the design, as `too large for a machine file`.
 
 - Two presses keep `SAMPLE-NAME.dst` and `SAMPLE-NAME.colors`, which describe only the finished
-  colors. The label begins with `SAMPLE-` too, and the sheet ends with the `SAMPLE ONLY` line. Saving
-  the whole design removes both.
-- Three presses leave both new files or neither. If they come while the files are being put in place,
-  that's finished first, unless the disk fails or takes over five seconds for one step.
+  colors. The label begins with `SAMPLE-` too, and the sheet ends with the `SAMPLE ONLY` line.
+  Saving the whole design removes both.
+- Three presses leave both new files or neither. If they come while the files are being put in
+  place, that's finished first, unless the disk fails or takes over five seconds for one step.
 - A sheet is never beside a machine file that it doesn't describe. But a kill, a power cut or a disk
   that fails or hangs during a save can leave the old or the new machine file with no sheet.
 - A design is done only if both files are just as they were saved. To redo it, delete either.
@@ -141,15 +141,15 @@ A sample has a line such as `SAMPLE ONLY: 2 colors of an unfinished design` in p
 
 **A machine file sews what the converter gave.**
 - Read by the table of bits, the records that are saved put the needle down at each `stitch` point,
-  in order and in its color, and nowhere else, and then end. A sample's do that for just the finished
-  colors.
+  in order and in its color, and nowhere else, and then end. A sample's do that for just the
+  finished colors.
 - Each move takes the fewest records that can make it. Where its jumps land is only tested.
 
 **A sheet is never beside the wrong machine file.**
 - Both files are written and synced before anything visible changes. Then the old sheet is removed,
   the machine file is renamed, and the new sheet is renamed, and each of those is on the disk before
   the next begins.
-- The two are made together, from the same lines. What the sheet and the header say is only tested.
+- That the new sheet and the header describe the new records is only tested.
 
 **A sample holds only whole colors.**
 - It's made only after the second press. The draft is cut at the start of a complete `color` line,

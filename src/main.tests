@@ -1254,7 +1254,7 @@ test "at whichever call of a save the disk hangs for good, the last press works"
   })
 }
 
-test "if the disk fails after the last press, a machine file that's in place isn't called discarded" {
+test "if the disk fails after the last press, a half-saved pair isn't called discarded" {
   call = each(1..=last_save_call)
   with_designs(() => {
     earlier = save_old_rose()

@@ -46,6 +46,8 @@ pub fn is_named_like_sample(design: Str) -> Bool { design.starts_with_no_case_as
 pub proof fn no_sample_has_a_real_name(sampled_as: Form, sampled: Str, form: Form, design: Str) {
   require form is :text or not is_named_like_sample(design)
   claim sample_name(sampled_as, sampled) != whole_name(form, design)
+  claim form is :text or sheet_name(sample_stem(sampled)) != sheet_name(design)
+  claim sheet_name(sample_stem(sampled)).size <= 255
 }
 
 // The name that a design has in its receipts. No design's own has a slash, so the two forms never

@@ -17,6 +17,8 @@ pub fn name(design: Str, stitches: Digest, source: Digest) -> Text {
 
 // Stands for the stitches of a machine file and its sheet, so that one receipt covers both.
 pub fn digest_of_pair(machine: Digest, sheet: Digest) -> Digest {
+  claim result == sha256.sha256_of(machine[..] + sheet[..])
+
   sha256.sha256(concat([machine, sheet]))
 }
 
