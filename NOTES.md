@@ -1,9 +1,10 @@
 # Notes
 
 ## Open questions
-- With `--dst`, the third press is to leave both new files or neither, but they take two renames. If
-  the disk hangs or fails between those, rule 4 wins: the run ends, and the new machine file is
-  there, whole, with no sheet. The next run converts it again. Is that acceptable?
+- With `--dst`, `rose.pes` and `rose.jef` are both saved as `rose.dst`. One batch with both is
+  refused. But in separate runs the later replaces the earlier's files with no warning, as a design
+  of the same name from another folder does, and the earlier is then no longer done. A `rose.dst`
+  that you put in the output folder yourself is replaced too. Is that acceptable?
 
 ## Rules that must always hold
 1. A file with my design's real name is whole, whatever was pressed, killed or unplugged.
@@ -32,10 +33,17 @@
 12. A color sheet is never beside a machine file that it doesn't describe, whatever was pressed,
     killed or unplugged.
 13. Rules 1 to 10 also hold with `--dst`, where a design's file and its stitches mean both the
-    machine file and the color sheet. The third press leaves both new files or neither, if the disk
-    works.
+    machine file and the color sheet. The third press leaves both new files or neither. There are
+    two limits. If the disk hangs or fails between the two renames, that press still ends the run,
+    and may leave a whole machine file with no sheet. And it may wait five seconds for each step of
+    that save.
 14. Runs with and without `--dst` can share an output folder. Neither counts the other's results as
     done, removes them, or causes them to be redone.
+15. A machine file, its sheet and its label all go by the same short name, and so do a sample's.
+    That's the design's file name without the last dot and whatever follows it. A name with no dot,
+    or whose only dot comes first, is kept whole.
+16. A design's name decides only the files' names and the label, and not the rest of the machine
+    file or the sheet's text.
 
 ## Other rules
 - A design is whole only if the converter both writes `end` and exits with 0.
@@ -46,6 +54,14 @@
   the same file name (ignoring case), if a name is over 246 bytes (248 with `--dst`), or if a design
   is one of the results in the output folder, or a link to one. `.dst` and `.colors` files count as
   results only with `--dst`. A result that's also named like a sample is refused as a result.
+- With `--dst`, it's the short names that have to differ and to fit. A refusal still names the
+  design in full.
+- With `--dst`, a design that its own machine file or sheet would replace is refused as a result.
+  That covers a link at `out/rose.dst`, and `out/ROSE.DST` on a disk that ignores case.
+- A `rose.pes.dst` from before short names doesn't make `rose.pes` done, even if it and its sheet
+  were renamed by hand, since its label is the old one. A design whose name is kept whole stays done.
+- Saving `rose.dst` leaves such a `rose.pes.dst`, its sheet, its receipt and any `SAMPLE-rose.pes`
+  pair where they are.
 - Only one run at a time can use an output folder. A second one is refused.
 - A design that fails doesn't stop the batch. A converter that can't be started does, and so does
   a disk error, except that one in reading a design fails just that design.
@@ -66,7 +82,8 @@
 - Saving a design removes the receipts for its earlier stitches. Deleting its stitches doesn't.
 - The converter's helpers get one second to finish after it exits, and are then killed.
 - A new sample replaces the design's earlier one, and saving the whole design removes it.
-- In a sample's name, a design's name of over 241 bytes is cut short, and ends with a digest.
+- In a sample's name, a design's name of over 241 bytes is cut short, and ends with a digest. With
+  `--dst`, both go by the short name.
 - If the disk has hung, the last press waits up to five seconds to remove the partial file. It then
   says that it couldn't, and leaves that to the next run.
 - A last press in the instant that a conversion is being started may add a line that begins
