@@ -1267,3 +1267,15 @@ test "if the disk fails after the last press, a half-saved pair isn't called dis
     expect pair_named("rose") == earlier or not process.stdout().contains("  discarded\n")
   })
 }
+
+// The tests below are about short names.
+test "only --dst refuses two designs with the same short name, and it names them in full" {
+  other = each("rose.jef", "rose", "rose.", "old/ROSE.exp")
+  with_cat(() => {
+    for path in ["rose.pes", "rose.pes.bak", other] { write_file(path, in_red) }
+    designs = "rose.pes rose.pes.bak {other}"
+    stdout = "Can't start: rose.pes and {other} would be saved under the same name\n"
+    expect dst_on(designs) == CommandResult { exit_code: 2, stdout }
+    expect run_on(designs).exit_code == 0
+  })
+}

@@ -18,6 +18,17 @@ const draft_prefix = ".nextcolor-draft-"
 // What a run saves: the converter's text, or a machine file with its color sheet.
 pub type Form = text | dst
 
+// What a design's files are named after.
+pub fn stem_of(form: Form, design: Str) -> Str {
+  if form is :dst { short_name(design) } else { design }
+}
+
+// Drops the last dot and what follows it, unless that would leave nothing.
+fn short_name(design: Str) -> Str {
+  (before, _) = design.cut_last('.')
+  if before.is_empty() { design } else { before }
+}
+
 pub fn whole_name(form: Form, design: Str) -> Text {
   if form is :dst { machine_name(design) } else { "{design}.stitches" }
 }

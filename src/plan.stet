@@ -33,7 +33,7 @@ pub fn designs(paths: [Path], out: Path, form: output.Form) -> List<Design> {
     invariant every at, design in found {
       identical(design.path, paths[at])
         and design.name == file_name(design.path.display())
-        and path_by_name.has(unicode.lower(design.name))
+        and path_by_name.has(unicode.lower(output.stem_of(form, design.name)))
     }
 
     shown = path.display()
@@ -51,7 +51,7 @@ pub fn designs(paths: [Path], out: Path, form: output.Form) -> List<Design> {
     }
 
     // An embroidery machine's memory stick doesn't tell Rose from rose.
-    key = unicode.lower(name)
+    key = unicode.lower(output.stem_of(form, name))
     if path_by_name.get(key) is some(other) {
       fail Refused { reason: "{other} and {shown} would be saved under the same name" }
     }
