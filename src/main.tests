@@ -3,6 +3,7 @@ import codec
 import exec { Script, ScriptStep }
 import file_details
 import io
+import sha256
 import sim
 import system { FileTime }
 import tasks
@@ -1132,11 +1133,14 @@ test "a machine sample leaves out an unfinished color, and the whole design late
 
 test "a design with one of the longest names gets a machine sample, and then its own files" {
   name = each("a".repeat(241), "a".repeat(248), "刺".repeat(82))
+  ending = each("", ".petals")
   with_designs(() => {
-    write_file(name, "")
-    command = "--dst -c convert -o out {name}"
+    write_file("{name}{ending}", "")
+    command = "--dst -c convert -o out {name}{ending}"
     expect press_at([1s, 2s], command).wait_for_exit(1m) == 130
     stem = saved().cut('.').0
+    cut = "{name.first_bytes(208)}-{codec.hex(sha256.sha256(name)[..16])}"
+    expect stem == "SAMPLE-{if name.size <= 241 { name } else { cut }}"
     label = if name.is_ascii() { "SAMPLE-aaaaaaaaa" } else { "SAMPLE-_________" }
     expect saved() == "{stem}.colors {stem}.dst" and pair_named(stem) == pair_for(label, 1)
     expect run_command(command).exit_code == 0 and saved() == "{name}.colors {name}.dst"
@@ -1277,5 +1281,112 @@ test "only --dst refuses two designs with the same short name, and it names them
     stdout = "Can't start: rose.pes and {other} would be saved under the same name\n"
     expect dst_on(designs) == CommandResult { exit_code: 2, stdout }
     expect run_on(designs).exit_code == 0
+  })
+}
+
+test "a sample and then the whole design get files and labels by the short name" {
+  (design, short) = each(
+    ("rose.pes", "rose"),
+    ("fern.v2.jef", "fern.v2"),
+    ("logo", "logo"),
+    (".draft", ".draft"),
+    ("ivy.", "ivy"),
+    ("Oak Leaf.PES", "Oak Leaf"),
+    ("...", ".."),
+  )
+
+  with_designs(() => {
+    write_file("job.2027/{design}", "")
+    command = "--dst -c convert -o out 'job.2027/{design}'"
+    process = press_at([1s, 2s], command)
+    expect process.wait_for_exit(1m) == 130
+    expect process.stdout().contains("\n  kept 1 color as SAMPLE-{short}.dst\n")
+    expect pair_named("SAMPLE-{short}") == pair_for("SAMPLE-{short}", 1)
+
+    stdout = "[1/1] {design}\n  saved {short}.dst\nDone: 1 of 1.\n"
+    expect run_command(command) == CommandResult { stdout }
+    expect saved() == "{short}.colors {short}.dst" and pair_named(short) == pair_for(short, 3)
+    expect run_command(command) == skipped
+  })
+}
+
+test "without --dst, a design and its sample keep the full name" {
+  with_designs(() => {
+    write_file("rose.pes", "")
+    command = "-c convert -o out rose.pes"
+    expect press_at([1s, 2s], command).wait_for_exit(1m) == 130
+    expect saved() == "SAMPLE-rose.pes.sample"
+    expect run_command(command).exit_code == 0 and saved() == "rose.pes.stitches"
+  })
+}
+
+test "saving rose.dst removes its sample, and leaves the files that have the full name" {
+  earlier = ["SAMPLE-rose.pes.colors", "SAMPLE-rose.pes.dst", "rose.pes.colors", "rose.pes.dst"]
+  with_cat(() => {
+    write_file("rose.pes", in_red)
+    write_file("fern.v2.jef", in_green)
+    for name in earlier { write_file("out/{name}", "old") }
+    for ending in ["dst", "colors"] { write_file("out/SAMPLE-rose.{ending}", "old") }
+    stdout = """
+      [1/2] rose.pes
+        saved rose.dst
+      [2/2] fern.v2.jef
+        saved fern.v2.dst
+      Done: 2 of 2.
+
+      """
+    expect dst_on("rose.pes fern.v2.jef") == CommandResult { stdout }
+    expect run_on("rose.pes").stdout == "[1/1] rose.pes\n  saved rose.pes.stitches\nDone: 1 of 1.\n"
+    expect dst_on("rose.pes fern.v2.jef")
+      == CommandResult { stdout: "Skipping 2 designs already converted.\nDone: 2 of 2.\n" }
+    expect pair_named("SAMPLE-rose") == Pair { machine: none, sheet: none }
+    expect earlier.all(name => read_file("out/{name}") == "old")
+  })
+}
+
+// Writes a design, with the pair and the receipt that it got before short names. The pair is named
+// `stem`, as if by hand.
+fn save_as_before(design: Str, stem: Str) {
+  Pair { machine: some(machine), sheet: some(sheet) } = pair_for(design, 3) else panic("it's whole")
+  write_file(design, whole)
+  write_file("out/{stem}.dst", machine)
+  write_file("out/{stem}.colors", sheet)
+
+  of_pair = sha256.sha256(concat([sha256.sha256(machine), sha256.sha256(sheet)]))
+  digests = [sha256.sha256("dst/{design}"), of_pair, sha256.sha256(whole)]
+  write_file(
+    "out/.nextcolor-receipt-{digests.map(digest => codec.hex(digest[..16])).join("-")}",
+    "",
+  )
+}
+
+test "a pair from before short names doesn't make its design done, even if it was renamed by hand" {
+  stem = each("rose.pes", "rose")
+  with_cat(() => {
+    save_as_before("rose.pes", stem)
+    expect dst_on("rose.pes").stdout == "[1/1] rose.pes\n  saved rose.dst\nDone: 1 of 1.\n"
+    expect pair_named("rose") == pair_for("rose", 3) and dst_on("rose.pes") == skipped
+  })
+}
+
+test "a design whose name is kept whole is still done by its pair from before short names" {
+  design = each("logo", ".draft")
+  with_cat(() => {
+    save_as_before(design, design)
+    expect dst_on(design) == skipped
+  })
+}
+
+test "a design isn't done by the pair of another with the same short name and the same bytes" {
+  with_designs(() => {
+    for name in ["rose.pes", "rose.jef"] { write_file(name, "petals") }
+    expect run_command("{rose_dst}.pes").exit_code == 0
+
+    Exec.register_once("convert", Script { steps: [:stdout(in_green)] }, ["rose.jef"])
+    expect run_command("{rose_dst}.jef").exit_code == 0
+    expect read_file("out/rose.colors") == "1. green: 1 stitch\nSize: 0.0 x 0.0 mm\n"
+
+    expect run_command("{rose_dst}.pes").exit_code == 0 and conversions() == 3
+    expect pair_named("rose") == pair_for("rose", 3)
   })
 }

@@ -30,25 +30,26 @@ fn short_name(design: Str) -> Str {
 }
 
 pub fn whole_name(form: Form, design: Str) -> Text {
-  if form is :dst { machine_name(design) } else { "{design}.stitches" }
+  if form is :dst { machine_name(short_name(design)) } else { "{design}.stitches" }
 }
 
 // As text, its ending is never a whole design's. A machine needs the same ending for both.
 pub fn sample_name(form: Form, design: Str) -> Text {
   claim result.size <= 255  // Linux allows no longer name.
 
-  if form is :dst { machine_name(sample_stem(design)) } else { "{sample_stem(design)}.sample" }
+  stem = sample_stem(form, design)
+  if form is :dst { machine_name(stem) } else { "{stem}.sample" }
 }
 
 // The word comes first, where a narrow screen shows it.
-fn sample_stem(design: Str) -> Text { "SAMPLE-{shortened(design)}" }
+fn sample_stem(form: Form, design: Str) -> Text { "SAMPLE-{cut_to_fit(stem_of(form, design))}" }
 
 // The digest keeps apart long names that begin alike.
-fn shortened(design: Str) -> Text {
+fn cut_to_fit(stem: Str) -> Text {
   claim result.size <= 241
 
-  if design.size <= 241 { return design }
-  "{design.first_bytes(208)}-{codec.hex(sha256.sha256(design)[..16])}"
+  if stem.size <= 241 { return stem }
+  "{stem.first_bytes(208)}-{codec.hex(sha256.sha256(stem)[..16])}"
 }
 
 // Such a design's machine file could be taken for another's sample, or be replaced by it.
@@ -57,14 +58,19 @@ pub fn is_named_like_sample(design: Str) -> Bool { design.starts_with_no_case_as
 pub proof fn no_sample_has_a_real_name(sampled_as: Form, sampled: Str, form: Form, design: Str) {
   require form is :text or not is_named_like_sample(design)
   claim sample_name(sampled_as, sampled) != whole_name(form, design)
-  claim form is :text or sheet_name(sample_stem(sampled)) != sheet_name(design)
-  claim sheet_name(sample_stem(sampled)).size <= 255
+  claim form is :text or sheet_name(sample_stem(:dst, sampled)) != sheet_name(short_name(design))
+  claim sheet_name(sample_stem(:dst, sampled)).size <= 255
 }
 
 // The name that a design has in its receipts. No design's own has a slash, so the two forms never
 // count or remove each other's.
 fn receipt_subject(form: Form, design: Str) -> Text {
-  if form is :dst { "dst/{design}" } else { design }
+  if form is :text { return design }
+
+  // Receipts for "dst/rose.pes" are from before short names. Their files have the old label, so
+  // they mustn't count even if they were renamed by hand. The design is still named in full, since
+  // a converter may read the same bytes differently under another ending.
+  if short_name(design) == design { "dst/{design}" } else { "dst/short/{design}" }
 }
 
 pub proof fn forms_share_no_receipt_subject(as_text: Str, as_dst: Str) {
@@ -226,7 +232,7 @@ pub fn Folder.is_done(self, design: Str, source: Path) -> Bool {
 }
 
 fn longest_name(form: Form, design: Str) -> Text {
-  if form is :dst { sheet_name(design) } else { whole_name(form, design) }
+  if form is :dst { sheet_name(short_name(design)) } else { whole_name(form, design) }
 }
 
 fn Folder.digest_of_saved(self, design: Str) -> Digest {
@@ -235,7 +241,7 @@ fn Folder.digest_of_saved(self, design: Str) -> Digest {
       identical(path, @file(whole_name(@form, design))) and match @form {
         :text => result == digest
         :dst => any fingerprint.digest(sheet_path) returned sheet {
-          identical(sheet_path, @file(sheet_name(design)))
+          identical(sheet_path, @file(sheet_name(short_name(design))))
             and result == receipts.digest_of_pair(digest, sheet)
         }
       }
@@ -245,7 +251,7 @@ fn Folder.digest_of_saved(self, design: Str) -> Digest {
   digest = fingerprint.digest(@file(whole_name(@form, design)))
   if @form is :text { return digest }
 
-  receipts.digest_of_pair(digest, fingerprint.digest(@file(sheet_name(design))))
+  receipts.digest_of_pair(digest, fingerprint.digest(@file(sheet_name(short_name(design)))))
 }
 
 pub fn Folder.new_draft(self) -> Draft {
@@ -304,7 +310,7 @@ pub fn Folder.save_whole(self, draft: Draft, design: Str, source: Digest?) {
       and name == design
       and digest == source
       and draft.scanner.pattern is some(pattern)
-      and files == pattern.whole(design)
+      and files == pattern.whole(short_name(design))
   }
 
   claim if succeeds {
@@ -332,7 +338,7 @@ pub fn Folder.save_whole(self, draft: Draft, design: Str, source: Digest?) {
   claim before io.remove(path, _) { is_in(@path, path) }
 
   saved = match draft.scanner.pattern {
-    some(pattern) => @save_machine_file(draft, pattern.whole(design), design, source)
+    some(pattern) => @save_machine_file(draft, pattern.whole(short_name(design)), design, source)
     none => @save_text(draft, design, source)
   }
 
@@ -416,7 +422,7 @@ pub fn Folder.save_sample(self, draft: Draft, design: Str) {
   claim before Folder.save_pair(folder, saved, files, stem) {
     identical(folder, self)
       and identical(saved, draft)
-      and stem == sample_stem(design)
+      and stem == sample_stem(:dst, design)
       and draft.scanner.pattern is some(pattern)
       and files.machine == pattern.finished_colors(stem).machine
       and files.sheet == pattern.finished_colors(stem).sheet + sample_line(count)
@@ -430,9 +436,9 @@ pub fn Folder.save_sample(self, draft: Draft, design: Str) {
   last_line = "SAMPLE ONLY: {colors} of an unfinished design\n"
   some(pattern) = draft.scanner.pattern else return @save_text_sample(draft, design, last_line)
 
-  var files = pattern.finished_colors(sample_stem(design))
+  var files = pattern.finished_colors(sample_stem(:dst, design))
   files.sheet.extend(last_line)
-  @save_pair(draft, files, sample_stem(design))
+  @save_pair(draft, files, sample_stem(:dst, design))
 }
 
 // Its last line isn't `end`, so a sample can't pass for the design even if someone renames it.

@@ -17,7 +17,10 @@ fn Folder.save_machine_file(
   source: Digest?,
 ) -> Digest {
   claim before Folder.save_pair(folder, filled, pair, stem) {
-    identical(folder, self) and identical(filled, draft) and pair == files and stem == design
+    identical(folder, self)
+      and identical(filled, draft)
+      and pair == files
+      and stem == short_name(design)
   }
 
   // The only receipt that's made is for these two files.
@@ -30,15 +33,15 @@ fn Folder.save_machine_file(
   // The sample is removed once the design is saved, and not before.
   claim if succeeds { Folder.save_pair returned _ and Folder.remove_pair called }
   claim before Folder.remove_pair(folder, stem) {
-    Folder.save_pair returned _ and identical(folder, self) and stem == sample_stem(design)
+    Folder.save_pair returned _ and identical(folder, self) and stem == sample_stem(:dst, design)
   }
 
   claim never uses files except [Folder.add_receipt, Folder.save_pair, Folder.remove_pair]
 
   saved = receipts.digest_of_pair(sha256.sha256(files.machine), sha256.sha256(files.sheet))
   if source is some(digest) { @add_receipt(@receipt(design, saved, digest)) }
-  @save_pair(draft, files, design)
-  @remove_pair(sample_stem(design)) catch _ {}
+  @save_pair(draft, files, short_name(design))
+  @remove_pair(sample_stem(:dst, design)) catch _ {}
   saved
 }
 
