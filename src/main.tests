@@ -1390,3 +1390,34 @@ test "a design isn't done by the pair of another with the same short name and th
     expect pair_named("rose") == pair_for("rose", 3)
   })
 }
+
+fn refused_as_result(design: Str) -> CommandResult {
+  stdout = "Can't start: {design} is a result in the output folder, and not a design\n"
+  CommandResult { exit_code: 2, stdout }
+}
+
+test "a link in the output folder isn't replaced by its own machine file or sheet" {
+  name = each("logo.dst", "logo.colors")
+  with_cat(() => {
+    for path in ["out/keep", "old/{name}"] { write_file(path, in_red) }
+    main_host().run_function(() => {
+      file_details.make_symlink(system.any_path("../old/{name}"), system.any_path("out/{name}"))
+    })
+
+    expect dst_on("out/{name}") == refused_as_result("out/{name}")
+    expect dst_on("old/{name}").exit_code == 0 and dst_on("old/{name}") == skipped
+    expect read_file("old/{name}") == in_red
+  })
+}
+
+test "on a disk that ignores case, a design isn't replaced by its own machine file or sheet" {
+  design = each("out/ROSE.DST", "out/rose.Colors")
+  ignores_case = each(false, true)
+  with_cat(() => {
+    main_host().edit_disk(disk => { disk.ignores_case = ignores_case })
+    write_file(design, in_red)
+    run = dst_on(design)
+    expect if ignores_case { run == refused_as_result(design) } else { run.exit_code == 0 }
+    expect read_file(design) == in_red
+  })
+}

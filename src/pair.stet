@@ -6,6 +6,10 @@ fn machine_name(stem: Str) -> Text { "{stem}.dst" }
 
 fn sheet_name(stem: Str) -> Text { "{stem}.colors" }
 
+pub fn pair_names(design: Str) -> List<Text> {
+  [machine_name(short_name(design)), sheet_name(short_name(design))]
+}
+
 fn Folder.sheet_draft_name(self) -> Text { "{@draft_name}-sheet" }
 
 // Saves a whole design, and returns the digest of its two files.

@@ -1,4 +1,5 @@
 // Checks the whole batch before any work starts, and finds what's left to do.
+import file_details
 import io
 import unicode
 import ./disk
@@ -41,7 +42,10 @@ pub fn designs(paths: [Path], out: Path, form: output.Form) -> List<Design> {
     if stat.kind is :folder { fail io.error(path, :is_folder) }
     if stat.kind is not :file { fail io.error(path, :not_file) }
 
-    if disk.use(path, () => is_result(path, out, form)) {
+    if disk.use(
+      path,
+      () => is_result(path, out, form) or (form is :dst and is_own_result(path, out)),
+    ) {
       fail Refused { reason: "{shown} is a result in the output folder, and not a design" }
     }
 
@@ -70,6 +74,21 @@ fn is_result(path: Path, out: Path, form: output.Form) -> Bool {
   output.is_result_name(form, name)
     and io.exists(out)
     and target == "{io.real_path(out).trim_suffix("/")}/{name}"
+}
+
+// Whether the design's own machine file or sheet would replace it. `is_result` misses that for a
+// link that leads out of the folder, and for ROSE.DST on a disk that ignores case.
+fn is_own_result(path: Path, out: Path) -> Bool {
+  shown = path.display()
+  design = file_name(shown)
+  output.pair_names(design).any(name => {
+    name.equals_no_case_ascii(design) and identity("{out}/{name}") == identity(path)
+  })
+}
+
+// Tells one file or link from any other.
+fn identity(path: Path) -> (Int, Int)? {
+  file_details.metadata(path, follow: false).map(found => (found.device, found.inode))
 }
 
 pub fn remaining(batch: [Design], folder: output.Folder) -> List<Design> {
