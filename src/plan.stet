@@ -116,7 +116,16 @@ pub fn remaining(batch: [Design], folder: output.Folder) -> List<Design> {
 
   var left = List<Design>()
   for design in batch {
-    if not folder.is_done(design.name, design.path) { left.push(design) }
+    is_done = folder.is_done(design.name, design.path) catch e {
+      // The error for a name that's too long has only the short name in it.
+      if e.reason is :invalid and output.stem_of(folder.form, design.name) != design.name {
+        fail Refused { reason: "{design.path.display()}: {e.unquoted()}" }
+      }
+
+      fail e
+    }
+
+    if not is_done { left.push(design) }
   }
 
   left

@@ -21,7 +21,7 @@ def too_large(line):
 there, back = "stitch 121 -1\n", "stitch 0 0\n"
 colors = [f"color thread {n}\n" + (there + back) * 4999 for n in range(1000)]
 full = "".join(colors) + (there + back) * 499 + there
-assert "  saved full.dst\n" in convert("full", full + "end\n")
+assert "  saved full.dst\n" in convert("full.pes", full + "end\n")
 
 header = b"LA:full            \rST:9999999\rCO:999\r+X:  121\r-X:    0\r+Y:    0\r-Y:    1\r"
 header += b"AX:+  121\rAY:-    1\rMX:+    0\rMY:+    0\rPD:******\r\x1a"
@@ -33,7 +33,7 @@ assert open("out/full.dst", "rb").read() == header.ljust(512) + records
 sheet = "".join(f"{n + 1}. thread {n}: 9998 stitches\n" for n in range(999))
 sheet += "1000. thread 999: 10997 stitches\nSize: 12.1 x 0.1 mm\n"
 assert open("out/full.colors").read() == sheet
-assert convert("full", full + "end\n").startswith("Skipping 1 design")
+assert convert("full.pes", full + "end\n").startswith("Skipping 1 design")
 
 # One more record is too many, and so is one more color.
 assert too_large(full.count("\n") + 1) in convert("over", full + back + "end\n")
@@ -49,6 +49,12 @@ small = "color red\n" + back + "end\n"
 assert f"  saved {'n' * 248}.dst\n" in convert("n" * 248, small)
 assert convert("n" * 249, small).startswith("Can't start: ")
 
+# It's the short name that has to fit, though the refusal names the design in full.
+assert f"  saved {'s' * 248}.dst\n" in convert("s" * 248 + ".petals", small)
+assert convert("s" * 249 + ".pes", small).startswith(f"Can't start: {'s' * 249}.pes: ")
+
 # A label has one _ for each byte, even of a name that isn't UTF-8.
 convert(b"caf\xe9 \xc3\xa9", small)
 assert open(b"out/caf\xe9 \xc3\xa9.dst", "rb").read(20) == b"LA:caf_ __         \r"
+convert(b"th\xe9.p\xe9s", small)
+assert open(b"out/th\xe9.dst", "rb").read(20) == b"LA:th_             \r"
