@@ -25,6 +25,12 @@ pub fn stem_of(form: Form, design: Str) -> Str {
 
 // Drops the last dot and what follows it, unless that would leave nothing.
 fn short_name(design: Str) -> Str {
+  spec has_ending = any at in 1..design.size { design[at] == '.' }
+  claim design.starts_with(result) and (result.size < design.size) == has_ending
+  claim if has_ending {
+    design[result.size] == '.' and every at in result.size + 1..design.size { design[at] != '.' }
+  }
+
   (before, _) = design.cut_last('.')
   if before.is_empty() { design } else { before }
 }

@@ -10,7 +10,7 @@ pub data Design { name: Text, path: Path }
 // The batch can't be run as it was given.
 pub data Refused { reason: Text }
 
-// No two of them would be saved under the same name.
+// No two of them have the same file name.
 pub spec fn have_own_names(batch: [Design]) -> Bool {
   every later in 0..batch.size {
     every earlier in 0..later { batch[earlier].name != batch[later].name }
@@ -21,6 +21,15 @@ pub fn designs(paths: [Path], out: Path, form: output.Form) -> List<Design> {
   claim if succeeds {
     have_own_names(result) and result.size == paths.size and every at, design in result {
       identical(design.path, paths[at]) and design.name == file_name(design.path.display())
+    }
+  }
+
+  // No design's file would replace another's.
+  claim if succeeds {
+    every later, design in result {
+      every other in result[..later] {
+        output.whole_name(form, other.name) != output.whole_name(form, design.name)
+      }
     }
   }
 
