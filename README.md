@@ -59,8 +59,13 @@ begin with `.nextcolor-receipt-`. Stitches that have no receipt are converted on
 ## Files for your machine
 
 With `--dst`, each design is saved as a Tajima machine file, `NAME.dst`, and a color sheet,
-`NAME.colors`, in place of `NAME.stitches`. Messages name the machine file. The sheet lists your
-threads in order, with the width and height that the stitches and jumps span:
+`NAME.colors`, in place of its `.stitches` file. The `saved` and `kept` lines name the machine file.
+
+NAME is the design's short name: its file name without the last dot and whatever follows that. So
+`rose.pes` gives `rose.dst`, and `fern.v2.jef` gives `fern.v2.dst`. A name with no dot, or whose
+only dot comes first, is kept whole.
+
+The sheet lists your threads in order, with the width and height that the stitches and jumps span:
 
     1. deep red: 1204 stitches
     2. gold: 1 stitch
@@ -68,7 +73,7 @@ threads in order, with the width and height that the stitches and jumps span:
 
 The converter's X and Y are positions in tenths of a millimeter, with Y upward, and the needle
 starts at 0 0. A move of over 12.1 mm on either axis is split evenly into jumps, and only its last
-part can sew. The label is the first 16 bytes of the design's name, with `_` for each that isn't
+part can sew. The label is the first 16 bytes of the short name, with `_` for each that isn't
 printable ASCII.
 
 A machine file can hold points up to 99,999 from 0 on each axis, 1,000 colors and 9,999,999 records.
@@ -78,13 +83,18 @@ A line that goes past one of those fails the design, as `too large for a machine
   colors. The label begins with `SAMPLE-` too, and the sheet ends with the `SAMPLE ONLY` line.
   Saving the whole design removes both.
 - Three presses leave both new files or neither. If they come while the files are being put in
-  place, that's finished first, unless the disk fails or takes over five seconds for one step.
+  place, that's finished first, unless the disk fails or takes over five seconds for one step. Then
+  the run still ends, and may leave a whole machine file with no sheet.
 - A sheet is never beside a machine file that it doesn't describe. But a kill, a power cut or a disk
   that fails or hangs during a save can leave the old or the new machine file with no sheet.
 - A design is done only if both files are just as they were saved. To redo it, delete either.
 - Runs with and without `--dst` can take turns in one folder, and leave each other's results alone.
 - A design is refused if its name begins with `SAMPLE-`, in any case, or if it's a `.dst` or
   `.colors` file in the output folder.
+- A batch with both `rose.pes` and `rose.jef` is refused, since each would be `rose.dst`. In
+  separate runs, the later replaces the earlier's files.
+- A `rose.pes.dst` from an earlier version is left where it is, and doesn't make `rose.pes` done. If
+  you renamed it to `rose.dst`, it's converted once more, and gets the new label.
 
 ## Try it
 
@@ -150,6 +160,12 @@ A sample has a line such as `SAMPLE ONLY: 2 colors of an unfinished design` in p
   the machine file is renamed, and the new sheet is renamed, and each of those is on the disk before
   the next begins.
 - That the new sheet and the header describe the new records is only tested.
+
+**A pair goes by one short name.**
+- The machine file and the sheet are named after the design's short name, as it's defined above, and
+  the header is given that same name for its label. A sample's three share one name too. The
+  label's bytes are only tested.
+- No two designs in a batch get the same file. That this also holds ignoring case is only tested.
 
 **A sample holds only whole colors.**
 - It's made only after the second press. The draft is cut at the start of a complete `color` line,
@@ -222,6 +238,8 @@ that a removal or a kill follows only if the program doesn't panic and isn't kil
 - With `--dst`: the header, the sheet's words and numbers, just which lines are too large, and that
   runs of the two kinds leave each other alone. That the last press leaves both files or neither is
   tried at each call of a save, and on a slow disk.
+- That a design's name changes nothing in its pair but the label, and which pairs from before short
+  names still count as done.
 - Size: test/large.sh converts five million stitches, and a batch of 300 designs.
   test/machine_files.py makes the largest machine file that there can be.
 
