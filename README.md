@@ -135,83 +135,91 @@ A sample has a line such as `SAMPLE ONLY: 2 colors of an unfinished design` in p
 
 ## What's proved
 
+A design is first written to a *draft*, a hidden file that's renamed when it's ready. The converter
+is run by a *go-between*, which is a second copy of `nextcolor`.
+
 **A file with the real name is whole.**
 - A draft gets that name only if all the text that it was given is a design in the format above:
   every line is valid, every color has a stitch or a jump, and `end` comes last. No part of a valid
   design is ever refused as a bad line, except as too large, with `--dst`.
-- The batch's child also has to have exited with 0. That child is the go-between, a second copy of
-  `nextcolor` that runs the converter, and it exits with 0 just if the converter did. That the child
-  does act as the go-between is only tested.
+- The go-between also has to have exited with 0, which it does just if the converter did. That the
+  second copy does act as the go-between is only tested.
 - Each piece that's read from the converter's standard output is given to the draft once, in
   order, and nothing else is. Without `--dst`, that's just what's written to its file.
-- A draft is synced after its last write and before its rename. One that isn't renamed is removed,
-  unless the disk refuses, and then the conversion fails. A run starts by removing any that were
-  left.
-- Every file that `nextcolor` makes, renames or removes is directly in the output folder.
+- A draft is on the disk before it's renamed. One that isn't renamed is removed, unless the disk
+  refuses, and then the conversion fails.
 
 **A machine file sews what the converter gave.**
-- Read by the table of bits, the records that are saved put the needle down at each `stitch` point,
-  in order and in its color, and nowhere else, and then end. A sample's do that for just the
-  finished colors.
-- Each move takes the fewest records that can make it. Where its jumps land is only tested.
+- It puts the needle down at each `stitch` point, in order and in its color, and nowhere else, and
+  then ends. A sample does that for just the finished colors.
+- A long move is split into as few parts as it can be. The path between stitches is only tested,
+  including that `jump` lines are followed.
 
 **A sheet is never beside the wrong machine file.**
-- Both files are written and synced before anything visible changes. Then the old sheet is removed,
-  the machine file is renamed, and the new sheet is renamed, and each of those is on the disk before
-  the next begins.
-- That the new sheet and the header describe the new records is only tested.
+- Both drafts are on the disk before anything visible changes. Then the old sheet is removed, the
+  machine file is renamed, and the new sheet is renamed, and each of those is on the disk before the
+  next begins.
+- That the new sheet and the machine file's header describe its stitches is only tested.
 
-**A pair goes by one short name.**
-- The machine file and the sheet are named after the design's short name, as it's defined above, and
-  the header is given that same name for its label. A sample's three share one name too. The
-  label's bytes are only tested.
-- No two designs in a batch get the same file. That this also holds ignoring case is only tested.
+**A machine file and its sheet go by one name.**
+- A whole design's are named after its short name, as it's defined above. A sample's two share a
+  name too. That this is `SAMPLE-NAME`, and that either label shows its file's name, is only tested.
+- No two designs in a batch get the same real name. Refusing names that differ just in case, and
+  keeping samples' names apart, are only tested.
 
 **A sample holds only whole colors.**
-- It's made only after the second press. The draft is cut at the start of a complete `color` line,
-  all that's kept is whole colors in the format, and the one line that's added counts them right.
-  That holds however the text is split into reads, and wherever it breaks off. With `--dst`, that
-  line ends the sheet.
-- For each piece that's read once the second press is counted, the scanner is asked to stop. It then
-  passes no color change, and nothing more is read.
+- It's made only after the second press. It's cut at the start of a complete `color` line, all
+  that's kept is whole colors in the format, and its `SAMPLE ONLY` line counts them right. That
+  holds however the text arrives, and wherever it breaks off. With `--dst`, that line ends the
+  sheet.
+- Once the second press is counted, reading stops at the next color change.
 - A sample's name never equals a whole design's, and is never over Linux's 255 bytes.
 
 **Presses.**
-- Each signal that's received is counted once, and its answer is queued before the next is taken. An
-  interrupt raises the urgency by one step, and any other signal raises it to "stop now".
-- Before each design starts, the batch checks afresh that no press has been counted, and queues its
-  `[n/N]` line. Only that makes a press's answer speak of "this design". Until then, the answer
-  never does. That no press slips in between the check and the line is only tested.
+- Each press that's received is counted once, and is answered before the next is taken. Ctrl-C goes
+  one row down the table at the top. SIGTERM and the others named there go to the last row.
+- Before each design starts, the batch checks afresh that no press has been counted, and gives its
+  `[n/N]` line. No answer speaks of "this design" before the first such line. That no press slips in
+  between the check and the line is only tested.
 - Nothing is saved if the last press was counted by the time that the converter had been killed or
   had ended.
-- The go-between starts the converter with no input, and in a session of its own. That this keeps it
-  from your terminal is only tested.
-- Every go-between that has started is sent a kill for itself and all below it. If the last press
-  cuts its start short, that kill is left to the runtime.
-- Apart from printing and closing, each of the batch's calls on a file, and its start of the
-  go-between, goes through the one function that asks for another thread to make it. That another
-  thread does make it, so that a hung disk can't hold up a press, is only tested.
+- The converter starts with no input, and in a session of its own. That this keeps it from your
+  terminal is only tested.
+- Every go-between that has started is sent a kill, for itself, the converter and its helpers. If
+  the last press cuts its start short, that kill is left to Stet's runtime.
+- The batch asks another thread to start the go-between, and to do all its work on files apart from
+  printing and closing. That this keeps a hung disk from holding up a press is only tested.
 
 **What's done.**
-- A design is left out of the work if the check of what's done says yes for it, and only then.
-- The check says yes just if the folder had a receipt for this design's name, its present bytes and
-  its present stitches, and the files can be read. It gives no answer if a read was cut short. With
-  `--dst`, the stitches are both the machine file and the sheet.
-- A file's digest is the SHA-256 of all its bytes, if nothing changes it while it's read. Two
-  receipts are the same only if all three of their digests agree in the first 128 bits.
-- A receipt has the digest of the bytes that were written to the drafts, and one that the design had
-  both before the converter started and after it ended. A design that could be read, and looked the
-  same both times, gets its receipt before the rename.
-- A design that's reported saved without the note got its receipt before the rename. The note is
-  queued just for one that was saved with no receipt.
-- Nothing is removed but drafts and, once a design is saved, its sample and its receipts for other
-  stitches. With `--dst`, so is the sheet that's about to be replaced.
-- The exit code of a batch is 0 only if every design was saved whole or found done. The last line
-  that the batch queues says that all are done just if the code is 0.
+- A design is skipped just if it and its stitches can be read, and the folder has the receipt that's
+  worked out from them as they are now. With `--dst`, the stitches are both the machine file and the
+  sheet. A read that the last press cuts short decides nothing.
+- A file is known by its *digest*, which is the SHA-256 of all its bytes, if nothing changes it
+  while it's read.
+- A receipt's name holds three digests, and two receipts are the same only if all three agree in the
+  first 128 bits. That they're the right three, of the design's full name, its bytes and its
+  stitches, is only tested.
+- A receipt is made only for the stitches that were written, and for bytes that the design had both
+  before the converter started and after it ended. A design that could be read, and looked the same
+  both times, gets one.
+- A design that's reported saved without the note got its receipt before its real name. The note is
+  given just for one that was saved with no receipt.
+- The exit code of a batch is 0 only if every design was saved whole or found done. The batch's last
+  line says that all are done just if the code is 0.
+
+**What's removed.**
+- Every file that `nextcolor` makes, renames or removes is directly in the output folder.
+- A run starts by removing leftover drafts, which are all the files there whose names begin with
+  `.nextcolor-draft-`.
+- Apart from drafts, it removes only a saved design's sample and its receipts for other stitches,
+  and with `--dst`, the sheet that's about to be replaced.
+- **This doesn't protect your own files there.** Whatever has the name of a result or a sample is
+  replaced or removed like one, with no warning.
 
 **Where the proofs stop.** They're about the calls that the program makes. They trust the system to
 carry those out, nobody else to write to a draft, and no two files to share those 128 bits. They say
-that a removal or a kill follows only if the program doesn't panic and isn't killed first.
+that a removal or a kill follows only if the program doesn't crash and isn't killed first. They
+follow a message only as far as the queue for printing. That it's then printed is only tested.
 
 ## What's only tested
 
