@@ -502,6 +502,15 @@ test "a design is refused just if it's a result, however it and the output folde
   })
 }
 
+test "an output folder's path may end in a dot" {
+  (out, stitches) = each(("fresh/.", "fresh/rose.stitches"), ("./.", "rose.stitches"))
+  with_designs(() => {
+    expect run_command("-c convert -o {out} rose")
+      == CommandResult { stdout: "[1/1] rose\n  saved rose.stitches\nDone: 1 of 1.\n" }
+    expect read_file(stitches) == whole
+  })
+}
+
 test "a design that's reported saved is still done after a power cut" {
   with_designs(() => {
     process = start_command(both)
