@@ -511,6 +511,19 @@ test "an output folder's path may end in a dot" {
   })
 }
 
+test "however the output folder is spelled, it's made, locked and used as the same folder" {
+  out = "{each("", "./")}out{each("", "/", "/.")}{each("", "/", "/.")}"
+  (form, names) = each(("", "rose.stitches"), ("--dst", "rose.colors rose.dst"))
+  with_designs(() => {
+    (spelled, plain) = ("{form} -c convert -o {out} rose", "{form} -c convert -o out rose")
+    process = start_command(spelled)
+    wait(1s)
+    expect run_command(plain).stdout == "Can't start: another run is using out\n"
+    expect process.wait_for_exit(1m) == 0 and saved() == names
+    expect run_command(plain) == skipped and run_command(spelled) == skipped
+  })
+}
+
 test "a design that's reported saved is still done after a power cut" {
   with_designs(() => {
     process = start_command(both)
