@@ -172,8 +172,11 @@ fn remove_drafts(folder: Path, names: [Text]) {
   }
 }
 
-// With the slash, `io.lock` never makes a file.
-fn as_folder(path: Path) -> Path { "{path}/" }
+// With either ending, `io.lock` never makes a file. A slash can't be added to "/.", since a Path
+// keeps "/./" for marking names that are data.
+fn as_folder(path: Path) -> Path {
+  if path.display().ends_with("/.") { path } else { "{path}/" }
+}
 
 fn file_in(folder: Path, name: Str) -> Path { "{folder}/{name}" }
 
