@@ -266,6 +266,13 @@ test "two presses keep the finished colors as a sample, which the whole design l
   })
 }
 
+test "two presses keep their sample even if each arrives twice, as under timeout" {
+  with_designs(() => {
+    expect press_at([1000ms, 1001ms, 1300ms, 1301ms]).wait_for_exit(1m) == 130
+    expect sample() == one_color
+  })
+}
+
 test "designs with the longest names each get a sample, which the whole design later replaces" {
   stem = each("a".repeat(241), "a".repeat(245), "刺".repeat(81))
   with_designs(() => {
