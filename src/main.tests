@@ -366,6 +366,36 @@ const answers_before_a_design: List<Text> = [
 
 const stopped_early = "Stopped before the first design.\n"
 
+// The milliseconds between two signals. A key that's held down repeats within this range.
+type Gap = Int where 1 <= it <= 80
+
+test "an interrupt is a press just if it's over 50 ms after the last, and other signals always are" (
+  gaps: List<Gap>,
+) {
+  last_signal = each(unix.SignalKind.term, :hup, :quit)
+  with_designs(() => {
+    process = press_at([1s])
+    var presses = 1, since_press = 0
+    for gap in gaps {
+      wait(1ms * gap)
+      expect not process.stdout().contains(answers_in_a_design[presses])
+      process.signal(:int)
+      since_press += gap
+      if since_press > 50 { (presses, since_press) = (presses + 1, 0) }
+      if presses == 3 { break }
+    }
+
+    if presses < 3 {
+      wait(1ms)
+      process.signal(last_signal)
+    }
+
+    expect process.wait_for_exit(200ms) is not none
+    answers = answers_in_a_design[..min(presses, 2)].join("") + answers_in_a_design[2]
+    expect process.stdout().starts_with("[1/2] rose\n{answers}  discarded\n")
+  })
+}
+
 test "presses are answered, and the last one works, while the disk is hung" {
   hangs_at = each(0s, 5s, 25s)
   with_designs(() => {
