@@ -102,6 +102,6 @@
 - Ctrl-Z pauses only the relay. The converter runs on until its pipe is full.
 - The converter's parent is a second copy of `nextcolor`, which `ps` shows as /proc/self/exe. It
   ignores Ctrl-C, SIGTERM and the like. The variable NEXTCOLOR_GO_BETWEEN_FOR is reserved for it.
-- Linux merges interrupts that arrive together, so a script should pause between the ones it sends.
+- An interrupt is timed when it's heard. So those that a log on a hung disk holds up are one press.
 - A helper that runs as another user, as under sudo, or that a service starts for the converter,
   can't be killed.

@@ -9,7 +9,12 @@ Ctrl-C, the sooner you get your computer back. Each press prints what will happe
 | 2 | It stops at the next color change | The finished colors, as `SAMPLE-rose.petals.sample` |
 | 3 | The converter and all its helpers are killed | Nothing |
 
-SIGTERM, Ctrl-\ and closing the terminal count as the third press.
+SIGTERM, Ctrl-\ and closing the terminal always count as the third press.
+
+An interrupt that comes within 50 milliseconds of the last counted one is the same press, and gets
+no answer, since a wrapper such as `timeout` repeats each one. So a script has to wait longer than
+that between the ones it sends, and a wrapper's repeat that comes later counts as another press.
+Holding the key down still reaches the third.
 
 A run begins by checking what's done. If you press before its `[1/N]` line, no design starts, and
 the answers say so. The check finishes unless you press three times, and then the last line is
@@ -176,8 +181,10 @@ is run by a *go-between*, which is a second copy of `nextcolor`.
 - A sample's name never equals a whole design's, and is never over Linux's 255 bytes.
 
 **Presses.**
-- Each press that's received is counted once, and is answered before the next is taken. Ctrl-C goes
-  one row down the table at the top. SIGTERM and the others named there go to the last row.
+- Each signal that's received is a press, except an interrupt that's received within 50 milliseconds
+  of the last press. That changes nothing, and gets no answer.
+- Each press is counted once, and is answered before the next is taken. Ctrl-C goes one row down the
+  table at the top. SIGTERM and the others named there go to the last row.
 - Before each design starts, the batch checks afresh that no press has been counted, and gives its
   `[n/N]` line. No answer speaks of "this design" before the first such line. That no press slips in
   between the check and the line is only tested.

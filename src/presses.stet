@@ -42,22 +42,43 @@ claim every start: Urgency, signal: unix.SignalKind {
   Int(raised(start, signal)) == if signal is :int { min(Int(start) + 1, 3) } else { 3 }
 }
 
+// A wrapper such as `timeout` passes on the interrupt that the terminal has already sent us. So one
+// that comes this soon after a press is the same press.
+const echo_time = 50ms
+
 pub shared port Presses = Tally { record, begin, urgency, has_begun, last_signal }
 
 pub type Tally {
   level: Urgency = :finish_batch,
   signal: unix.SignalKind? = none,
+  pressed_at: MonotonicTime? = none,
   is_begun: Bool = false,
 }
 
 pub fn Tally.new() -> Tally { Tally {} }
 
-pub fn Tally.record(edit self, signal: unix.SignalKind) {
-  claim @urgency() == raised((old self).urgency(), signal) and @last_signal() == signal
+// Returns whether the signal counts as a press.
+pub fn Tally.record(edit self, signal: unix.SignalKind, now: MonotonicTime) -> Bool {
+  claim result == match old @pressed_at {
+    some(earlier) => signal is not :int or now - earlier > 50ms
+    none => true
+  }
+
+  // An echo changes nothing, not even the time, or a key that's held down would be just one press.
+  claim result or identical(self, old self)
+  claim if result {
+    @urgency() == raised((old self).urgency(), signal)
+      and @last_signal() == signal
+      and @pressed_at == now
+  }
+
   claim @has_begun() == (old self).has_begun()
 
+  if signal is :int and @pressed_at is some(earlier) and now - earlier <= echo_time { return false }
   @level = raised(@level, signal)
   @signal = signal
+  @pressed_at = now
+  true
 }
 
 pub fn Tally.begin(edit self) {
@@ -87,31 +108,42 @@ pub fn announce_design(line: Str) -> Bool uses Presses, Messages {
 
 // Returns when it's time to stop now, or when it's canceled.
 pub fn listen(queue: sockets.SignalQueue) {
-  // Each signal is counted once, and answered with what it has led to, before the next is taken.
-  claim before Presses.record(signal) {
+  // Each signal is recorded once, with the time at which it was taken.
+  claim before Presses.record(signal, now) {
     Presses.record.calls.size + 1 == sockets.SignalQueue.next.calls.size
       and last sockets.SignalQueue.next returned some(received)
       and received == signal
+      and last Clock.monotonic returned now
+      and after sockets.SignalQueue.next(_) returned _ { Clock.monotonic called }
+  }
+
+  // Each press, and nothing else, is answered with what it has led to, before the next is taken.
+  claim before Messages.say(_) { last Presses.record returned true }
+  claim before Messages.say(_) {
+    after Messages.say(_) returned _ { Presses.record called }
   }
 
   claim before Messages.say(line) {
     last Presses.urgency returned urgency
       and last Presses.has_begun returned has_begun
       and line == "  {answer(has_begun, urgency)}"
-      and after Presses.record(_) returned _ { Presses.urgency called and Presses.has_begun called }
+      and after Presses.record(_, _) returned _ {
+        Presses.urgency called and Presses.has_begun called
+      }
   }
 
   claim before sockets.SignalQueue.next(_) {
     Presses.record.calls.size == sockets.SignalQueue.next.calls.size
-      and Messages.say.calls.size == Presses.record.calls.size
+      and (after Presses.record(_, _) returned true { Messages.say called })
       and not last Presses.urgency returned :stop_now
   }
 
-  claim Messages.say.calls.size == Presses.record.calls.size
+  claim after Presses.record(_, _) returned true { Messages.say called }
   claim last Presses.urgency returned :stop_now or last sockets.SignalQueue.next returned none
 
   while Presses.urgency() is not :stop_now and queue.next() is some(signal) {
-    Presses.record(signal)
-    Messages.say("  {answer(Presses.has_begun(), Presses.urgency())}")
+    if Presses.record(signal, Clock.monotonic()) {
+      Messages.say("  {answer(Presses.has_begun(), Presses.urgency())}")
+    }
   }
 }

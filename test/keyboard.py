@@ -125,7 +125,9 @@ class Run:
         return text in self.screen
 
     def press(self, times, answers=ANSWERS):
-        for answer in answers[:times]:
+        for earlier, answer in enumerate(answers[:times]):
+            if earlier:
+                time.sleep(0.06)  # Within 50 ms, it would be the same press.
             os.write(self.terminal, b"\x03")
             until(lambda: self.shows(answer), answer)
 
