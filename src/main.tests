@@ -1158,6 +1158,27 @@ fn pair_for(stem: Str, colors: Int) -> Pair {
   }
 }
 
+const design_changed = "  failed: the design changed during its conversion\n"
+
+const none_done = "Done: 0 of 1. Run the same command again for the rest.\n"
+
+test "a design that an editor slowly saves again doesn't replace its machine file with a part" {
+  with_cat(() => {
+    write_file("logo", "{red}{green}end\n")
+    expect dst_on("logo") == logo_saved
+    earlier = pair_named("logo")
+
+    write_file("logo", whole)
+    process = start_command(command_for("--dst logo"))
+    wait(5s)
+    write_file("logo", in_red)
+    wait(10s)
+    write_file("logo", whole)
+    expect process.wait_for_exit(1m) == 1 and pair_named("logo") == earlier
+    expect process.stdout() == "[1/1] logo\n{design_changed}  discarded\n{none_done}"
+  })
+}
+
 test "with --dst, presses in any colors of the batch leave the same designs and samples" {
   first = each(0..6) * 10 + 1
   gaps: List<Int> = each([], [1], [11], [21], [1, 1], [1, 11], [11, 1], [11, 11], [21, 1])
