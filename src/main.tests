@@ -1179,6 +1179,62 @@ test "a design that an editor slowly saves again doesn't replace its machine fil
   })
 }
 
+// How a design stands at one end of its conversion.
+data Standing { text: Text, date: Int, is_readable: Bool }
+
+fn each_standing(texts: [Text], dates: [Int]) -> Standing? {
+  if each(false, true) { return none }
+  Standing { text: each(texts), date: each(dates), is_readable: each(true, false) }
+}
+
+fn put_logo(standing: Standing?) {
+  main_host().run_function(() => {
+    io.remove("logo")
+    some(logo) = standing else return
+    io.save("logo", logo.text)
+    date = FileTime.from_nanos(logo.date)
+    file_details.set_times("logo", date, date)
+    if not logo.is_readable { file_details.chmod("logo", 0) }
+  })
+}
+
+// Whether anything that can be seen of the design shows other bytes or another date.
+fn shows_change(before: Standing?, after: Standing?) -> Bool {
+  last = after else return false
+  first = before else return true
+  first.date != last.date
+    or first.text.size != last.text.size
+    or (first.is_readable and last.is_readable and first.text != last.text)
+}
+
+test "however a design stands before and after, it gets its real name just if it shows no change" {
+  before = each_standing(["red"], [1])
+  after = each_standing(["red", "tan", "green"], [0, 1, 2])
+  (form, name, sample_name) =
+    each(("", "logo.stitches", "SAMPLE-logo.sample"), ("--dst", "logo.dst", "SAMPLE-logo.dst"))
+
+  presses = each(0, 2)
+  with_designs(() => {
+    write_file("logo", "")
+    process = start_command("{form} -c convert -o out rose logo")
+    wait(5s)
+    put_logo(before)
+    wait(50s)  // It's now in its last color.
+    put_logo(after)
+    for _ in 0..presses {
+      wait(1s)
+      process.signal(:int)
+    }
+
+    expect process.wait_for_exit(1m) is not none
+    has_changed = shows_change(before, after)
+    expect output_names().has(name) == not has_changed
+    kept = if presses == 2 { "kept 2 colors as {sample_name}" } else { "discarded" }
+    report = if has_changed { "{design_changed}  {kept}\n" } else { "  saved {name}\n{touched}" }
+    expect process.stdout().contains("{report}Done: {2 - Int(has_changed)} of 2.")
+  })
+}
+
 test "with --dst, presses in any colors of the batch leave the same designs and samples" {
   first = each(0..6) * 10 + 1
   gaps: List<Int> = each([], [1], [11], [21], [1, 1], [1, 11], [11, 1], [11, 11], [21, 1])
