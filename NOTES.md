@@ -44,6 +44,8 @@
     or whose only dot comes first, is kept whole.
 16. A design's name decides only the files' names and the label, and not the rest of the machine
     file or the sheet's text.
+17. A design whose bytes or modification date differ after its conversion never gets its real name
+    from it.
 
 ## Other rules
 - A design is whole only if the converter both writes `end` and exits with 0.
@@ -70,7 +72,8 @@
   read, as under a umask that shuts out their owner.
 - Only the last press cuts short the check of what's done, and then no count is given. After fewer,
   it finishes, so that the count is right.
-- A design that's edited during its conversion is still saved and counted by that run.
+- A design that can't be read has changed during its conversion if its size or its date has. So has
+  one that was gone when its conversion began, and is back when it ends.
 - An edit that's undone before the conversion ends is noticed only by the time at which the system
   says that the file or its link last changed.
 - After a kill or a power cut, the design that was being saved may be converted again. With `--dst`,

@@ -34,14 +34,19 @@ file name, with the very bytes that this design holds now. Dates don't matter, n
 that the design is in. Any other design is converted, and its old stitches stay until the new ones
 are whole.
 
-A design that's edited while it's being converted is saved, but isn't recorded as done. A change of
-its date, permissions or links in that time counts as an edit. The same goes for a design that's
-gone or can't be read. Its `saved` line is then followed by:
+A design fails if its bytes or its modification date differ from when its conversion began, since
+the converter may have read only part of it. As after any failure, its old files stay, and two
+presses still leave a sample.
+
+      failed: the design changed during its conversion
+
+Otherwise, a design that's gone, unreadable, or changed in permissions or links is saved, but isn't
+recorded as done. Its `saved` line is then followed by:
 
       note: the design was touched or unreadable, so the next run may convert it again
 
-If every design gets that note, your converter probably touches or hard-links its design. Have it
-copy the design instead, or run it from a script that hands it a copy:
+If every design fails that way or gets that note, your converter probably touches or hard-links its
+design. Have it copy the design instead, or run it from a script that hands it a copy:
 
     #!/bin/sh
     copy="$(dirname "$1")/.copy-$$-$(basename "$1")"
@@ -50,10 +55,11 @@ copy the design instead, or run it from a script that hands it a copy:
 
 A second or third press can kill that script before it removes the hidden copy.
 
-The converter gets the design itself, and no private copy. An edit that's undone before the
-conversion ends is noticed, unless it swapped a folder above the design, or a link that the design's
-link leads to, or the disk has no exact time of change, as on FAT. Then the wrong stitches may count
-as done.
+The converter gets the design itself, and no private copy. **An edit that restores both the bytes
+and the date before the conversion ends doesn't fail the design,** so stitches of the wrong text may
+get its real name. It gets the note, unless the edit swapped a folder above the design, or a link
+that the design's link leads to, or the disk has no exact time of change, as on FAT. Then the wrong
+stitches may count as done.
 
 **Changing the converter, or another file that a design refers to, redoes nothing.** To redo a
 design, delete its `.stitches` file.
@@ -151,6 +157,9 @@ is run by a *go-between*, which is a second copy of `nextcolor`.
   second copy does act as the go-between is only tested.
 - Each piece that's read from the converter's standard output is given to the draft once, in
   order, and nothing else is. Without `--dst`, that's just what's written to its file.
+- The design is looked at before the converter starts and after it ends, and a draft doesn't get
+  that name if a comparison of the two finds a change. That the comparison finds every change of
+  bytes or date is only tested.
 - A draft is on the disk before it's renamed. One that isn't renamed is removed, unless the disk
   refuses, and then the conversion fails.
 

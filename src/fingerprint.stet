@@ -51,36 +51,77 @@ fn digest_of_file(file: io.File) -> Digest {
   hash.digest()
 }
 
-// Two versions are equal only if the file wasn't edited between them. Equal bytes don't show that,
-// since the converter may have read an edit that was then undone.
-pub type Version { pub readonly digest: Digest, file: Stamp, link: Stamp }
+// All that can be told of a file at one time. One that we may not read still has its stamps.
+pub type Version = gone | unknown | found(file: Stamp, link: Stamp, digest: Digest?)
+
+// The system sets `changed` at every edit. Unlike a file's date, no program can put it back.
+pub type Stamp { inode: Int, size: Int, modified: system.FileTime, changed: system.FileTime }
 
 // The disk failed while a design was being read.
 pub data Unreadable { cause: io.Error }
 
-// Returns none if the file is gone, is being replaced or isn't ours to read. The converter may
+// It's no failure if the file is gone, is being replaced or isn't ours to read. The converter may
 // still have better luck, and says so itself if it hasn't.
-pub fn version(path: Path) -> Version? {
-  claim if succeeds and result is some(found) {
+pub fn version(path: Path) -> Version {
+  claim if succeeds and result.digest() is some(found) {
     any digest(read_from) returned bytes_digest {
-      identical(read_from, path) and bytes_digest == found.digest
+      identical(read_from, path) and bytes_digest == found
     }
   }
 
-  Version {
-    file: stamp(path, follow: true),
-    link: stamp(path, follow: false),
-    digest: digest(path),
-  } catch e {
+  // Nothing that could be found out is left out.
+  claim if succeeds {
+    every digest(_) returned found { result.digest() == found }
+  }
+
+  claim if succeeds {
+    match result {
+      :found(file, _, _) => stamp(path, true) returned file and digest called
+      else => stamp failed _
+    }
+  }
+
+  (file, link) = (stamp(path, follow: true), stamp(path, follow: false)) catch e {
+    if e.reason is :other { fail Unreadable { cause: e } }
+    return if e.reason is :missing { :gone } else { :unknown }
+  }
+
+  bytes_digest: Digest? = digest(path) catch e {
     if e.reason is :other { fail Unreadable { cause: e } } else { none }
   }
+
+  :found(file, link, bytes_digest)
 }
 
-// The system sets `changed` at every edit. Unlike a file's date, no program can put it back.
-type Stamp { inode: Int, changed: system.FileTime }
-
 fn stamp(path: Path, follow: Bool) -> Stamp {
+  claim if succeeds {
+    any file_details.metadata(of, follows) returned some(found) {
+      identical(of, path)
+        and follows == follow
+        and result.size == found.size
+        and result.modified == found.modified
+    }
+  }
+
   found =
     disk.use(path, () => file_details.metadata(path, follow)) else fail io.error(path, :missing)
-  Stamp { inode: found.inode, changed: found.changed }
+  Stamp { inode: found.inode, size: found.size, modified: found.modified, changed: found.changed }
+}
+
+pub fn Version.digest(self) -> Digest? {
+  if self is :found(_, _, bytes_digest) { bytes_digest } else { none }
+}
+
+// Whether the file is known to have other bytes or another date than it had.
+pub fn has_changed(before: Version, after: Version) -> Bool {
+  :found(now, _, _) = after else return false
+  :found(then, _, _) = before else return before is :gone
+  now.modified != then.modified
+    or now.size != then.size
+    or (before.digest() is some(had) and after.digest() is some(has) and had != has)
+}
+
+// Equal bytes aren't enough, since the converter may have read an edit that was then undone.
+pub fn digest_if_untouched(before: Version, after: Version) -> Digest? {
+  if before == after { before.digest() } else { none }
 }

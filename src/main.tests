@@ -687,6 +687,12 @@ const noted = CommandResult {
   stdout: "[1/1] logo\n  saved logo.stitches\n{touched}Done: 1 of 1.\n",
 }
 
+const design_changed = "  failed: the design changed during its conversion\n"
+
+const none_done = "Done: 0 of 1. Run the same command again for the rest.\n"
+
+const logo_changed = "[1/1] logo\n{design_changed}  discarded\n{none_done}"
+
 const skipped = CommandResult { stdout: "Skipping 1 design already converted.\nDone: 1 of 1.\n" }
 
 fn command_for(design: Str) -> Text { "-c cat -o out {design}" }
@@ -719,7 +725,7 @@ test "a correction that's saved during the conversion is converted by the next r
     process = start_command(command_for("logo"))
     wait(15s)
     write_file("logo", in_green)
-    expect process.wait_for_exit(1m) == 0 and process.stdout() == noted.stdout
+    expect process.wait_for_exit(1m) == 1 and process.stdout() == logo_changed and saved() == ""
     expect run_on("logo") == converted and logo_stitches() == in_green
     expect run_on("logo") == skipped
   })
@@ -739,7 +745,7 @@ fn meddle(meddling: Meddling) {
   }
 }
 
-test "whatever is done to a design, it gets the note just if the next run converts it again" {
+test "whatever is done to a design, it fails or gets the note just if the next run converts it again" {
   meddling = each(Meddling.all)
   at = each(5s, 25s)
   with_designs(() => {
@@ -747,8 +753,12 @@ test "whatever is done to a design, it gets the note just if the next run conver
     process = start_command("-c convert -o out logo")
     wait(at)
     meddle(meddling)
-    expect process.wait_for_exit(1m) == 0
-    expect process.stdout() == if meddling is :read { converted.stdout } else { noted.stdout }
+    expect process.wait_for_exit(1m) == Int(meddling is :rewrite | :touch)
+    expect process.stdout() == match meddling {
+      :read => converted.stdout
+      :rewrite | :touch => logo_changed
+      :chmod | :link | :remove | :lock => noted.stdout
+    }
 
     if meddling is :remove { write_file("logo", in_red) }
     expect (run_command("-c convert -o out logo") == skipped) == (meddling is :read)
@@ -775,7 +785,7 @@ test "a sample or a failure never gets the note" {
 }
 
 test "whatever fails, a design that's reported saved without the note is done" {
-  meddling = each(Meddling.read, :touch)
+  meddling = each(Meddling.read, :touch, :link)
   with_cat(() => {
     write_file("logo", in_red)
     process = start_command(command_for("logo"))
@@ -944,16 +954,16 @@ fn Model.play(edit self, step: Step) {
     :draw(customer, look, date) => draw(customer, look, date)
     :run(customer) => @check_run(customer.design)
     :run_while_editing(customer, first, second, date) => {
+      before = logo_stitches()
       process = start_command(command_for(customer.design))
       wait(5s)
       draw(customer, first, date)
       wait(10s)
       draw(customer, second, date)
-      expect process.wait_for_exit(1m) == 0
-      if process.stdout() != skipped.stdout {
-        expect process.stdout() == noted.stdout
-        @last_saved = none
-      }
+      exit_code = process.wait_for_exit(1m)
+      expect (exit_code == 0 and process.stdout() == skipped.stdout)
+        or (exit_code == 1 and process.stdout() == logo_changed)
+      expect logo_stitches() == before
     }
     :run_until_stopped(customer, by_power_cut) => {
       before = logo_stitches()
@@ -1106,12 +1116,12 @@ test "a design is done only while it and both of its files are as they were" {
   })
 }
 
-test "a machine file whose design was edited meanwhile gets the note, and isn't done" {
+test "a machine file whose design was linked meanwhile gets the note, and isn't done" {
   with_cat(() => {
     write_file("logo", in_red)
     process = start_command(command_for("--dst logo"))
     wait(15s)
-    meddle(:touch)
+    meddle(:link)
     expect process.wait_for_exit(1m) == 0
     expect process.stdout() == "[1/1] logo\n  saved logo.dst\n{touched}Done: 1 of 1.\n"
     expect dst_on("logo") == logo_saved
@@ -1158,10 +1168,6 @@ fn pair_for(stem: Str, colors: Int) -> Pair {
   }
 }
 
-const design_changed = "  failed: the design changed during its conversion\n"
-
-const none_done = "Done: 0 of 1. Run the same command again for the rest.\n"
-
 test "a design that an editor slowly saves again doesn't replace its machine file with a part" {
   with_cat(() => {
     write_file("logo", "{red}{green}end\n")
@@ -1175,7 +1181,7 @@ test "a design that an editor slowly saves again doesn't replace its machine fil
     wait(10s)
     write_file("logo", whole)
     expect process.wait_for_exit(1m) == 1 and pair_named("logo") == earlier
-    expect process.stdout() == "[1/1] logo\n{design_changed}  discarded\n{none_done}"
+    expect process.stdout() == logo_changed
   })
 }
 

@@ -18,8 +18,8 @@ pub type Outcome = whole(has_receipt: Bool) | sample(colors: Int) | discarded
 // What a draft is to become.
 type Decision = whole | sample | discarded
 
-// Why the relay stopped reading.
-type Ending = color_change | exited(exec.StopResult) | bad_line(stitches.BadLine)
+// How a conversion ended.
+type Ending = color_change | exited(exec.StopResult) | bad_line(stitches.BadLine) | design_changed
 
 // A converter that closes its output too soon gets this long to exit, so that we can say how.
 const exit_wait = 2s
@@ -37,17 +37,24 @@ pub fn convert(program: cli.Setting, design: Design, folder: output.Folder) -> O
   claim before output.Folder.save_whole(_, _, _, source) {
     if source is some(digest) {
       fingerprint.version.calls.size == 2
-        and every fingerprint.version(_) returned found { found?.digest == digest }
+        and every fingerprint.version(_) returned found { found.digest() == digest }
     }
   }
 
   // And a design that wasn't edited does get one.
   claim before output.Folder.save_whole(_, _, _, source) {
     source is not none
-      or fingerprint.version returned none
+      or (any fingerprint.version(_) returned found { found.digest() is none })
       or any fingerprint.version(_) returned first {
         any fingerprint.version(_) returned second { first != second }
       }
+  }
+
+  // A design that has changed between the two never gets its real name.
+  claim before output.Folder.save_whole(_, _, _, _) {
+    fingerprint.version.calls.size == 2 and after fingerprint.version(_) returned first {
+      every fingerprint.version(_) returned second { not fingerprint.has_changed(first, second) }
+    }
   }
 
   claim before output.Folder.save_sample(_, _, _) { last Presses.urgency returned :finish_color }
@@ -93,9 +100,9 @@ pub fn convert(program: cli.Setting, design: Design, folder: output.Folder) -> O
   claim before io.File.add(_, _) { io.rename never called }
   claim before io.File.resize(_, _) { io.rename never called }
 
-  version = fingerprint.version(design.path)
+  at_start = fingerprint.version(design.path)
   var draft = folder.new_draft()
-  outcome = fill_and_save(program, design, version, folder, edit draft) catch e {
+  outcome = fill_and_save(program, design, at_start, folder, edit draft) catch e {
     draft.close()
     fail e
   }
@@ -107,14 +114,21 @@ pub fn convert(program: cli.Setting, design: Design, folder: output.Folder) -> O
 fn fill_and_save(
   program: cli.Setting,
   design: Design,
-  version: Version?,
+  at_start: Version,
   folder: output.Folder,
   edit draft: output.Draft,
 ) -> Outcome {
   proved require draft.scanner.seen == draft.written and draft.form() == folder.form
 
   converter = Converter.start(program, design.path)
-  ending = converter.attend(() => copy_stitches(converter, edit draft))
+  var ending = converter.attend(() => copy_stitches(converter, edit draft))
+
+  var source: Digest? = none
+  if draft.scanner.is_whole() and ending is :exited(:exited(0)) {
+    at_end = fingerprint.version(design.path)
+    if fingerprint.has_changed(at_start, at_end) { ending = :design_changed }
+    source = fingerprint.digest_if_untouched(at_start, at_end)
+  }
 
   urgency = Presses.urgency()
   if urgency is not :stop_now and trouble(draft.scanner, ending) is some(why) {
@@ -123,7 +137,6 @@ fn fill_and_save(
 
   match decide(urgency, draft.scanner, ending) {
     :whole => {
-      source = digest_if_unedited(design.path, version)
       folder.save_whole(draft, design.name, source)
       :whole(source is not none)
     }
@@ -134,11 +147,6 @@ fn fill_and_save(
     }
     :discarded => :discarded
   }
-}
-
-// After an edit, there's no telling which bytes the converter read.
-fn digest_if_unedited(path: Path, at_start: Version?) -> Digest? {
-  if fingerprint.version(path) == at_start { at_start?.digest } else { none }
 }
 
 fn copy_stitches(converter: Converter, edit draft: output.Draft) -> Ending {
@@ -210,7 +218,7 @@ fn decide(urgency: Urgency, scanner: Scanner, ending: Ending) -> Decision {
   :discarded
 }
 
-// Says what the converter did wrong, if anything.
+// Says what went wrong, if anything.
 fn trouble(scanner: Scanner, ending: Ending) -> Text? {
   match ending {
     :color_change => none
@@ -219,5 +227,6 @@ fn trouble(scanner: Scanner, ending: Ending) -> Text? {
     :exited(:exited(code)) => "the converter exited with {code}"
     :exited(:killed(signal)) => "the converter was killed by signal {signal}"
     :bad_line(bad) => "line {bad.number} of the stitches: {bad.problem.message}"
+    :design_changed => "the design changed during its conversion"
   }
 }

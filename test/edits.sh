@@ -18,6 +18,14 @@ $note
 Done: 1 of 1."
 }
 
+fails_as_changed() {
+  test "$("$PROGRAM" -c sh -o out "$1" || echo "exit $?")" = "[1/1] $1
+  failed: the design changed during its conversion
+  discarded
+Done: 0 of 1. Run the same command again for the rest.
+exit 1"
+}
+
 skips() {
   test "$("$PROGRAM" -c sh -o out "$1")" = "Skipping 1 design already converted.
 Done: 1 of 1."
@@ -29,9 +37,14 @@ printf '%s\n' "$green" > revised
 
 # A revision is moved over the design.
 printf '%s\n' "cp revised next; mv next rose; sleep 0.2; $red" > rose
-converts_with_note rose
+fails_as_changed rose
 converts rose
 skips rose
+sh revised | cmp - out/rose.stitches
+
+# The same text is saved over it, and its old stitches stay.
+printf '%s\n' "sleep 0.05; cp rose copy; cat copy > rose; $red" > rose
+fails_as_changed rose
 sh revised | cmp - out/rose.stitches
 
 # The converter reads an edit, which is undone before it exits, date and all.

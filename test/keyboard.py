@@ -486,7 +486,7 @@ def test_wherever_the_messages_go_the_screen_shows_each_once_after_a_press():
 def test_a_reader_never_gets_a_saved_line_without_its_note():
     # This kind of socket keeps each write apart, and a reader can be lost between any two.
     reader, writer = socket.socketpair(type=socket.SOCK_SEQPACKET)
-    run = Run(f"sleep 0.05; gate; touch rose; printf '{RED}end\\n'", stdout=writer.fileno())
+    run = Run(f"sleep 0.05; gate; chmod 400 rose; printf '{RED}end\\n'", stdout=writer.fileno())
     run.finish(expected_signal=0)
     assert reader.recv(4096) == b"[1/2] rose\n"
     assert reader.recv(4096).startswith(b"  saved rose.stitches\n  note: ")
