@@ -3,12 +3,17 @@
 
 The converter is bash, so each design is a script. It prints the file `stitches`.
 """
-import contextlib, os, signal, subprocess, tempfile, time
+import contextlib, itertools, os, signal, subprocess, tempfile, time
+from concurrent.futures import ThreadPoolExecutor
 
 PROGRAM = os.environ["PROGRAM"]
 PATIENCE = 60  # seconds, for a busy machine
 CAN_TRACE = subprocess.run("strace -o /dev/null true", shell=True).returncode == 0
 SAVED = "  saved rose.stitches\nDone: 1 of 1.\n"
+CUT_SHORT = """  failed: the stitches stop before their end line
+  discarded
+Done: 0 of 1. Run the same command again for the rest.
+"""
 
 
 def pause(process):
@@ -52,3 +57,42 @@ THROUGH_TEE = "exec > >(tee conv.log); sleep 1; cat stitches"
 
 assert convert(THROUGH_TEE, 6000, meanwhile=pause)[1:] == (SAVED, "")
 assert convert(THROUGH_TEE, 24000, under=slow_disk())[1:] == (SAVED, "")
+
+# The ways that the program can be slow to take a helper's output.
+HOLDUPS = {
+    "none": {},
+    "a pause": {"meanwhile": pause},
+    "a slow disk": {"under": slow_disk()},
+    "warnings that nobody reads": {"meanwhile": lambda process: time.sleep(3)},
+}
+
+NUMBERS = "".join(f"{n + 1}\n" for n in range(50000))
+
+# What a helper does, how its design ends, and its warnings, unless those never end.
+HELPERS = [
+    ("cat stitches", SAVED, ""),
+    ("dd if=stitches bs=2049 status=none", SAVED, ""),  # This fills only half of each page.
+    ("seq 50000 >&2; cat stitches", SAVED, NUMBERS),
+    ("cat stitches; seq 50000 >&2", SAVED, NUMBERS),
+    ("head -n -1 stitches; sleep 0.2; echo end", SAVED, ""),
+    ("cat stitches; sleep 600", SAVED, ""),
+    ("cat stitches; exec >&- 2>&-; sleep 600", SAVED, ""),
+    ("cat stitches; yes careful >&2", SAVED, None),
+    ("head -n -1 stitches; sleep 10; echo end", CUT_SHORT, ""),
+    ("echo color red; while sleep 0.01; do echo stitch 1 1; done", CUT_SHORT, ""),
+    ("echo color red; while :; do echo stitch 1 1; done", CUT_SHORT, ""),
+    ("echo color red; yes stitch 1 1", CUT_SHORT, ""),
+]
+
+
+def ends_as_it_would_with_no_holdup(case):
+    (helper, expected_report, expected_warnings), holdup = case
+    script = f"sleep 1; ({helper}) & echo $! > helper"
+    folder, report, warnings = convert(script, 24000, **HOLDUPS[holdup])
+    assert report == expected_report, (helper, holdup, report)
+    assert expected_warnings in (None, warnings), (helper, holdup, warnings[-200:])
+    assert not os.path.exists(f"/proc/{int(open(f'{folder}/helper').read())}"), (helper, holdup)
+
+
+with ThreadPoolExecutor(4) as pool:
+    list(pool.map(ends_as_it_would_with_no_holdup, itertools.product(HELPERS, HOLDUPS)))
