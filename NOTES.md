@@ -5,6 +5,9 @@
   refused. But in separate runs the later replaces the earlier's files with no warning, as a design
   of the same name from another folder does, and the earlier is then no longer done. A `rose.dst`
   that you put in the output folder yourself is replaced too. Is that acceptable?
+- A helper that never stops writing is always waiting for its output to be taken, so no clock can
+  tell it from one with a lot to write. I chose to cut it off at 256 MiB after the converter's exit,
+  which is more than the stitches of the largest machine file. Is that enough?
 
 ## Rules that must always hold
 1. A file with my design's real name is whole, whatever was pressed, killed or unplugged.
@@ -83,7 +86,8 @@
 - A `color` line that's too large finishes no color, like any other bad line.
 - A sheet's size leaves out 0 0, unless a `stitch` or a `jump` is there.
 - Saving a design removes the receipts for its earlier stitches. Deleting its stitches doesn't.
-- The converter's helpers get one second to finish after it exits, and are then killed.
+- A helper's second is counted in ticks of 2 ms, and a busy machine can make it longer. While the
+  relay is paused, no helper is killed.
 - A new sample replaces the design's earlier one, and saving the whole design removes it.
 - In a sample's name, a design's name of over 241 bytes is cut short, and ends with a digest. With
   `--dst`, both go by the short name.

@@ -139,6 +139,11 @@ A design is one or more colors and then `end`. A color is its `color` line and a
 or `jump`, with whole numbers. Any other line fails the design, so print warnings to standard error.
 Flush after each `color` line, or the second press has to wait for the converter's buffer.
 
+Its helpers, such as a `tee`, get one second to finish after it exits, and are then killed. Time in
+which they wait for `nextcolor` to take their output doesn't count, as during Ctrl-Z or on a slow
+disk. One that writes over 256 MiB of stitches or of warnings after that exit is taken to be
+endless. The rest of those are dropped, and it's killed too.
+
 It and its helpers have no terminal, so they can't take your keyboard. Opening /dev/tty fails, and
 so does asking for a password there.
 
@@ -155,8 +160,9 @@ is run by a *go-between*, which is a second copy of `nextcolor`.
   design is ever refused as a bad line, except as too large, with `--dst`.
 - The go-between also has to have exited with 0, which it does just if the converter did. That the
   second copy does act as the go-between is only tested.
-- Each piece that's read from the converter's standard output is given to the draft once, in
-  order, and nothing else is. Without `--dst`, that's just what's written to its file.
+- Each piece of the converter's output that's taken is given to the draft once, in order, and
+  nothing else is. Without `--dst`, that's just what's written to its file. That reading ahead for a
+  helper keeps the pieces whole and in order is only tested.
 - The design is looked at before the converter starts and after it ends, and a draft doesn't get
   that name if a comparison of the two finds a change. That the comparison finds every change of
   bytes or date is only tested.
@@ -257,7 +263,8 @@ follow a message only as far as the queue for printing. That it's then printed i
 - That the thread which hears presses makes no call on a design, the converter or the output folder,
   not even a close. test/keyboard.py needs strace for this, and skips it otherwise.
 - Reading the converter's pipe, passing on its warnings, waiting for it and its helpers, and saying
-  how it failed, in test/converters.sh.
+  how it failed, in test/converters.sh. test/helpers.py holds up helpers by a pause, by warnings that
+  nobody reads, and by a slow disk, for which it needs strace.
 - The batches that are refused, and which failures stop a batch.
 - With `--dst`: the header, the sheet's words and numbers, just which lines are too large, and that
   runs of the two kinds leave each other alone. That the last press leaves both files or neither is

@@ -8,21 +8,25 @@ import sockets
 import tasks
 import ./disk
 import ./go_between
+import ./helpers { Backlog, Pipe }
 import ./messages
 
-// How long helpers get to finish writing after the converter exits by itself, as a `tee` needs to.
-// A kill doesn't wait for this.
-const helper_grace = 1s
-
-const max_read_bytes = 65_536
+const max_report_bytes = 65_536
 
 // How soon we stop waiting for warnings from a helper that couldn't be killed.
 const warning_wait = 1s
 
 pub data CannotStart { reason: Text }
 
-// `child` is the go-between, whose output and errors are the converter's own.
-pub type Converter { child: exec.Child, pipe: net.ConnId, warnings: net.ConnId?, reports: net.Conn }
+// `child` is the go-between, whose output and errors are the converter's own. Nothing is written
+// to its `input`, which closes when it ends, however that happens, and even if helpers are left.
+pub type Converter {
+  child: exec.Child,
+  input: net.ConnId,
+  stitches: Pipe,
+  warnings: Pipe?,
+  reports: net.Conn,
+}
 
 pub fn Converter.start(program: cli.Setting, design: Path) -> Converter {
   claim before exec.start(_, options) { options.group is :tree(_) }
@@ -40,9 +44,13 @@ pub fn Converter.start(program: cli.Setting, design: Path) -> Converter {
     :failed(cause) => fail CannotStart { reason: "{cause}" }
   }
 
-  pipe = Exec.stream(child, :output) else panic("the output is a pipe")
-  warnings = Exec.stream(child, :error)
-  Converter { child, pipe, warnings, reports }
+  input = Exec.stream(child, :input) else panic("the input is a pipe")
+  stitches = pipe_of(child, :output) else panic("the output is a pipe")
+  Converter { child, input, stitches, warnings: pipe_of(child, :error), reports }
+}
+
+fn pipe_of(child: exec.Child, stream: exec.Stream) -> Pipe? {
+  Pipe { stream, conn: try Exec.stream(child, stream) }
 }
 
 fn launch(program: cli.Setting, design: Path, far_end: net.ConnKey) -> exec.StartResult {
@@ -50,14 +58,15 @@ fn launch(program: cli.Setting, design: Path, far_end: net.ConnKey) -> exec.Star
   // One to a file can't, and there it's we who could be held up.
   logs_to_file = (io.stat("/dev/stderr")?.kind == :file) catch _ { false }
   options = exec.Start {
+    input: :pipe,
     output: :pipe,
     error: if logs_to_file { :inherit } else { :pipe },
     extra_fds: [far_end.id() else panic("disk.use stays on this core")],
     input_permit: exec.any_input(),
     settings: [go_between.setting(program)],
-    // A tree has its own process group, where the keyboard's signals don't reach. It also ends
-    // with the go-between, including helpers that have left the group or lost their parent.
-    group: :tree(helper_grace),
+    // A tree has its own process group, where the keyboard's signals don't reach. A kill also
+    // reaches helpers that have left the group or lost their parent. It's we who time them.
+    group: :tree(forever),
   }
 
   exec.start(go_between.command(design), options)
@@ -66,8 +75,7 @@ fn launch(program: cli.Setting, design: Path, far_end: net.ConnKey) -> exec.Star
 // Returns the next piece of output, or none if there will be no more. Only the pipe decides that,
 // and not the converter's exit, so that its last words are read even if it has died.
 pub fn Converter.read(self) -> List<u8>? {
-  var piece = List<u8>()
-  if Net.read(@pipe, edit piece, max_read_bytes) is :ok(_) { piece } else { none }
+  if helpers.read(@stitches) is :bytes(piece) { piece } else { none }
 }
 
 // Returns how the converter ended, or fails if it turns out that it never started.
@@ -76,7 +84,7 @@ pub fn Converter.wait(self) -> exec.StopResult {
   if ending != :exited(go_between.reported) { return ending }
 
   var sent = List<u8>()
-  _ = Net.read(@reports, edit sent, max_read_bytes)
+  _ = Net.read(@reports, edit sent, max_report_bytes)
   report = json.try_decode<go_between.Report>(sent.utf8_lossy()) else return ending
   match report {
     :cannot_start(reason) => fail CannotStart { reason }
@@ -89,7 +97,7 @@ pub fn Converter.attend<R: Owned, E>(self, work: fn() -> R fails E) -> R fails E
   with Killed = Flag {} {
     tasks.all(
       () => {
-        outcome = work() catch e {
+        outcome = tasks.cancel_when(work, () => @time_helpers()) catch e {
           @kill()
           fail e
         }
@@ -103,6 +111,14 @@ pub fn Converter.attend<R: Owned, E>(self, work: fn() -> R fails E) -> R fails E
   }
 }
 
+// Kills the helpers that outstay the converter, and then waits to be canceled.
+fn Converter.time_helpers(self) {
+  :closed = Net.wait_for_close(@input) else return
+  helpers.wait_out(if @warnings is some(pipe) { [@stitches, pipe] } else { [@stitches] })
+  _ = Exec.signal(@child, :kill, group: true)
+  _ = tasks.sleep(forever)
+}
+
 shared port Killed = Flag { set, is_set }
 
 type Flag { value: Bool = false }
@@ -111,15 +127,14 @@ fn Flag.set(edit self) { @value = true }
 
 fn Flag.is_set(self) -> Bool { @value }
 
-fn pass_on_warnings(pipe: net.ConnId) {
+fn pass_on_warnings(pipe: Pipe) {
   while tasks.yield_now() {
     // After the kill, one more read takes what's left in the pipe.
-    is_last = Killed.is_set()
-    var piece = List<u8>()
-    match tasks.limit_waits(warning_wait, () => Net.read(pipe, edit piece, max_read_bytes)) {
-      :ok(_) => messages.print_warning(piece)
+    is_last = Killed.is_set() and Backlog.is_empty(pipe.stream)
+    match tasks.limit_waits(warning_wait, () => helpers.read(pipe)) {
+      :bytes(piece) => messages.print_warning(piece)
       :timed_out => {}
-      else => return
+      :ended => return
     }
 
     if is_last { return }

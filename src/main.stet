@@ -77,15 +77,15 @@ claim never uses converter.Converter.start except [relay.convert]
 claim never uses presses.Presses.record except [presses.listen]
 claim never uses presses.Presses.begin except [presses.announce_design]
 
-// Any program but this one starts in a session of its own, which has no terminal.
+// Any program but this one starts with no input, in a session of its own, which has no terminal.
 claim before exec.start(command, options) {
-  options.group is :new_session
+  (options.group is :new_session and options.input is :default)
     or any go_between.command(_) returned own { identical(own, command) }
 }
 
-// None gets input, and no start makes a file, which could be outside the output folder.
+// None gets our input, and no start makes a file, which could be outside the output folder.
 claim before exec.start(_, options) {
-  options.input is :default
+  options.input is :default | :pipe
     and options.output is :pipe | :inherit
     and options.error is :pipe | :inherit
 }

@@ -3,6 +3,7 @@ import codec
 import exec { Script, ScriptStep }
 import file_details
 import io
+import net
 import sha256
 import sim
 import system { FileTime }
@@ -22,10 +23,50 @@ const whole = "{red}{green}{blue}end\n"
 
 const both = "-c convert -o out rose fern"
 
+// The simulated machine says at once that a child has closed its input, which we'd take for the
+// converter's exit. Its converters leave no helpers, so here that wait needn't end.
+type OpenInputs {}
+
+OpenInputs is Net {
+  fn wait_for_close(self, _conn: net.Conn) -> Net.wait_for_close {
+    _ = tasks.sleep(forever)
+    :canceled
+  }
+
+  forward listen,
+    listen_as,
+    accept,
+    connect,
+    connect_public,
+    read,
+    read_some,
+    peek,
+    write,
+    write_pieces,
+    write_counted,
+    write_some,
+    wait_for_any,
+    bytes_written,
+    unacked_bytes,
+    peer_key,
+    cancel_on_close,
+    cancel_holder,
+    shutdown,
+    close,
+    reset_on_close,
+    is_open,
+    keep_open,
+    attach_to_task
+}
+
+fn simulated_main() -> u8 {
+  with Net = OpenInputs {} { main() }
+}
+
 // Unless a test says otherwise, each design takes 30 s, and its colors change at 10 s and 20 s.
 fn with_designs(scene: fn()) {
   scenarios.run(
-    main,
+    simulated_main,
     autostart: false,
     files: [("rose", ""), ("fern", "")],
     other_programs: _ => main(),
@@ -668,7 +709,7 @@ fn slow_cat() -> u8 {
 
 fn with_cat(scene: fn()) {
   scenarios.run(
-    main,
+    simulated_main,
     autostart: false,
     other_programs: name => if name == "cat" { slow_cat() } else { main() },
     scene: scene,

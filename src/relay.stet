@@ -6,6 +6,7 @@ import tasks
 import ./converter { Converter }
 import ./fingerprint { Digest, Version }
 import ./format
+import ./helpers { Backlog }
 import ./messages { Messages }
 import ./output
 import ./plan { Design }
@@ -121,7 +122,9 @@ fn fill_and_save(
   proved require draft.scanner.seen == draft.written and draft.form() == folder.form
 
   converter = Converter.start(program, design.path)
-  var ending = converter.attend(() => copy_stitches(converter, edit draft))
+  var ending = with Backlog = helpers.Ledger.new() {
+    converter.attend(() => copy_stitches(converter, edit draft))
+  }
 
   var source: Digest? = none
   if draft.scanner.is_whole() and ending is :exited(:exited(0)) {

@@ -34,6 +34,13 @@ test "$(sed -n '2,100002p' log)" = "$(seq 100000; echo '  failed: the converter 
 converts helped "$red; (sleep 0.1; echo end) &"
 fails late "$red; (sleep 10; echo end) &" 'the stitches stop before their end line'
 
+# It gets that second for other work too, and no more if it was the go-between that ended.
+converts tidies "$red; echo end; (sleep 0.1; touch tidied) > /dev/null 2>&1 &"
+test -e tidied
+fails orphans "$red; (sleep 10; touch outlived) & kill -9 \$PPID; wait" \
+  'the converter was killed by signal 9'
+test ! -e outlived
+
 # Once the stitches are whole, it may take its time to exit, and its exit code still counts.
 converts lingers "$red; echo end; exec > /dev/null; sleep 3"
 fails sours "$red; echo end; exec > /dev/null; sleep 0.1; exit 4" 'the converter exited with 4'

@@ -94,5 +94,5 @@ def ends_as_it_would_with_no_holdup(case):
     assert not os.path.exists(f"/proc/{int(open(f'{folder}/helper').read())}"), (helper, holdup)
 
 
-with ThreadPoolExecutor(4) as pool:
+with ThreadPoolExecutor(12) as pool:
     list(pool.map(ends_as_it_would_with_no_holdup, itertools.product(HELPERS, HOLDUPS)))
