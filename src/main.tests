@@ -1604,3 +1604,29 @@ test "on a disk that ignores case, a design isn't replaced by its own machine fi
     expect read_file(design) == in_red
   })
 }
+
+// The tests below are about the user's own files.
+fn in_the_way(name: Str) -> Text {
+  "  failed: {name} is in the way; move it, or use another output folder\n"
+}
+
+test "a file of mine fails its design and is left alone, and the batch goes on" {
+  mine = ["g/rose.dst", "g/rose.colors", "g/SAMPLE-fern.dst", "g/ivy.colors"]
+  with_cat(() => {
+    for name in ["rose", "fern", "ivy", "oak"] { write_file("g/{name}.pes", in_red) }
+    write_file("g/oak.jef", in_green)
+    for path in mine { write_file(path, "mine\n") }
+    stdout = "[1/4] rose.pes\n{in_the_way("rose.dst")}"
+      + "[2/4] fern.pes\n{in_the_way("SAMPLE-fern.dst")}"
+      + "[3/4] ivy.pes\n{in_the_way("ivy.colors")}"
+      + "[4/4] oak.pes\n  saved oak.dst\nDone: 1 of 4. Run the same command again for the rest.\n"
+    expect run_command("--dst -c cat -o g g/rose.pes g/fern.pes g/ivy.pes g/oak.pes")
+      == CommandResult { exit_code: 1, stdout }
+    expect mine.all(path => read_file(path) == "mine\n")
+    expect read_file_bytes("g/fern.dst") is none and read_file_bytes("g/ivy.dst") is none
+
+    for name in ["rose.dst", "rose.colors", "oak.colors"] { remove_file("g/{name}") }
+    expect run_command("--dst -c cat -o g g/rose.pes g/oak.jef").stdout
+      == "[1/2] rose.pes\n  saved rose.dst\n[2/2] oak.jef\n  saved oak.dst\nDone: 2 of 2.\n"
+  })
+}
