@@ -1630,3 +1630,122 @@ test "a file of mine fails its design and is left alone, and the batch goes on" 
       == "[1/2] rose.pes\n  saved rose.dst\n[2/2] oak.jef\n  saved oak.dst\nDone: 2 of 2.\n"
   })
 }
+
+// The names that converting rose may change, in the order in which they're reported.
+table Spot       | file: Str {
+  machine        | "rose.dst"
+  sheet          | "rose.colors"
+  sample_machine | "SAMPLE-rose.dst"
+  sample_sheet   | "SAMPLE-rose.colors"
+}
+
+// `edited` is whatever was there, with one more byte. `renamed` was saved under another name.
+type Possession = bought | empty | edited | renamed | link | dead_link | folder | unreadable
+
+fn put_mine(spot: Spot, possession: Possession) {
+  main_host().run_function(() => {
+    path: Path = "out/{spot.file}"
+    other = "fern.{spot.file.cut('.').1 else ""}"
+    had = io.read(path) catch _ { [] }
+    io.remove(path)
+    match possession {
+      :bought | :unreadable => io.save(path, "mine")
+      :empty => io.save(path, "")
+      :edited => io.save(path, concat([had, "!"]))
+      :renamed => io.copy_file("out/{other}", path)
+      :link => file_details.make_symlink(system.any_path(other), path)
+      :dead_link => file_details.make_symlink("nowhere", path)
+      :folder => io.make_folders(path)
+    }
+
+    if possession is :unreadable { file_details.chmod(path, 0) }
+  })
+}
+
+// Any change to a file shows here.
+fn stamp_of(spot: Spot) -> (Int, FileTime)? {
+  main_host().run_function(() => {
+    file_details.metadata("out/{spot.file}", follow: false)
+      .map(found => (found.inode, found.changed))
+  })
+}
+
+table Finish | report: Str {
+  plain      | "  saved rose.dst\nDone"
+  with_note  | "  saved rose.dst\n  note"
+  as_sample  | " as SAMPLE-rose.dst\nDone"
+}
+
+// Starts on a design that isn't done, and whose first color has this many stitches.
+fn start_rose(design: Str, stitches: Int, finish: Finish) -> HostProcess {
+  write_file(design, "version {conversions()}")
+  steps: List<ScriptStep> = [
+    :stdout("color red\n{"stitch 1 1\n".repeat(stitches)}"),
+    :sleep(10s),
+    :stdout(in_green),
+  ]
+  Exec.register("convert", Script { steps, ignores_signals: true })
+  process =
+    press_at(if finish is :as_sample { [1s, 2s] } else { [] }, "--dst -c convert -o out {design}")
+  wait(1s)
+  if finish is :with_note { remove_file(design) }
+  process
+}
+
+type Deed = put(Spot, Possession) | delete(Spot) | convert(is_jef: Bool, is_longer: Bool, Finish)
+
+type Deeds = List<Deed> where it.size <= 12
+
+test "after any history, the first file of mine is in the way, and nothing else is" (deeds: Deeds) {
+  with_designs(() => {
+    expect run_command("--dst -c convert -o out fern").exit_code == 0
+    var mine = Set<Spot>()
+    for deed in deeds + [Deed.convert(false, false, :plain)] {
+      match deed {
+        :put(spot, possession) => {
+          put_mine(spot, possession)
+          mine.add(spot)
+        }
+        :delete(spot) => {
+          main_host().run_function(() => io.remove("out/{spot.file}"))
+          mine.swap_remove(spot)
+        }
+        :convert(is_jef, is_longer, finish) => {
+          design = if is_jef { "rose.jef" } else { "rose.pes" }
+          (stamps, started) = (Spot.all.map(spot => stamp_of(spot)), conversions())
+          process = start_rose(design, 1 + Int(is_longer), finish)
+          exit_code = process.wait_for_exit(1m)
+          if Spot.all.first_where(spot => mine.has(spot)) is some(first) {
+            expect process.stdout() == "[1/1] {design}\n{in_the_way(first.file)}{none_done}"
+            expect exit_code == 1 and conversions() == started
+            expect Spot.all.map(spot => stamp_of(spot)) == stamps
+          } else {
+            expect process.stdout().contains(finish.report)
+          }
+        }
+      }
+    }
+  })
+}
+
+type Earlier = nothing | pair_and_sample | pair_from_before
+
+test "whatever is killed, unplugged or fails, nothing that a run leaves is in the next one's way" {
+  set_time_limit(300s)
+  earlier = each(Earlier.all)
+  finish = each(Finish.all)
+  with_designs(() => {
+    match earlier {
+      :nothing => {}
+      :pair_and_sample => for how in [Finish.with_note, :as_sample] {
+        expect start_rose("rose", 1, how).wait_for_exit(1m) is not none
+      }
+      :pair_from_before => save_as_before("rose", "rose")
+    }
+
+    _ = simulate(() => start_rose("rose", 2, finish).wait_for_exit(3h))
+    power_loss()
+    expect start_rose("rose", 3, :plain).wait_for_exit(1m) == 0
+    expect saved() == "rose.colors rose.dst"
+  })
+}
