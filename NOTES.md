@@ -1,10 +1,6 @@
 # Notes
 
 ## Open questions
-- With `--dst`, `rose.pes` and `rose.jef` are both saved as `rose.dst`. One batch with both is
-  refused. But in separate runs the later replaces the earlier's files with no warning, as a design
-  of the same name from another folder does, and the earlier is then no longer done. A `rose.dst`
-  that you put in the output folder yourself is replaced too. Is that acceptable?
 - A helper that never stops writing is always waiting for its output to be taken, so no clock can
   tell it from one with a lot to write. I chose to cut it off at 256 MiB after the converter's exit,
   which is more than the stitches of the largest machine file. Is that enough?
@@ -49,6 +45,11 @@
     file or the sheet's text.
 17. A design whose bytes or modification date differ after its conversion never gets its real name
     from it.
+18. With `--dst`, a file of mine that's there when a design's turn comes is never replaced or
+    removed by it.
+19. Whatever was pressed, killed or unplugged, nothing that a run leaves is in the next run's way.
+
+The other limits in README.md are known exceptions to these.
 
 ## Other rules
 - A design is whole only if the converter both writes `end` and exits with 0.
@@ -57,22 +58,28 @@
 - A second press in the last color finishes the design, which gets its real name.
 - The batch is refused before it starts if a design is missing or isn't a file, if two designs have
   the same file name (ignoring case), if a name is over 246 bytes (248 with `--dst`), or if a design
-  is one of the results in the output folder, or a link to one. `.dst` and `.colors` files count as
-  results only with `--dst`. A result that's also named like a sample is refused as a result.
+  is one of the results in the output folder, or a link to one. Tags, `.dst` and `.colors` files
+  count as results only with `--dst`. A result that's also named like a sample is refused as a
+  result.
 - With `--dst`, it's the short names that have to differ and to fit. A refusal still names the
   design in full.
 - With `--dst`, a design that its own machine file or sheet would replace is refused as a result.
   That covers a link at `out/rose.dst`, and `out/ROSE.DST` on a disk that ignores case.
 - A `rose.pes.dst` from before short names doesn't make `rose.pes` done, even if it and its sheet
-  were renamed by hand, since its label is the old one. A design whose name is kept whole stays done.
+  were renamed by hand. They're then in the way. A design whose name is kept whole stays done.
 - Saving `rose.dst` leaves such a `rose.pes.dst`, its sheet, its receipt and any `SAMPLE-rose.pes`
   pair where they are.
+- A pair from before tags is also the program's own for another design of the same short name, if
+  its label spells that name out in under 16 bytes. A label can't show a trailing space, or what a
+  `_` stands for, so such a pair that was renamed to just what its label shows counts as its own too.
+- If either file of a pair from before tags was edited, it's the machine file that's in the way.
+- On a disk that ignores case, its own `Rose.dst` is also its own as `rose.dst`.
 - Only one run at a time can use an output folder. A second one is refused.
 - A design that fails doesn't stop the batch. A converter that can't be started does, and so does
   a disk error, except that one in reading a design fails just that design.
 - A design isn't done if it or its stitches can't be read. So one that only the converter is allowed
   to read is converted by every run, with the note. The note isn't given for stitches that can't be
-  read, as under a umask that shuts out their owner.
+  read, as under a umask that shuts out their owner. With `--dst`, those are in the way.
 - Only the last press cuts short the check of what's done, and then no count is given. After fewer,
   it finishes, so that the count is right.
 - A design that can't be read has changed during its conversion if its size or its date has. So has
@@ -86,6 +93,7 @@
 - A `color` line that's too large finishes no color, like any other bad line.
 - A sheet's size leaves out 0 0, unless a `stitch` or a `jump` is there.
 - Saving a design removes the receipts for its earlier stitches. Deleting its stitches doesn't.
+  The same goes for the tags of the files that a save replaces or removes.
 - A helper's second is counted in ticks of 2 ms, and a busy machine can make it longer. While the
   relay is paused, no helper is killed.
 - A new sample replaces the design's earlier one, and saving the whole design removes it.

@@ -105,7 +105,26 @@ A line that goes past one of those fails the design, as `too large for a machine
 - A batch with both `rose.pes` and `rose.jef` is refused, since each would be `rose.dst`. In
   separate runs, the later replaces the earlier's files.
 - A `rose.pes.dst` from an earlier version is left where it is, and doesn't make `rose.pes` done. If
-  you renamed it to `rose.dst`, it's converted once more, and gets the new label.
+  you renamed it to `rose.dst`, it's in the way.
+
+### Your own files
+
+With `--dst`, a file is the program's own only if it holds just what the program saved under that
+name. Anything else is yours: a result that you edited or renamed, a link, a folder, or a file that
+can't be read. If something of yours is at `NAME.dst`, `NAME.colors`, `SAMPLE-NAME.dst` or
+`SAMPLE-NAME.colors` when a design's turn comes, that design fails without being converted, and the
+batch goes on. The first in that order is named:
+
+      failed: rose.dst is in the way; move it, or use another output folder
+
+A design that's done is skipped all the same. **A file of yours that appears, or an edit that you
+make, during that design's conversion isn't noticed,** and may be replaced or removed. Without
+`--dst`, whatever has the name of a result or a sample is replaced or removed like one.
+
+The program knows its own files by *tags*, which are empty, hidden files in the output folder that
+begin with `.nextcolor-tag-`. Earlier versions made none. Of their files, a design's unchanged pair
+that was saved without the note is known by its receipt. Their samples, their pairs with the note
+and half of a pair are in the way until you move them.
 
 ## Try it
 
@@ -148,6 +167,28 @@ It and its helpers have no terminal, so they can't take your keyboard. Opening /
 so does asking for a password there.
 
 A sample has a line such as `SAMPLE ONLY: 2 colors of an unfinished design` in place of `end`.
+
+## Other limits
+
+These are besides the ones given above.
+
+- Whatever in the output folder begins with `.nextcolor-draft-` is removed by the next run. That
+  includes the results of a design with such a name.
+- Without `--dst`, a design that's reached through a link at its own result's name isn't refused.
+  The result replaces that link, and the design's path then leads to the result.
+- A few names that differ only in case aren't refused as the same, such as `ΡΟΔΟΣ.pes` and
+  `ροδος.pes` without `--dst`.
+- A sample's name may be cut from 61 bytes on, and not 242, if the design's name isn't UTF-8.
+- A result that you moved out of the folder and linked back isn't found done, and a warning about
+  package.stet is printed. It's converted again, or with `--dst` the link is in the way.
+- Results among the designs refuse the whole batch. So `--dst -o . *` can't be run a second time.
+- A new sample replaces the design's earlier one, even if that had more colors.
+- A pager that isn't reading, as with `2>&1 | less`, can hold up the answers to the presses and the
+  save. The third press still works, and discards the design.
+- With `stty tostop`, SIGTERM doesn't end a run that Ctrl-Z has paused. After `fg` it may report a
+  false disk error, and leave its draft for the next run to remove.
+- If both the go-between and its parent, `stet-exec`, are killed, a helper in a session of its own
+  can outlive the third press.
 
 ## What's proved
 
@@ -234,9 +275,16 @@ is run by a *go-between*, which is a second copy of `nextcolor`.
 - A run starts by removing leftover drafts, which are all the files there whose names begin with
   `.nextcolor-draft-`.
 - Apart from drafts, it removes only a saved design's sample and its receipts for other stitches,
-  and with `--dst`, the sheet that's about to be replaced.
-- **This doesn't protect your own files there.** Whatever has the name of a result or a sample is
-  replaced or removed like one, with no warning.
+  and with `--dst`, the sheet that's about to be replaced and old tags.
+
+**Your own files, with `--dst`.**
+- A converter starts, and a file is replaced or removed for its design, only after each name in the
+  design's list was found free, or holding bytes that have a tag for that name. That the list has
+  the four names above, that tags tell names and bytes apart, and which pairs from earlier versions
+  are given tags, is only tested.
+- A pair's tags are on the disk before either file gets its name. Tags are removed only once a pair
+  has been replaced or removed, and the folder synced. That they're just the old pair's is only
+  tested.
 
 **Where the proofs stop.** They're about the calls that the program makes. They trust the system to
 carry those out, nobody else to write to a draft, and no two files to share those 128 bits. They say
@@ -271,6 +319,8 @@ follow a message only as far as the queue for printing. That it's then printed i
   tried at each call of a save, and on a slow disk.
 - That a design's name changes nothing in its pair but the label, and which pairs from before short
   names still count as done.
+- What's in the way is compared with a model, on drawn histories of runs and of files of yours. That
+  a run leaves nothing in the next one's way is tried with a fault at each step.
 - Size: test/large.sh converts five million stitches, and a batch of 300 designs.
   test/machine_files.py makes the largest machine file that there can be.
 

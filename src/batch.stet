@@ -84,10 +84,14 @@ pub fn run(program: cli.Setting, out: Path, form: output.Form, paths: [Path]) ->
     if not presses.announce_design("[{index + 1}/{designs.size}] {design.name}") { break }
     outcome: relay.Outcome = convert_and_tidy(program, design, folder) catch e {
       Messages.say(match e {
+        output.InTheWay(file) =>
+          "  failed: {file.name} is in the way; move it, or use another output folder"
         fingerprint.Unreadable(file) => "  failed: {file.cause.unquoted()}"
         converter.CannotStart(cause) => "Can't run {program.text()}: {cause.reason}"
         io.Error(cause) => "Disk error: {cause.unquoted()}"
       })
+
+      if e is output.InTheWay(_) { continue }
 
       // Unless it's the design's fault, the rest would fail too.
       if e is fingerprint.Unreadable(_) { :discarded } else { break }

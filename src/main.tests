@@ -106,9 +106,11 @@ fn output_names() -> List<Text> { main_host().run_function(() => io.list_names("
 
 fn is_receipt(name: Str) -> Bool { name.starts_with(".nextcolor-receipt-") }
 
-// Lists the output folder, with any hidden files other than receipts.
+fn is_tag(name: Str) -> Bool { name.starts_with(".nextcolor-tag-") }
+
+// Lists the output folder, with any hidden files other than receipts and tags.
 fn saved() -> Text {
-  output_names().filter(name => not is_receipt(name)).join(" ")
+  output_names().filter(name => not is_receipt(name) and not is_tag(name)).join(" ")
 }
 
 test "each design is saved under its own name" {
@@ -1083,8 +1085,10 @@ test "the ticket's rose gets a machine file and a sheet, and shares their folder
     sheet = "1. deep red: 2 stitches\n2. gold: 1 stitch\nSize: 25.0 x 4.5 mm\n"
     expect read_file("out/rose.colors") == sheet and read_file("out/rose.stitches") == rose
 
-    write_file("out/rose.colors", "{sheet}3. blue: 9 stitches\n")
-    expect dst_on("rose") == as_dst and read_file("out/rose.colors") == sheet
+    edited = "{sheet}3. blue: 9 stitches\n"
+    write_file("out/rose.colors", edited)
+    expect dst_on("rose") == blocked("rose", "rose.colors")
+      and read_file("out/rose.colors") == edited
     expect run_on("rose") == skipped
   })
 }
@@ -1152,6 +1156,11 @@ test "a design is done only while it and both of its files are as they were" {
     write_file("logo", in_red)
     expect dst_on("logo") == logo_saved and dst_on("logo") == skipped
     if is_deleted { remove_file(path) } else { write_file(path, in_green) }
+    if not is_deleted and path.strip_prefix("out/") is some(edited) {
+      expect dst_on("logo") == blocked("logo", edited)
+      remove_file(path)
+    }
+
     expect dst_on("logo") == logo_saved and dst_on("logo") == skipped
     expect output_names().count(is_receipt) == 1
   })
@@ -1178,6 +1187,7 @@ test "neither form counts, removes or undoes the other's results, whatever the d
     expect run_on(other).exit_code == 0 and read_file("out/SAMPLE-logo.dst") == "kept"
     expect read_file("out/SAMPLE-logo.colors") == "kept"
 
+    for name in samples[..2] { remove_file("out/{name}") }
     write_file("out/SAMPLE-logo.sample", "kept")
     expect dst_on("logo") == logo_saved and read_file("out/SAMPLE-logo.sample") == "kept"
     expect run_on(other) == skipped
@@ -1337,7 +1347,7 @@ fn save_old_rose() -> Pair {
   rose_plays([:stdout(in_green)])
   expect run_command(rose_dst).exit_code == 0
   write_file("rose", "revised")
-  for name in ["dst", "colors"] { write_file("out/SAMPLE-rose.{name}", "old {name}") }
+  expect press_at([11s, 12s], rose_dst).wait_for_exit(1m) == 130
   pair_named("rose")
 }
 
@@ -1509,7 +1519,9 @@ test "saving rose.dst removes its sample, and leaves the files that have the ful
     write_file("rose.pes", in_red)
     write_file("fern.v2.jef", in_green)
     for name in earlier { write_file("out/{name}", "old") }
-    for ending in ["dst", "colors"] { write_file("out/SAMPLE-rose.{ending}", "old") }
+    write_file("old/rose.pes", whole)
+    expect press_at([1s, 2s], command_for("--dst old/rose.pes")).wait_for_exit(1m) == 130
+    expect pair_named("SAMPLE-rose") == pair_for("SAMPLE-rose", 1)
     stdout = """
       [1/2] rose.pes
         saved rose.dst
@@ -1530,13 +1542,18 @@ test "saving rose.dst removes its sample, and leaves the files that have the ful
 // Writes a design, with the pair and the receipt that it got before short names. The pair is named
 // `stem`, as if by hand.
 fn save_as_before(design: Str, stem: Str) {
-  Pair { machine: some(machine), sheet: some(sheet) } = pair_for(design, 3) else panic("it's whole")
   write_file(design, whole)
+  save_without_tags(pair_for(design, 3), stem, "dst/{design}")
+}
+
+// Writes a pair, and its receipt for a design that holds `whole`.
+fn save_without_tags(pair: Pair, stem: Str, subject: Str) {
+  Pair { machine: some(machine), sheet: some(sheet) } = pair else panic("it's whole")
   write_file("out/{stem}.dst", machine)
   write_file("out/{stem}.colors", sheet)
 
   of_pair = sha256.sha256(concat([sha256.sha256(machine), sha256.sha256(sheet)]))
-  digests = [sha256.sha256("dst/{design}"), of_pair, sha256.sha256(whole)]
+  digests = [sha256.sha256(subject), of_pair, sha256.sha256(whole)]
   write_file(
     "out/.nextcolor-receipt-{digests.map(digest => codec.hex(digest[..16])).join("-")}",
     "",
@@ -1547,6 +1564,11 @@ test "a pair from before short names doesn't make its design done, even if it wa
   stem = each("rose.pes", "rose")
   with_cat(() => {
     save_as_before("rose.pes", stem)
+    if stem == "rose" {
+      expect dst_on("rose.pes") == blocked("rose.pes", "rose.dst")
+      for ending in ["dst", "colors"] { remove_file("out/rose.{ending}") }
+    }
+
     expect dst_on("rose.pes").stdout == "[1/1] rose.pes\n  saved rose.dst\nDone: 1 of 1.\n"
     expect pair_named("rose") == pair_for("rose", 3) and dst_on("rose.pes") == skipped
   })
@@ -1588,6 +1610,8 @@ test "a link in the output folder isn't replaced by its own machine file or shee
     })
 
     expect dst_on("out/{name}") == refused_as_result("out/{name}")
+    expect dst_on("old/{name}") == blocked(name, name)
+    main_host().run_function(() => io.remove("out/{name}"))
     expect dst_on("old/{name}").exit_code == 0 and dst_on("old/{name}") == skipped
     expect read_file("old/{name}") == in_red
   })
@@ -1608,6 +1632,10 @@ test "on a disk that ignores case, a design isn't replaced by its own machine fi
 // The tests below are about the user's own files.
 fn in_the_way(name: Str) -> Text {
   "  failed: {name} is in the way; move it, or use another output folder\n"
+}
+
+fn blocked(design: Str, by: Str) -> CommandResult {
+  CommandResult { exit_code: 1, stdout: "[1/1] {design}\n{in_the_way(by)}{none_done}" }
 }
 
 test "a file of mine fails its design and is left alone, and the batch goes on" {
@@ -1747,5 +1775,69 @@ test "whatever is killed, unplugged or fails, nothing that a run leaves is in th
     power_loss()
     expect start_rose("rose", 3, :plain).wait_for_exit(1m) == 0
     expect saved() == "rose.colors rose.dst"
+  })
+}
+
+test "a pair from before tags is still done, and is ours under the name that it was saved with" {
+  long = "a rose by any other name"
+  (stem, design, is_ours) = each(
+    ("rose", "rose.pes", true),
+    ("rose", "rose.jef", true),
+    (long, "{long}.pes", true),
+    // The rest meet a copy that I made under their own name.
+    ("rose", "fern.pes", false),
+    (long, "{long} 2.pes", false),
+  )
+
+  short = design.cut('.').0
+  with_cat(() => {
+    for name in [stem, short] {
+      save_without_tags(pair_for(stem.first_bytes(16), 3), name, "dst/short/{stem}.pes")
+    }
+
+    write_file("{stem}.pes", whole)
+    expect dst_on("'{stem}.pes'") == skipped
+
+    write_file(design, in_green)
+    saved_again = CommandResult { stdout: "[1/1] {design}\n  saved {short}.dst\nDone: 1 of 1.\n" }
+    expect dst_on("'{design}'")
+      == if is_ours { saved_again } else { blocked(design, "{short}.dst") }
+  })
+}
+
+test "a pair from before tags is mine once I've edited either file" {
+  edited = each("out/rose.dst", "out/rose.colors")
+  with_cat(() => {
+    save_as_before("rose", "rose")
+    write_file(edited, "mine")
+    expect dst_on("rose") == blocked("rose", "rose.dst") and read_file(edited) == "mine"
+  })
+}
+
+test "Rose.dst counts as rose.dst just on a disk that ignores case" {
+  ignores_case = each(false, true)
+  with_cat(() => {
+    main_host().edit_disk(disk => { disk.ignores_case = ignores_case })
+    write_file("Logo.pes", in_red)
+    write_file("logo", in_green)
+    expect dst_on("Logo.pes").exit_code == 0
+    if ignores_case {
+      expect dst_on("logo") == logo_saved and dst_on("Logo.pes").exit_code == 0
+    } else {
+      main_host().run_function(() => io.copy_file("out/Logo.dst", "out/logo.dst"))
+      expect dst_on("logo") == blocked("logo", "logo.dst")
+    }
+  })
+}
+
+test "a design that's done stays done beside a sample of mine, and tags don't pile up" {
+  with_designs(() => {
+    for stitches, finish in [Finish.as_sample, :as_sample, :with_note, :as_sample, :plain] {
+      expect start_rose("rose", stitches + 1, finish).wait_for_exit(1m) is not none
+    }
+
+    expect output_names().count(is_tag) == 2
+    write_file("out/SAMPLE-rose.dst", "mine")
+    expect run_command(rose_dst) == skipped and read_file("out/SAMPLE-rose.dst") == "mine"
   })
 }

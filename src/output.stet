@@ -1,8 +1,9 @@
 // The output folder. Stitches go into a hidden draft, which gets a visible name only by an atomic
 // rename, after its bytes are on the disk.
-part pair
+part ownership, pair
 
 import codec
+import file_details
 import io
 import sha256 { Sha256 }
 import ./disk
@@ -12,6 +13,7 @@ import ./pattern { Files }
 import ./receipts
 import ./sewing
 import ./stitches { Scanner }
+import ./tags
 
 const draft_prefix = ".nextcolor-draft-"
 
@@ -87,7 +89,7 @@ pub proof fn forms_share_no_receipt_subject(as_text: Str, as_dst: Str) {
 pub fn is_result_name(form: Form, name: Str) -> Bool {
   name.ends_with(".stitches")
     or name.ends_with(".sample")
-    or (form is :dst and (name.ends_with(".dst") or name.ends_with(".colors")))
+    or (form is :dst and (name.ends_with(".dst") or name.ends_with(".colors") or tags.is_tag(name)))
     or name.starts_with(draft_prefix)
     or receipts.is_receipt(name)
 }
@@ -100,6 +102,7 @@ pub type Folder {
   lock: io.Lock,
   draft_name: Text,
   earlier_receipts: Set<Text>,
+  earlier_tags: Map<Text, List<Text>>,  // by their families
 }
 
 // Makes the folder if it's missing. Fails with :busy if another run is using it.
@@ -155,6 +158,7 @@ pub fn Folder.open(path: Path, form: Form) -> Folder {
     lock,
     draft_name,
     earlier_receipts: Set.of(names.filter(receipts.is_receipt)),
+    earlier_tags: names.filter(tags.is_tag).group_by(tag => tags.family_of(tag)),
   }
 }
 
@@ -413,7 +417,7 @@ pub fn Folder.save_sample(self, draft: Draft, design: Str) {
   proved require stitches.is_color_change(draft.written, cut)
   proved require format.is_whole_colors(draft.written[..cut]) and draft.form() == @form
 
-  claim never uses files except [Folder.save_text_sample, Folder.save_pair]
+  claim never uses files except [Folder.save_text_sample, Folder.save_tagged_pair]
   claim before Folder.save_text_sample(folder, saved, name, line) {
     identical(folder, self)
       and identical(saved, draft)
@@ -447,7 +451,7 @@ pub fn Folder.save_sample(self, draft: Draft, design: Str) {
 
   var files = pattern.finished_colors(sample_stem(:dst, design))
   files.sheet.extend(last_line)
-  @save_pair(draft, files, sample_stem(:dst, design))
+  @save_tagged_pair(draft, files, sample_stem(:dst, design))
 }
 
 // Its last line isn't `end`, so a sample can't pass for the design even if someone renames it.

@@ -45,6 +45,8 @@ test "a run that the lock didn't keep out can't get its draft saved by this one"
 
 const two_colors = "color red\nstitch 1 1\ncolor gold\nstitch 300 -2\n"
 
+fn names_besides_tags() -> List<Text> { io.list_names("out").filter(name => not tags.is_tag(name)) }
+
 fn visible_names() -> List<Text> {
   io.list_names("out").filter(name => not name.starts_with("."))
 }
@@ -55,7 +57,7 @@ test "a machine file and its sheet replace their sample, and are done only toget
   var cut = folder.new_draft()
   _ = cut.add(two_colors)
   folder.save_sample(cut, "rose")
-  expect io.list_names("out") == ["SAMPLE-rose.colors", "SAMPLE-rose.dst"]
+  expect names_besides_tags() == ["SAMPLE-rose.colors", "SAMPLE-rose.dst"]
   expect io.read("out/SAMPLE-rose.dst").starts_with("LA:SAMPLE-rose     \rST:      2\rCO:  0\r")
   expect io.read_text("out/SAMPLE-rose.colors")
     == "1. red: 1 stitch\nSize: 0.0 x 0.0 mm\nSAMPLE ONLY: 1 color of an unfinished design\n"
@@ -82,7 +84,7 @@ test "if the old sheet can't be removed, the old machine file stays, and both dr
   _ = draft.add("{two_colors}end\n")
   expect folder.save_whole(draft, "rose", none) fails io.Error { .. }
   folder.discard_draft()
-  expect io.list_names("out") == ["rose.colors", "rose.dst"]
+  expect names_besides_tags() == ["rose.colors", "rose.dst"]
   expect io.read_text("out/rose.dst") == "old"
 }
 

@@ -40,12 +40,23 @@ fn Folder.save_machine_file(
     Folder.save_pair returned _ and identical(folder, self) and stem == sample_stem(:dst, design)
   }
 
-  claim never uses files except [Folder.add_receipt, Folder.save_pair, Folder.remove_pair]
+  // Only the pairs that it has replaced or removed lose their tags.
+  claim before Folder.remove_tags(_, stem, _) {
+    Folder.save_pair(_, _, _, stem) returned _ or Folder.remove_pair(_, stem) returned _
+  }
+
+  claim never uses files except [
+    Folder.add_receipt,
+    Folder.save_tagged_pair,
+    Folder.remove_pair,
+    Folder.remove_tags,
+  ]
 
   saved = receipts.digest_of_pair(sha256.sha256(files.machine), sha256.sha256(files.sheet))
   if source is some(digest) { @add_receipt(@receipt(design, saved, digest)) }
-  @save_pair(draft, files, short_name(design))
-  @remove_pair(sample_stem(:dst, design)) catch _ {}
+  @save_tagged_pair(draft, files, short_name(design))
+  @remove_pair(sample_stem(:dst, design)) catch _ { return saved }
+  @remove_tags(sample_stem(:dst, design), kept: []) catch _ {}
   saved
 }
 

@@ -31,6 +31,11 @@ pub fn convert(program: cli.Setting, design: Design, folder: output.Folder) -> O
     name == design.name and exec.wait_for_end returned :exited(0)
   }
 
+  // Nothing is converted, replaced or removed if a file of the user's is in the way.
+  claim before Converter.start(_, _) { output.Folder.check_way(folder, design.name) returned _ }
+  claim before io.rename(_, _, _) { output.Folder.check_way(folder, design.name) returned _ }
+  claim before io.remove(_, _) { output.Folder.check_way(folder, design.name) returned _ }
+
   // A receipt is only for a digest that the design had both before the converter ran and after it.
   claim before Converter.start(_, _) { fingerprint.version.calls.size == 1 }
   claim before Converter.kill(_) { fingerprint.version.calls.size == 1 }
@@ -97,10 +102,16 @@ pub fn convert(program: cli.Setting, design: Design, folder: output.Folder) -> O
   // However it ends, a converter that started is killed.
   claim after Converter.start(_, _) returned _ { Converter.kill called }
 
+  // Nothing is written after the last sync of a file that's renamed.
+  claim before io.rename(_, _, _) {
+    after io.File.add(_, _) returned _ { io.File.sync returned _ }
+  }
+
   // Nothing is written to a file once it has a visible name.
   claim before io.File.add(_, _) { io.rename never called }
   claim before io.File.resize(_, _) { io.rename never called }
 
+  folder.check_way(design.name)
   at_start = fingerprint.version(design.path)
   var draft = folder.new_draft()
   outcome = fill_and_save(program, design, at_start, folder, edit draft) catch e {

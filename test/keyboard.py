@@ -66,7 +66,8 @@ def descendants(ancestor):
 
 
 def saved():
-    names = [name for name in os.listdir("out") if not name.startswith(".nextcolor-receipt-")]
+    records = (".nextcolor-receipt-", ".nextcolor-tag-")
+    names = [name for name in os.listdir("out") if not name.startswith(records)]
     return {name: open(f"out/{name}", encoding="latin-1").read() for name in names}
 
 
@@ -336,8 +337,10 @@ def test_the_thread_that_hears_presses_makes_no_call_on_a_file():
     for (converter, script, presses, end), options in itertools.product(endings, [[], ["--dst"]]):
         os.chdir(tempfile.mkdtemp(dir="."))
         os.symlink("/bin/sh", "vanishing")
-        os.mkdir("out")
-        for name in [".nextcolor-draft-old", "fern.stitches", "fern.dst", "fern.colors"]:
+        with open("fern", "w") as earlier:
+            earlier.write(RED + "end\n")
+        subprocess.run([PROGRAM, "--dst", "-c", "cat", "-o", "out", "fern"], stdout=subprocess.PIPE)
+        for name in [".nextcolor-draft-old", "fern.stitches"]:
             open(f"out/{name}", "w").close()
         run = Run(script, converter=converter, under=strace("--trace=%file,%desc"), options=options)
         run.press(presses)

@@ -1,0 +1,167 @@
+// Tells our machine files and sheets from the user's. A file is ours only if it has a tag, which it
+// gets before its name and loses only once it's gone.
+part of output
+
+// Something of the user's has a name that converting the design may replace or remove.
+pub data InTheWay { name: Text }
+
+fn names_at_stake(design: Str) -> List<Text> {
+  sample = sample_stem(:dst, design)
+  pair_names(design) + [machine_name(sample), sheet_name(sample)]
+}
+
+// Fails with the first file that's in the design's way. Text results are simply replaced.
+pub fn Folder.check_way(self, design: Str) {
+  claim if succeeds and @form is :dst {
+    every name in names_at_stake(design) { Folder.is_free_or_ours(self, name) returned true }
+  }
+
+  claim io.remove never called and io.rename never called
+
+  if @form is :text { return }
+  for name in names_at_stake(design) {
+    if @is_free_or_ours(name) { continue }
+    @tag_older_pair(design)
+    if not @is_free_or_ours(name) { fail InTheWay { name } }
+  }
+}
+
+fn Folder.is_free_or_ours(self, name: Str) -> Bool {
+  claim if succeeds {
+    any Folder.look_at(_, seen) returned found {
+      seen == name and match found {
+        :nothing => result
+        :file(bytes) => io.exists(@file(tags.name(name, bytes))) returned result
+        :something_else => not result
+      }
+    }
+  }
+
+  match @look_at(name) {
+    :nothing => true
+    :file(bytes) => {
+      tag = @file(tags.name(name, bytes))
+      disk.use(tag, () => io.exists(tag))
+    }
+    :something_else => false
+  }
+}
+
+// We save no links or folders, and a file that can't be read can't be shown to be ours.
+type Found = nothing | file(Digest) | something_else
+
+fn Folder.look_at(self, name: Str) -> Found {
+  claim if succeeds {
+    match result {
+      :nothing => file_details.metadata(@file(name), false) returned none
+      :file(bytes) => fingerprint.digest(@file(name)) returned bytes
+      :something_else => true
+    }
+  }
+
+  path = @file(name)
+  found = disk.use(path, () => file_details.metadata(path, follow: false)) else return :nothing
+  if found.kind is not :file { return :something_else }
+
+  bytes = fingerprint.digest(path) catch e {
+    if e.reason is :canceled { fail e }
+    return :something_else
+  }
+
+  :file(bytes)
+}
+
+// A pair from before tags is known by its receipt. It needs tags all the same, since a save that's
+// cut short may leave only half of it.
+fn Folder.tag_older_pair(self, design: Str) {
+  stem = short_name(design)
+  :file(machine) = @look_at(machine_name(stem)) else return
+  :file(sheet) = @look_at(sheet_name(stem)) else return
+
+  // Another design's receipt doesn't show what the pair was named, but the label may.
+  saved = receipts.digest_of_pair(machine, sheet)
+  found = @earlier_receipts.filter(receipt => receipts.is_for_stitches(receipt, saved))
+  is_ours = found.any(receipt => receipts.is_for_design(receipt, receipt_subject(:dst, design)))
+    or (not found.is_empty() and @has_full_label(stem))
+  if not is_ours { return }
+
+  @add_tag(tags.name(machine_name(stem), machine))
+  @add_tag(tags.name(sheet_name(stem), sheet))
+}
+
+fn Folder.has_full_label(self, stem: Str) -> Bool {
+  path = @file(machine_name(stem))
+  disk.use(path, () => {
+    file = file_details.open_regular_file(path)
+    var input = file.reader()
+    _ = input.fill(pattern.header_bytes)
+    pattern.label_spells_out(input.buffered(), stem)
+  })
+}
+
+fn Folder.save_tagged_pair(self, draft: Draft, files: Files, stem: Str) {
+  spec machine_tag = tags.name(machine_name(stem), sha256.sha256(files.machine))
+  spec sheet_tag = tags.name(sheet_name(stem), sha256.sha256(files.sheet))
+
+  // Both tags are on the disk before anything visible changes.
+  claim before Folder.save_pair(folder, _, pair, name) {
+    identical(folder, self)
+      and pair == files
+      and name == stem
+      and Folder.add_tag(self, machine_tag) returned _
+      and Folder.add_tag(self, sheet_tag) returned _
+      and after Folder.add_tag(_, _) returned _ { io.sync(@path) returned _ }
+  }
+
+  // The old files keep theirs until they've been replaced.
+  claim before Folder.remove_tags(folder, name, kept) {
+    Folder.save_pair returned _
+      and identical(folder, self)
+      and name == stem
+      and kept.has(machine_tag)
+      and kept.has(sheet_tag)
+  }
+
+  machine = tags.name(machine_name(stem), sha256.sha256(files.machine))
+  sheet = tags.name(sheet_name(stem), sha256.sha256(files.sheet))
+  @add_tag(machine)
+  @add_tag(sheet)
+  disk.use(@path, () => io.sync(@path))
+  @save_pair(draft, files, stem)
+  @remove_tags(stem, kept: [machine, sheet]) catch _ {}
+}
+
+fn Folder.add_tag(self, tag: Str) {
+  claim before io.create_new(path, _) { identical(path, @file(tag)) and is_in(@path, path) }
+  claim if succeeds {
+    io.create_new returned _ or io.create_new failed io.Error { reason: :exists, .. }
+  }
+
+  path = @file(tag)
+  disk.use(path, () => io.create_new(path, none).close()) catch io.Error { reason: :exists, .. } {}
+}
+
+// Removes the tags of a pair that has been replaced or removed. Any that stay do no harm, so the
+// last press doesn't wait for this.
+fn Folder.remove_tags(self, stem: Str, kept: [Text]) {
+  // A power cut mustn't bring back a file without its tag.
+  claim before io.remove(path, _) {
+    io.sync(@path) returned _
+      and is_in(@path, path)
+      and any tag in @old_tags(stem) { identical(path, @file(tag)) and not kept.has(tag) }
+  }
+
+  outdated = @old_tags(stem).filter(tag => not kept.has(tag))
+  if outdated.is_empty() { return }
+
+  disk.use(@path, () => {
+    io.sync(@path)
+    for tag in outdated { io.remove(@file(tag), durable: false) }
+  })
+}
+
+fn Folder.old_tags(self, stem: Str) -> List<Text> {
+  [machine_name(stem), sheet_name(stem)].flat_map(file => {
+    copy (@earlier_tags.get(tags.family(file)) else [])
+  })
+}
