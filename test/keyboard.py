@@ -516,6 +516,22 @@ def test_killing_the_relay_ends_the_converter_and_the_next_run_tidies_up():
     assert saved() == {"rose.stitches": RED + GREEN + "end\n", "fern.stitches": GREEN + "end\n"}
 
 
+def test_helpers_that_outlast_their_converter_end_with_a_paused_relay():
+    for ending in [signal.SIGTERM, signal.SIGKILL]:
+        os.chdir(tempfile.mkdtemp(dir="."))
+        run = Run(STUBBORN + "gate")
+        os.kill(run.pid, signal.SIGSTOP)
+        open("go", "w").close()
+        until(lambda: not is_running(open("pids").read().split()[0]), "the converter to exit")
+        time.sleep(0.1)
+        assert len(survivors()) == 3
+        os.kill(run.pid, ending)
+        os.kill(run.pid, signal.SIGCONT)
+        run.ends_by(ending)
+        until(lambda: survivors() == [], "the helpers to end")
+        assert all(name.startswith(".") for name in saved())
+
+
 top = os.getcwd()
 for name, test in list(globals().items()):
     if name.startswith("test_") and all(word in name for word in sys.argv[1:]):
