@@ -1,58 +1,34 @@
 # Notes
 
-## Open questions
-- A helper that never stops writing is always waiting for its output to be taken, so no clock can
-  tell it from one with a lot to write. I chose to cut it off at 256 MiB after the converter's exit,
-  which is more than the stitches of the largest machine file. Is that enough?
-
 ## Rules that must always hold
-1. A file with my design's real name is whole, whatever was pressed, killed or unplugged.
-2. A sample holds only whole colors, however the stitches arrived, and can't pass for the design.
-3. One press finishes this design, two finish this color, and after any press no new design starts.
-4. The third press always gives me my computer back: nothing is left running, and no partial file.
-   There are two limits. A log on a hung disk may hold up the presses until that disk answers, and
-   a half-started converter may wait for its own hung disk before it can be killed.
-5. Each press tells me at once what will happen next. This and rule 4 hold even while a large batch
-   is being checked for what's done, and have the same two limits: a log on a hung disk, and a
-   half-started converter on one.
-6. Running the command again converts what's left, and doesn't redo what's done.
-7. A design is never skipped as done unless its file holds the whole stitches of that design as it
-   is now, whatever was pressed, killed or unplugged before. The converter gets the design itself,
-   so an edit that's undone before the conversion ends is missed if it swapped a folder above the
-   design, or a link that the design's link leads to, or if the disk has no exact time of change, as
-   on FAT.
-8. A design that was reported saved without the note isn't converted again while it and its stitches
-   are unchanged.
-9. Each press is heard, and the third gives me my computer back, whatever the converter and its
-   helpers do with /dev/tty. They can't reach my terminal by it.
-10. Once I'm told that no design will start, none does, and I'm never told "Finishing this design"
-    before one has been announced.
-11. A machine file sews exactly what the converter gave: the needle goes down at each `stitch`
-    point, in order and in its color, and nowhere else, however long the moves.
-12. A color sheet is never beside a machine file that it doesn't describe, whatever was pressed,
-    killed or unplugged.
-13. Rules 1 to 10 also hold with `--dst`, where a design's file and its stitches mean both the
-    machine file and the color sheet. The third press leaves both new files or neither. There are
-    two limits. If the disk hangs or fails between the two renames, that press still ends the run,
-    and may leave a whole machine file with no sheet. And it may wait five seconds for each step of
-    that save.
-14. Runs with and without `--dst` can share an output folder. Neither counts the other's results as
-    done, removes them, or causes them to be redone.
-15. A machine file, its sheet and its label all go by the same short name, and so do a sample's.
-    That's the design's file name without the last dot and whatever follows it. A name with no dot,
-    or whose only dot comes first, is kept whole.
-16. A design's name decides only the files' names and the label, and not the rest of the machine
-    file or the sheet's text.
-17. A design whose bytes or modification date differ after its conversion never gets its real name
-    from it.
-18. With `--dst`, a file of mine that's there when a design's turn comes is never replaced or
-    removed by it.
-19. Whatever was pressed, killed or unplugged, nothing that a run leaves is in the next run's way.
+With `--dst`, a design's file means both its machine file and its color sheet. The limits in
+README.md are the known exceptions to these rules.
 
-The other limits in README.md are known exceptions to these.
+1. A file with my design's real name is whole, whatever was pressed, killed or unplugged. It never
+   comes from a conversion after which the design's bytes or modification date differ.
+2. A sample holds only whole colors, however the stitches arrived, and can't pass for the design.
+3. One press finishes this design, and two finish this color. After any press no new design starts,
+   and I'm never told "Finishing this design" before one has been announced.
+4. Each press is heard, and tells me at once what will happen next. The third always gives me my
+   computer back, with nothing left running and no partial file. That holds even while a large batch
+   is being checked for what's done, and whatever the converter and its helpers do with /dev/tty,
+   by which they can't reach my terminal.
+5. Running the command again converts what's left, and doesn't redo what's done. A design that was
+   reported saved without the note stays done while it and its file are unchanged.
+6. A design is never skipped as done unless its file holds the whole stitches of that design as it
+   is now, whatever was pressed, killed or unplugged before.
+7. A machine file sews exactly what the converter gave: the needle goes down at each `stitch`
+   point, in order and in its color, and nowhere else, however long the moves.
+8. A color sheet is never beside a machine file that it doesn't describe, whatever was pressed,
+   killed or unplugged. The third press leaves both new files or neither.
+9. A machine file, its sheet and its label all go by the same short name, and so do a sample's.
+10. Runs with and without `--dst` can share an output folder. Neither counts the other's results as
+    done, removes them, or causes them to be redone.
+11. With `--dst`, a file of mine that's there when a design's turn comes is never replaced or
+    removed by it. Nothing that a run leaves is in the next run's way, whatever was pressed, killed
+    or unplugged.
 
 ## Other rules
-- A design is whole only if the converter both writes `end` and exits with 0.
 - A converter that fails after the second press leaves its finished colors as the sample. A failure
   with fewer presses leaves no sample.
 - A second press in the last color finishes the design, which gets its real name.
@@ -61,14 +37,9 @@ The other limits in README.md are known exceptions to these.
   is one of the results in the output folder, or a link to one. Tags, `.dst` and `.colors` files
   count as results only with `--dst`. A result that's also named like a sample is refused as a
   result.
-- With `--dst`, it's the short names that have to differ and to fit. A refusal still names the
-  design in full.
+- With `--dst`, it's the short names that have to differ and to fit.
 - With `--dst`, a design that its own machine file or sheet would replace is refused as a result.
   That covers a link at `out/rose.dst`, and `out/ROSE.DST` on a disk that ignores case.
-- A `rose.pes.dst` from before short names doesn't make `rose.pes` done, even if it and its sheet
-  were renamed by hand. They're then in the way. A design whose name is kept whole stays done.
-- Saving `rose.dst` leaves such a `rose.pes.dst`, its sheet, its receipt and any `SAMPLE-rose.pes`
-  pair where they are.
 - A pair from before tags is also the program's own for another design of the same short name, if
   its label spells that name out in under 16 bytes. A label can't show a trailing space, or what a
   `_` stands for, so such a pair that was renamed to just what its label shows counts as its own too.
@@ -80,8 +51,6 @@ The other limits in README.md are known exceptions to these.
 - A design isn't done if it or its stitches can't be read. So one that only the converter is allowed
   to read is converted by every run, with the note. The note isn't given for stitches that can't be
   read, as under a umask that shuts out their owner. With `--dst`, those are in the way.
-- Only the last press cuts short the check of what's done, and then no count is given. After fewer,
-  it finishes, so that the count is right.
 - A design that can't be read has changed during its conversion if its size or its date has. So has
   one that was gone when its conversion began, and is back when it ends.
 - An edit that's undone before the conversion ends is noticed only by the time at which the system
@@ -96,7 +65,6 @@ The other limits in README.md are known exceptions to these.
   The same goes for the tags of the files that a save replaces or removes.
 - A helper's second is counted in ticks of 2 ms, and a busy machine can make it longer. While the
   relay is paused, no helper is killed.
-- A new sample replaces the design's earlier one, and saving the whole design removes it.
 - In a sample's name, a design's name of over 241 bytes is cut short, and ends with a digest. With
   `--dst`, both go by the short name.
 - If the disk has hung, the last press waits up to five seconds to remove the partial file. It then
