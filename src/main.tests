@@ -11,8 +11,9 @@ import tasks
 import unix
 import server/scenarios {
   CommandResult, HostProcess, becomes_true, main_host, power_loss, read_file, read_file_bytes,
-  remove_file, run_command, set_disk_fault, start_command, wait, write_file,
+  remove_file, set_disk_fault, wait, write_file,
 }
+import ./scenes/commands { Form, run_on, start_on }
 
 with scenarios
 
@@ -21,7 +22,7 @@ const green = "color green\nstitch 3 3\n"
 const blue = "color blue\nstitch 4 4\n"
 const whole = "{red}{green}{blue}end\n"
 
-const both = "-c convert -o out rose fern"
+const both = "rose fern"
 
 // The simulated machine says at once that a child has closed its input, which we'd take for the
 // converter's exit. Its converters leave no helpers, so here that wait needn't end.
@@ -87,8 +88,8 @@ fn rose_plays(steps: List<ScriptStep>, code: Int = 0) {
 }
 
 // Starts the batch, and presses Ctrl-C at each of these times.
-fn press_at(times: [Duration], command: Str = both) -> HostProcess {
-  process = start_command(command)
+fn press_at(times: [Duration], designs: Str = both, form: Form = :text) -> HostProcess {
+  process = start_on(designs, form)
   var now = 0s
   for time in times {
     wait(time - now)
@@ -123,7 +124,7 @@ test "each design is saved under its own name" {
       Done: 2 of 2.
 
       """
-    expect run_command(both) == CommandResult { stdout }
+    expect run_on(both) == CommandResult { stdout }
     expect saved() == "fern.stitches rose.stitches" and read_file("out/rose.stitches") == whole
   })
 }
@@ -142,7 +143,7 @@ test "a design that isn't whole leaves no file, and the batch goes on" {
   failure = each(Failure.all)
   with_designs(() => {
     rose_plays([:stdout(failure.text)], failure.code)
-    run = run_command(both)
+    run = run_on(both)
     expect run.exit_code == 1 and run.stdout.contains("  failed: {failure.message}")
     expect saved() == "fern.stitches"
   })
@@ -157,7 +158,7 @@ test "a converter that can't be run stops the batch" {
       Done: 0 of 2. Run the same command again for the rest.
 
       """
-    expect run_command(both) == CommandResult { exit_code: 1, stdout }
+    expect run_on(both) == CommandResult { exit_code: 1, stdout }
     expect saved() == ""
   })
 }
@@ -165,7 +166,7 @@ test "a converter that can't be run stops the batch" {
 test "a later run converts only what's left" {
   with_designs(() => {
     rose_plays([], code: 1)
-    expect run_command(both).exit_code == 1
+    expect run_on(both).exit_code == 1
     stdout = """
       Skipping 1 design already converted.
       [1/1] rose
@@ -173,18 +174,18 @@ test "a later run converts only what's left" {
       Done: 2 of 2.
 
       """
-    expect run_command(both) == CommandResult { stdout }
-    expect run_command(both).exit_code == 0 and conversions() == 3
+    expect run_on(both) == CommandResult { stdout }
+    expect run_on(both).exit_code == 0 and conversions() == 3
   })
 }
 
 test "a design that was edited after its conversion is converted again" {
   with_designs(() => {
-    expect run_command(both).exit_code == 0
+    expect run_on(both).exit_code == 0
     wait(1m)
     write_file("rose", "now in red only")
     rose_plays([:stdout("{red}end\n")])
-    expect run_command(both).exit_code == 0 and conversions() == 3
+    expect run_on(both).exit_code == 0 and conversions() == 3
     expect read_file("out/rose.stitches") == "{red}end\n"
   })
 }
@@ -204,7 +205,7 @@ test "a mistake in the batch is refused before any work starts" {
     write_file("old/Rose", "")
     write_file("out/x.stitches", "")
     main_host().run_function(() => file_details.make_pipe("pipe", 0o600))
-    expect run_command("-c convert -o out {mistake.designs}")
+    expect run_on(mistake.designs)
       == CommandResult { exit_code: 2, stdout: "Can't start: {mistake.message}\n" }
     expect Exec.calls.is_empty()
   })
@@ -212,9 +213,9 @@ test "a mistake in the batch is refused before any work starts" {
 
 test "of two runs at once, the second is refused and the first is unharmed" {
   with_designs(() => {
-    first = start_command(both)
+    first = start_on(both)
     wait(15s)
-    expect run_command(both)
+    expect run_on(both)
       == CommandResult { exit_code: 2, stdout: "Can't start: another run is using out\n" }
     expect first.wait_for_exit(1m) == 0 and read_file("out/rose.stitches") == whole
   })
@@ -223,13 +224,13 @@ test "of two runs at once, the second is refused and the first is unharmed" {
 test "whatever fails, a real name holds a whole design, and the next run finishes the batch" {
   with_designs(() => {
     Exec.register("convert", Script { steps: [:stdout(red), :stdout("{green}{blue}end\n")] })
-    run = simulate(() => run_command(both))
+    run = simulate(() => run_on(both))
     for name in ["rose", "fern"] {
       text = read_file("out/{name}.stitches")
       expect text == whole or (text is none and run.exit_code != 0)
     }
 
-    expect run_command(both).exit_code == 0 and saved() == "fern.stitches rose.stitches"
+    expect run_on(both).exit_code == 0 and saved() == "fern.stitches rose.stitches"
     expect read_file("out/rose.stitches") == whole and read_file("out/fern.stitches") == whole
   })
 }
@@ -237,13 +238,13 @@ test "whatever fails, a real name holds a whole design, and the next run finishe
 test "a design's name can't send the terminal a command" {
   with_designs(() => {
     write_file("a\u{1b}[2J", "")
-    expect run_command("-c convert -o out 'a\u{1b}[2J'").stdout.starts_with("[1/1] a\u{fffd}[2J\n")
+    expect run_on("'a\u{1b}[2J'").stdout.starts_with("[1/1] a\u{fffd}[2J\n")
   })
 }
 
 test "the batch finishes even if nobody reads its messages any more" {
   with_designs(() => {
-    process = start_command(both)
+    process = start_on(both)
     process.close_output()
     expect process.wait_for_exit(2m) == 0 and saved() == "fern.stitches rose.stitches"
   })
@@ -257,7 +258,7 @@ test "one press finishes the design, and a later run does the rest" {
     expect saved() == "rose.stitches" and read_file("out/rose.stitches") == whole
     expect conversions() == 1
 
-    expect run_command(both).exit_code == 0 and conversions() == 2
+    expect run_on(both).exit_code == 0 and conversions() == 2
     expect saved() == "fern.stitches rose.stitches"
   })
 }
@@ -278,7 +279,7 @@ test "the last press kills a stubborn converter at once, and leaves no file" {
 test "any other request to stop counts as the last press" {
   signal = each(unix.SignalKind.term, :hup, :quit)
   with_designs(() => {
-    process = start_command(both)
+    process = start_on(both)
     wait(45s)
     process.signal(signal)
     expect process.wait_for_exit(200ms) == Int(signal.exit_code()) and saved() == "rose.stitches"
@@ -305,7 +306,7 @@ test "two presses keep the finished colors as a sample, which the whole design l
 
       """
 
-    expect run_command(both).exit_code == 0 and saved() == "fern.stitches rose.stitches"
+    expect run_on(both).exit_code == 0 and saved() == "fern.stitches rose.stitches"
   })
 }
 
@@ -321,7 +322,7 @@ test "designs with the longest names each get a sample, which the whole design l
   with_designs(() => {
     for ending in ["1", "2"] {
       write_file("{stem}{ending}", "")
-      process = start_command("-c convert -o out {stem}{ending}")
+      process = start_on("{stem}{ending}")
       for _ in 0..2 {
         wait(1s)
         process.signal(:int)
@@ -331,7 +332,7 @@ test "designs with the longest names each get a sample, which the whole design l
     }
 
     expect output_names().map(name => read_file("out/{name}") else "") == [one_color, one_color]
-    expect run_command("-c convert -o out {stem}1 {stem}2").exit_code == 0
+    expect run_on("{stem}1 {stem}2").exit_code == 0
     expect saved() == "{stem}1.stitches {stem}2.stitches"
   })
 }
@@ -391,7 +392,7 @@ test "whatever fails around the presses, a file is the whole design or a true sa
     _ = simulate(() => press_at(times).wait_for_exit(3h))
     expect read_file("out/rose.stitches") is none or read_file("out/rose.stitches") == whole
     expect sample() is none or sample() == one_color or sample() == two_colors
-    expect run_command(both).exit_code == 0 and read_file("out/rose.stitches") == whole
+    expect run_on(both).exit_code == 0 and read_file("out/rose.stitches") == whole
   })
 }
 
@@ -443,7 +444,7 @@ test "presses are answered, and the last one works, while the disk is hung" {
   hangs_at = each(0s, 5s, 25s)
   with_designs(() => {
     main_host().run_function(() => io.make_folders("out"))
-    process = start_command(both)
+    process = start_on(both)
     if hangs_at > 0s { wait(hangs_at) }
     set_disk_fault(:stalled("out"))
     wait(1m)
@@ -456,7 +457,7 @@ test "presses are answered, and the last one works, while the disk is hung" {
     expect process.wait_for_exit(6s) == 130
     set_disk_fault(:ok)
     expect read_file("out/rose.stitches") is none
-    expect run_command(both).exit_code == 0 and saved() == "fern.stitches rose.stitches"
+    expect run_on(both).exit_code == 0 and saved() == "fern.stitches rose.stitches"
   })
 }
 
@@ -475,12 +476,12 @@ test "at whichever call on a file the presses come, what's said is just what hap
   pressing = each(Pressing.all)
   with_designs(() => {
     for name in ["first", "last"] { write_file(name, name) }
-    expect run_command("-c convert -o out first last").exit_code == 0
+    expect run_on("first last").exit_code == 0
     (process, _) = sim.pause_at_file_operation(
       call,
       1m,
       () => {
-        started = start_command("-c convert -o out first rose last")
+        started = start_on("first rose last")
         wait(1s)
         started
       },
@@ -512,7 +513,7 @@ test "at whichever call on a file the presses come, what's said is just what hap
 
 test "a full disk stops the batch, and leaves no partial file" {
   with_designs(() => {
-    process = start_command(both)
+    process = start_on(both)
     wait(35s)
     set_disk_fault(:full)
     expect process.wait_for_exit(1m) == 1 and process.stdout().contains("Disk error: ")
@@ -522,7 +523,7 @@ test "a full disk stops the batch, and leaves no partial file" {
 
 test "a disk error stops the batch before the next design" {
   with_designs(() => {
-    process = start_command(both)
+    process = start_on(both)
     wait(5s)
     set_disk_fault(:full)
     expect process.wait_for_exit(1m) == 1 and saved() == "" and conversions() == 1
@@ -531,21 +532,19 @@ test "a disk error stops the batch before the next design" {
 }
 
 test "a command line with no design is refused" {
-  with_designs(() => {
-    expect run_command("-c convert -o out").exit_code == 2 and Exec.calls.is_empty()
-  })
+  with_designs(() => { expect run_on("").exit_code == 2 and Exec.calls.is_empty() })
 }
 
 test "a result's name is refused in the output folder, and is a design's name anywhere else" {
   name = each("x.stitches", "SAMPLE-x.sample", ".nextcolor-draft-x", ".nextcolor-receipt-x")
   with_designs(() => {
     write_file("out/{name}", "mine")
-    run = run_command("-c convert -o out out/{name}")
+    run = run_on("out/{name}")
     expect run.exit_code == 2 and run.stdout.contains("is a result in the output folder")
     expect read_file("out/{name}") == "mine"
 
     write_file(name, "")
-    expect run_command("-c convert -o out {name}").exit_code == 0
+    expect run_on(name).exit_code == 0
     expect read_file("out/{name}.stitches") == whole
   })
 }
@@ -553,11 +552,11 @@ test "a result's name is refused in the output folder, and is a design's name an
 test "a link to a result is refused, and a design below the output folder isn't a result" {
   with_designs(() => {
     write_file("out/old/fern.sample", "")
-    expect run_command("-c convert -o out out/old/fern.sample").exit_code == 0
+    expect run_on("out/old/fern.sample").exit_code == 0
 
     write_file("out/rose.stitches", "mine")
     main_host().run_function(() => file_details.make_symlink("out/rose.stitches", "lily"))
-    run = run_command("-c convert -o out rose lily")
+    run = run_on("rose lily")
     expect run.exit_code == 2 and run.stdout.contains("lily is a result in the output folder")
     expect read_file("out/rose.stitches") == "mine"
   })
@@ -577,7 +576,7 @@ test "a design is refused just if it's a result, however it and the output folde
     })
 
     is_result = folder == "out" and name == "x.stitches"
-    expect run_command("-c convert -o {out} {given}").exit_code == if is_result { 2 } else { 0 }
+    expect run_on(given, :text, out).exit_code == if is_result { 2 } else { 0 }
     expect read_file("{folder}/{name}") == "mine"
   })
 }
@@ -585,7 +584,7 @@ test "a design is refused just if it's a result, however it and the output folde
 test "an output folder's path may end in a dot" {
   (out, stitches) = each(("fresh/.", "fresh/rose.stitches"), ("./.", "rose.stitches"))
   with_designs(() => {
-    expect run_command("-c convert -o {out} rose")
+    expect run_on("rose", :text, out)
       == CommandResult { stdout: "[1/1] rose\n  saved rose.stitches\nDone: 1 of 1.\n" }
     expect read_file(stitches) == whole
   })
@@ -593,35 +592,34 @@ test "an output folder's path may end in a dot" {
 
 test "however the output folder is spelled, it's made, locked and used as the same folder" {
   out = "{each("", "./")}out{each("", "/", "/.")}{each("", "/", "/.")}"
-  (form, names) = each(("", "rose.stitches"), ("--dst", "rose.colors rose.dst"))
+  (form, names) = each((Form.text, "rose.stitches"), (:dst, "rose.colors rose.dst"))
   with_designs(() => {
-    (spelled, plain) = ("{form} -c convert -o {out} rose", "{form} -c convert -o out rose")
-    process = start_command(spelled)
+    process = start_on("rose", form, out)
     wait(1s)
-    expect run_command(plain).stdout == "Can't start: another run is using out\n"
+    expect run_on("rose", form).stdout == "Can't start: another run is using out\n"
     expect process.wait_for_exit(1m) == 0 and saved() == names
-    expect run_command(plain) == skipped and run_command(spelled) == skipped
+    expect run_on("rose", form) == skipped and run_on("rose", form, out) == skipped
   })
 }
 
 test "a design that's reported saved is still done after a power cut" {
   with_designs(() => {
-    process = start_command(both)
+    process = start_on(both)
     expect becomes_true(1m, () => process.stdout().contains("saved rose.stitches"))
     power_loss()
-    expect run_command(both).stdout.starts_with("Skipping 1 design already converted.\n[1/1] fern")
+    expect run_on(both).stdout.starts_with("Skipping 1 design already converted.\n[1/1] fern")
     expect read_file("out/rose.stitches") == whole
   })
 }
 
 test "a new sample replaces the old one, and neither it nor a failure harms the old stitches" {
   with_designs(() => {
-    expect run_command(both).exit_code == 0
+    expect run_on(both).exit_code == 0
     write_file("rose", "revised")
     expect press_at([11s, 12s]).wait_for_exit(1m) == 130 and sample() == two_colors
     expect press_at([1s, 2s]).wait_for_exit(1m) == 130 and sample() == one_color
     rose_plays([:stdout(green)], code: 1)
-    expect run_command(both).exit_code == 1
+    expect run_on(both).exit_code == 1
     expect sample() == one_color and read_file("out/rose.stitches") == whole
   })
 }
@@ -629,14 +627,14 @@ test "a new sample replaces the old one, and neither it nor a failure harms the 
 test "a design is saved even if its old sample can't be removed" {
   with_designs(() => {
     write_file("out/SAMPLE-rose.sample/in_the_way", "")
-    expect run_command(both).exit_code == 0 and read_file("out/rose.stitches") == whole
+    expect run_on(both).exit_code == 0 and read_file("out/rose.stitches") == whole
   })
 }
 
 test "a design isn't done if it or its stitches may not be read, and the batch goes on" {
   locked = each("rose", "out/rose.stitches")
   with_designs(() => {
-    expect run_command(both).exit_code == 0
+    expect run_on(both).exit_code == 0
     main_host().run_function(() => file_details.chmod(system.any_path(locked), 0))
     note = if locked == "rose" { touched } else { "" }
     stdout = """
@@ -646,14 +644,14 @@ test "a design isn't done if it or its stitches may not be read, and the batch g
       {note}Done: 2 of 2.
 
       """
-    expect run_command(both) == CommandResult { stdout }
+    expect run_on(both) == CommandResult { stdout }
   })
 }
 
 test "wherever in a slow save the last press comes, the report matches the folder" {
   at = each(0..8)
   with_designs(() => {
-    process = start_command(both)
+    process = start_on(both)
     wait(29s)
     set_disk_fault(:slow(1s))
     wait(1250ms + 500ms * at)  // The save begins at 30 s.
@@ -713,7 +711,7 @@ fn with_cat(scene: fn()) {
   scenarios.run(
     simulated_main,
     autostart: false,
-    other_programs: name => if name == "cat" { slow_cat() } else { main() },
+    other_programs: name => if name == "convert" { slow_cat() } else { main() },
     scene: scene,
   )
 }
@@ -738,10 +736,6 @@ const logo_changed = "[1/1] logo\n{design_changed}  discarded\n{none_done}"
 
 const skipped = CommandResult { stdout: "Skipping 1 design already converted.\nDone: 1 of 1.\n" }
 
-fn command_for(design: Str) -> Text { "-c cat -o out {design}" }
-
-fn run_on(design: Str) -> CommandResult { run_command(command_for(design)) }
-
 fn logo_stitches() -> Text? { read_file("out/logo.stitches") }
 
 fn set_date(path: Str, from_now: Duration) {
@@ -765,7 +759,7 @@ test "another customer's design of the same name is converted, and a copy of it 
 test "a correction that's saved during the conversion is converted by the next run" {
   with_cat(() => {
     write_file("logo", in_red)
-    process = start_command(command_for("logo"))
+    process = start_on("logo")
     wait(15s)
     write_file("logo", in_green)
     expect process.wait_for_exit(1m) == 1 and process.stdout() == logo_changed and saved() == ""
@@ -793,7 +787,7 @@ test "whatever is done to a design, it fails or gets the note just if the next r
   at = each(5s, 25s)
   with_designs(() => {
     write_file("logo", in_red)
-    process = start_command("-c convert -o out logo")
+    process = start_on("logo")
     wait(at)
     meddle(meddling)
     expect process.wait_for_exit(1m) == Int(meddling is :rewrite | :touch)
@@ -804,7 +798,7 @@ test "whatever is done to a design, it fails or gets the note just if the next r
     }
 
     if meddling is :remove { write_file("logo", in_red) }
-    expect (run_command("-c convert -o out logo") == skipped) == (meddling is :read)
+    expect (run_on("logo") == skipped) == (meddling is :read)
   })
 }
 
@@ -814,7 +808,7 @@ test "a sample or a failure never gets the note" {
   with_designs(() => {
     Exec.register("convert", Script { steps: steady_steps(), code: 1 })
     write_file("logo", in_red)
-    process = start_command("-c convert -o out logo")
+    process = start_on("logo")
     wait(1s)
     meddle(meddling)
     for _ in 0..presses {
@@ -831,7 +825,7 @@ test "whatever fails, a design that's reported saved without the note is done" {
   meddling = each(Meddling.read, :touch, :link)
   with_cat(() => {
     write_file("logo", in_red)
-    process = start_command(command_for("logo"))
+    process = start_on("logo")
     wait(15s)
     meddle(meddling)
     _ = simulate(() => process.wait_for_exit(3h))
@@ -889,8 +883,8 @@ test "two designs of one name that give the same stitches are both done" {
     write_file("smith/logo", "Smith's")
     write_file("jones/logo", "Jones's")
     for expected in [converted, skipped] {
-      expect run_command("-c convert -o out smith/logo") == expected
-      expect run_command("-c convert -o out jones/logo") == expected
+      expect run_on("smith/logo") == expected
+      expect run_on("jones/logo") == expected
     }
   })
 }
@@ -898,7 +892,7 @@ test "two designs of one name that give the same stitches are both done" {
 test "a design that goes missing before its turn doesn't stop the batch" {
   with_cat(() => {
     for name in ["rose", "logo", "fern"] { write_file(name, in_red) }
-    process = start_command(command_for("rose logo fern"))
+    process = start_on("rose logo fern")
     wait(5s)
     remove_file("logo")
     expect process.wait_for_exit(2m) == 1 and saved() == "fern.stitches rose.stitches"
@@ -910,7 +904,7 @@ test "a design that the disk can't read fails, and doesn't stop the batch" {
   with_designs(() => {
     write_file("rose", "red")
     Disk.read_at_yielding.answer_next(:failed(:other))
-    run = run_command(both)
+    run = run_on(both)
     expect run.exit_code == 1 and run.stdout.contains("  failed: ./rose: ")
     expect saved() == "fern.stitches"
   })
@@ -922,7 +916,7 @@ test "presses are answered, and the last one works, while the check of what's do
     write_file("logo", in_red)
     expect run_on("logo") == converted
     set_disk_fault(:stalled(hung))
-    process = start_command(command_for("logo"))
+    process = start_on("logo")
     wait(1m)
     for answer in answers_before_a_design {
       process.signal(:int)
@@ -998,7 +992,7 @@ fn Model.play(edit self, step: Step) {
     :run(customer) => @check_run(customer.design)
     :run_while_editing(customer, first, second, date) => {
       before = logo_stitches()
-      process = start_command(command_for(customer.design))
+      process = start_on(customer.design)
       wait(5s)
       draw(customer, first, date)
       wait(10s)
@@ -1010,7 +1004,7 @@ fn Model.play(edit self, step: Step) {
     }
     :run_until_stopped(customer, by_power_cut) => {
       before = logo_stitches()
-      process = start_command(command_for(customer.design))
+      process = start_on(customer.design)
       wait(15s)
       if by_power_cut { power_loss() } else { process.signal(:term) }
       expect process.wait_for_exit(1m) is not none and logo_stitches() == before
@@ -1061,10 +1055,6 @@ test "whatever fails while stitches are replaced, the next run is right about wh
 }
 
 // The tests below are about --dst.
-const both_dst = "--dst {both}"
-
-fn dst_on(designs: Str) -> CommandResult { run_on("--dst {designs}") }
-
 const logo_saved = CommandResult { stdout: "[1/1] logo\n  saved logo.dst\nDone: 1 of 1.\n" }
 
 test "the ticket's rose gets a machine file and a sheet, and shares their folder with its text" {
@@ -1073,9 +1063,9 @@ test "the ticket's rose gets a machine file and a sheet, and shares their folder
   as_dst = CommandResult { stdout: "[1/1] rose\n  saved rose.dst\nDone: 1 of 1.\n" }
   with_cat(() => {
     write_file("rose", rose)
-    expect dst_on("rose") == as_dst and saved() == "rose.colors rose.dst"
+    expect run_on("rose", :dst) == as_dst and saved() == "rose.colors rose.dst"
     expect run_on("rose").stdout == "[1/1] rose\n  saved rose.stitches\nDone: 1 of 1.\n"
-    expect dst_on("rose") == skipped
+    expect run_on("rose", :dst) == skipped
 
     file = read_file_bytes("out/rose.dst") else panic("it was saved")
     expect file[..512].utf8_lossy()
@@ -1087,7 +1077,7 @@ test "the ticket's rose gets a machine file and a sheet, and shares their folder
 
     edited = "{sheet}3. blue: 9 stitches\n"
     write_file("out/rose.colors", edited)
-    expect dst_on("rose") == blocked("rose", "rose.colors")
+    expect run_on("rose", :dst) == blocked("rose", "rose.colors")
       and read_file("out/rose.colors") == edited
     expect run_on("rose") == skipped
   })
@@ -1110,7 +1100,7 @@ test "a design that's too large for a machine file fails at that line, and the b
       Done: 1 of 3. Run the same command again for the rest.
 
       """
-    expect dst_on("wide far edge") == CommandResult { exit_code: 1, stdout }
+    expect run_on("wide far edge", :dst) == CommandResult { exit_code: 1, stdout }
     expect saved() == "edge.colors edge.dst"
   })
 }
@@ -1119,7 +1109,7 @@ test "a design that isn't whole leaves neither a machine file nor a sheet" {
   failure = each(Failure.all)
   with_designs(() => {
     rose_plays([:stdout(failure.text)], failure.code)
-    run = run_command(both_dst)
+    run = run_on(both, :dst)
     expect run.exit_code == 1 and run.stdout.contains("  failed: {failure.message}")
     expect saved() == "fern.colors fern.dst"
   })
@@ -1137,7 +1127,7 @@ test "only --dst refuses a design that's named like a sample, or is one of its o
 
   with_cat(() => {
     for path in ["old/fern.dst", "sample-book/sampler", design] { write_file(path, in_red) }
-    expect dst_on("old/fern.dst sample-book/sampler {design}")
+    expect run_on("old/fern.dst sample-book/sampler {design}", :dst)
       == CommandResult { exit_code: 2, stdout: "Can't start: {design} {why}\n" }
     expect run_on(design).exit_code == 0 and read_file(design) == in_red
   })
@@ -1154,14 +1144,14 @@ test "a design is done only while it and both of its files are as they were" {
 
   with_cat(() => {
     write_file("logo", in_red)
-    expect dst_on("logo") == logo_saved and dst_on("logo") == skipped
+    expect run_on("logo", :dst) == logo_saved and run_on("logo", :dst) == skipped
     if is_deleted { remove_file(path) } else { write_file(path, in_green) }
     if not is_deleted and path.strip_prefix("out/") is some(edited) {
-      expect dst_on("logo") == blocked("logo", edited)
+      expect run_on("logo", :dst) == blocked("logo", edited)
       remove_file(path)
     }
 
-    expect dst_on("logo") == logo_saved and dst_on("logo") == skipped
+    expect run_on("logo", :dst) == logo_saved and run_on("logo", :dst) == skipped
     expect output_names().count(is_receipt) == 1
   })
 }
@@ -1169,12 +1159,12 @@ test "a design is done only while it and both of its files are as they were" {
 test "a machine file whose design was linked meanwhile gets the note, and isn't done" {
   with_cat(() => {
     write_file("logo", in_red)
-    process = start_command(command_for("--dst logo"))
+    process = start_on("logo", :dst)
     wait(15s)
     meddle(:link)
     expect process.wait_for_exit(1m) == 0
     expect process.stdout() == "[1/1] logo\n  saved logo.dst\n{touched}Done: 1 of 1.\n"
-    expect dst_on("logo") == logo_saved
+    expect run_on("logo", :dst) == logo_saved
   })
 }
 
@@ -1189,11 +1179,11 @@ test "neither form counts, removes or undoes the other's results, whatever the d
 
     for name in samples[..2] { remove_file("out/{name}") }
     write_file("out/SAMPLE-logo.sample", "kept")
-    expect dst_on("logo") == logo_saved and read_file("out/SAMPLE-logo.sample") == "kept"
+    expect run_on("logo", :dst) == logo_saved and read_file("out/SAMPLE-logo.sample") == "kept"
     expect run_on(other) == skipped
 
     write_file("new/{other}", in_green)
-    expect run_on("new/{other}").stdout.contains("saved") and dst_on("logo") == skipped
+    expect run_on("new/{other}").stdout.contains("saved") and run_on("logo", :dst) == skipped
   })
 }
 
@@ -1222,11 +1212,11 @@ fn pair_for(stem: Str, colors: Int) -> Pair {
 test "a design that an editor slowly saves again doesn't replace its machine file with a part" {
   with_cat(() => {
     write_file("logo", "{red}{green}end\n")
-    expect dst_on("logo") == logo_saved
+    expect run_on("logo", :dst) == logo_saved
     earlier = pair_named("logo")
 
     write_file("logo", whole)
-    process = start_command(command_for("--dst logo"))
+    process = start_on("logo", :dst)
     wait(5s)
     write_file("logo", in_red)
     wait(10s)
@@ -1268,12 +1258,12 @@ test "however a design stands before and after, it gets its real name just if it
   before = each_standing(["red"], [1])
   after = each_standing(["red", "tan", "green"], [0, 1, 2])
   (form, name, sample_name) =
-    each(("", "logo.stitches", "SAMPLE-logo.sample"), ("--dst", "logo.dst", "SAMPLE-logo.dst"))
+    each((Form.text, "logo.stitches", "SAMPLE-logo.sample"), (:dst, "logo.dst", "SAMPLE-logo.dst"))
 
   presses = each(0, 2)
   with_designs(() => {
     write_file("logo", "")
-    process = start_command("{form} -c convert -o out rose logo")
+    process = start_on("rose logo", form)
     wait(5s)
     put_logo(before)
     wait(50s)  // It's now in its last color.
@@ -1298,7 +1288,7 @@ test "with --dst, presses in any colors of the batch leave the same designs and 
   var presses: List<Int> = [first]
   for gap in gaps { presses.push(presses[presses.size - 1] + gap) }
   with_designs(() => {
-    expect press_at(presses.map(second => 1s * second), both_dst).wait_for_exit(1m) == 130
+    expect press_at(presses.map(second => 1s * second), both, :dst).wait_for_exit(1m) == 130
     var names = List<Text>()
     for name, text in left_after(presses) {
       stem = name.cut('.').0
@@ -1315,39 +1305,36 @@ test "a machine sample leaves out an unfinished color, and the whole design late
   with_designs(() => {
     unfinished = "color far\njump -500 -600\nstitch 700 800\n"
     rose_plays([:stdout("{red}{green}{unfinished}"), :sleep(10s), :stdout(last_words)], code: 1)
-    process = press_at([1s, 2s], both_dst)
+    process = press_at([1s, 2s], both, :dst)
     expect process.wait_for_exit(1m) == 130
     expect process.stdout().contains("\n  kept 2 colors as SAMPLE-rose.dst\n")
     expect pair_named("SAMPLE-rose") == pair_for("SAMPLE-rose", 2)
-    expect run_command(both_dst).exit_code == 0
+    expect run_on(both, :dst).exit_code == 0
     expect saved() == "fern.colors fern.dst rose.colors rose.dst"
   })
 }
 
 test "a design with one of the longest names gets a machine sample, and then its own files" {
   name = each("a".repeat(241), "a".repeat(248), "刺".repeat(82))
-  ending = each("", ".petals")
+  design = "{name}{each("", ".petals")}"
   with_designs(() => {
-    write_file("{name}{ending}", "")
-    command = "--dst -c convert -o out {name}{ending}"
-    expect press_at([1s, 2s], command).wait_for_exit(1m) == 130
+    write_file(design, "")
+    expect press_at([1s, 2s], design, :dst).wait_for_exit(1m) == 130
     stem = saved().cut('.').0
     cut = "{name.first_bytes(208)}-{codec.hex(sha256.sha256(name)[..16])}"
     expect stem == "SAMPLE-{if name.size <= 241 { name } else { cut }}"
     label = if name.is_ascii() { "SAMPLE-aaaaaaaaa" } else { "SAMPLE-_________" }
     expect saved() == "{stem}.colors {stem}.dst" and pair_named(stem) == pair_for(label, 1)
-    expect run_command(command).exit_code == 0 and saved() == "{name}.colors {name}.dst"
+    expect run_on(design, :dst).exit_code == 0 and saved() == "{name}.colors {name}.dst"
   })
 }
 
-const rose_dst = "--dst -c convert -o out rose"
-
-// Leaves files that the next run of `rose_dst` has to replace, and returns the design's.
+// Leaves files that the next run on rose has to replace, and returns the design's.
 fn save_old_rose() -> Pair {
   rose_plays([:stdout(in_green)])
-  expect run_command(rose_dst).exit_code == 0
+  expect run_on("rose", :dst).exit_code == 0
   write_file("rose", "revised")
-  expect press_at([11s, 12s], rose_dst).wait_for_exit(1m) == 130
+  expect press_at([11s, 12s], "rose", :dst).wait_for_exit(1m) == 130
   pair_named("rose")
 }
 
@@ -1360,12 +1347,12 @@ test "whatever fails while a machine file is replaced, it's whole and has no oth
   set_time_limit(120s)
   with_designs(() => {
     (earlier, later) = (save_old_rose(), pair_for("rose", 3))
-    run = simulate(() => run_command(rose_dst))
+    run = simulate(() => run_on("rose", :dst))
     found = pair_named("rose")
     is_reported = run.stdout.contains("saved rose.dst")
     expect found.is_from(earlier, later) and (found == later or not is_reported)
 
-    rerun = run_command(rose_dst)
+    rerun = run_on("rose", :dst)
     expect rerun.exit_code == 0 and pair_named("rose") == later and not saved().contains("draft")
     if is_reported and not run.stdout.contains(touched) { expect rerun == skipped }
   })
@@ -1376,7 +1363,7 @@ test "whatever fails while a machine sample is replaced, it's whole and has no o
   with_designs(() => {
     design = save_old_rose()
     earlier = pair_named("SAMPLE-rose")
-    process = press_at([1s, 2s], rose_dst)
+    process = press_at([1s, 2s], "rose", :dst)
     _ = simulate(() => process.wait_for_exit(3h))
     expect pair_named("SAMPLE-rose").is_from(earlier, pair_for("SAMPLE-rose", 1))
     expect pair_named("rose") == design
@@ -1395,9 +1382,9 @@ fn expect_both_or_neither(report: Str, earlier: Pair) {
 
 const last_save_call = 70
 
-// Starts `rose_dst`, and hangs the disk at this call on a file, counted from just before its save.
+// Starts on rose, and hangs the disk at this call on a file, counted from just before its save.
 fn stall_save_at(call: Int) -> HostProcess {
-  process = start_command(rose_dst)
+  process = start_on("rose", :dst)
   wait(29s)
   (_, stalled) = sim.pause_at_file_operation(
     call,
@@ -1427,7 +1414,7 @@ test "on a disk that takes over five seconds to save a pair, the last press stil
   at = each(0..15)
   with_designs(() => {
     earlier = save_old_rose()
-    process = start_command(rose_dst)
+    process = start_on("rose", :dst)
     wait(29s)
     set_disk_fault(:slow(2s))
     wait(1500ms + 1s * at)  // The save begins at 30 s.
@@ -1447,7 +1434,7 @@ test "at whichever call of a save the disk hangs for good, the last press works"
     expect process.wait_for_exit(6s) is not none
     set_disk_fault(:ok)
     expect pair_named("rose").is_from(earlier, pair_for("rose", 3))
-    expect run_command(rose_dst).exit_code == 0 and pair_named("rose") == pair_for("rose", 3)
+    expect run_on("rose", :dst).exit_code == 0 and pair_named("rose") == pair_for("rose", 3)
   })
 }
 
@@ -1472,7 +1459,7 @@ test "only --dst refuses two designs with the same short name, and it names them
     for path in ["rose.pes", "rose.pes.bak", other] { write_file(path, in_red) }
     designs = "rose.pes rose.pes.bak {other}"
     stdout = "Can't start: rose.pes and {other} would be saved under the same name\n"
-    expect dst_on(designs) == CommandResult { exit_code: 2, stdout }
+    expect run_on(designs, :dst) == CommandResult { exit_code: 2, stdout }
     expect run_on(designs).exit_code == 0
   })
 }
@@ -1490,26 +1477,25 @@ test "a sample and then the whole design get files and labels by the short name"
 
   with_designs(() => {
     write_file("job.2027/{design}", "")
-    command = "--dst -c convert -o out 'job.2027/{design}'"
-    process = press_at([1s, 2s], command)
+    quoted = "'job.2027/{design}'"
+    process = press_at([1s, 2s], quoted, :dst)
     expect process.wait_for_exit(1m) == 130
     expect process.stdout().contains("\n  kept 1 color as SAMPLE-{short}.dst\n")
     expect pair_named("SAMPLE-{short}") == pair_for("SAMPLE-{short}", 1)
 
     stdout = "[1/1] {design}\n  saved {short}.dst\nDone: 1 of 1.\n"
-    expect run_command(command) == CommandResult { stdout }
+    expect run_on(quoted, :dst) == CommandResult { stdout }
     expect saved() == "{short}.colors {short}.dst" and pair_named(short) == pair_for(short, 3)
-    expect run_command(command) == skipped
+    expect run_on(quoted, :dst) == skipped
   })
 }
 
 test "without --dst, a design and its sample keep the full name" {
   with_designs(() => {
     write_file("rose.pes", "")
-    command = "-c convert -o out rose.pes"
-    expect press_at([1s, 2s], command).wait_for_exit(1m) == 130
+    expect press_at([1s, 2s], "rose.pes").wait_for_exit(1m) == 130
     expect saved() == "SAMPLE-rose.pes.sample"
-    expect run_command(command).exit_code == 0 and saved() == "rose.pes.stitches"
+    expect run_on("rose.pes").exit_code == 0 and saved() == "rose.pes.stitches"
   })
 }
 
@@ -1520,7 +1506,7 @@ test "saving rose.dst removes its sample, and leaves the files that have the ful
     write_file("fern.v2.jef", in_green)
     for name in earlier { write_file("out/{name}", "old") }
     write_file("old/rose.pes", whole)
-    expect press_at([1s, 2s], command_for("--dst old/rose.pes")).wait_for_exit(1m) == 130
+    expect press_at([1s, 2s], "old/rose.pes", :dst).wait_for_exit(1m) == 130
     expect pair_named("SAMPLE-rose") == pair_for("SAMPLE-rose", 1)
     stdout = """
       [1/2] rose.pes
@@ -1530,9 +1516,9 @@ test "saving rose.dst removes its sample, and leaves the files that have the ful
       Done: 2 of 2.
 
       """
-    expect dst_on("rose.pes fern.v2.jef") == CommandResult { stdout }
+    expect run_on("rose.pes fern.v2.jef", :dst) == CommandResult { stdout }
     expect run_on("rose.pes").stdout == "[1/1] rose.pes\n  saved rose.pes.stitches\nDone: 1 of 1.\n"
-    expect dst_on("rose.pes fern.v2.jef")
+    expect run_on("rose.pes fern.v2.jef", :dst)
       == CommandResult { stdout: "Skipping 2 designs already converted.\nDone: 2 of 2.\n" }
     expect pair_named("SAMPLE-rose") == Pair { machine: none, sheet: none }
     expect earlier.all(name => read_file("out/{name}") == "old")
@@ -1565,12 +1551,12 @@ test "a pair from before short names doesn't make its design done, even if it wa
   with_cat(() => {
     save_as_before("rose.pes", stem)
     if stem == "rose" {
-      expect dst_on("rose.pes") == blocked("rose.pes", "rose.dst")
+      expect run_on("rose.pes", :dst) == blocked("rose.pes", "rose.dst")
       for ending in ["dst", "colors"] { remove_file("out/rose.{ending}") }
     }
 
-    expect dst_on("rose.pes").stdout == "[1/1] rose.pes\n  saved rose.dst\nDone: 1 of 1.\n"
-    expect pair_named("rose") == pair_for("rose", 3) and dst_on("rose.pes") == skipped
+    expect run_on("rose.pes", :dst).stdout == "[1/1] rose.pes\n  saved rose.dst\nDone: 1 of 1.\n"
+    expect pair_named("rose") == pair_for("rose", 3) and run_on("rose.pes", :dst) == skipped
   })
 }
 
@@ -1578,20 +1564,20 @@ test "a design whose name is kept whole is still done by its pair from before sh
   design = each("logo", ".draft")
   with_cat(() => {
     save_as_before(design, design)
-    expect dst_on(design) == skipped
+    expect run_on(design, :dst) == skipped
   })
 }
 
 test "a design isn't done by the pair of another with the same short name and the same bytes" {
   with_designs(() => {
     for name in ["rose.pes", "rose.jef"] { write_file(name, "petals") }
-    expect run_command("{rose_dst}.pes").exit_code == 0
+    expect run_on("rose.pes", :dst).exit_code == 0
 
     Exec.register_once("convert", Script { steps: [:stdout(in_green)] }, ["rose.jef"])
-    expect run_command("{rose_dst}.jef").exit_code == 0
+    expect run_on("rose.jef", :dst).exit_code == 0
     expect read_file("out/rose.colors") == "1. green: 1 stitch\nSize: 0.0 x 0.0 mm\n"
 
-    expect run_command("{rose_dst}.pes").exit_code == 0 and conversions() == 3
+    expect run_on("rose.pes", :dst).exit_code == 0 and conversions() == 3
     expect pair_named("rose") == pair_for("rose", 3)
   })
 }
@@ -1609,10 +1595,10 @@ test "a link in the output folder isn't replaced by its own machine file or shee
       file_details.make_symlink(system.any_path("../old/{name}"), system.any_path("out/{name}"))
     })
 
-    expect dst_on("out/{name}") == refused_as_result("out/{name}")
-    expect dst_on("old/{name}") == blocked(name, name)
+    expect run_on("out/{name}", :dst) == refused_as_result("out/{name}")
+    expect run_on("old/{name}", :dst) == blocked(name, name)
     main_host().run_function(() => io.remove("out/{name}"))
-    expect dst_on("old/{name}").exit_code == 0 and dst_on("old/{name}") == skipped
+    expect run_on("old/{name}", :dst).exit_code == 0 and run_on("old/{name}", :dst) == skipped
     expect read_file("old/{name}") == in_red
   })
 }
@@ -1623,7 +1609,7 @@ test "on a disk that ignores case, a design isn't replaced by its own machine fi
   with_cat(() => {
     main_host().edit_disk(disk => { disk.ignores_case = ignores_case })
     write_file(design, in_red)
-    run = dst_on(design)
+    run = run_on(design, :dst)
     expect if ignores_case { run == refused_as_result(design) } else { run.exit_code == 0 }
     expect read_file(design) == in_red
   })
@@ -1648,13 +1634,13 @@ test "a file of mine fails its design and is left alone, and the batch goes on" 
       + "[2/4] fern.pes\n{in_the_way("SAMPLE-fern.dst")}"
       + "[3/4] ivy.pes\n{in_the_way("ivy.colors")}"
       + "[4/4] oak.pes\n  saved oak.dst\nDone: 1 of 4. Run the same command again for the rest.\n"
-    expect run_command("--dst -c cat -o g g/rose.pes g/fern.pes g/ivy.pes g/oak.pes")
+    expect run_on("g/rose.pes g/fern.pes g/ivy.pes g/oak.pes", :dst, out: "g")
       == CommandResult { exit_code: 1, stdout }
     expect mine.all(path => read_file(path) == "mine\n")
     expect read_file_bytes("g/fern.dst") is none and read_file_bytes("g/ivy.dst") is none
 
     for name in ["rose.dst", "rose.colors", "oak.colors"] { remove_file("g/{name}") }
-    expect run_command("--dst -c cat -o g g/rose.pes g/oak.jef").stdout
+    expect run_on("g/rose.pes g/oak.jef", :dst, out: "g").stdout
       == "[1/2] rose.pes\n  saved rose.dst\n[2/2] oak.jef\n  saved oak.dst\nDone: 2 of 2.\n"
   })
 }
@@ -1713,8 +1699,7 @@ fn start_rose(design: Str, stitches: Int, finish: Finish) -> HostProcess {
     :stdout(in_green),
   ]
   Exec.register("convert", Script { steps, ignores_signals: true })
-  process =
-    press_at(if finish is :as_sample { [1s, 2s] } else { [] }, "--dst -c convert -o out {design}")
+  process = press_at(if finish is :as_sample { [1s, 2s] } else { [] }, design, :dst)
   wait(1s)
   if finish is :with_note { remove_file(design) }
   process
@@ -1726,7 +1711,7 @@ type Deeds = List<Deed> where it.size <= 12
 
 test "after any history, the first file of mine is in the way, and nothing else is" (deeds: Deeds) {
   with_designs(() => {
-    expect run_command("--dst -c convert -o out fern").exit_code == 0
+    expect run_on("fern", :dst).exit_code == 0
     var mine = Set<Spot>()
     for deed in deeds + [Deed.convert(false, false, :plain)] {
       match deed {
@@ -1796,11 +1781,11 @@ test "a pair from before tags is still done, and is ours under the name that it 
     }
 
     write_file("{stem}.pes", whole)
-    expect dst_on("'{stem}.pes'") == skipped
+    expect run_on("'{stem}.pes'", :dst) == skipped
 
     write_file(design, in_green)
     saved_again = CommandResult { stdout: "[1/1] {design}\n  saved {short}.dst\nDone: 1 of 1.\n" }
-    expect dst_on("'{design}'")
+    expect run_on("'{design}'", :dst)
       == if is_ours { saved_again } else { blocked(design, "{short}.dst") }
   })
 }
@@ -1810,7 +1795,7 @@ test "a pair from before tags is mine once I've edited either file" {
   with_cat(() => {
     save_as_before("rose", "rose")
     write_file(edited, "mine")
-    expect dst_on("rose") == blocked("rose", "rose.dst") and read_file(edited) == "mine"
+    expect run_on("rose", :dst) == blocked("rose", "rose.dst") and read_file(edited) == "mine"
   })
 }
 
@@ -1820,12 +1805,12 @@ test "Rose.dst counts as rose.dst just on a disk that ignores case" {
     main_host().edit_disk(disk => { disk.ignores_case = ignores_case })
     write_file("Logo.pes", in_red)
     write_file("logo", in_green)
-    expect dst_on("Logo.pes").exit_code == 0
+    expect run_on("Logo.pes", :dst).exit_code == 0
     if ignores_case {
-      expect dst_on("logo") == logo_saved and dst_on("Logo.pes").exit_code == 0
+      expect run_on("logo", :dst) == logo_saved and run_on("Logo.pes", :dst).exit_code == 0
     } else {
       main_host().run_function(() => io.copy_file("out/Logo.dst", "out/logo.dst"))
-      expect dst_on("logo") == blocked("logo", "logo.dst")
+      expect run_on("logo", :dst) == blocked("logo", "logo.dst")
     }
   })
 }
@@ -1838,6 +1823,6 @@ test "a design that's done stays done beside a sample of mine, and tags don't pi
 
     expect output_names().count(is_tag) == 2
     write_file("out/SAMPLE-rose.dst", "mine")
-    expect run_command(rose_dst) == skipped and read_file("out/SAMPLE-rose.dst") == "mine"
+    expect run_on("rose", :dst) == skipped and read_file("out/SAMPLE-rose.dst") == "mine"
   })
 }
