@@ -14,6 +14,10 @@ import server/scenarios {
   remove_file, set_disk_fault, wait, write_file,
 }
 import ./scenes/commands { Form, run_on, start_on }
+import ./scenes/reports {
+  blocked, changed, converted, design_changed, in_the_way, refused, refused_as_result, skipped,
+  touched,
+}
 
 with scenarios
 
@@ -205,8 +209,7 @@ test "a mistake in the batch is refused before any work starts" {
     write_file("old/Rose", "")
     write_file("out/x.stitches", "")
     main_host().run_function(() => file_details.make_pipe("pipe", 0o600))
-    expect run_on(mistake.designs)
-      == CommandResult { exit_code: 2, stdout: "Can't start: {mistake.message}\n" }
+    expect run_on(mistake.designs) == refused(mistake.message)
     expect Exec.calls.is_empty()
   })
 }
@@ -215,8 +218,7 @@ test "of two runs at once, the second is refused and the first is unharmed" {
   with_designs(() => {
     first = start_on(both)
     wait(15s)
-    expect run_on(both)
-      == CommandResult { exit_code: 2, stdout: "Can't start: another run is using out\n" }
+    expect run_on(both) == refused("another run is using out")
     expect first.wait_for_exit(1m) == 0 and read_file("out/rose.stitches") == whole
   })
 }
@@ -584,8 +586,7 @@ test "a design is refused just if it's a result, however it and the output folde
 test "an output folder's path may end in a dot" {
   (out, stitches) = each(("fresh/.", "fresh/rose.stitches"), ("./.", "rose.stitches"))
   with_designs(() => {
-    expect run_on("rose", :text, out)
-      == CommandResult { stdout: "[1/1] rose\n  saved rose.stitches\nDone: 1 of 1.\n" }
+    expect run_on("rose", :text, out) == converted("rose.stitches")
     expect read_file(stitches) == whole
   })
 }
@@ -596,7 +597,7 @@ test "however the output folder is spelled, it's made, locked and used as the sa
   with_designs(() => {
     process = start_on("rose", form, out)
     wait(1s)
-    expect run_on("rose", form).stdout == "Can't start: another run is using out\n"
+    expect run_on("rose", form) == refused("another run is using out")
     expect process.wait_for_exit(1m) == 0 and saved() == names
     expect run_on("rose", form) == skipped and run_on("rose", form, out) == skipped
   })
@@ -719,23 +720,6 @@ fn with_cat(scene: fn()) {
 const in_red = "{red}end\n"
 const in_green = "{green}end\n"
 
-const converted = CommandResult { stdout: "[1/1] logo\n  saved logo.stitches\nDone: 1 of 1.\n" }
-
-const touched =
-  "  note: the design was touched or unreadable, so the next run may convert it again\n"
-
-const noted = CommandResult {
-  stdout: "[1/1] logo\n  saved logo.stitches\n{touched}Done: 1 of 1.\n",
-}
-
-const design_changed = "  failed: the design changed during its conversion\n"
-
-const none_done = "Done: 0 of 1. Run the same command again for the rest.\n"
-
-const logo_changed = "[1/1] logo\n{design_changed}  discarded\n{none_done}"
-
-const skipped = CommandResult { stdout: "Skipping 1 design already converted.\nDone: 1 of 1.\n" }
-
 fn logo_stitches() -> Text? { read_file("out/logo.stitches") }
 
 fn set_date(path: Str, from_now: Duration) {
@@ -749,8 +733,8 @@ test "another customer's design of the same name is converted, and a copy of it 
   with_cat(() => {
     write_file("smith/logo", in_red)
     write_file("jones/logo", in_green)
-    expect run_on("smith/logo") == converted
-    expect run_on("jones/logo") == converted and logo_stitches() == in_green
+    expect run_on("smith/logo") == converted("logo.stitches")
+    expect run_on("jones/logo") == converted("logo.stitches") and logo_stitches() == in_green
     write_file("copy/logo", in_green)
     expect run_on("copy/logo") == skipped
   })
@@ -762,8 +746,10 @@ test "a correction that's saved during the conversion is converted by the next r
     process = start_on("logo")
     wait(15s)
     write_file("logo", in_green)
-    expect process.wait_for_exit(1m) == 1 and process.stdout() == logo_changed and saved() == ""
-    expect run_on("logo") == converted and logo_stitches() == in_green
+    expect process.wait_for_exit(1m) == 1
+      and process.stdout() == changed("logo").stdout
+      and saved() == ""
+    expect run_on("logo") == converted("logo.stitches") and logo_stitches() == in_green
     expect run_on("logo") == skipped
   })
 }
@@ -792,9 +778,9 @@ test "whatever is done to a design, it fails or gets the note just if the next r
     meddle(meddling)
     expect process.wait_for_exit(1m) == Int(meddling is :rewrite | :touch)
     expect process.stdout() == match meddling {
-      :read => converted.stdout
-      :rewrite | :touch => logo_changed
-      :chmod | :link | :remove | :lock => noted.stdout
+      :read => converted("logo.stitches").stdout
+      :rewrite | :touch => changed("logo").stdout
+      :chmod | :link | :remove | :lock => converted("logo.stitches", with_note: true).stdout
     }
 
     if meddling is :remove { write_file("logo", in_red) }
@@ -840,9 +826,9 @@ test "a revision that's dated before the last conversion is converted" {
   with_cat(() => {
     write_file("logo", in_red)
     write_file("revised", in_green)
-    expect run_on("logo") == converted
+    expect run_on("logo") == converted("logo.stitches")
     main_host().run_function(() => io.rename("revised", "logo"))
-    expect run_on("logo") == converted and logo_stitches() == in_green
+    expect run_on("logo") == converted("logo.stitches") and logo_stitches() == in_green
   })
 }
 
@@ -851,7 +837,7 @@ test "stitches that were cut short, or are of unknown origin, are converted once
   with_cat(() => {
     write_file("logo", in_green)
     write_file("out/logo.stitches", found)
-    expect run_on("logo") == converted and logo_stitches() == in_green
+    expect run_on("logo") == converted("logo.stitches") and logo_stitches() == in_green
     expect run_on("logo") == skipped
   })
 }
@@ -860,7 +846,7 @@ test "a design that's dated an hour ahead is converted only once" {
   with_cat(() => {
     write_file("logo", in_red)
     set_date("logo", 1h)
-    expect run_on("logo") == converted
+    expect run_on("logo") == converted("logo.stitches")
     expect run_on("logo") == skipped
   })
 }
@@ -871,7 +857,7 @@ test "a design's receipts don't pile up, and other designs keep theirs" {
     expect run_on("fern").exit_code == 0
     for contents in [in_red, in_green, whole] {
       write_file("logo", contents)
-      expect run_on("logo") == converted and output_names().count(is_receipt) == 2
+      expect run_on("logo") == converted("logo.stitches") and output_names().count(is_receipt) == 2
     }
 
     expect run_on("fern") == skipped
@@ -882,7 +868,7 @@ test "two designs of one name that give the same stitches are both done" {
   with_designs(() => {
     write_file("smith/logo", "Smith's")
     write_file("jones/logo", "Jones's")
-    for expected in [converted, skipped] {
+    for expected in [converted("logo.stitches"), skipped] {
       expect run_on("smith/logo") == expected
       expect run_on("jones/logo") == expected
     }
@@ -914,7 +900,7 @@ test "presses are answered, and the last one works, while the check of what's do
   hung = each("logo", "out/logo.stitches")
   with_cat(() => {
     write_file("logo", in_red)
-    expect run_on("logo") == converted
+    expect run_on("logo") == converted("logo.stitches")
     set_disk_fault(:stalled(hung))
     process = start_on("logo")
     wait(1m)
@@ -973,7 +959,7 @@ fn Model.check_run(edit self, design: Str) {
   if @last_saved == contents {
     expect run == skipped
   } else {
-    expect run == converted or (may_skip and run == skipped)
+    expect run == converted("logo.stitches") or (may_skip and run == skipped)
   }
 
   expect logo_stitches() == contents
@@ -999,7 +985,7 @@ fn Model.play(edit self, step: Step) {
       draw(customer, second, date)
       exit_code = process.wait_for_exit(1m)
       expect (exit_code == 0 and process.stdout() == skipped.stdout)
-        or (exit_code == 1 and process.stdout() == logo_changed)
+        or (exit_code == 1 and process.stdout() == changed("logo").stdout)
       expect logo_stitches() == before
     }
     :run_until_stopped(customer, by_power_cut) => {
@@ -1038,7 +1024,7 @@ test "whatever fails while stitches are replaced, the next run is right about wh
   with_cat(() => {
     write_file("smith/logo", in_red)
     write_file("jones/logo", in_green)
-    expect run_on("smith/logo") == converted
+    expect run_on("smith/logo") == converted("logo.stitches")
     run = simulate(() => run_on("jones/logo"))
     expect logo_stitches() == in_red or logo_stitches() == in_green
 
@@ -1049,22 +1035,18 @@ test "whatever fails while stitches are replaced, the next run is right about wh
     }
 
     rerun = run_on(next.design)
-    expect rerun == skipped or (rerun == converted and not is_done)
+    expect rerun == skipped or (rerun == converted("logo.stitches") and not is_done)
     expect logo_stitches() == read_file(next.design)
   })
 }
 
-// The tests below are about --dst.
-const logo_saved = CommandResult { stdout: "[1/1] logo\n  saved logo.dst\nDone: 1 of 1.\n" }
-
 test "the ticket's rose gets a machine file and a sheet, and shares their folder with its text" {
   rose =
     "color deep red\njump 10 -5\nstitch 10 -5\nstitch 131 -5\ncolor gold\nstitch -119 40\nend\n"
-  as_dst = CommandResult { stdout: "[1/1] rose\n  saved rose.dst\nDone: 1 of 1.\n" }
   with_cat(() => {
     write_file("rose", rose)
-    expect run_on("rose", :dst) == as_dst and saved() == "rose.colors rose.dst"
-    expect run_on("rose").stdout == "[1/1] rose\n  saved rose.stitches\nDone: 1 of 1.\n"
+    expect run_on("rose", :dst) == converted("rose.dst") and saved() == "rose.colors rose.dst"
+    expect run_on("rose") == converted("rose.stitches")
     expect run_on("rose", :dst) == skipped
 
     file = read_file_bytes("out/rose.dst") else panic("it was saved")
@@ -1127,8 +1109,7 @@ test "only --dst refuses a design that's named like a sample, or is one of its o
 
   with_cat(() => {
     for path in ["old/fern.dst", "sample-book/sampler", design] { write_file(path, in_red) }
-    expect run_on("old/fern.dst sample-book/sampler {design}", :dst)
-      == CommandResult { exit_code: 2, stdout: "Can't start: {design} {why}\n" }
+    expect run_on("old/fern.dst sample-book/sampler {design}", :dst) == refused("{design} {why}")
     expect run_on(design).exit_code == 0 and read_file(design) == in_red
   })
 }
@@ -1144,14 +1125,14 @@ test "a design is done only while it and both of its files are as they were" {
 
   with_cat(() => {
     write_file("logo", in_red)
-    expect run_on("logo", :dst) == logo_saved and run_on("logo", :dst) == skipped
+    expect run_on("logo", :dst) == converted("logo.dst") and run_on("logo", :dst) == skipped
     if is_deleted { remove_file(path) } else { write_file(path, in_green) }
     if not is_deleted and path.strip_prefix("out/") is some(edited) {
       expect run_on("logo", :dst) == blocked("logo", edited)
       remove_file(path)
     }
 
-    expect run_on("logo", :dst) == logo_saved and run_on("logo", :dst) == skipped
+    expect run_on("logo", :dst) == converted("logo.dst") and run_on("logo", :dst) == skipped
     expect output_names().count(is_receipt) == 1
   })
 }
@@ -1163,8 +1144,8 @@ test "a machine file whose design was linked meanwhile gets the note, and isn't 
     wait(15s)
     meddle(:link)
     expect process.wait_for_exit(1m) == 0
-    expect process.stdout() == "[1/1] logo\n  saved logo.dst\n{touched}Done: 1 of 1.\n"
-    expect run_on("logo", :dst) == logo_saved
+    expect process.stdout() == converted("logo.dst", with_note: true).stdout
+    expect run_on("logo", :dst) == converted("logo.dst")
   })
 }
 
@@ -1179,7 +1160,8 @@ test "neither form counts, removes or undoes the other's results, whatever the d
 
     for name in samples[..2] { remove_file("out/{name}") }
     write_file("out/SAMPLE-logo.sample", "kept")
-    expect run_on("logo", :dst) == logo_saved and read_file("out/SAMPLE-logo.sample") == "kept"
+    expect run_on("logo", :dst) == converted("logo.dst")
+      and read_file("out/SAMPLE-logo.sample") == "kept"
     expect run_on(other) == skipped
 
     write_file("new/{other}", in_green)
@@ -1212,7 +1194,7 @@ fn pair_for(stem: Str, colors: Int) -> Pair {
 test "a design that an editor slowly saves again doesn't replace its machine file with a part" {
   with_cat(() => {
     write_file("logo", "{red}{green}end\n")
-    expect run_on("logo", :dst) == logo_saved
+    expect run_on("logo", :dst) == converted("logo.dst")
     earlier = pair_named("logo")
 
     write_file("logo", whole)
@@ -1222,7 +1204,7 @@ test "a design that an editor slowly saves again doesn't replace its machine fil
     wait(10s)
     write_file("logo", whole)
     expect process.wait_for_exit(1m) == 1 and pair_named("logo") == earlier
-    expect process.stdout() == logo_changed
+    expect process.stdout() == changed("logo").stdout
   })
 }
 
@@ -1458,8 +1440,8 @@ test "only --dst refuses two designs with the same short name, and it names them
   with_cat(() => {
     for path in ["rose.pes", "rose.pes.bak", other] { write_file(path, in_red) }
     designs = "rose.pes rose.pes.bak {other}"
-    stdout = "Can't start: rose.pes and {other} would be saved under the same name\n"
-    expect run_on(designs, :dst) == CommandResult { exit_code: 2, stdout }
+    expect run_on(designs, :dst)
+      == refused("rose.pes and {other} would be saved under the same name")
     expect run_on(designs).exit_code == 0
   })
 }
@@ -1483,8 +1465,7 @@ test "a sample and then the whole design get files and labels by the short name"
     expect process.stdout().contains("\n  kept 1 color as SAMPLE-{short}.dst\n")
     expect pair_named("SAMPLE-{short}") == pair_for("SAMPLE-{short}", 1)
 
-    stdout = "[1/1] {design}\n  saved {short}.dst\nDone: 1 of 1.\n"
-    expect run_on(quoted, :dst) == CommandResult { stdout }
+    expect run_on(quoted, :dst) == converted("{short}.dst", from: design)
     expect saved() == "{short}.colors {short}.dst" and pair_named(short) == pair_for(short, 3)
     expect run_on(quoted, :dst) == skipped
   })
@@ -1517,7 +1498,7 @@ test "saving rose.dst removes its sample, and leaves the files that have the ful
 
       """
     expect run_on("rose.pes fern.v2.jef", :dst) == CommandResult { stdout }
-    expect run_on("rose.pes").stdout == "[1/1] rose.pes\n  saved rose.pes.stitches\nDone: 1 of 1.\n"
+    expect run_on("rose.pes") == converted("rose.pes.stitches")
     expect run_on("rose.pes fern.v2.jef", :dst)
       == CommandResult { stdout: "Skipping 2 designs already converted.\nDone: 2 of 2.\n" }
     expect pair_named("SAMPLE-rose") == Pair { machine: none, sheet: none }
@@ -1555,7 +1536,7 @@ test "a pair from before short names doesn't make its design done, even if it wa
       for ending in ["dst", "colors"] { remove_file("out/rose.{ending}") }
     }
 
-    expect run_on("rose.pes", :dst).stdout == "[1/1] rose.pes\n  saved rose.dst\nDone: 1 of 1.\n"
+    expect run_on("rose.pes", :dst) == converted("rose.dst", from: "rose.pes")
     expect pair_named("rose") == pair_for("rose", 3) and run_on("rose.pes", :dst) == skipped
   })
 }
@@ -1580,11 +1561,6 @@ test "a design isn't done by the pair of another with the same short name and th
     expect run_on("rose.pes", :dst).exit_code == 0 and conversions() == 3
     expect pair_named("rose") == pair_for("rose", 3)
   })
-}
-
-fn refused_as_result(design: Str) -> CommandResult {
-  stdout = "Can't start: {design} is a result in the output folder, and not a design\n"
-  CommandResult { exit_code: 2, stdout }
 }
 
 test "a link in the output folder isn't replaced by its own machine file or sheet" {
@@ -1613,15 +1589,6 @@ test "on a disk that ignores case, a design isn't replaced by its own machine fi
     expect if ignores_case { run == refused_as_result(design) } else { run.exit_code == 0 }
     expect read_file(design) == in_red
   })
-}
-
-// The tests below are about the user's own files.
-fn in_the_way(name: Str) -> Text {
-  "  failed: {name} is in the way; move it, or use another output folder\n"
-}
-
-fn blocked(design: Str, by: Str) -> CommandResult {
-  CommandResult { exit_code: 1, stdout: "[1/1] {design}\n{in_the_way(by)}{none_done}" }
 }
 
 test "a file of mine fails its design and is left alone, and the batch goes on" {
@@ -1729,7 +1696,7 @@ test "after any history, the first file of mine is in the way, and nothing else 
           process = start_rose(design, 1 + Int(is_longer), finish)
           exit_code = process.wait_for_exit(1m)
           if Spot.all.first_where(spot => mine.has(spot)) is some(first) {
-            expect process.stdout() == "[1/1] {design}\n{in_the_way(first.file)}{none_done}"
+            expect process.stdout() == blocked(design, first.file).stdout
             expect exit_code == 1 and conversions() == started
             expect Spot.all.map(spot => stamp_of(spot)) == stamps
           } else {
@@ -1784,7 +1751,7 @@ test "a pair from before tags is still done, and is ours under the name that it 
     expect run_on("'{stem}.pes'", :dst) == skipped
 
     write_file(design, in_green)
-    saved_again = CommandResult { stdout: "[1/1] {design}\n  saved {short}.dst\nDone: 1 of 1.\n" }
+    saved_again = converted("{short}.dst", from: design)
     expect run_on("'{design}'", :dst)
       == if is_ours { saved_again } else { blocked(design, "{short}.dst") }
   })
@@ -1807,7 +1774,8 @@ test "Rose.dst counts as rose.dst just on a disk that ignores case" {
     write_file("logo", in_green)
     expect run_on("Logo.pes", :dst).exit_code == 0
     if ignores_case {
-      expect run_on("logo", :dst) == logo_saved and run_on("Logo.pes", :dst).exit_code == 0
+      expect run_on("logo", :dst) == converted("logo.dst")
+        and run_on("Logo.pes", :dst).exit_code == 0
     } else {
       main_host().run_function(() => io.copy_file("out/Logo.dst", "out/logo.dst"))
       expect run_on("logo", :dst) == blocked("logo", "logo.dst")
