@@ -13,7 +13,7 @@ import server/scenarios {
   CommandResult, HostProcess, becomes_true, main_host, power_loss, read_file, read_file_bytes,
   remove_file, set_disk_fault, wait, write_file,
 }
-import ./scenes/commands { Form, run_on, start_on }
+import ./scenes/commands { Form, press_at, run_on, start_on }
 import ./scenes/reports {
   blocked, changed, converted, design_changed, in_the_way, refused, refused_as_result, skipped,
   touched,
@@ -89,19 +89,6 @@ fn steady_steps() -> List<ScriptStep> {
 
 fn rose_plays(steps: List<ScriptStep>, code: Int = 0) {
   Exec.register_once("convert", Script { steps, code, ignores_signals: true }, ["rose"])
-}
-
-// Starts the batch, and presses Ctrl-C at each of these times.
-fn press_at(times: [Duration], designs: Str = both, form: Form = :text) -> HostProcess {
-  process = start_on(designs, form)
-  var now = 0s
-  for time in times {
-    wait(time - now)
-    now = time
-    process.signal(:int)
-  }
-
-  process
 }
 
 // Counts the starts of the converter, and not those of the go-between.
@@ -254,7 +241,7 @@ test "the batch finishes even if nobody reads its messages any more" {
 
 test "one press finishes the design, and a later run does the rest" {
   with_designs(() => {
-    process = press_at([5s])
+    process = start_on(both, presses: [5s])
     expect becomes_true(100ms, () => process.stdout().contains("Finishing this design"))
     expect process.wait_for_exit(1m) == 130
     expect saved() == "rose.stitches" and read_file("out/rose.stitches") == whole
@@ -267,7 +254,7 @@ test "one press finishes the design, and a later run does the rest" {
 
 test "the last press kills a stubborn converter at once, and leaves no file" {
   with_designs(() => {
-    process = press_at([11s, 12s, 13s])
+    process = start_on(both, presses: [11s, 12s, 13s])
     expect process.wait_for_exit(200ms) == 130 and saved() == "" and Exec.signals.has(:kill)
     expect process.stdout().ends_with("""
         Stopping now, and discarding the partial file.
@@ -295,7 +282,7 @@ fn sample() -> Text? { read_file("out/SAMPLE-rose.sample") }
 
 test "two presses keep the finished colors as a sample, which the whole design later replaces" {
   with_designs(() => {
-    process = press_at([11s, 12s])
+    process = start_on(both, presses: [11s, 12s])
     expect becomes_true(100ms, () => process.stdout().contains("Finishing this color"))
     expect process.wait_for_exit(9s) == 130
     expect saved() == "SAMPLE-rose.sample" and sample() == two_colors
@@ -314,7 +301,7 @@ test "two presses keep the finished colors as a sample, which the whole design l
 
 test "two presses keep their sample even if each arrives twice, as under timeout" {
   with_designs(() => {
-    expect press_at([1000ms, 1001ms, 1300ms, 1301ms]).wait_for_exit(1m) == 130
+    expect start_on(both, presses: [1000ms, 1001ms, 1300ms, 1301ms]).wait_for_exit(1m) == 130
     expect sample() == one_color
   })
 }
@@ -324,12 +311,7 @@ test "designs with the longest names each get a sample, which the whole design l
   with_designs(() => {
     for ending in ["1", "2"] {
       write_file("{stem}{ending}", "")
-      process = start_on("{stem}{ending}")
-      for _ in 0..2 {
-        wait(1s)
-        process.signal(:int)
-      }
-
+      process = start_on("{stem}{ending}", presses: [1s, 2s])
       expect process.wait_for_exit(1m) == 130 and process.stdout().contains("kept 1 color")
     }
 
@@ -341,7 +323,7 @@ test "designs with the longest names each get a sample, which the whole design l
 
 test "two presses in the last color finish the design" {
   with_designs(() => {
-    expect press_at([21s, 22s]).wait_for_exit(1m) == 130
+    expect start_on(both, presses: [21s, 22s]).wait_for_exit(1m) == 130
     expect saved() == "rose.stitches" and read_file("out/rose.stitches") == whole
   })
 }
@@ -358,7 +340,7 @@ test "the cut is exact wherever the marker is split, even if the converter dies 
     ]
     if not dies { steps.push(:sleep(1h)) }
     rose_plays(steps, code: 1)
-    expect press_at([1s, 2s]).wait_for_exit(9s) == 130
+    expect start_on(both, presses: [1s, 2s]).wait_for_exit(9s) == 130
     expect saved() == "SAMPLE-rose.sample" and sample() == one_color
   })
 }
@@ -366,7 +348,7 @@ test "the cut is exact wherever the marker is split, even if the converter dies 
 test "the cut is at the first of several changes in one read" {
   with_designs(() => {
     rose_plays([:sleep(10s), :stdout(whole)])
-    expect press_at([1s, 2s]).wait_for_exit(1m) == 130 and sample() == one_color
+    expect start_on(both, presses: [1s, 2s]).wait_for_exit(1m) == 130 and sample() == one_color
   })
 }
 
@@ -374,7 +356,7 @@ test "a converter that fails before the next change leaves only the colors that 
   last_words = each("", "stitch 9", "color blu", "oops\n{blue}", "end\n")
   with_designs(() => {
     rose_plays([:stdout("{red}{green}"), :sleep(10s), :stdout(last_words)], code: 1)
-    process = press_at([1s, 2s])
+    process = start_on(both, presses: [1s, 2s])
     expect process.wait_for_exit(1m) == 130 and process.stdout().contains("  failed: ")
     expect saved() == "SAMPLE-rose.sample" and sample() == one_color
   })
@@ -383,7 +365,7 @@ test "a converter that fails before the next change leaves only the colors that 
 test "there's no sample without a finished color" {
   with_designs(() => {
     rose_plays([:stdout(red), :sleep(10s), :stdout("color gre")], code: 1)
-    expect press_at([1s, 2s]).wait_for_exit(1m) == 130 and saved() == ""
+    expect start_on(both, presses: [1s, 2s]).wait_for_exit(1m) == 130 and saved() == ""
   })
 }
 
@@ -391,7 +373,7 @@ test "whatever fails around the presses, a file is the whole design or a true sa
   set_time_limit(120s)
   times: List<Duration> = each([1s], [1s, 2s], [1s, 2s, 10s])
   with_designs(() => {
-    _ = simulate(() => press_at(times).wait_for_exit(3h))
+    _ = simulate(() => start_on(both, presses: times).wait_for_exit(3h))
     expect read_file("out/rose.stitches") is none or read_file("out/rose.stitches") == whole
     expect sample() is none or sample() == one_color or sample() == two_colors
     expect run_on(both).exit_code == 0 and read_file("out/rose.stitches") == whole
@@ -412,6 +394,14 @@ const answers_before_a_design: List<Text> = [
 
 const stopped_early = "Stopped before the first design.\n"
 
+// Presses once for each of these answers, and expects it at once.
+fn press_for(process: HostProcess, answers: [Text]) {
+  for answer in answers {
+    press_at(process, [0s])
+    expect becomes_true(100ms, () => process.stdout().contains(answer))
+  }
+}
+
 // The milliseconds between two signals. A key that's held down repeats within this range.
 type Gap = Int where 1 <= it <= 80
 
@@ -420,7 +410,7 @@ test "an interrupt is a press just if it's over 50 ms after the last, and other 
 ) {
   last_signal = each(unix.SignalKind.term, :hup, :quit)
   with_designs(() => {
-    process = press_at([1s])
+    process = start_on(both, presses: [1s])
     var presses = 1, since_press = 0
     for gap in gaps {
       wait(1ms * gap)
@@ -450,12 +440,7 @@ test "presses are answered, and the last one works, while the disk is hung" {
     if hangs_at > 0s { wait(hangs_at) }
     set_disk_fault(:stalled("out"))
     wait(1m)
-    answers = if hangs_at > 0s { answers_in_a_design } else { answers_before_a_design }
-    for answer in answers {
-      process.signal(:int)
-      expect becomes_true(100ms, () => process.stdout().contains(answer))
-    }
-
+    press_for(process, if hangs_at > 0s { answers_in_a_design } else { answers_before_a_design })
     expect process.wait_for_exit(6s) == 130
     set_disk_fault(:ok)
     expect read_file("out/rose.stitches") is none
@@ -617,8 +602,8 @@ test "a new sample replaces the old one, and neither it nor a failure harms the 
   with_designs(() => {
     expect run_on(both).exit_code == 0
     write_file("rose", "revised")
-    expect press_at([11s, 12s]).wait_for_exit(1m) == 130 and sample() == two_colors
-    expect press_at([1s, 2s]).wait_for_exit(1m) == 130 and sample() == one_color
+    expect start_on(both, presses: [11s, 12s]).wait_for_exit(1m) == 130 and sample() == two_colors
+    expect start_on(both, presses: [1s, 2s]).wait_for_exit(1m) == 130 and sample() == one_color
     rose_plays([:stdout(green)], code: 1)
     expect run_on(both).exit_code == 1
     expect sample() == one_color and read_file("out/rose.stitches") == whole
@@ -663,6 +648,15 @@ test "wherever in a slow save the last press comes, the report matches the folde
   })
 }
 
+// The seconds at which one, two or three presses come, in any colors of the batch.
+fn each_schedule() -> List<Int> {
+  first = each(0..6) * 10 + 1
+  gaps: List<Int> = each([], [1], [11], [21], [1, 1], [1, 11], [11, 1], [11, 11], [21, 1])
+  var presses: List<Int> = [first]
+  for gap in gaps { presses.push(presses[presses.size - 1] + gap) }
+  presses
+}
+
 // What SPEC.md says is left after presses at these seconds. rose takes the first 30, and fern the
 // next 30. Each has a color change after 10 and 20, and no press comes at one of those moments.
 fn left_after(presses: [Int]) -> Map<Text, Text> {
@@ -685,15 +679,12 @@ fn left_after(presses: [Int]) -> Map<Text, Text> {
 }
 
 test "one, two or three presses, in any colors of the batch, leave exactly what they should" {
-  first = each(0..6) * 10 + 1
-  gaps: List<Int> = each([], [1], [11], [21], [1, 1], [1, 11], [11, 1], [11, 11], [21, 1])
-  var presses: List<Int> = [first]
-  for gap in gaps { presses.push(presses[presses.size - 1] + gap) }
+  presses = each_schedule()
   with_designs(() => {
-    expect press_at(presses.map(second => 1s * second)).wait_for_exit(1m) == 130
+    expect start_on(both, presses: presses.map(second => 1s * second)).wait_for_exit(1m) == 130
     names = output_names().filter(name => not is_receipt(name))
     expect Map.of(names, name => (name, read_file("out/{name}") else "")) == left_after(presses)
-    expect conversions() == if first < 30 { 1 } else { 2 }
+    expect conversions() == if presses[0] < 30 { 1 } else { 2 }
   })
 }
 
@@ -797,11 +788,7 @@ test "a sample or a failure never gets the note" {
     process = start_on("logo")
     wait(1s)
     meddle(meddling)
-    for _ in 0..presses {
-      wait(1s)
-      process.signal(:int)
-    }
-
+    press_at(process, [1s, 2s, 3s][..presses])
     expect process.wait_for_exit(1m) is not none and not process.stdout().contains("note:")
     expect process.stdout().contains("{ending}\nDone: 0 of 1.")
   })
@@ -904,11 +891,7 @@ test "presses are answered, and the last one works, while the check of what's do
     set_disk_fault(:stalled(hung))
     process = start_on("logo")
     wait(1m)
-    for answer in answers_before_a_design {
-      process.signal(:int)
-      expect becomes_true(100ms, () => process.stdout().contains(answer))
-    }
-
+    press_for(process, answers_before_a_design)
     expect process.wait_for_exit(200ms) == 130
     expect process.stdout() == answers_before_a_design.join("") + stopped_early
     set_disk_fault(:ok)
@@ -1250,11 +1233,7 @@ test "however a design stands before and after, it gets its real name just if it
     put_logo(before)
     wait(50s)  // It's now in its last color.
     put_logo(after)
-    for _ in 0..presses {
-      wait(1s)
-      process.signal(:int)
-    }
-
+    press_at(process, [1s, 2s, 3s][..presses])
     expect process.wait_for_exit(1m) is not none
     has_changed = shows_change(before, after)
     expect output_names().has(name) == not has_changed
@@ -1265,12 +1244,10 @@ test "however a design stands before and after, it gets its real name just if it
 }
 
 test "with --dst, presses in any colors of the batch leave the same designs and samples" {
-  first = each(0..6) * 10 + 1
-  gaps: List<Int> = each([], [1], [11], [21], [1, 1], [1, 11], [11, 1], [11, 11], [21, 1])
-  var presses: List<Int> = [first]
-  for gap in gaps { presses.push(presses[presses.size - 1] + gap) }
+  presses = each_schedule()
   with_designs(() => {
-    expect press_at(presses.map(second => 1s * second), both, :dst).wait_for_exit(1m) == 130
+    expect start_on(both, :dst, presses: presses.map(second => 1s * second)).wait_for_exit(1m)
+      == 130
     var names = List<Text>()
     for name, text in left_after(presses) {
       stem = name.cut('.').0
@@ -1287,7 +1264,7 @@ test "a machine sample leaves out an unfinished color, and the whole design late
   with_designs(() => {
     unfinished = "color far\njump -500 -600\nstitch 700 800\n"
     rose_plays([:stdout("{red}{green}{unfinished}"), :sleep(10s), :stdout(last_words)], code: 1)
-    process = press_at([1s, 2s], both, :dst)
+    process = start_on(both, :dst, presses: [1s, 2s])
     expect process.wait_for_exit(1m) == 130
     expect process.stdout().contains("\n  kept 2 colors as SAMPLE-rose.dst\n")
     expect pair_named("SAMPLE-rose") == pair_for("SAMPLE-rose", 2)
@@ -1301,7 +1278,7 @@ test "a design with one of the longest names gets a machine sample, and then its
   design = "{name}{each("", ".petals")}"
   with_designs(() => {
     write_file(design, "")
-    expect press_at([1s, 2s], design, :dst).wait_for_exit(1m) == 130
+    expect start_on(design, :dst, presses: [1s, 2s]).wait_for_exit(1m) == 130
     stem = saved().cut('.').0
     cut = "{name.first_bytes(208)}-{codec.hex(sha256.sha256(name)[..16])}"
     expect stem == "SAMPLE-{if name.size <= 241 { name } else { cut }}"
@@ -1316,7 +1293,7 @@ fn save_old_rose() -> Pair {
   rose_plays([:stdout(in_green)])
   expect run_on("rose", :dst).exit_code == 0
   write_file("rose", "revised")
-  expect press_at([11s, 12s], "rose", :dst).wait_for_exit(1m) == 130
+  expect start_on("rose", :dst, presses: [11s, 12s]).wait_for_exit(1m) == 130
   pair_named("rose")
 }
 
@@ -1345,7 +1322,7 @@ test "whatever fails while a machine sample is replaced, it's whole and has no o
   with_designs(() => {
     design = save_old_rose()
     earlier = pair_named("SAMPLE-rose")
-    process = press_at([1s, 2s], "rose", :dst)
+    process = start_on("rose", :dst, presses: [1s, 2s])
     _ = simulate(() => process.wait_for_exit(3h))
     expect pair_named("SAMPLE-rose").is_from(earlier, pair_for("SAMPLE-rose", 1))
     expect pair_named("rose") == design
@@ -1460,7 +1437,7 @@ test "a sample and then the whole design get files and labels by the short name"
   with_designs(() => {
     write_file("job.2027/{design}", "")
     quoted = "'job.2027/{design}'"
-    process = press_at([1s, 2s], quoted, :dst)
+    process = start_on(quoted, :dst, presses: [1s, 2s])
     expect process.wait_for_exit(1m) == 130
     expect process.stdout().contains("\n  kept 1 color as SAMPLE-{short}.dst\n")
     expect pair_named("SAMPLE-{short}") == pair_for("SAMPLE-{short}", 1)
@@ -1474,7 +1451,7 @@ test "a sample and then the whole design get files and labels by the short name"
 test "without --dst, a design and its sample keep the full name" {
   with_designs(() => {
     write_file("rose.pes", "")
-    expect press_at([1s, 2s], "rose.pes").wait_for_exit(1m) == 130
+    expect start_on("rose.pes", presses: [1s, 2s]).wait_for_exit(1m) == 130
     expect saved() == "SAMPLE-rose.pes.sample"
     expect run_on("rose.pes").exit_code == 0 and saved() == "rose.pes.stitches"
   })
@@ -1487,7 +1464,7 @@ test "saving rose.dst removes its sample, and leaves the files that have the ful
     write_file("fern.v2.jef", in_green)
     for name in earlier { write_file("out/{name}", "old") }
     write_file("old/rose.pes", whole)
-    expect press_at([1s, 2s], "old/rose.pes", :dst).wait_for_exit(1m) == 130
+    expect start_on("old/rose.pes", :dst, presses: [1s, 2s]).wait_for_exit(1m) == 130
     expect pair_named("SAMPLE-rose") == pair_for("SAMPLE-rose", 1)
     stdout = """
       [1/2] rose.pes
@@ -1666,7 +1643,7 @@ fn start_rose(design: Str, stitches: Int, finish: Finish) -> HostProcess {
     :stdout(in_green),
   ]
   Exec.register("convert", Script { steps, ignores_signals: true })
-  process = press_at(if finish is :as_sample { [1s, 2s] } else { [] }, design, :dst)
+  process = start_on(design, :dst, presses: if finish is :as_sample { [1s, 2s] } else { [] })
   wait(1s)
   if finish is :with_note { remove_file(design) }
   process

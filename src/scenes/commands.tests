@@ -1,5 +1,5 @@
 // Runs the program as a user would, on the simulated machine.
-import server/scenarios { CommandResult, HostProcess, run_command, start_command }
+import server/scenarios { CommandResult, HostProcess, run_command, start_command, wait }
 
 pub table Form | option: Str {
   text         | ""
@@ -15,6 +15,24 @@ pub fn run_on(designs: Str, form: Form = :text, out: Str = "out") -> CommandResu
   run_command(command(designs, form, out))
 }
 
-pub fn start_on(designs: Str, form: Form = :text, out: Str = "out") -> HostProcess {
-  start_command(command(designs, form, out))
+// Returns once it has made the `presses`, which are timed from the start.
+pub fn start_on(
+  designs: Str,
+  form: Form = :text,
+  out: Str = "out",
+  presses: [Duration] = [],
+) -> HostProcess {
+  process = start_command(command(designs, form, out))
+  press_at(process, presses)
+  process
+}
+
+// Presses Ctrl-C at each of these times from now.
+pub fn press_at(process: HostProcess, times: [Duration]) {
+  var now = 0s
+  for time in times {
+    wait(time - now)
+    now = time
+    process.signal(:int)
+  }
 }
