@@ -13,20 +13,20 @@ import server/scenarios {
   CommandResult, HostProcess, becomes_true, main_host, power_loss, read_file, read_file_bytes,
   remove_file, set_disk_fault, wait, write_file,
 }
-import ./scenes/commands { Form, press_at, run_on, start_on }
-import ./scenes/reports {
+import ./scenes/support/commands { Form, press_at, run_on, start_on }
+import ./scenes/support/designs {
+  blue, both, conversions, green, in_green, in_red, one_color, red, rose_plays, set_date,
+  steady_steps, two_colors, whole,
+}
+import ./scenes/support/folder {
+  Pair, is_receipt, is_tag, logo_stitches, output_names, pair_for, pair_named, sample, saved,
+}
+import ./scenes/support/reports {
   blocked, changed, converted, design_changed, in_the_way, refused, refused_as_result, skipped,
   touched,
 }
 
 with scenarios
-
-const red = "color red\nstitch 1 1\nstitch 2 2\n"
-const green = "color green\nstitch 3 3\n"
-const blue = "color blue\nstitch 4 4\n"
-const whole = "{red}{green}{blue}end\n"
-
-const both = "rose fern"
 
 // The simulated machine says at once that a child has closed its input, which we'd take for the
 // converter's exit. Its converters leave no helpers, so here that wait needn't end.
@@ -80,29 +80,6 @@ fn with_designs(scene: fn()) {
       scene()
     },
   )
-}
-
-fn steady_steps() -> List<ScriptStep> {
-  [:stdout(red), :sleep(10s), :stdout(green), :sleep(10s), :stdout(blue), :sleep(10s)]
-    + [ScriptStep.stdout("end\n")]
-}
-
-fn rose_plays(steps: List<ScriptStep>, code: Int = 0) {
-  Exec.register_once("convert", Script { steps, code, ignores_signals: true }, ["rose"])
-}
-
-// Counts the starts of the converter, and not those of the go-between.
-fn conversions() -> Int { Exec.calls.count(words => words[0] == "convert") }
-
-fn output_names() -> List<Text> { main_host().run_function(() => io.list_names("out")) }
-
-fn is_receipt(name: Str) -> Bool { name.starts_with(".nextcolor-receipt-") }
-
-fn is_tag(name: Str) -> Bool { name.starts_with(".nextcolor-tag-") }
-
-// Lists the output folder, with any hidden files other than receipts and tags.
-fn saved() -> Text {
-  output_names().filter(name => not is_receipt(name) and not is_tag(name)).join(" ")
 }
 
 test "each design is saved under its own name" {
@@ -274,11 +251,6 @@ test "any other request to stop counts as the last press" {
     expect process.wait_for_exit(200ms) == Int(signal.exit_code()) and saved() == "rose.stitches"
   })
 }
-
-const one_color = "{red}SAMPLE ONLY: 1 color of an unfinished design\n"
-const two_colors = "{red}{green}SAMPLE ONLY: 2 colors of an unfinished design\n"
-
-fn sample() -> Text? { read_file("out/SAMPLE-rose.sample") }
 
 test "two presses keep the finished colors as a sample, which the whole design later replaces" {
   with_designs(() => {
@@ -688,8 +660,7 @@ test "one, two or three presses, in any colors of the batch, leave exactly what 
   })
 }
 
-// The tests below are about what's done, so their converter really reads its design. It does so
-// 10 s after it starts, and prints it unchanged 10 s later.
+// Reads its design 10 s after it starts, and prints it unchanged 10 s later.
 fn slow_cat() -> u8 {
   [design] = Env.args() else return 2
   _ = tasks.sleep(10s)
@@ -699,6 +670,7 @@ fn slow_cat() -> u8 {
   0
 }
 
+// For scenes whose converter has to really read its design. There are no designs at first.
 fn with_cat(scene: fn()) {
   scenarios.run(
     simulated_main,
@@ -706,18 +678,6 @@ fn with_cat(scene: fn()) {
     other_programs: name => if name == "convert" { slow_cat() } else { main() },
     scene: scene,
   )
-}
-
-const in_red = "{red}end\n"
-const in_green = "{green}end\n"
-
-fn logo_stitches() -> Text? { read_file("out/logo.stitches") }
-
-fn set_date(path: Str, from_now: Duration) {
-  main_host().run_function(() => {
-    date = FileTime.of(Clock.now() + from_now)
-    file_details.set_times(system.any_path(path), date, date)
-  })
 }
 
 test "another customer's design of the same name is converted, and a copy of it isn't" {
@@ -927,7 +887,7 @@ type Step =
 
 type History = List<Step> where it.size <= 10
 
-// What the ticket says about `logo`, given that its stitches are the same as its design.
+// What README.md says about `logo`, given that its stitches are the same as its design.
 type Model {
   // Every design that has been saved with no edit meanwhile.
   ever_saved: Set<Text> = Set(),
@@ -1023,7 +983,7 @@ test "whatever fails while stitches are replaced, the next run is right about wh
   })
 }
 
-test "the ticket's rose gets a machine file and a sheet, and shares their folder with its text" {
+test "a design gets a machine file and a sheet, and shares their folder with its text" {
   rose =
     "color deep red\njump 10 -5\nstitch 10 -5\nstitch 131 -5\ncolor gold\nstitch -119 40\nend\n"
   with_cat(() => {
@@ -1150,28 +1110,6 @@ test "neither form counts, removes or undoes the other's results, whatever the d
     write_file("new/{other}", in_green)
     expect run_on("new/{other}").stdout.contains("saved") and run_on("logo", :dst) == skipped
   })
-}
-
-data Pair { machine: List<u8>?, sheet: Text? }
-
-fn pair_named(stem: Str) -> Pair {
-  Pair { machine: read_file_bytes("out/{stem}.dst"), sheet: read_file("out/{stem}.colors") }
-}
-
-// The files for the first colors of `whole`, worked out by hand.
-fn pair_for(stem: Str, colors: Int) -> Pair {
-  reach = "{colors + 1}".pad_start(5)
-  header = "LA:{stem.pad_end(16)}\rST:      {2 * colors + 1}\rCO:  {colors - 1}\r+X:{reach}\r"
-    + "-X:    0\r+Y:{reach}\r-Y:    0\rAX:+{reach}\rAY:+{reach}\rMX:+    0\rMY:+    0\rPD:******\r"
-  records =
-    codec.from_hex("810003810003{"0000c3810003".repeat(colors - 1)}0000f3") else panic("hex")
-  entries = ["1. red: 2 stitches\n", "2. green: 1 stitch\n", "3. blue: 1 stitch\n"]
-  notice = "SAMPLE ONLY: {colors.with_noun("color", "colors")} of an unfinished design\n"
-  Pair {
-    machine: concat(["{header}\u{1a}".pad_end(512), records]),
-    sheet: "{entries[..colors].join("")}Size: 0.{colors} x 0.{colors} mm\n"
-      + if colors < 3 { notice } else { "" },
-  }
 }
 
 test "a design that an editor slowly saves again doesn't replace its machine file with a part" {
@@ -1411,7 +1349,6 @@ test "if the disk fails after the last press, a half-saved pair isn't called dis
   })
 }
 
-// The tests below are about short names.
 test "only --dst refuses two designs with the same short name, and it names them in full" {
   other = each("rose.jef", "rose", "rose.", "old/ROSE.exp")
   with_cat(() => {
