@@ -22,8 +22,7 @@ import ./scenes/support/folder {
   Pair, is_receipt, is_tag, logo_stitches, output_names, pair_for, pair_named, sample, saved,
 }
 import ./scenes/support/reports {
-  blocked, changed, converted, design_changed, in_the_way, refused, refused_as_result, skipped,
-  touched,
+  blocked, changed, converted, design_changed, in_the_way, skipped, touched,
 }
 
 with scenarios
@@ -69,7 +68,7 @@ fn simulated_main() -> u8 {
 }
 
 // Unless a test says otherwise, each design takes 30 s, and its colors change at 10 s and 20 s.
-fn with_designs(scene: fn()) {
+pub fn with_designs(scene: fn()) {
   scenarios.run(
     simulated_main,
     autostart: false,
@@ -80,55 +79,6 @@ fn with_designs(scene: fn()) {
       scene()
     },
   )
-}
-
-test "each design is saved under its own name" {
-  with_designs(() => {
-    stdout = """
-      [1/2] rose
-        saved rose.stitches
-      [2/2] fern
-        saved fern.stitches
-      Done: 2 of 2.
-
-      """
-    expect run_on(both) == CommandResult { stdout }
-    expect saved() == "fern.stitches rose.stitches" and read_file("out/rose.stitches") == whole
-  })
-}
-
-table Failure | text: Text         | code: Int | message: Str {
-  silent      | ""                 | 0         | "the stitches stop before their end line"
-  truncated   | "{red}{green}"     | 0         | "the stitches stop before their end line"
-  torn_end    | "{red}end"         | 0         | "the stitches stop before their end line"
-  crashed     | "{red}{green}"     | 3         | "the converter exited with 3"
-  late_crash  | whole              | 3         | "the converter exited with 3"
-  garbled     | "{red}oops\nend\n" | 0         | "line 4 of the stitches: expected color"
-  overlong    | "{whole}{whole}"   | 0         | "line 9 of the stitches: nothing can follow"
-}
-
-test "a design that isn't whole leaves no file, and the batch goes on" {
-  failure = each(Failure.all)
-  with_designs(() => {
-    rose_plays([:stdout(failure.text)], failure.code)
-    run = run_on(both)
-    expect run.exit_code == 1 and run.stdout.contains("  failed: {failure.message}")
-    expect saved() == "fern.stitches"
-  })
-}
-
-test "a converter that can't be run stops the batch" {
-  with_designs(() => {
-    Exec.register("convert", Script { runnable: false })
-    stdout = """
-      [1/2] rose
-      Can't run convert: it isn't a program
-      Done: 0 of 2. Run the same command again for the rest.
-
-      """
-    expect run_on(both) == CommandResult { exit_code: 1, stdout }
-    expect saved() == ""
-  })
 }
 
 test "a later run converts only what's left" {
@@ -158,35 +108,6 @@ test "a design that was edited after its conversion is converted again" {
   })
 }
 
-table Mistake | designs: Str     | message: Str {
-  missing     | "rose tulip"     | "tulip: no such file or folder"
-  folder      | "rose old"       | "old: it's a folder"
-  with_slash  | "rose old/"      | "old/: it's a folder"
-  pipe        | "rose pipe"      | "pipe: it's a pipe, a socket or a device that can't be used here"
-  same_name   | "rose old/Rose"  | "rose and old/Rose would be saved under the same name"
-  result      | "out/x.stitches" | "out/x.stitches is a result in the output folder, and not a design"
-}
-
-test "a mistake in the batch is refused before any work starts" {
-  mistake = each(Mistake.all)
-  with_designs(() => {
-    write_file("old/Rose", "")
-    write_file("out/x.stitches", "")
-    main_host().run_function(() => file_details.make_pipe("pipe", 0o600))
-    expect run_on(mistake.designs) == refused(mistake.message)
-    expect Exec.calls.is_empty()
-  })
-}
-
-test "of two runs at once, the second is refused and the first is unharmed" {
-  with_designs(() => {
-    first = start_on(both)
-    wait(15s)
-    expect run_on(both) == refused("another run is using out")
-    expect first.wait_for_exit(1m) == 0 and read_file("out/rose.stitches") == whole
-  })
-}
-
 test "whatever fails, a real name holds a whole design, and the next run finishes the batch" {
   with_designs(() => {
     Exec.register("convert", Script { steps: [:stdout(red), :stdout("{green}{blue}end\n")] })
@@ -198,21 +119,6 @@ test "whatever fails, a real name holds a whole design, and the next run finishe
 
     expect run_on(both).exit_code == 0 and saved() == "fern.stitches rose.stitches"
     expect read_file("out/rose.stitches") == whole and read_file("out/fern.stitches") == whole
-  })
-}
-
-test "a design's name can't send the terminal a command" {
-  with_designs(() => {
-    write_file("a\u{1b}[2J", "")
-    expect run_on("'a\u{1b}[2J'").stdout.starts_with("[1/1] a\u{fffd}[2J\n")
-  })
-}
-
-test "the batch finishes even if nobody reads its messages any more" {
-  with_designs(() => {
-    process = start_on(both)
-    process.close_output()
-    expect process.wait_for_exit(2m) == 0 and saved() == "fern.stitches rose.stitches"
   })
 }
 
@@ -470,96 +376,6 @@ test "at whichever call on a file the presses come, what's said is just what hap
   })
 }
 
-test "a full disk stops the batch, and leaves no partial file" {
-  with_designs(() => {
-    process = start_on(both)
-    wait(35s)
-    set_disk_fault(:full)
-    expect process.wait_for_exit(1m) == 1 and process.stdout().contains("Disk error: ")
-    expect saved() == "rose.stitches" and Exec.signals.has(:kill)
-  })
-}
-
-test "a disk error stops the batch before the next design" {
-  with_designs(() => {
-    process = start_on(both)
-    wait(5s)
-    set_disk_fault(:full)
-    expect process.wait_for_exit(1m) == 1 and saved() == "" and conversions() == 1
-    expect not process.stdout().contains("fern")
-  })
-}
-
-test "a command line with no design is refused" {
-  with_designs(() => { expect run_on("").exit_code == 2 and Exec.calls.is_empty() })
-}
-
-test "a result's name is refused in the output folder, and is a design's name anywhere else" {
-  name = each("x.stitches", "SAMPLE-x.sample", ".nextcolor-draft-x", ".nextcolor-receipt-x")
-  with_designs(() => {
-    write_file("out/{name}", "mine")
-    run = run_on("out/{name}")
-    expect run.exit_code == 2 and run.stdout.contains("is a result in the output folder")
-    expect read_file("out/{name}") == "mine"
-
-    write_file(name, "")
-    expect run_on(name).exit_code == 0
-    expect read_file("out/{name}.stitches") == whole
-  })
-}
-
-test "a link to a result is refused, and a design below the output folder isn't a result" {
-  with_designs(() => {
-    write_file("out/old/fern.sample", "")
-    expect run_on("out/old/fern.sample").exit_code == 0
-
-    write_file("out/rose.stitches", "mine")
-    main_host().run_function(() => file_details.make_symlink("out/rose.stitches", "lily"))
-    run = run_on("rose lily")
-    expect run.exit_code == 2 and run.stdout.contains("lily is a result in the output folder")
-    expect read_file("out/rose.stitches") == "mine"
-  })
-}
-
-test "a design is refused just if it's a result, however it and the output folder are named" {
-  folder = each("out", "out/old", "outer")
-  name = each("x", "x.stitches")
-  given = each("{folder}/{name}", "outer/../{folder}/{name}", "link", "link.stitches")
-  out = each("out", "./out/", "alias")
-  with_designs(() => {
-    for path in ["out/keep", "outer/keep", "{folder}/{name}"] { write_file(path, "mine") }
-    main_host().run_function(() => {
-      file_details.make_symlink("out", "alias")
-      file_details.make_symlink(system.any_path("{folder}/{name}"), "link")
-      file_details.make_symlink("link", "link.stitches")
-    })
-
-    is_result = folder == "out" and name == "x.stitches"
-    expect run_on(given, :text, out).exit_code == if is_result { 2 } else { 0 }
-    expect read_file("{folder}/{name}") == "mine"
-  })
-}
-
-test "an output folder's path may end in a dot" {
-  (out, stitches) = each(("fresh/.", "fresh/rose.stitches"), ("./.", "rose.stitches"))
-  with_designs(() => {
-    expect run_on("rose", :text, out) == converted("rose.stitches")
-    expect read_file(stitches) == whole
-  })
-}
-
-test "however the output folder is spelled, it's made, locked and used as the same folder" {
-  out = "{each("", "./")}out{each("", "/", "/.")}{each("", "/", "/.")}"
-  (form, names) = each((Form.text, "rose.stitches"), (:dst, "rose.colors rose.dst"))
-  with_designs(() => {
-    process = start_on("rose", form, out)
-    wait(1s)
-    expect run_on("rose", form) == refused("another run is using out")
-    expect process.wait_for_exit(1m) == 0 and saved() == names
-    expect run_on("rose", form) == skipped and run_on("rose", form, out) == skipped
-  })
-}
-
 test "a design that's reported saved is still done after a power cut" {
   with_designs(() => {
     process = start_on(both)
@@ -671,7 +487,7 @@ fn slow_cat() -> u8 {
 }
 
 // For scenes whose converter has to really read its design. There are no designs at first.
-fn with_cat(scene: fn()) {
+pub fn with_cat(scene: fn()) {
   scenarios.run(
     simulated_main,
     autostart: false,
@@ -819,27 +635,6 @@ test "two designs of one name that give the same stitches are both done" {
       expect run_on("smith/logo") == expected
       expect run_on("jones/logo") == expected
     }
-  })
-}
-
-test "a design that goes missing before its turn doesn't stop the batch" {
-  with_cat(() => {
-    for name in ["rose", "logo", "fern"] { write_file(name, in_red) }
-    process = start_on("rose logo fern")
-    wait(5s)
-    remove_file("logo")
-    expect process.wait_for_exit(2m) == 1 and saved() == "fern.stitches rose.stitches"
-    expect process.stdout().contains("[2/3] logo\n  failed: the converter exited with 1\n")
-  })
-}
-
-test "a design that the disk can't read fails, and doesn't stop the batch" {
-  with_designs(() => {
-    write_file("rose", "red")
-    Disk.read_at_yielding.answer_next(:failed(:other))
-    run = run_on(both)
-    expect run.exit_code == 1 and run.stdout.contains("  failed: ./rose: ")
-    expect saved() == "fern.stitches"
   })
 }
 
@@ -1027,33 +822,6 @@ test "a design that's too large for a machine file fails at that line, and the b
       """
     expect run_on("wide far edge", :dst) == CommandResult { exit_code: 1, stdout }
     expect saved() == "edge.colors edge.dst"
-  })
-}
-
-test "a design that isn't whole leaves neither a machine file nor a sheet" {
-  failure = each(Failure.all)
-  with_designs(() => {
-    rose_plays([:stdout(failure.text)], failure.code)
-    run = run_on(both, :dst)
-    expect run.exit_code == 1 and run.stdout.contains("  failed: {failure.message}")
-    expect saved() == "fern.colors fern.dst"
-  })
-}
-
-test "only --dst refuses a design that's named like a sample, or is one of its own results" {
-  result = "is a result in the output folder, and not a design"
-  (design, why) = each(
-    ("new/Sample-fern", "is named like a sample"),
-    ("SAMPLE-", "is named like a sample"),
-    ("out/rose.dst", result),
-    ("out/rose.colors", result),
-    ("out/SAMPLE-rose.dst", result),
-  )
-
-  with_cat(() => {
-    for path in ["old/fern.dst", "sample-book/sampler", design] { write_file(path, in_red) }
-    expect run_on("old/fern.dst sample-book/sampler {design}", :dst) == refused("{design} {why}")
-    expect run_on(design).exit_code == 0 and read_file(design) == in_red
   })
 }
 
@@ -1349,17 +1117,6 @@ test "if the disk fails after the last press, a half-saved pair isn't called dis
   })
 }
 
-test "only --dst refuses two designs with the same short name, and it names them in full" {
-  other = each("rose.jef", "rose", "rose.", "old/ROSE.exp")
-  with_cat(() => {
-    for path in ["rose.pes", "rose.pes.bak", other] { write_file(path, in_red) }
-    designs = "rose.pes rose.pes.bak {other}"
-    expect run_on(designs, :dst)
-      == refused("rose.pes and {other} would be saved under the same name")
-    expect run_on(designs).exit_code == 0
-  })
-}
-
 test "a sample and then the whole design get files and labels by the short name" {
   (design, short) = each(
     ("rose.pes", "rose"),
@@ -1474,34 +1231,6 @@ test "a design isn't done by the pair of another with the same short name and th
 
     expect run_on("rose.pes", :dst).exit_code == 0 and conversions() == 3
     expect pair_named("rose") == pair_for("rose", 3)
-  })
-}
-
-test "a link in the output folder isn't replaced by its own machine file or sheet" {
-  name = each("logo.dst", "logo.colors")
-  with_cat(() => {
-    for path in ["out/keep", "old/{name}"] { write_file(path, in_red) }
-    main_host().run_function(() => {
-      file_details.make_symlink(system.any_path("../old/{name}"), system.any_path("out/{name}"))
-    })
-
-    expect run_on("out/{name}", :dst) == refused_as_result("out/{name}")
-    expect run_on("old/{name}", :dst) == blocked(name, name)
-    main_host().run_function(() => io.remove("out/{name}"))
-    expect run_on("old/{name}", :dst).exit_code == 0 and run_on("old/{name}", :dst) == skipped
-    expect read_file("old/{name}") == in_red
-  })
-}
-
-test "on a disk that ignores case, a design isn't replaced by its own machine file or sheet" {
-  design = each("out/ROSE.DST", "out/rose.Colors")
-  ignores_case = each(false, true)
-  with_cat(() => {
-    main_host().edit_disk(disk => { disk.ignores_case = ignores_case })
-    write_file(design, in_red)
-    run = run_on(design, :dst)
-    expect if ignores_case { run == refused_as_result(design) } else { run.exit_code == 0 }
-    expect read_file(design) == in_red
   })
 }
 
