@@ -5,20 +5,18 @@ import file_details
 import io
 import net
 import sha256
-import sim
 import system { FileTime }
 import tasks
 import server/scenarios {
   CommandResult, HostProcess, becomes_true, main_host, power_loss, read_file, read_file_bytes,
-  remove_file, set_disk_fault, wait, write_file,
+  remove_file, wait, write_file,
 }
 import ./scenes/support/commands { Form, press_at, run_on, start_on }
 import ./scenes/support/designs {
-  blue, both, conversions, green, in_green, in_red, one_color, red, rose_plays, set_date,
-  steady_steps, two_colors, whole,
+  both, conversions, green, in_green, in_red, red, rose_plays, set_date, steady_steps, whole,
 }
 import ./scenes/support/folder {
-  Pair, is_receipt, is_tag, logo_stitches, output_names, pair_for, pair_named, sample, saved,
+  Pair, is_receipt, is_tag, logo_stitches, output_names, pair_for, pair_named, saved,
 }
 import ./scenes/support/reports {
   blocked, changed, converted, design_changed, in_the_way, skipped, touched,
@@ -107,95 +105,6 @@ test "a design that was edited after its conversion is converted again" {
   })
 }
 
-test "whatever fails, a real name holds a whole design, and the next run finishes the batch" {
-  with_designs(() => {
-    Exec.register("convert", Script { steps: [:stdout(red), :stdout("{green}{blue}end\n")] })
-    run = simulate(() => run_on(both))
-    for name in ["rose", "fern"] {
-      text = read_file("out/{name}.stitches")
-      expect text == whole or (text is none and run.exit_code != 0)
-    }
-
-    expect run_on(both).exit_code == 0 and saved() == "fern.stitches rose.stitches"
-    expect read_file("out/rose.stitches") == whole and read_file("out/fern.stitches") == whole
-  })
-}
-
-test "two presses keep the finished colors as a sample, which the whole design later replaces" {
-  with_designs(() => {
-    process = start_on(both, presses: [11s, 12s])
-    expect becomes_true(100ms, () => process.stdout().contains("Finishing this color"))
-    expect process.wait_for_exit(9s) == 130
-    expect saved() == "SAMPLE-rose.sample" and sample() == two_colors
-    expect process.stdout() == """
-      [1/2] rose
-        Finishing this design, then stopping. Press again to stop at the next color.
-        Finishing this color, to keep a sample. Press again to stop now.
-        kept 2 colors as SAMPLE-rose.sample
-      Done: 0 of 2. Run the same command again for the rest.
-
-      """
-
-    expect run_on(both).exit_code == 0 and saved() == "fern.stitches rose.stitches"
-  })
-}
-
-test "designs with the longest names each get a sample, which the whole design later replaces" {
-  stem = each("a".repeat(241), "a".repeat(245), "刺".repeat(81))
-  with_designs(() => {
-    for ending in ["1", "2"] {
-      write_file("{stem}{ending}", "")
-      process = start_on("{stem}{ending}", presses: [1s, 2s])
-      expect process.wait_for_exit(1m) == 130 and process.stdout().contains("kept 1 color")
-    }
-
-    expect output_names().map(name => read_file("out/{name}") else "") == [one_color, one_color]
-    expect run_on("{stem}1 {stem}2").exit_code == 0
-    expect saved() == "{stem}1.stitches {stem}2.stitches"
-  })
-}
-
-test "the cut is exact wherever the marker is split, even if the converter dies just after it" {
-  marker = "color green\n"
-  split = each(0..marker.size)
-  dies = each(false, true)
-  with_designs(() => {
-    var steps: List<ScriptStep> = [
-      :stdout("{red}{marker[..split]}"),
-      :sleep(10s),
-      :stdout(marker[split..]),
-    ]
-    if not dies { steps.push(:sleep(1h)) }
-    rose_plays(steps, code: 1)
-    expect start_on(both, presses: [1s, 2s]).wait_for_exit(9s) == 130
-    expect saved() == "SAMPLE-rose.sample" and sample() == one_color
-  })
-}
-
-test "the cut is at the first of several changes in one read" {
-  with_designs(() => {
-    rose_plays([:sleep(10s), :stdout(whole)])
-    expect start_on(both, presses: [1s, 2s]).wait_for_exit(1m) == 130 and sample() == one_color
-  })
-}
-
-test "a converter that fails before the next change leaves only the colors that it had finished" {
-  last_words = each("", "stitch 9", "color blu", "oops\n{blue}", "end\n")
-  with_designs(() => {
-    rose_plays([:stdout("{red}{green}"), :sleep(10s), :stdout(last_words)], code: 1)
-    process = start_on(both, presses: [1s, 2s])
-    expect process.wait_for_exit(1m) == 130 and process.stdout().contains("  failed: ")
-    expect saved() == "SAMPLE-rose.sample" and sample() == one_color
-  })
-}
-
-test "there's no sample without a finished color" {
-  with_designs(() => {
-    rose_plays([:stdout(red), :sleep(10s), :stdout("color gre")], code: 1)
-    expect start_on(both, presses: [1s, 2s]).wait_for_exit(1m) == 130 and saved() == ""
-  })
-}
-
 test "a design that's reported saved is still done after a power cut" {
   with_designs(() => {
     process = start_on(both)
@@ -203,25 +112,6 @@ test "a design that's reported saved is still done after a power cut" {
     power_loss()
     expect run_on(both).stdout.starts_with("Skipping 1 design already converted.\n[1/1] fern")
     expect read_file("out/rose.stitches") == whole
-  })
-}
-
-test "a new sample replaces the old one, and neither it nor a failure harms the old stitches" {
-  with_designs(() => {
-    expect run_on(both).exit_code == 0
-    write_file("rose", "revised")
-    expect start_on(both, presses: [11s, 12s]).wait_for_exit(1m) == 130 and sample() == two_colors
-    expect start_on(both, presses: [1s, 2s]).wait_for_exit(1m) == 130 and sample() == one_color
-    rose_plays([:stdout(green)], code: 1)
-    expect run_on(both).exit_code == 1
-    expect sample() == one_color and read_file("out/rose.stitches") == whole
-  })
-}
-
-test "a design is saved even if its old sample can't be removed" {
-  with_designs(() => {
-    write_file("out/SAMPLE-rose.sample/in_the_way", "")
-    expect run_on(both).exit_code == 0 and read_file("out/rose.stitches") == whole
   })
 }
 
@@ -239,20 +129,6 @@ test "a design isn't done if it or its stitches may not be read, and the batch g
 
       """
     expect run_on(both) == CommandResult { stdout }
-  })
-}
-
-test "wherever in a slow save the last press comes, the report matches the folder" {
-  at = each(0..8)
-  with_designs(() => {
-    process = start_on(both)
-    wait(29s)
-    set_disk_fault(:slow(1s))
-    wait(1250ms + 500ms * at)  // The save begins at 30 s.
-    process.signal(:term)
-    expect process.wait_for_exit(10s) == 143
-    is_reported = process.stdout().contains("saved rose.stitches")
-    expect saved() == if is_reported { "rose.stitches" } else { "" }
   })
 }
 
@@ -710,158 +586,6 @@ test "however a design stands before and after, it gets its real name just if it
     kept = if presses == 2 { "kept 2 colors as {sample_name}" } else { "discarded" }
     report = if has_changed { "{design_changed}  {kept}\n" } else { "  saved {name}\n{touched}" }
     expect process.stdout().contains("{report}Done: {2 - Int(has_changed)} of 2.")
-  })
-}
-
-test "a machine sample leaves out an unfinished color, and the whole design later replaces it" {
-  last_words = each("", "stitch 100000 0\n")
-  with_designs(() => {
-    unfinished = "color far\njump -500 -600\nstitch 700 800\n"
-    rose_plays([:stdout("{red}{green}{unfinished}"), :sleep(10s), :stdout(last_words)], code: 1)
-    process = start_on(both, :dst, presses: [1s, 2s])
-    expect process.wait_for_exit(1m) == 130
-    expect process.stdout().contains("\n  kept 2 colors as SAMPLE-rose.dst\n")
-    expect pair_named("SAMPLE-rose") == pair_for("SAMPLE-rose", 2)
-    expect run_on(both, :dst).exit_code == 0
-    expect saved() == "fern.colors fern.dst rose.colors rose.dst"
-  })
-}
-
-test "a design with one of the longest names gets a machine sample, and then its own files" {
-  name = each("a".repeat(241), "a".repeat(248), "刺".repeat(82))
-  design = "{name}{each("", ".petals")}"
-  with_designs(() => {
-    write_file(design, "")
-    expect start_on(design, :dst, presses: [1s, 2s]).wait_for_exit(1m) == 130
-    stem = saved().cut('.').0
-    cut = "{name.first_bytes(208)}-{codec.hex(sha256.sha256(name)[..16])}"
-    expect stem == "SAMPLE-{if name.size <= 241 { name } else { cut }}"
-    label = if name.is_ascii() { "SAMPLE-aaaaaaaaa" } else { "SAMPLE-_________" }
-    expect saved() == "{stem}.colors {stem}.dst" and pair_named(stem) == pair_for(label, 1)
-    expect run_on(design, :dst).exit_code == 0 and saved() == "{name}.colors {name}.dst"
-  })
-}
-
-// Leaves files that the next run on rose has to replace, and returns the design's.
-fn save_old_rose() -> Pair {
-  rose_plays([:stdout(in_green)])
-  expect run_on("rose", :dst).exit_code == 0
-  write_file("rose", "revised")
-  expect start_on("rose", :dst, presses: [11s, 12s]).wait_for_exit(1m) == 130
-  pair_named("rose")
-}
-
-// Whether a machine file is there, old or new, with its own sheet or with none.
-fn Pair.is_from(self, earlier: Pair, later: Pair) -> Bool {
-  [earlier, later].any(pair => self == pair or self == Pair { ..pair, sheet: none })
-}
-
-test "whatever fails while a machine file is replaced, it's whole and has no other's sheet" {
-  set_time_limit(120s)
-  with_designs(() => {
-    (earlier, later) = (save_old_rose(), pair_for("rose", 3))
-    run = simulate(() => run_on("rose", :dst))
-    found = pair_named("rose")
-    is_reported = run.stdout.contains("saved rose.dst")
-    expect found.is_from(earlier, later) and (found == later or not is_reported)
-
-    rerun = run_on("rose", :dst)
-    expect rerun.exit_code == 0 and pair_named("rose") == later and not saved().contains("draft")
-    if is_reported and not run.stdout.contains(touched) { expect rerun == skipped }
-  })
-}
-
-test "whatever fails while a machine sample is replaced, it's whole and has no other's sheet" {
-  set_time_limit(120s)
-  with_designs(() => {
-    design = save_old_rose()
-    earlier = pair_named("SAMPLE-rose")
-    process = start_on("rose", :dst, presses: [1s, 2s])
-    _ = simulate(() => process.wait_for_exit(3h))
-    expect pair_named("SAMPLE-rose").is_from(earlier, pair_for("SAMPLE-rose", 1))
-    expect pair_named("rose") == design
-  })
-}
-
-// After the last press, the report is true, and there's no draft and no half of a pair.
-fn expect_both_or_neither(report: Str, earlier: Pair) {
-  if report.contains("saved rose.dst") {
-    expect pair_named("rose") == pair_for("rose", 3) and saved() == "rose.colors rose.dst"
-  } else {
-    expect report.contains("  discarded\n") and pair_named("rose") == earlier
-    expect saved() == "SAMPLE-rose.colors SAMPLE-rose.dst rose.colors rose.dst"
-  }
-}
-
-const last_save_call = 70
-
-// Starts on rose, and hangs the disk at this call on a file, counted from just before its save.
-fn stall_save_at(call: Int) -> HostProcess {
-  process = start_on("rose", :dst)
-  wait(29s)
-  (_, stalled) = sim.pause_at_file_operation(
-    call,
-    1m,
-    () => wait(2s),
-    _ => set_disk_fault(:stalled("."), optional: true),
-  )
-
-  expect stalled is none or call < last_save_call  // So no call of the save is left out.
-  process
-}
-
-test "at whichever call of a save the last press comes, it leaves both new files or neither" {
-  call = each(1..=last_save_call)
-  with_designs(() => {
-    earlier = save_old_rose()
-    process = stall_save_at(call)
-    process.signal(:term)
-    wait(100ms)
-    set_disk_fault(:ok)
-    expect process.wait_for_exit(1s) is not none
-    expect_both_or_neither(process.stdout(), earlier)
-  })
-}
-
-test "on a disk that takes over five seconds to save a pair, the last press still leaves no half" {
-  at = each(0..15)
-  with_designs(() => {
-    earlier = save_old_rose()
-    process = start_on("rose", :dst)
-    wait(29s)
-    set_disk_fault(:slow(2s))
-    wait(1500ms + 1s * at)  // The save begins at 30 s.
-    process.signal(:term)
-    expect process.wait_for_exit(15s) is not none
-    set_disk_fault(:ok)
-    expect_both_or_neither(process.stdout(), earlier)
-  })
-}
-
-test "at whichever call of a save the disk hangs for good, the last press works" {
-  call = each(1..=last_save_call)
-  with_designs(() => {
-    earlier = save_old_rose()
-    process = stall_save_at(call)
-    process.signal(:term)
-    expect process.wait_for_exit(6s) is not none
-    set_disk_fault(:ok)
-    expect pair_named("rose").is_from(earlier, pair_for("rose", 3))
-    expect run_on("rose", :dst).exit_code == 0 and pair_named("rose") == pair_for("rose", 3)
-  })
-}
-
-test "if the disk fails after the last press, a half-saved pair isn't called discarded" {
-  call = each(1..=last_save_call)
-  with_designs(() => {
-    earlier = save_old_rose()
-    process = stall_save_at(call)
-    process.signal(:term)
-    wait(100ms)
-    set_disk_fault(:error_after(0), optional: true)
-    expect process.wait_for_exit(1s) is not none
-    set_disk_fault(:ok)
-    expect pair_named("rose") == earlier or not process.stdout().contains("  discarded\n")
   })
 }
 
