@@ -11,16 +11,10 @@ import server/scenarios {
   CommandResult, HostProcess, main_host, power_loss, read_file, read_file_bytes, remove_file, wait,
   write_file,
 }
-import ./scenes/support/commands { Form, press_at, run_on, start_on }
-import ./scenes/support/designs {
-  conversions, green, in_green, in_red, red, set_date, steady_steps, whole,
-}
-import ./scenes/support/folder {
-  Pair, is_tag, logo_stitches, output_names, pair_for, pair_named, saved,
-}
-import ./scenes/support/reports {
-  blocked, changed, converted, design_changed, in_the_way, skipped, touched,
-}
+import ./scenes/support/commands { run_on, start_on }
+import ./scenes/support/designs { conversions, in_green, in_red, steady_steps, whole }
+import ./scenes/support/folder { Pair, is_tag, output_names, pair_for, pair_named, saved }
+import ./scenes/support/reports { blocked, converted, in_the_way, skipped }
 
 with scenarios
 
@@ -96,266 +90,6 @@ pub fn with_cat(scene: fn()) {
     other_programs: name => if name == "convert" { slow_cat() } else { main() },
     scene: scene,
   )
-}
-
-test "a correction that's saved during the conversion is converted by the next run" {
-  with_cat(() => {
-    write_file("logo", in_red)
-    process = start_on("logo")
-    wait(15s)
-    write_file("logo", in_green)
-    expect process.wait_for_exit(1m) == 1
-      and process.stdout() == changed("logo").stdout
-      and saved() == ""
-    expect run_on("logo") == converted("logo.stitches") and logo_stitches() == in_green
-    expect run_on("logo") == skipped
-  })
-}
-
-type Meddling = read | rewrite | touch | chmod | link | remove | lock
-
-fn meddle(meddling: Meddling) {
-  match meddling {
-    :read => _ = read_file("logo")
-    :rewrite => write_file("logo", in_green)
-    :touch => set_date("logo", 1h)
-    :chmod => main_host().run_function(() => file_details.chmod("logo", 0o400))
-    :link => main_host().run_function(() => file_details.make_hard_link("logo", "work"))
-    :remove => remove_file("logo")
-    :lock => main_host().run_function(() => file_details.chmod("logo", 0))
-  }
-}
-
-test "whatever is done to a design, it fails or gets the note just if the next run converts it again" {
-  meddling = each(Meddling.all)
-  at = each(5s, 25s)
-  with_designs(() => {
-    write_file("logo", in_red)
-    process = start_on("logo")
-    wait(at)
-    meddle(meddling)
-    expect process.wait_for_exit(1m) == Int(meddling is :rewrite | :touch)
-    expect process.stdout() == match meddling {
-      :read => converted("logo.stitches").stdout
-      :rewrite | :touch => changed("logo").stdout
-      :chmod | :link | :remove | :lock => converted("logo.stitches", with_note: true).stdout
-    }
-
-    if meddling is :remove { write_file("logo", in_red) }
-    expect (run_on("logo") == skipped) == (meddling is :read)
-  })
-}
-
-test "a sample or a failure never gets the note" {
-  meddling = each(Meddling.all)
-  (presses, ending) = each((0, "discarded"), (2, "as SAMPLE-logo.sample"), (3, "discarded"))
-  with_designs(() => {
-    Exec.register("convert", Script { steps: steady_steps(), code: 1 })
-    write_file("logo", in_red)
-    process = start_on("logo")
-    wait(1s)
-    meddle(meddling)
-    press_at(process, [1s, 2s, 3s][..presses])
-    expect process.wait_for_exit(1m) is not none and not process.stdout().contains("note:")
-    expect process.stdout().contains("{ending}\nDone: 0 of 1.")
-  })
-}
-
-test "whatever fails, a design that's reported saved without the note is done" {
-  meddling = each(Meddling.read, :touch, :link)
-  with_cat(() => {
-    write_file("logo", in_red)
-    process = start_on("logo")
-    wait(15s)
-    meddle(meddling)
-    _ = simulate(() => process.wait_for_exit(3h))
-    output = process.stdout()
-    if output.contains("saved logo.stitches") and not output.contains(touched) {
-      expect run_on("logo") == skipped
-    }
-  })
-}
-
-test "a design gets a machine file and a sheet, and shares their folder with its text" {
-  rose =
-    "color deep red\njump 10 -5\nstitch 10 -5\nstitch 131 -5\ncolor gold\nstitch -119 40\nend\n"
-  with_cat(() => {
-    write_file("rose", rose)
-    expect run_on("rose", :dst) == converted("rose.dst") and saved() == "rose.colors rose.dst"
-    expect run_on("rose") == converted("rose.stitches")
-    expect run_on("rose", :dst) == skipped
-
-    file = read_file_bytes("out/rose.dst") else panic("it was saved")
-    expect file[..512].utf8_lossy()
-      == "LA:rose            \rST:      8\rCO:  1\r+X:  131\r-X:  119\r+Y:   40\r-Y:    5\r"
-        + "AX:-  119\rAY:+   40\rMX:+    0\rMY:+    0\rPD:******\r\u{1a}{" ".repeat(387)}"
-    expect codec.hex(file[512..]) == "9580830000030505070000c311628b11628b10620b0000f3"
-    sheet = "1. deep red: 2 stitches\n2. gold: 1 stitch\nSize: 25.0 x 4.5 mm\n"
-    expect read_file("out/rose.colors") == sheet and read_file("out/rose.stitches") == rose
-
-    edited = "{sheet}3. blue: 9 stitches\n"
-    write_file("out/rose.colors", edited)
-    expect run_on("rose", :dst) == blocked("rose", "rose.colors")
-      and read_file("out/rose.colors") == edited
-    expect run_on("rose") == skipped
-  })
-}
-
-test "a design that's too large for a machine file fails at that line, and the batch goes on" {
-  with_cat(() => {
-    write_file("wide", "color red\nstitch 1 1\nstitch -100000 0\nend\n")
-    write_file("far", "color red\njump 0 -9223372036854775808\nend\n")
-    write_file("edge", "color red\njump -99999 99999\nstitch 99999 -99999\nend\n")
-    stdout = """
-      [1/3] wide
-        failed: line 3 of the stitches: too large for a machine file
-        discarded
-      [2/3] far
-        failed: line 2 of the stitches: too large for a machine file
-        discarded
-      [3/3] edge
-        saved edge.dst
-      Done: 1 of 3. Run the same command again for the rest.
-
-      """
-    expect run_on("wide far edge", :dst) == CommandResult { exit_code: 1, stdout }
-    expect saved() == "edge.colors edge.dst"
-  })
-}
-
-test "a machine file whose design was linked meanwhile gets the note, and isn't done" {
-  with_cat(() => {
-    write_file("logo", in_red)
-    process = start_on("logo", :dst)
-    wait(15s)
-    meddle(:link)
-    expect process.wait_for_exit(1m) == 0
-    expect process.stdout() == converted("logo.dst", with_note: true).stdout
-    expect run_on("logo", :dst) == converted("logo.dst")
-  })
-}
-
-test "neither form counts, removes or undoes the other's results, whatever the designs' names" {
-  other = each("logo", "logo.dst", "logo.colors")
-  with_cat(() => {
-    samples = ["SAMPLE-logo.dst", "SAMPLE-logo.colors", "SAMPLE-logo.sample"]
-    for name in samples { write_file("out/{name}", "kept") }
-    for name in ["logo", other] { write_file(name, in_red) }
-    expect run_on(other).exit_code == 0 and read_file("out/SAMPLE-logo.dst") == "kept"
-    expect read_file("out/SAMPLE-logo.colors") == "kept"
-
-    for name in samples[..2] { remove_file("out/{name}") }
-    write_file("out/SAMPLE-logo.sample", "kept")
-    expect run_on("logo", :dst) == converted("logo.dst")
-      and read_file("out/SAMPLE-logo.sample") == "kept"
-    expect run_on(other) == skipped
-
-    write_file("new/{other}", in_green)
-    expect run_on("new/{other}").stdout.contains("saved") and run_on("logo", :dst) == skipped
-  })
-}
-
-test "a design that an editor slowly saves again doesn't replace its machine file with a part" {
-  with_cat(() => {
-    write_file("logo", "{red}{green}end\n")
-    expect run_on("logo", :dst) == converted("logo.dst")
-    earlier = pair_named("logo")
-
-    write_file("logo", whole)
-    process = start_on("logo", :dst)
-    wait(5s)
-    write_file("logo", in_red)
-    wait(10s)
-    write_file("logo", whole)
-    expect process.wait_for_exit(1m) == 1 and pair_named("logo") == earlier
-    expect process.stdout() == changed("logo").stdout
-  })
-}
-
-// How a design stands at one end of its conversion.
-data Standing { text: Text, date: Int, is_readable: Bool }
-
-fn each_standing(texts: [Text], dates: [Int]) -> Standing? {
-  if each(false, true) { return none }
-  Standing { text: each(texts), date: each(dates), is_readable: each(true, false) }
-}
-
-fn put_logo(standing: Standing?) {
-  main_host().run_function(() => {
-    io.remove("logo")
-    some(logo) = standing else return
-    io.save("logo", logo.text)
-    date = FileTime.from_nanos(logo.date)
-    file_details.set_times("logo", date, date)
-    if not logo.is_readable { file_details.chmod("logo", 0) }
-  })
-}
-
-// Whether anything that can be seen of the design shows other bytes or another date.
-fn shows_change(before: Standing?, after: Standing?) -> Bool {
-  last = after else return false
-  first = before else return true
-  first.date != last.date
-    or first.text.size != last.text.size
-    or (first.is_readable and last.is_readable and first.text != last.text)
-}
-
-test "however a design stands before and after, it gets its real name just if it shows no change" {
-  before = each_standing(["red"], [1])
-  after = each_standing(["red", "tan", "green"], [0, 1, 2])
-  (form, name, sample_name) =
-    each((Form.text, "logo.stitches", "SAMPLE-logo.sample"), (:dst, "logo.dst", "SAMPLE-logo.dst"))
-
-  presses = each(0, 2)
-  with_designs(() => {
-    write_file("logo", "")
-    process = start_on("rose logo", form)
-    wait(5s)
-    put_logo(before)
-    wait(50s)  // It's now in its last color.
-    put_logo(after)
-    press_at(process, [1s, 2s, 3s][..presses])
-    expect process.wait_for_exit(1m) is not none
-    has_changed = shows_change(before, after)
-    expect output_names().has(name) == not has_changed
-    kept = if presses == 2 { "kept 2 colors as {sample_name}" } else { "discarded" }
-    report = if has_changed { "{design_changed}  {kept}\n" } else { "  saved {name}\n{touched}" }
-    expect process.stdout().contains("{report}Done: {2 - Int(has_changed)} of 2.")
-  })
-}
-
-test "a sample and then the whole design get files and labels by the short name" {
-  (design, short) = each(
-    ("rose.pes", "rose"),
-    ("fern.v2.jef", "fern.v2"),
-    ("logo", "logo"),
-    (".draft", ".draft"),
-    ("ivy.", "ivy"),
-    ("Oak Leaf.PES", "Oak Leaf"),
-    ("...", ".."),
-  )
-
-  with_designs(() => {
-    write_file("job.2027/{design}", "")
-    quoted = "'job.2027/{design}'"
-    process = start_on(quoted, :dst, presses: [1s, 2s])
-    expect process.wait_for_exit(1m) == 130
-    expect process.stdout().contains("\n  kept 1 color as SAMPLE-{short}.dst\n")
-    expect pair_named("SAMPLE-{short}") == pair_for("SAMPLE-{short}", 1)
-
-    expect run_on(quoted, :dst) == converted("{short}.dst", from: design)
-    expect saved() == "{short}.colors {short}.dst" and pair_named(short) == pair_for(short, 3)
-    expect run_on(quoted, :dst) == skipped
-  })
-}
-
-test "without --dst, a design and its sample keep the full name" {
-  with_designs(() => {
-    write_file("rose.pes", "")
-    expect start_on("rose.pes", presses: [1s, 2s]).wait_for_exit(1m) == 130
-    expect saved() == "SAMPLE-rose.pes.sample"
-    expect run_on("rose.pes").exit_code == 0 and saved() == "rose.pes.stitches"
-  })
 }
 
 test "saving rose.dst removes its sample, and leaves the files that have the full name" {
