@@ -1,6 +1,6 @@
 // Reads records as an embroidery machine does, for other tests to check against.
 
-// What each bit adds to X and to Y, highest first, as the ticket's table has it.
+// What each bit adds to X and to Y, highest first, in Tajima's format.
 const moves_by_bit: List<List<(Int, Int)>> = [
   [(0, 1), (0, -1), (0, 9), (0, -9), (-9, 0), (9, 0), (-1, 0), (1, 0)],
   [(0, 3), (0, -3), (0, 27), (0, -27), (-27, 0), (27, 0), (-3, 0), (3, 0)],

@@ -21,7 +21,7 @@ fn Files.field(self, name: Str) -> Text {
   (line else panic("there's no {name}")).utf8_lossy()
 }
 
-test "the ticket's rose has the ticket's files" {
+test "a design of two colors has just the files that were worked out by hand" {
   files = pattern_of([
     ("deep red", [jump(10, -5), stitch(10, -5), stitch(131, -5)]),
     ("gold", [stitch(-119, 40)]),

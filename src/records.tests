@@ -7,7 +7,7 @@ fn records_for(across: Int, up: Int, is_stitch: Bool) -> List<u8> {
   records
 }
 
-test "moves have the ticket's bytes" {
+test "moves have the bytes that were worked out by hand" {
   expect codec.hex(records_for(10, -5, is_stitch: false)) == "958083"
   expect codec.hex(records_for(0, 0, is_stitch: true)) == "000003"
   expect codec.hex(records_for(121, 0, is_stitch: true)) == "050507"
