@@ -5,10 +5,10 @@ The converter is bash, so each design is a script. It prints the file `stitches`
 """
 import contextlib, itertools, os, signal, subprocess, tempfile, time
 from concurrent.futures import ThreadPoolExecutor
+from tracing import can_trace
 
 PROGRAM = os.environ["PROGRAM"]
 PATIENCE = 60  # seconds, for a busy machine
-CAN_TRACE = subprocess.run("strace -o /dev/null true", shell=True).returncode == 0
 SAVED = "  saved rose.stitches\nDone: 1 of 1.\n"
 CUT_SHORT = """  failed: the stitches stop before their end line
   discarded
@@ -24,8 +24,7 @@ def pause(process):
 
 def slow_disk():
     """Returns a command under which each write to a draft takes 1.2 seconds."""
-    if not CAN_TRACE:
-        print("the slow disk isn't tried, as strace doesn't work here")
+    if not can_trace():
         return []
     delay = ["--trace=pwrite64", "--inject=pwrite64:delay_enter=1200ms"]
     return ["strace", "-f", "--seccomp-bpf", "-o", "/dev/null", *delay]
