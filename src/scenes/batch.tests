@@ -54,6 +54,40 @@ test "a design that isn't whole leaves neither a machine file nor a sheet" {
   })
 }
 
+test "each way to break the format is reported, with its line" {
+  with_cat(() => {
+    write_file("odd", "color red\nstitch 1.5 2\nend\n")
+    write_file("bare", "stitch 1 1\nend\n")
+    write_file("empty", "color red\ncolor gold\nstitch 1 1\nend\n")
+    write_file("more", "color red\nstitch 1 1\nend\nend\n")
+    write_file("long", "color {"x".repeat(995)}\nstitch 1 1\nend\n")
+    write_file("torn", "color red\nstitch 1 1\nend")
+    stdout = """
+      [1/6] odd
+        failed: line 2 of the stitches: expected color NAME, stitch X Y, jump X Y or end
+        discarded
+      [2/6] bare
+        failed: line 1 of the stitches: a design has to start with a color
+        discarded
+      [3/6] empty
+        failed: line 2 of the stitches: a color needs at least one stitch or jump
+        discarded
+      [4/6] more
+        failed: line 4 of the stitches: nothing can follow the end
+        discarded
+      [5/6] long
+        failed: line 1 of the stitches: a line can have at most 1,000 bytes
+        discarded
+      [6/6] torn
+        failed: the stitches stop before their end line
+        discarded
+      Done: 0 of 6. Run the same command again for the rest.
+
+      """
+    expect run_on("odd bare empty more long torn") == CommandResult { exit_code: 1, stdout }
+  })
+}
+
 test "a design that goes missing before its turn doesn't stop the batch" {
   with_cat(() => {
     for name in ["rose", "logo", "fern"] { write_file(name, in_red) }

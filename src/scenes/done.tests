@@ -236,6 +236,35 @@ test "a design isn't done if it or its stitches may not be read, and the batch g
   })
 }
 
+// A receipt that's named in any other way would have all of a user's designs converted again.
+test "receipts keep the names that they have on users' disks" {
+  rose = "color red\nstitch 1 1\nend\n"
+  fern = "color green\nstitch 2 2\nend\n"
+  for_rose = ".nextcolor-receipt-618d663af0f1ec88a5a19defa65a2f80"
+    + "-6d2d01b6437d91aee200631b61bc7f12-6d2d01b6437d91aee200631b61bc7f12"
+  for_fern = ".nextcolor-receipt-f0a5da17e0ffa3a21c2b07c964d46579"
+    + "-0433a1d18e40c13a507e45866f001e22-0433a1d18e40c13a507e45866f001e22"
+  with_cat(() => {
+    for path in ["rose", "out/rose.stitches"] { write_file(path, rose) }
+    write_file("fern", fern)
+    write_file("out/{for_rose}", "")
+    for name in [".nextcolor-draft-0123", "SAMPLE-fern.sample", "SAMPLE-ivy.sample"] {
+      write_file("out/{name}", "old\n")
+    }
+
+    stdout = """
+      Skipping 1 design already converted.
+      [1/1] fern
+        saved fern.stitches
+      Done: 2 of 2.
+
+      """
+    expect run_on(both) == CommandResult { stdout } and read_file("out/fern.stitches") == fern
+    expect output_names()
+      == [for_rose, for_fern, "SAMPLE-ivy.sample", "fern.stitches", "rose.stitches"]
+  })
+}
+
 test "a design's receipts don't pile up, and other designs keep theirs" {
   with_cat(() => {
     write_file("fern", in_red)

@@ -103,6 +103,35 @@ test "a file of mine fails its design and is left alone, and the batch goes on" 
   })
 }
 
+test "a folder or an empty file of mine is in the way too" {
+  with_cat(() => {
+    for name in ["oak.pes", "ivy.pes"] { write_file(name, in_red) }
+    for name in ["oak.dst/keep", "SAMPLE-oak.dst"] { write_file("out/{name}", "mine\n") }
+    write_file("out/SAMPLE-ivy.colors", "")
+    stdout = "[1/2] oak.pes\n{in_the_way("oak.dst")}"
+      + "[2/2] ivy.pes\n{in_the_way("SAMPLE-ivy.colors")}"
+      + "Done: 0 of 2. Run the same command again for the rest.\n"
+    expect run_on("oak.pes ivy.pes", :dst) == CommandResult { exit_code: 1, stdout }
+  })
+}
+
+// A tag that's named in any other way would put all of a user's results in the way.
+test "tags keep the names that they have on users' disks" {
+  tag = ".nextcolor-tag-1c7f39f66e394f820ef4e5595cf6b0d4"
+    + "-XxXxXxxXxXXXXxxxXXXXxXXXXXxxxXxX-5b342d6d8d1e5ec6aedb78c7a1f949ce"
+  with_cat(() => {
+    write_file("out/{tag}", "")
+    for name in ["Rose", "fern"] {
+      write_file("{name}.pes", in_red)
+      write_file("out/{name}.colors", "1. green: 1 stitch\nSize: 0.0 x 0.0 mm\n")
+    }
+
+    stdout = "[1/2] Rose.pes\n  saved Rose.dst\n[2/2] fern.pes\n{in_the_way("fern.colors")}"
+      + "Done: 1 of 2. Run the same command again for the rest.\n"
+    expect run_on("Rose.pes fern.pes", :dst) == CommandResult { exit_code: 1, stdout }
+  })
+}
+
 test "after any history, the first file of mine is in the way, and nothing else is" (deeds: Deeds) {
   with_designs(() => {
     expect run_on("fern", :dst).exit_code == 0
