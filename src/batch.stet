@@ -4,7 +4,9 @@ import io
 import tasks
 import ./converter
 import ./fingerprint
+import ./forms { Form }
 import ./messages { Messages }
+import ./naming
 import ./output
 import ./plan { Design }
 import ./presses { Presses }
@@ -17,7 +19,7 @@ spec fn is_converted(path: Path) -> Bool {
 }
 
 // Returns the exit code: 0 if every design is whole, 1 if one isn't, and 2 if it couldn't begin.
-pub fn run(program: cli.Setting, out: Path, form: output.Form, paths: [Path]) -> u8 {
+pub fn run(program: cli.Setting, out: Path, form: Form, paths: [Path]) -> u8 {
   // After any press, no new design starts. It asks afresh each time.
   claim before relay.convert(_, _, _) { last Presses.urgency returned :finish_batch }
   claim before relay.convert(_, _, _) {
@@ -37,7 +39,7 @@ pub fn run(program: cli.Setting, out: Path, form: output.Form, paths: [Path]) ->
 
   // It saves in the form that was asked for. No machine file gets a name like a sample's.
   claim before relay.convert(_, design, folder) {
-    folder.form == form and (form is :text or not output.is_named_like_sample(design.name))
+    folder.form == form and (form is :text or not naming.is_named_like_sample(design.name))
   }
 
   // A design is reported as it was saved, and nothing else gets a note.
@@ -103,7 +105,7 @@ pub fn run(program: cli.Setting, out: Path, form: output.Form, paths: [Path]) ->
         report_saved(form, design, has_receipt)
       }
       :sample(colors) => Messages.say(
-        "  kept {colors.with_noun("color", "colors")} as {output.sample_name(form, design.name)}"
+        "  kept {colors.with_noun("color", "colors")} as {naming.sample_name(form, design.name)}"
       )
       :discarded => Messages.say("  discarded")
     }
@@ -116,16 +118,16 @@ pub fn run(program: cli.Setting, out: Path, form: output.Form, paths: [Path]) ->
   if left == 0 { 0 } else { 1 }
 }
 
-fn report_saved(form: output.Form, design: Design, has_receipt: Bool) {
+fn report_saved(form: Form, design: Design, has_receipt: Bool) {
   claim has_receipt == (Messages.say_with_note never called)
 
-  line = "  saved {output.whole_name(form, design.name)}"
+  line = "  saved {naming.whole_name(form, design.name)}"
   note = "the design was touched or unreadable, so the next run may convert it again"
   if has_receipt { Messages.say(line) } else { Messages.say_with_note(line, note) }
 }
 
 // Takes the output folder, and returns it with the designs that are left to do.
-fn prepare(out: Path, form: output.Form, paths: [Path]) -> (output.Folder, List<Design>) {
+fn prepare(out: Path, form: Form, paths: [Path]) -> (output.Folder, List<Design>) {
   claim if succeeds {
     result.1.size <= paths.size and every path in paths {
       is_converted(path) or any design in result.1 { identical(design.path, path) }
@@ -134,7 +136,7 @@ fn prepare(out: Path, form: output.Form, paths: [Path]) -> (output.Folder, List<
 
   claim if succeeds {
     identical(result.0.path, out) and result.0.form == form and every design in result.1 {
-      form is :text or not output.is_named_like_sample(design.name)
+      form is :text or not naming.is_named_like_sample(design.name)
     }
   }
 

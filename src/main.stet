@@ -8,6 +8,7 @@ import tasks
 import ./batch
 import ./converter
 import ./disk
+import ./forms { Form }
 import ./go_between
 import ./output
 import ./relay
@@ -141,7 +142,7 @@ Options is cli.Cli {
 
 fn run_batch(options: Options) -> u8 {
   designs = options.designs.map(design => design.path())
-  form: output.Form = if options.dst { :dst } else { :text }
+  form: Form = if options.dst { :dst } else { :text }
   exit_code = batch.run(options.converter, options.out.path(), form, designs)
   messages.wait_until_printed(forever)
   exit_code

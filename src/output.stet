@@ -2,73 +2,19 @@
 // rename, after its bytes are on the disk.
 part ownership, pair
 
-import codec
 import file_details
 import io
 import sha256 { Sha256 }
 import ./disk
 import ./fingerprint { Digest }
 import ./format
+import ./forms { Form }
+import ./naming { PairName, sample_name, sample_pair, whole_name, whole_pair }
 import ./pattern { Files }
 import ./receipts
 import ./sewing
 import ./stitches { Scanner }
 import ./tags
-
-const draft_prefix = ".nextcolor-draft-"
-
-// What a run saves: the converter's text, or a machine file with its color sheet.
-pub type Form = text | dst
-
-// What a design's files are named after.
-pub fn stem_of(form: Form, design: Str) -> Str {
-  if form is :dst { short_name(design) } else { design }
-}
-
-// Drops the last dot and what follows it, unless that would leave nothing.
-fn short_name(design: Str) -> Str {
-  spec has_ending = any at in 1..design.size { design[at] == '.' }
-  claim design.starts_with(result) and (result.size < design.size) == has_ending
-  claim if has_ending {
-    design[result.size] == '.' and every at in result.size + 1..design.size { design[at] != '.' }
-  }
-
-  (before, _) = design.cut_last('.')
-  if before.is_empty() { design } else { before }
-}
-
-pub fn whole_name(form: Form, design: Str) -> Text {
-  if form is :dst { machine_name(short_name(design)) } else { "{design}.stitches" }
-}
-
-// As text, its ending is never a whole design's. A machine needs the same ending for both.
-pub fn sample_name(form: Form, design: Str) -> Text {
-  claim result.size <= 255  // Linux allows no longer name.
-
-  stem = sample_stem(form, design)
-  if form is :dst { machine_name(stem) } else { "{stem}.sample" }
-}
-
-// The word comes first, where a narrow screen shows it.
-fn sample_stem(form: Form, design: Str) -> Text { "SAMPLE-{cut_to_fit(stem_of(form, design))}" }
-
-// The digest keeps apart long names that begin alike.
-fn cut_to_fit(stem: Str) -> Text {
-  claim result.size <= 241
-
-  if stem.size <= 241 { return stem }
-  "{stem.first_bytes(208)}-{codec.hex(sha256.sha256(stem)[..16])}"
-}
-
-// Such a design's machine file could be taken for another's sample, or be replaced by it.
-pub fn is_named_like_sample(design: Str) -> Bool { design.starts_with_no_case_ascii("SAMPLE-") }
-
-pub proof fn no_sample_has_a_real_name(sampled_as: Form, sampled: Str, form: Form, design: Str) {
-  require form is :text or not is_named_like_sample(design)
-  claim sample_name(sampled_as, sampled) != whole_name(form, design)
-  claim form is :text or sheet_name(sample_stem(:dst, sampled)) != sheet_name(short_name(design))
-  claim sheet_name(sample_stem(:dst, sampled)).size <= 255
-}
 
 // The name that a design has in its receipts. No design's own has a slash, so the two forms never
 // count or remove each other's.
@@ -78,20 +24,12 @@ fn receipt_subject(form: Form, design: Str) -> Text {
   // Receipts for "dst/rose.pes" are from before short names. Their files have the old label, so
   // they mustn't count even if they were renamed by hand. The design is still named in full, since
   // a converter may read the same bytes differently under another ending.
-  if short_name(design) == design { "dst/{design}" } else { "dst/short/{design}" }
+  if whole_pair(design).stem == design { "dst/{design}" } else { "dst/short/{design}" }
 }
 
 pub proof fn forms_share_no_receipt_subject(as_text: Str, as_dst: Str) {
   require not as_text.has('/')
   claim receipt_subject(:text, as_text) != receipt_subject(:dst, as_dst)
-}
-
-pub fn is_result_name(form: Form, name: Str) -> Bool {
-  name.ends_with(".stitches")
-    or name.ends_with(".sample")
-    or (form is :dst and (name.ends_with(".dst") or name.ends_with(".colors") or tags.is_tag(name)))
-    or name.starts_with(draft_prefix)
-    or receipts.is_receipt(name)
 }
 
 // Each run has its own name for drafts. A lock on a network share may not keep out other machines,
@@ -125,7 +63,7 @@ pub fn Folder.open(path: Path, form: Form) -> Folder {
   claim before io.remove(removed, _) {
     io.lock returned _ and any io.list_names(_) returned names {
       any name in names {
-        name.starts_with(draft_prefix) and identical(removed, file_in(path, name))
+        naming.is_draft(name) and identical(removed, file_in(path, name))
       }
     }
   }
@@ -151,12 +89,11 @@ pub fn Folder.open(path: Path, form: Form) -> Folder {
     (held, found)
   })
 
-  draft_name = "{draft_prefix}{codec.hex(Random.bytes(8))}"
   Folder {
     path,
     form,
     lock,
-    draft_name,
+    draft_name: naming.new_draft_name(),
     earlier_receipts: Set.of(names.filter(receipts.is_receipt)),
     earlier_tags: names.filter(tags.is_tag).group_by(tag => tags.family_of(tag)),
   }
@@ -167,12 +104,12 @@ pub fn Folder.close(take self) { disk.close(:lock(take @lock)) }
 fn remove_drafts(folder: Path, names: [Text]) {
   claim if succeeds {
     every name in names {
-      not name.starts_with(draft_prefix) or io.remove(file_in(folder, name), _) returned _
+      not naming.is_draft(name) or io.remove(file_in(folder, name), _) returned _
     }
   }
 
   for name in names {
-    if name.starts_with(draft_prefix) { io.remove(file_in(folder, name), durable: false) }
+    if naming.is_draft(name) { io.remove(file_in(folder, name), durable: false) }
   }
 }
 
@@ -219,7 +156,7 @@ pub fn Folder.is_done(self, design: Str, source: Path) -> Bool {
   claim if succeeds and result { @has_looked_for_receipt(design, source, true) }
 
   // It says no only if the stitches are missing, a file can't be read, or there's no such receipt.
-  claim before io.exists(path) { identical(path, @file(longest_name(@form, design))) }
+  claim before io.exists(path) { identical(path, @file(naming.longest_name(@form, design))) }
   claim if succeeds {
     fingerprint.digest never failed io.Error { reason: :canceled, .. }
   }
@@ -231,7 +168,7 @@ pub fn Folder.is_done(self, design: Str, source: Path) -> Bool {
   }
 
   // This is also where a name that's too long for the folder is refused.
-  path = @file(longest_name(@form, design))
+  path = @file(naming.longest_name(@form, design))
   if not disk.use(path, () => io.exists(path)) { return false }
 
   // A file that can't be read can't be shown to be right, and mustn't hold up the other designs.
@@ -244,17 +181,13 @@ pub fn Folder.is_done(self, design: Str, source: Path) -> Bool {
   @earlier_receipts.has(@receipt(design, saved, current))
 }
 
-fn longest_name(form: Form, design: Str) -> Text {
-  if form is :dst { sheet_name(short_name(design)) } else { whole_name(form, design) }
-}
-
 fn Folder.digest_of_saved(self, design: Str) -> Digest {
   claim if succeeds {
     any fingerprint.digest(path) returned digest {
       identical(path, @file(whole_name(@form, design))) and match @form {
         :text => result == digest
         :dst => any fingerprint.digest(sheet_path) returned sheet {
-          identical(sheet_path, @file(sheet_name(short_name(design))))
+          identical(sheet_path, @file(whole_pair(design).sheet()))
             and result == receipts.digest_of_pair(digest, sheet)
         }
       }
@@ -264,7 +197,7 @@ fn Folder.digest_of_saved(self, design: Str) -> Digest {
   digest = fingerprint.digest(@file(whole_name(@form, design)))
   if @form is :text { return digest }
 
-  receipts.digest_of_pair(digest, fingerprint.digest(@file(sheet_name(short_name(design)))))
+  receipts.digest_of_pair(digest, fingerprint.digest(@file(whole_pair(design).sheet())))
 }
 
 pub fn Folder.new_draft(self) -> Draft {
@@ -285,16 +218,17 @@ pub fn Folder.new_draft(self) -> Draft {
 
 pub fn Folder.discard_draft(self) {
   claim before io.remove(path, _) {
-    identical(path, @file(@draft_name)) or identical(path, @file(@sheet_draft_name()))
+    identical(path, @file(@draft_name))
+      or identical(path, @file(naming.sheet_draft_name(@draft_name)))
   }
 
   claim if succeeds {
     io.remove(@file(@draft_name), _) returned _
-      and (@form is :text or io.remove(@file(@sheet_draft_name()), _) returned _)
+      and (@form is :text or io.remove(@file(naming.sheet_draft_name(@draft_name)), _) returned _)
   }
 
   @remove(@draft_name)
-  if @form is :dst { @remove(@sheet_draft_name()) }
+  if @form is :dst { @remove(naming.sheet_draft_name(@draft_name)) }
 }
 
 // `source` is the digest of what the converter read. If that isn't known, there's no receipt, and
@@ -323,7 +257,7 @@ pub fn Folder.save_whole(self, draft: Draft, design: Str, source: Digest?) {
       and name == design
       and digest == source
       and draft.scanner.pattern is some(pattern)
-      and files == pattern.whole(short_name(design))
+      and files == pattern.whole(whole_pair(design).stem)
   }
 
   claim if succeeds {
@@ -351,7 +285,8 @@ pub fn Folder.save_whole(self, draft: Draft, design: Str, source: Digest?) {
   claim before io.remove(path, _) { is_in(@path, path) }
 
   saved = match draft.scanner.pattern {
-    some(pattern) => @save_machine_file(draft, pattern.whole(short_name(design)), design, source)
+    some(pattern) =>
+      @save_machine_file(draft, pattern.whole(whole_pair(design).stem), design, source)
     none => @save_text(draft, design, source)
   }
 
@@ -432,13 +367,13 @@ pub fn Folder.save_sample(self, draft: Draft, design: Str) {
   }
 
   // Both files are of the finished colors, and the sheet ends with a line that counts them.
-  claim before Folder.save_pair(folder, saved, files, stem) {
+  claim before Folder.save_pair(folder, saved, files, name) {
     identical(folder, self)
       and identical(saved, draft)
-      and stem == sample_stem(:dst, design)
+      and name == sample_pair(design)
       and draft.scanner.pattern is some(pattern)
-      and files.machine == pattern.finished_colors(stem).machine
-      and files.sheet == pattern.finished_colors(stem).sheet + sample_line(count)
+      and files.machine == pattern.finished_colors(name.stem).machine
+      and files.sheet == pattern.finished_colors(name.stem).sheet + sample_line(count)
   }
 
   claim if succeeds {
@@ -449,9 +384,10 @@ pub fn Folder.save_sample(self, draft: Draft, design: Str) {
   last_line = "SAMPLE ONLY: {colors} of an unfinished design\n"
   some(pattern) = draft.scanner.pattern else return @save_text_sample(draft, design, last_line)
 
-  var files = pattern.finished_colors(sample_stem(:dst, design))
+  pair = sample_pair(design)
+  var files = pattern.finished_colors(pair.stem)
   files.sheet.extend(last_line)
-  @save_tagged_pair(draft, files, sample_stem(:dst, design))
+  @save_tagged_pair(draft, files, pair)
 }
 
 // Its last line isn't `end`, so a sample can't pass for the design even if someone renames it.

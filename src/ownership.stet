@@ -5,21 +5,16 @@ part of output
 // Something of the user's has a name that converting the design may replace or remove.
 pub data InTheWay { name: Text }
 
-fn names_at_stake(design: Str) -> List<Text> {
-  sample = sample_stem(:dst, design)
-  pair_names(design) + [machine_name(sample), sheet_name(sample)]
-}
-
 // Fails with the first file that's in the design's way. Text results are simply replaced.
 pub fn Folder.check_way(self, design: Str) {
   claim if succeeds and @form is :dst {
-    every name in names_at_stake(design) { Folder.is_free_or_ours(self, name) returned true }
+    every name in naming.names_at_stake(design) { Folder.is_free_or_ours(self, name) returned true }
   }
 
   claim io.remove never called and io.rename never called
 
   if @form is :text { return }
-  for name in names_at_stake(design) {
+  for name in naming.names_at_stake(design) {
     if @is_free_or_ours(name) { continue }
     @tag_older_pair(design)
     if not @is_free_or_ours(name) { fail InTheWay { name } }
@@ -74,40 +69,40 @@ fn Folder.look_at(self, name: Str) -> Found {
 // A pair from before tags is known by its receipt. It needs tags all the same, since a save that's
 // cut short may leave only half of it.
 fn Folder.tag_older_pair(self, design: Str) {
-  stem = short_name(design)
-  :file(machine) = @look_at(machine_name(stem)) else return
-  :file(sheet) = @look_at(sheet_name(stem)) else return
+  pair = whole_pair(design)
+  :file(machine) = @look_at(pair.machine()) else return
+  :file(sheet) = @look_at(pair.sheet()) else return
 
   // Another design's receipt doesn't show what the pair was named, but the label may.
   saved = receipts.digest_of_pair(machine, sheet)
   found = @earlier_receipts.filter(receipt => receipts.is_for_stitches(receipt, saved))
   is_ours = found.any(receipt => receipts.is_for_design(receipt, receipt_subject(:dst, design)))
-    or (not found.is_empty() and @has_full_label(stem))
+    or (not found.is_empty() and @has_full_label(pair))
   if not is_ours { return }
 
-  @add_tag(tags.name(machine_name(stem), machine))
-  @add_tag(tags.name(sheet_name(stem), sheet))
+  @add_tag(tags.name(pair.machine(), machine))
+  @add_tag(tags.name(pair.sheet(), sheet))
 }
 
-fn Folder.has_full_label(self, stem: Str) -> Bool {
-  path = @file(machine_name(stem))
+fn Folder.has_full_label(self, pair: PairName) -> Bool {
+  path = @file(pair.machine())
   disk.use(path, () => {
     file = file_details.open_regular_file(path)
     var input = file.reader()
     _ = input.fill(pattern.header_bytes)
-    pattern.label_spells_out(input.buffered(), stem)
+    pattern.label_spells_out(input.buffered(), pair.stem)
   })
 }
 
-fn Folder.save_tagged_pair(self, draft: Draft, files: Files, stem: Str) {
-  spec machine_tag = tags.name(machine_name(stem), sha256.sha256(files.machine))
-  spec sheet_tag = tags.name(sheet_name(stem), sha256.sha256(files.sheet))
+fn Folder.save_tagged_pair(self, draft: Draft, files: Files, pair: PairName) {
+  spec machine_tag = tags.name(pair.machine(), sha256.sha256(files.machine))
+  spec sheet_tag = tags.name(pair.sheet(), sha256.sha256(files.sheet))
 
   // Both tags are on the disk before anything visible changes.
-  claim before Folder.save_pair(folder, _, pair, name) {
+  claim before Folder.save_pair(folder, _, saved_files, name) {
     identical(folder, self)
-      and pair == files
-      and name == stem
+      and saved_files == files
+      and name == pair
       and Folder.add_tag(self, machine_tag) returned _
       and Folder.add_tag(self, sheet_tag) returned _
       and after Folder.add_tag(_, _) returned _ { io.sync(@path) returned _ }
@@ -117,18 +112,18 @@ fn Folder.save_tagged_pair(self, draft: Draft, files: Files, stem: Str) {
   claim before Folder.remove_tags(folder, name, kept) {
     Folder.save_pair returned _
       and identical(folder, self)
-      and name == stem
+      and name == pair
       and kept.has(machine_tag)
       and kept.has(sheet_tag)
   }
 
-  machine = tags.name(machine_name(stem), sha256.sha256(files.machine))
-  sheet = tags.name(sheet_name(stem), sha256.sha256(files.sheet))
+  machine = tags.name(pair.machine(), sha256.sha256(files.machine))
+  sheet = tags.name(pair.sheet(), sha256.sha256(files.sheet))
   @add_tag(machine)
   @add_tag(sheet)
   disk.use(@path, () => io.sync(@path))
-  @save_pair(draft, files, stem)
-  @remove_tags(stem, kept: [machine, sheet]) catch _ {}
+  @save_pair(draft, files, pair)
+  @remove_tags(pair, kept: [machine, sheet]) catch _ {}
 }
 
 fn Folder.add_tag(self, tag: Str) {
@@ -143,15 +138,15 @@ fn Folder.add_tag(self, tag: Str) {
 
 // Removes the tags of a pair that has been replaced or removed. Any that stay do no harm, so the
 // last press doesn't wait for this.
-fn Folder.remove_tags(self, stem: Str, kept: [Text]) {
+fn Folder.remove_tags(self, pair: PairName, kept: [Text]) {
   // A power cut mustn't bring back a file without its tag.
   claim before io.remove(path, _) {
     io.sync(@path) returned _
       and is_in(@path, path)
-      and any tag in @old_tags(stem) { identical(path, @file(tag)) and not kept.has(tag) }
+      and any tag in @old_tags(pair) { identical(path, @file(tag)) and not kept.has(tag) }
   }
 
-  outdated = @old_tags(stem).filter(tag => not kept.has(tag))
+  outdated = @old_tags(pair).filter(tag => not kept.has(tag))
   if outdated.is_empty() { return }
 
   disk.use(@path, () => {
@@ -160,8 +155,6 @@ fn Folder.remove_tags(self, stem: Str, kept: [Text]) {
   })
 }
 
-fn Folder.old_tags(self, stem: Str) -> List<Text> {
-  [machine_name(stem), sheet_name(stem)].flat_map(file => {
-    copy (@earlier_tags.get(tags.family(file)) else [])
-  })
+fn Folder.old_tags(self, pair: PairName) -> List<Text> {
+  pair.both().flat_map(file => { copy (@earlier_tags.get(tags.family(file)) else []) })
 }

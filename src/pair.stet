@@ -2,16 +2,6 @@
 // goes first and the new one comes last. In between, a machine file stands alone.
 part of output
 
-fn machine_name(stem: Str) -> Text { "{stem}.dst" }
-
-fn sheet_name(stem: Str) -> Text { "{stem}.colors" }
-
-pub fn pair_names(design: Str) -> List<Text> {
-  [machine_name(short_name(design)), sheet_name(short_name(design))]
-}
-
-fn Folder.sheet_draft_name(self) -> Text { "{@draft_name}-sheet" }
-
 // Saves a whole design, and returns the digest of its two files.
 fn Folder.save_machine_file(
   self,
@@ -20,11 +10,11 @@ fn Folder.save_machine_file(
   design: Str,
   source: Digest?,
 ) -> Digest {
-  claim before Folder.save_pair(folder, filled, pair, stem) {
+  claim before Folder.save_pair(folder, filled, saved_files, pair) {
     identical(folder, self)
       and identical(filled, draft)
-      and pair == files
-      and stem == short_name(design)
+      and saved_files == files
+      and pair == whole_pair(design)
   }
 
   // The only receipt that's made is for these two files.
@@ -36,13 +26,13 @@ fn Folder.save_machine_file(
 
   // The sample is removed once the design is saved, and not before.
   claim if succeeds { Folder.save_pair returned _ and Folder.remove_pair called }
-  claim before Folder.remove_pair(folder, stem) {
-    Folder.save_pair returned _ and identical(folder, self) and stem == sample_stem(:dst, design)
+  claim before Folder.remove_pair(folder, pair) {
+    Folder.save_pair returned _ and identical(folder, self) and pair == sample_pair(design)
   }
 
   // Only the pairs that it has replaced or removed lose their tags.
-  claim before Folder.remove_tags(_, stem, _) {
-    Folder.save_pair(_, _, _, stem) returned _ or Folder.remove_pair(_, stem) returned _
+  claim before Folder.remove_tags(_, pair, _) {
+    Folder.save_pair(_, _, _, pair) returned _ or Folder.remove_pair(_, pair) returned _
   }
 
   claim never uses files except [
@@ -54,16 +44,17 @@ fn Folder.save_machine_file(
 
   saved = receipts.digest_of_pair(sha256.sha256(files.machine), sha256.sha256(files.sheet))
   if source is some(digest) { @add_receipt(@receipt(design, saved, digest)) }
-  @save_tagged_pair(draft, files, short_name(design))
-  @remove_pair(sample_stem(:dst, design)) catch _ { return saved }
-  @remove_tags(sample_stem(:dst, design), kept: []) catch _ {}
+  @save_tagged_pair(draft, files, whole_pair(design))
+  sample = sample_pair(design)
+  @remove_pair(sample) catch _ { return saved }
+  @remove_tags(sample, kept: []) catch _ {}
   saved
 }
 
-fn Folder.save_pair(self, draft: Draft, files: Files, stem: Str) {
-  spec machine_path = @file(machine_name(stem))
-  spec sheet_path = @file(sheet_name(stem))
-  spec sheet_draft_path = @file(@sheet_draft_name())
+fn Folder.save_pair(self, draft: Draft, files: Files, pair: PairName) {
+  spec machine_path = @file(pair.machine())
+  spec sheet_path = @file(pair.sheet())
+  spec sheet_draft_path = @file(naming.sheet_draft_name(@draft_name))
 
   claim before io.create_new(path, _) { is_in(@path, path) }
   claim before io.remove(path, _) { is_in(@path, path) }
@@ -102,8 +93,8 @@ fn Folder.save_pair(self, draft: Draft, files: Files, stem: Str) {
 
   claim if succeeds { io.rename(sheet_draft_path, sheet_path, true) returned _ }
 
-  (machine, sheet) = (@file(machine_name(stem)), @file(sheet_name(stem)))
-  sheet_draft = @file(@sheet_draft_name())
+  (machine, sheet) = (@file(pair.machine()), @file(pair.sheet()))
+  sheet_draft = @file(naming.sheet_draft_name(@draft_name))
   disk.use(draft.path, () => fill(draft.file, files.machine))
   disk.use(sheet_draft, () => fill(io.create_new(sheet_draft, none), files.sheet))
 
@@ -125,13 +116,13 @@ fn fill(file: io.File, bytes: [u8]) {
   file.sync()
 }
 
-fn Folder.remove_pair(self, stem: Str) {
+fn Folder.remove_pair(self, pair: PairName) {
   claim before io.remove(path, _) {
     is_in(@path, path)
-      and (identical(path, @file(sheet_name(stem))) or identical(path, @file(machine_name(stem))))
+      and (identical(path, @file(pair.sheet())) or identical(path, @file(pair.machine())))
   }
 
-  (machine, sheet) = (@file(machine_name(stem)), @file(sheet_name(stem)))
+  (machine, sheet) = (@file(pair.machine()), @file(pair.sheet()))
   disk.finish(machine, () => {
     io.remove(sheet, durable: false)
     io.remove(machine, durable: false)

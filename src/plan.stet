@@ -3,6 +3,8 @@ import file_details
 import io
 import unicode
 import ./disk
+import ./forms { Form }
+import ./naming
 import ./output
 
 pub data Design { name: Text, path: Path }
@@ -17,7 +19,7 @@ pub spec fn have_own_names(batch: [Design]) -> Bool {
   }
 }
 
-pub fn designs(paths: [Path], out: Path, form: output.Form) -> List<Design> {
+pub fn designs(paths: [Path], out: Path, form: Form) -> List<Design> {
   claim if succeeds {
     have_own_names(result) and result.size == paths.size and every at, design in result {
       identical(design.path, paths[at]) and design.name == file_name(design.path.display())
@@ -28,13 +30,13 @@ pub fn designs(paths: [Path], out: Path, form: output.Form) -> List<Design> {
   claim if succeeds {
     every later, design in result {
       every other in result[..later] {
-        output.whole_name(form, other.name) != output.whole_name(form, design.name)
+        naming.whole_name(form, other.name) != naming.whole_name(form, design.name)
       }
     }
   }
 
   claim if succeeds and form is :dst {
-    every design in result { not output.is_named_like_sample(design.name) }
+    every design in result { not naming.is_named_like_sample(design.name) }
   }
 
   var found = List<Design>(), path_by_name = Map<Text, Text>()
@@ -43,7 +45,7 @@ pub fn designs(paths: [Path], out: Path, form: output.Form) -> List<Design> {
     invariant every at, design in found {
       identical(design.path, paths[at])
         and design.name == file_name(design.path.display())
-        and path_by_name.has(unicode.lower(output.stem_of(form, design.name)))
+        and path_by_name.has(unicode.lower(naming.stem_of(form, design.name)))
     }
 
     shown = path.display()
@@ -59,12 +61,12 @@ pub fn designs(paths: [Path], out: Path, form: output.Form) -> List<Design> {
     }
 
     name = file_name(shown)
-    if form is :dst and output.is_named_like_sample(name) {
+    if form is :dst and naming.is_named_like_sample(name) {
       fail Refused { reason: "{shown} is named like a sample" }
     }
 
     // An embroidery machine's memory stick doesn't tell Rose from rose.
-    key = unicode.lower(output.stem_of(form, name))
+    key = unicode.lower(naming.stem_of(form, name))
     if path_by_name.get(key) is some(other) {
       fail Refused { reason: "{other} and {shown} would be saved under the same name" }
     }
@@ -77,10 +79,10 @@ pub fn designs(paths: [Path], out: Path, form: output.Form) -> List<Design> {
 }
 
 // Whether the path leads to a file that a run may replace or remove.
-fn is_result(path: Path, out: Path, form: output.Form) -> Bool {
+fn is_result(path: Path, out: Path, form: Form) -> Bool {
   target = io.real_path(path)
   name = file_name(target)
-  output.is_result_name(form, name)
+  naming.is_result_name(form, name)
     and io.exists(out)
     and target == "{io.real_path(out).trim_suffix("/")}/{name}"
 }
@@ -90,7 +92,7 @@ fn is_result(path: Path, out: Path, form: output.Form) -> Bool {
 fn is_own_result(path: Path, out: Path) -> Bool {
   shown = path.display()
   design = file_name(shown)
-  output.pair_names(design).any(name => {
+  naming.whole_pair(design).both().any(name => {
     name.equals_no_case_ascii(design) and identity("{out}/{name}") == identity(path)
   })
 }
@@ -127,7 +129,7 @@ pub fn remaining(batch: [Design], folder: output.Folder) -> List<Design> {
   for design in batch {
     is_done = folder.is_done(design.name, design.path) catch e {
       // The error for a name that's too long has only the short name in it.
-      if e.reason is :invalid and output.stem_of(folder.form, design.name) != design.name {
+      if e.reason is :invalid and naming.stem_of(folder.form, design.name) != design.name {
         fail Refused { reason: "{design.path.display()}: {e.unquoted()}" }
       }
 
