@@ -213,7 +213,7 @@ pub fn Folder.new_draft(self) -> Draft {
 
   path = @file(@draft_name)
   file = disk.use(path, () => io.create_new(path, none))
-  Draft { path, file, hash: Sha256.new(), scanner: Scanner.new(wants_pattern: @form is :dst) }
+  Draft { path, file, hash: Sha256.new(), scanner: Scanner.new(@form) }
 }
 
 pub fn Folder.discard_draft(self) {
@@ -256,8 +256,8 @@ pub fn Folder.save_whole(self, draft: Draft, design: Str, source: Digest?) {
       and identical(saved, draft)
       and name == design
       and digest == source
-      and draft.scanner.pattern is some(pattern)
-      and files == pattern.whole(whole_pair(design).stem)
+      and @form is :dst
+      and files == draft.scanner.pattern.whole(whole_pair(design).stem)
   }
 
   claim if succeeds {
@@ -284,10 +284,12 @@ pub fn Folder.save_whole(self, draft: Draft, design: Str, source: Digest?) {
   claim before io.create_new(path, _) { is_in(@path, path) }
   claim before io.remove(path, _) { is_in(@path, path) }
 
-  saved = match draft.scanner.pattern {
-    some(pattern) =>
-      @save_machine_file(draft, pattern.whole(whole_pair(design).stem), design, source)
-    none => @save_text(draft, design, source)
+  saved = match @form {
+    :text => @save_text(draft, design, source)
+    :dst => {
+      files = draft.scanner.pattern.whole(whole_pair(design).stem)
+      @save_machine_file(draft, files, design, source)
+    }
   }
 
   // The design is saved by now, and an old file that can't be removed doesn't change that.
@@ -371,9 +373,9 @@ pub fn Folder.save_sample(self, draft: Draft, design: Str) {
     identical(folder, self)
       and identical(saved, draft)
       and name == sample_pair(design)
-      and draft.scanner.pattern is some(pattern)
-      and files.machine == pattern.finished_colors(name.stem).machine
-      and files.sheet == pattern.finished_colors(name.stem).sheet + sample_line(count)
+      and @form is :dst
+      and files.machine == draft.scanner.pattern.finished_colors(name.stem).machine
+      and files.sheet == draft.scanner.pattern.finished_colors(name.stem).sheet + sample_line(count)
   }
 
   claim if succeeds {
@@ -382,10 +384,10 @@ pub fn Folder.save_sample(self, draft: Draft, design: Str) {
 
   colors = draft.scanner.finished_colors.with_noun("color", "colors")
   last_line = "SAMPLE ONLY: {colors} of an unfinished design\n"
-  some(pattern) = draft.scanner.pattern else return @save_text_sample(draft, design, last_line)
+  if @form is :text { return @save_text_sample(draft, design, last_line) }
 
   pair = sample_pair(design)
-  var files = pattern.finished_colors(pair.stem)
+  var files = draft.scanner.pattern.finished_colors(pair.stem)
   files.sheet.extend(last_line)
   @save_tagged_pair(draft, files, pair)
 }
@@ -448,9 +450,7 @@ pub type Draft {
     @written.size >= fingerprint.max_hashed_bytes or @hash.has_input(@written)
   }
 
-pub fn Draft.form(self) -> Form {
-  if @scanner.pattern is none { :text } else { :dst }
-}
+pub fn Draft.form(self) -> Form { @scanner.form }
 
 // Writes a piece of the converter's output, and scans it as `Scanner.feed` does.
 pub fn Draft.add(edit self, piece: [u8], stops_at_change: Bool = false) -> Bool {
@@ -480,7 +480,7 @@ pub fn Draft.add(edit self, piece: [u8], stops_at_change: Bool = false) -> Bool 
   }
 
   @written = proof_only(@written + piece)
-  if @scanner.pattern is none {
+  if @form() is :text {
     @hash.add(piece)
     disk.use(@path, () => @file.add(piece))
   }

@@ -9,6 +9,7 @@
 part proofs/stitches
 
 import ./format
+import ./forms { Form }
 import ./pattern { Move, Pattern }
 import ./sewing
 
@@ -125,8 +126,9 @@ pub type Scanner {
   // How many colors a color change has ended, and how many bytes they take up.
   pub readonly finished_colors: Int = 0,
   pub readonly finished_bytes: Int = 0,
-  // Gets each complete line, if a machine file is wanted.
-  pub readonly pattern: Pattern?,
+  pub readonly form: Form,
+  // Gets each complete line if the form is :dst, and otherwise stays empty.
+  pub readonly pattern: Pattern,
 }
   // The finished colors end at a true color change, and no later one has been missed.
   claim (@finished_colors > 0) == (@finished_bytes > 0)
@@ -152,20 +154,18 @@ pub type Scanner {
   claim @phase is :before_design or format.color_count(@seen[..@line_start]) == @finished_colors + 1
 
   // The pattern has a hole for each complete `stitch` line, and knows which are in finished colors.
-  claim if @pattern is some(pattern) {
-    pattern.holes() == sewing.holes_in(@seen[..@line_start])
-      and pattern.finished_holes() == sewing.holes_in(@seen[..@finished_bytes])
-      and pattern.color_count() == format.color_count(@seen[..@line_start])
+  claim if @form is :dst {
+    @pattern.holes() == sewing.holes_in(@seen[..@line_start])
+      and @pattern.finished_holes() == sewing.holes_in(@seen[..@finished_bytes])
+      and @pattern.color_count() == format.color_count(@seen[..@line_start])
   }
 
-pub fn Scanner.new(wants_pattern: Bool = false) -> Scanner {
-  Scanner { pattern: if wants_pattern { Pattern.new() } else { none } }
-}
+pub fn Scanner.new(form: Form = :text) -> Scanner { Scanner { form, pattern: Pattern.new() } }
 
 // Whether the text so far is a design from its first color to its end.
 pub fn Scanner.is_whole(self) -> Bool {
   claim result == format.is_design(@seen)
-  claim if result and @pattern is some(pattern) { pattern.holes() == sewing.holes_in(@seen) }
+  claim if result and @form is :dst { @pattern.holes() == sewing.holes_in(@seen) }
 
   proof if format.is_design(@seen) {
     format.lines_of_design(@seen)
@@ -179,7 +179,7 @@ pub fn Scanner.is_whole(self) -> Bool {
 // it reads no further than the next color change, and returns true if it has reached that.
 pub fn Scanner.feed(edit self, piece: [u8], stops_at_change: Bool) -> Bool {
   claim (old @seen + piece).starts_with(@seen)
-  claim (@pattern is none) == (old @pattern is none)
+  claim @form == old @form
   claim if succeeds and not result { @seen == old @seen + piece }
   claim if succeeds {
     result == (stops_at_change and @finished_bytes > old @finished_bytes)
@@ -188,7 +188,7 @@ pub fn Scanner.feed(edit self, piece: [u8], stops_at_change: Bool) -> Bool {
   // No part of a good design is refused, unless a machine file is wanted and can't hold it.
   claim every design: List<u8> {
     if format.is_design(design) and design.starts_with(old @seen + piece) {
-      succeeds or (@pattern is not none and fails BadLine { problem: :too_large, .. })
+      succeeds or (@form is :dst and fails BadLine { problem: :too_large, .. })
     }
   }
 
@@ -209,7 +209,7 @@ pub fn Scanner.feed(edit self, piece: [u8], stops_at_change: Bool) -> Bool {
 // Returns true if this byte completes a color change.
 fn Scanner.push(edit self, byte: u8) -> Bool {
   claim @seen == if succeeds { old @seen + [byte] } else { old @seen }
-  claim (@pattern is none) == (old @pattern is none)
+  claim @form == old @form
   claim if succeeds and result {
     @finished_bytes > old @finished_bytes
   } else {
@@ -219,7 +219,7 @@ fn Scanner.push(edit self, byte: u8) -> Bool {
   claim every at in old @finished_bytes + 1..@finished_bytes { not is_color_change(@seen, at) }
   claim every design: List<u8> {
     if format.is_design(design) and design.starts_with(old @seen + [byte]) {
-      succeeds or (@pattern is not none and fails BadLine { problem: :too_large, .. })
+      succeeds or (@form is :dst and fails BadLine { problem: :too_large, .. })
     }
   } by {
     rest = design[old @seen.size + 1..]
@@ -236,9 +236,7 @@ fn Scanner.push(edit self, byte: u8) -> Bool {
 
   kind = classify(@line) else fail @bad_line(:unknown_line)
   if misplaced(@phase, kind) is some(problem) { fail @bad_line(problem) }
-  if edit @pattern is some(pattern) and not add_line(edit pattern, @line) {
-    fail @bad_line(:too_large)
-  }
+  if @form is :dst and not add_line(edit @pattern, @line) { fail @bad_line(:too_large) }
 
   proof next_phase(@seen[..@line_start], @line, @phase, kind)
   is_change = kind is :color and @phase is :sewing

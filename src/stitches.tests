@@ -72,18 +72,16 @@ test "a point is two whole numbers that fit in 64 bits" {
 }
 
 fn scan_for_machine(text: Str) -> Scanner {
-  var scanner = Scanner.new(wants_pattern: true)
+  var scanner = Scanner.new(:dst)
   _ = scanner.feed(text, stops_at_change: false)
   scanner
 }
-
-fn Scanner.drawn(self) -> Pattern { @pattern else panic("a machine file is wanted") }
 
 test "the pattern gets each line once, wherever a read ends" {
   split = each(0..=design.size)
   var scanner = scan_for_machine(design[..split])
   _ = scanner.feed(design[split..], stops_at_change: false)
-  files = scanner.drawn().whole("rose")
+  files = scanner.pattern.whole("rose")
   expect files.sheet.utf8()
     == "1. red: 1 stitch\n2. color end: 1 stitch\n3. blue: 1 stitch\nSize: 0.8 x 1.4 mm\n"
   expect machine.run(files.machine[512..]) == [
@@ -115,5 +113,5 @@ test "a line that's out of order is refused for that, however large it is" {
 test "a line that's too large doesn't matter once the scanner has stopped" {
   var scanner = scan_for_machine(red)
   expect scanner.feed("color blue\nstitch 100000 0\n", stops_at_change: true)
-  expect scanner.drawn().finished_colors("rose") == scan_for_machine(red).drawn().whole("rose")
+  expect scanner.pattern.finished_colors("rose") == scan_for_machine(red).pattern.whole("rose")
 }
