@@ -1,6 +1,6 @@
-// The output folder. Stitches go into a hidden draft, which gets a visible name only by an atomic
-// rename, after its bytes are on the disk.
-part ownership, pair
+// The output folder, which one run holds at a time. Each result is written to a hidden draft, and
+// gets a visible name only by an atomic rename, after its bytes are on the disk.
+part output/done, output/draft, output/ownership, output/pair
 
 import file_details
 import io
@@ -15,22 +15,6 @@ import ./receipts
 import ./sewing
 import ./stitches { Scanner }
 import ./tags
-
-// The name that a design has in its receipts. No design's own has a slash, so the two forms never
-// count or remove each other's.
-fn receipt_subject(form: Form, design: Str) -> Text {
-  if form is :text { return design }
-
-  // Receipts for "dst/rose.pes" are from before short names. Their files have the old label, so
-  // they mustn't count even if they were renamed by hand. The design is still named in full, since
-  // a converter may read the same bytes differently under another ending.
-  if whole_pair(design).stem == design { "dst/{design}" } else { "dst/short/{design}" }
-}
-
-pub proof fn forms_share_no_receipt_subject(as_text: Str, as_dst: Str) {
-  require not as_text.has('/')
-  claim receipt_subject(:text, as_text) != receipt_subject(:dst, as_dst)
-}
 
 // Each run has its own name for drafts. A lock on a network share may not keep out other machines,
 // and one run must never rename another's draft.
@@ -130,105 +114,6 @@ fn Folder.file(self, name: Str) -> Path {
   claim is_in(@path, result)
 
   file_in(@path, name)
-}
-
-// Whether the design and its stitches have both been read, and their receipt is there or isn't.
-spec fn Folder.has_looked_for_receipt(self, design: Str, source: Path, is_there: Bool) -> Bool {
-  any Folder.digest_of_saved(folder, of) returned saved {
-    any fingerprint.digest(source_path) returned current {
-      identical(folder, self)
-        and of == design
-        and identical(source_path, source)
-        and @earlier_receipts.has(@receipt(design, saved, current)) == is_there
-    }
-  }
-}
-
-fn Folder.receipt(self, design: Str, saved: Digest, source: Digest) -> Text {
-  receipts.name(receipt_subject(@form, design), saved, source)
-}
-
-// Whether the design's file holds just what was saved from the bytes that are now at `source`.
-pub fn Folder.is_done(self, design: Str, source: Path) -> Bool {
-  claim never uses files except [files.read]
-
-  // It says yes only for a receipt with this name and the digests that the two files have now.
-  claim if succeeds and result { @has_looked_for_receipt(design, source, true) }
-
-  // It says no only if the stitches are missing, a file can't be read, or there's no such receipt.
-  claim before io.exists(path) { identical(path, @file(naming.longest_name(@form, design))) }
-  claim if succeeds {
-    fingerprint.digest never failed io.Error { reason: :canceled, .. }
-  }
-
-  claim if succeeds and not result {
-    io.exists returned false
-      or fingerprint.digest failed _
-      or @has_looked_for_receipt(design, source, false)
-  }
-
-  // This is also where a name that's too long for the folder is refused.
-  path = @file(naming.longest_name(@form, design))
-  if not disk.use(path, () => io.exists(path)) { return false }
-
-  // A file that can't be read can't be shown to be right, and mustn't hold up the other designs.
-  // But a read that the last press cut short says nothing about its file.
-  (saved, current) = (@digest_of_saved(design), fingerprint.digest(source)) catch e {
-    if e.reason is :canceled { fail e }
-    return false
-  }
-
-  @earlier_receipts.has(@receipt(design, saved, current))
-}
-
-fn Folder.digest_of_saved(self, design: Str) -> Digest {
-  claim if succeeds {
-    any fingerprint.digest(path) returned digest {
-      identical(path, @file(whole_name(@form, design))) and match @form {
-        :text => result == digest
-        :dst => any fingerprint.digest(sheet_path) returned sheet {
-          identical(sheet_path, @file(whole_pair(design).sheet()))
-            and result == receipts.digest_of_pair(digest, sheet)
-        }
-      }
-    }
-  }
-
-  digest = fingerprint.digest(@file(whole_name(@form, design)))
-  if @form is :text { return digest }
-
-  receipts.digest_of_pair(digest, fingerprint.digest(@file(whole_pair(design).sheet())))
-}
-
-pub fn Folder.new_draft(self) -> Draft {
-  // A draft starts as a new, empty file.
-  claim before io.create_new(path, _) { identical(path, @file(@draft_name)) and is_in(@path, path) }
-  claim if succeeds {
-    result.written.is_empty()
-      and result.form() == @form
-      and identical(result.path, @file(@draft_name))
-      and is_in(@path, result.path)
-      and any io.create_new(_, _) returned file { identical(file, result.file) }
-  }
-
-  path = @file(@draft_name)
-  file = disk.use(path, () => io.create_new(path, none))
-  Draft { path, file, hash: Sha256.new(), scanner: Scanner.new(@form) }
-}
-
-pub fn Folder.discard_draft(self) {
-  claim before io.remove(path, _) {
-    identical(path, @file(@draft_name))
-      or identical(path, @file(naming.sheet_draft_name(@draft_name)))
-  }
-
-  claim if succeeds {
-    io.remove(@file(@draft_name), _) returned _
-      and (@form is :text or io.remove(@file(naming.sheet_draft_name(@draft_name)), _) returned _)
-  }
-
-  @remove(@draft_name)
-  if @form is :dst { @remove(naming.sheet_draft_name(@draft_name)) }
 }
 
 // `source` is the digest of what the converter read. If that isn't known, there's no receipt, and
@@ -332,16 +217,6 @@ fn Folder.save_text(self, draft: Draft, design: Str, source: Digest?) -> Digest 
   saved
 }
 
-fn Folder.add_receipt(self, name: Str) {
-  claim before io.create_new(path, _) { identical(path, @file(name)) and is_in(@path, path) }
-  claim if succeeds {
-    io.create_new returned _ or io.create_new failed io.Error { reason: :exists, .. }
-  }
-
-  path = @file(name)
-  disk.use(path, () => io.create_new(path, none).close()) catch io.Error { reason: :exists, .. } {}
-}
-
 spec fn sample_line(colors: Int) -> [u8] {
   noun = if colors == 1 { "color" } else { "colors" }
   "SAMPLE ONLY: " + decimal_with_commas(colors) + " " + noun + " of an unfinished design\n"
@@ -431,78 +306,4 @@ fn Folder.remove(self, name: Str) {
 
   path = @file(name)
   as_cleanup(() => disk.use(path, () => io.remove(path, durable: false)))
-}
-
-// The scanner has read what's in the file, so it knows what the file may be saved as. For a machine
-// file, the text goes only to the scanner, and the file stays empty until it's saved.
-pub type Draft {
-  pub readonly path: Path,
-  file: io.File,
-  hash: Sha256,
-  pub readonly scanner: Scanner,
-  // All the text that was added. If a write failed, the part that wasn't scanned may be missing.
-  pub readonly written: ProofOnly<List<u8>> = proof_only([]),
-}
-  claim @written.starts_with(@scanner.seen)
-  claim @written[..@scanner.finished_bytes] == @scanner.seen[..@scanner.finished_bytes]
-  claim @scanner.finished_bytes == 0 or stitches.is_color_change(@written, @scanner.finished_bytes)
-  claim if @form() is :text {
-    @written.size >= fingerprint.max_hashed_bytes or @hash.has_input(@written)
-  }
-
-pub fn Draft.form(self) -> Form { @scanner.form }
-
-// Writes a piece of the converter's output, and scans it as `Scanner.feed` does.
-pub fn Draft.add(edit self, piece: [u8], stops_at_change: Bool = false) -> Bool {
-  // Nothing is added once a write has failed or the scanner has stopped.
-  proved require @scanner.seen == @written
-
-  // The piece is written once, and counts as scanned only after that has succeeded.
-  claim @written == old @written + piece
-  claim identical(@file, old @file) and identical(@path, old @path) and @form() == (old self).form()
-  claim before io.File.add(file, bytes) {
-    (old self).form() is :text
-      and identical(file, old @file)
-      and bytes == piece
-      and io.File.add never called
-  }
-
-  claim @form() is :dst or io.File.add returned _ or (fails and @scanner.seen == old @scanner.seen)
-  claim if succeeds and not result { @scanner.seen == @written }
-  claim if succeeds {
-    result == (stops_at_change and @scanner.finished_bytes > old @scanner.finished_bytes)
-  }
-
-  claim if stops_at_change {
-    every at in old @scanner.finished_bytes + 1..@scanner.finished_bytes {
-      not stitches.is_color_change(@scanner.seen, at)
-    }
-  }
-
-  @written = proof_only(@written + piece)
-  if @form() is :text {
-    @hash.add(piece)
-    disk.use(@path, () => @file.add(piece))
-  }
-
-  @scanner.feed(piece, stops_at_change)
-}
-
-pub fn Draft.close(take self) { disk.close(:file(take @file)) }
-
-fn Draft.publish(self, target: Path) {
-  // The bytes are on the disk before they get a name, and so is the name before this returns.
-  claim before io.rename(from, to, durable) {
-    identical(from, @path)
-      and identical(to, target)
-      and durable
-      and any io.File.sync(file) returned _ { identical(file, @file) }
-  }
-
-  claim if succeeds { io.rename returned _ }
-
-  disk.use(@path, () => @file.sync())
-
-  // A rename that has begun gets time to finish, or we couldn't say whether the design was saved.
-  as_cleanup(() => disk.use(target, () => io.rename(@path, target)))
 }

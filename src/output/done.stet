@@ -1,0 +1,96 @@
+// Records what's done by receipts, and finds it out from them.
+part of output
+
+// Whether the design's file holds just what was saved from the bytes that are now at `source`.
+pub fn Folder.is_done(self, design: Str, source: Path) -> Bool {
+  claim never uses files except [files.read]
+
+  // It says yes only for a receipt with this name and the digests that the two files have now.
+  claim if succeeds and result { @has_looked_for_receipt(design, source, true) }
+
+  // It says no only if the stitches are missing, a file can't be read, or there's no such receipt.
+  claim before io.exists(path) { identical(path, @file(naming.longest_name(@form, design))) }
+  claim if succeeds {
+    fingerprint.digest never failed io.Error { reason: :canceled, .. }
+  }
+
+  claim if succeeds and not result {
+    io.exists returned false
+      or fingerprint.digest failed _
+      or @has_looked_for_receipt(design, source, false)
+  }
+
+  // This is also where a name that's too long for the folder is refused.
+  path = @file(naming.longest_name(@form, design))
+  if not disk.use(path, () => io.exists(path)) { return false }
+
+  // A file that can't be read can't be shown to be right, and mustn't hold up the other designs.
+  // But a read that the last press cut short says nothing about its file.
+  (saved, current) = (@digest_of_saved(design), fingerprint.digest(source)) catch e {
+    if e.reason is :canceled { fail e }
+    return false
+  }
+
+  @earlier_receipts.has(@receipt(design, saved, current))
+}
+
+// Whether the design and its stitches have both been read, and their receipt is there or isn't.
+spec fn Folder.has_looked_for_receipt(self, design: Str, source: Path, is_there: Bool) -> Bool {
+  any Folder.digest_of_saved(folder, of) returned saved {
+    any fingerprint.digest(source_path) returned current {
+      identical(folder, self)
+        and of == design
+        and identical(source_path, source)
+        and @earlier_receipts.has(@receipt(design, saved, current)) == is_there
+    }
+  }
+}
+
+fn Folder.digest_of_saved(self, design: Str) -> Digest {
+  claim if succeeds {
+    any fingerprint.digest(path) returned digest {
+      identical(path, @file(whole_name(@form, design))) and match @form {
+        :text => result == digest
+        :dst => any fingerprint.digest(sheet_path) returned sheet {
+          identical(sheet_path, @file(whole_pair(design).sheet()))
+            and result == receipts.digest_of_pair(digest, sheet)
+        }
+      }
+    }
+  }
+
+  digest = fingerprint.digest(@file(whole_name(@form, design)))
+  if @form is :text { return digest }
+
+  receipts.digest_of_pair(digest, fingerprint.digest(@file(whole_pair(design).sheet())))
+}
+
+fn Folder.receipt(self, design: Str, saved: Digest, source: Digest) -> Text {
+  receipts.name(receipt_subject(@form, design), saved, source)
+}
+
+// The name that a design has in its receipts. No design's own has a slash, so the two forms never
+// count or remove each other's.
+fn receipt_subject(form: Form, design: Str) -> Text {
+  if form is :text { return design }
+
+  // Receipts for "dst/rose.pes" are from before short names. Their files have the old label, so
+  // they mustn't count even if they were renamed by hand. The design is still named in full, since
+  // a converter may read the same bytes differently under another ending.
+  if whole_pair(design).stem == design { "dst/{design}" } else { "dst/short/{design}" }
+}
+
+pub proof fn forms_share_no_receipt_subject(as_text: Str, as_dst: Str) {
+  require not as_text.has('/')
+  claim receipt_subject(:text, as_text) != receipt_subject(:dst, as_dst)
+}
+
+fn Folder.add_receipt(self, name: Str) {
+  claim before io.create_new(path, _) { identical(path, @file(name)) and is_in(@path, path) }
+  claim if succeeds {
+    io.create_new returned _ or io.create_new failed io.Error { reason: :exists, .. }
+  }
+
+  path = @file(name)
+  disk.use(path, () => io.create_new(path, none).close()) catch io.Error { reason: :exists, .. } {}
+}
