@@ -1,6 +1,6 @@
 // The output folder, which one run holds at a time. Each result is written to a hidden draft, and
 // gets a visible name only by an atomic rename, after its bytes are on the disk.
-part output/done, output/draft, output/ownership, output/pair
+part output/done, output/draft, output/ownership, output/pair, output/saving, output/text
 
 import file_details
 import io
@@ -114,191 +114,6 @@ fn Folder.file(self, name: Str) -> Path {
   claim is_in(@path, result)
 
   file_in(@path, name)
-}
-
-// `source` is the digest of what the converter read. If that isn't known, there's no receipt, and
-// the next run converts the design again.
-pub fn Folder.save_whole(self, draft: Draft, design: Str, source: Digest?) {
-  proved require format.is_design(draft.written) and draft.form() == @form
-  proved require draft.scanner.is_whole() and draft.scanner.seen == draft.written
-
-  // A machine file sews just what the converter gave.
-  claim before Folder.save_machine_file(_, _, files, _, _) {
-    sewing.sews(files.machine, sewing.holes_in(draft.written))
-  }
-
-  // The draft is saved under this design's name, in the folder's form.
-  claim before Folder.save_text(folder, saved, name, digest) {
-    identical(folder, self)
-      and identical(saved, draft)
-      and name == design
-      and digest == source
-      and @form is :text
-  }
-
-  claim before Folder.save_machine_file(folder, saved, files, name, digest) {
-    identical(folder, self)
-      and identical(saved, draft)
-      and name == design
-      and digest == source
-      and @form is :dst
-      and files == draft.scanner.pattern.whole(whole_pair(design).stem)
-  }
-
-  claim if succeeds {
-    io.rename returned _ and after io.create_new(_, _) returned _ { io.rename returned _ }
-  }
-
-  // The receipt is there in time. The rename syncs the folder, and with it the receipt.
-  claim before io.rename(_, _, _) { source is none or Folder.add_receipt returned _ }
-
-  // Receipts are removed only once the design is saved, and only those that it makes out of date.
-  claim before Folder.remove(folder, name) {
-    io.rename returned _
-      and identical(folder, self)
-      and ((@form is :text and name == sample_name(:text, design))
-        or any receipts.outdated(known, of, saved) returned old_receipts {
-          identical(known, @earlier_receipts)
-            and of == receipt_subject(@form, design)
-            and (Folder.save_text returned saved or Folder.save_machine_file returned saved)
-            and old_receipts.has(name)
-        })
-  }
-
-  claim never uses files except [Folder.save_text, Folder.save_machine_file, Folder.remove]
-  claim before io.create_new(path, _) { is_in(@path, path) }
-  claim before io.remove(path, _) { is_in(@path, path) }
-
-  saved = match @form {
-    :text => @save_text(draft, design, source)
-    :dst => {
-      files = draft.scanner.pattern.whole(whole_pair(design).stem)
-      @save_machine_file(draft, files, design, source)
-    }
-  }
-
-  // The design is saved by now, and an old file that can't be removed doesn't change that.
-  for name in receipts.outdated(@earlier_receipts, receipt_subject(@form, design), saved) {
-    @remove(name) catch _ {}
-  }
-}
-
-// Saves a whole design as text, and returns its digest.
-fn Folder.save_text(self, draft: Draft, design: Str, source: Digest?) -> Digest {
-  proved require draft.form() is :text
-
-  // The file is saved just as it was written.
-  claim io.File.add never called and io.File.resize never called
-  claim before Draft.publish(published, target) {
-    identical(published, draft) and identical(target, @file(whole_name(:text, design)))
-  }
-
-  // The only receipt that's made is for the bytes that were written.
-  claim before io.create_new(path, _) {
-    source is some(digest) and any saved: Digest {
-      identical(path, @file(@receipt(design, saved, digest)))
-        and (draft.written.size >= fingerprint.max_hashed_bytes
-          or saved == sha256.sha256_of(draft.written))
-    }
-  }
-
-  claim if succeeds { result == draft.hash.digest() }
-  claim never uses io.remove except [Folder.remove]
-
-  // The receipt comes first, so that the rename alone decides whether the design is saved.
-  saved = draft.hash.digest()
-  proof if draft.written.size < fingerprint.max_hashed_bytes {
-    draft.hash.digest_matches_spec(draft.written)
-  }
-
-  if source is some(digest) { @add_receipt(@receipt(design, saved, digest)) }
-  draft.publish(@file(whole_name(:text, design)))
-  @remove(sample_name(:text, design)) catch _ {}
-  saved
-}
-
-spec fn sample_line(colors: Int) -> [u8] {
-  noun = if colors == 1 { "color" } else { "colors" }
-  "SAMPLE ONLY: " + decimal_with_commas(colors) + " " + noun + " of an unfinished design\n"
-}
-
-// Keeps the draft's finished colors.
-pub fn Folder.save_sample(self, draft: Draft, design: Str) {
-  spec cut = draft.scanner.finished_bytes
-  spec count = format.color_count(draft.written[..cut])
-  proved require stitches.is_color_change(draft.written, cut)
-  proved require format.is_whole_colors(draft.written[..cut]) and draft.form() == @form
-
-  claim never uses files except [Folder.save_text_sample, Folder.save_tagged_pair]
-  claim before Folder.save_text_sample(folder, saved, name, line) {
-    identical(folder, self)
-      and identical(saved, draft)
-      and name == design
-      and @form is :text
-      and line == sample_line(count)
-  }
-
-  // A machine file sews just the finished colors.
-  claim before Folder.save_pair(_, _, files, _) {
-    sewing.sews(files.machine, sewing.holes_in(draft.written[..cut]))
-  }
-
-  // Both files are of the finished colors, and the sheet ends with a line that counts them.
-  claim before Folder.save_pair(folder, saved, files, name) {
-    identical(folder, self)
-      and identical(saved, draft)
-      and name == sample_pair(design)
-      and @form is :dst
-      and files.machine == draft.scanner.pattern.finished_colors(name.stem).machine
-      and files.sheet == draft.scanner.pattern.finished_colors(name.stem).sheet + sample_line(count)
-  }
-
-  claim if succeeds {
-    io.rename returned _ and after io.create_new(_, _) returned _ { io.rename returned _ }
-  }
-
-  colors = draft.scanner.finished_colors.with_noun("color", "colors")
-  last_line = "SAMPLE ONLY: {colors} of an unfinished design\n"
-  if @form is :text { return @save_text_sample(draft, design, last_line) }
-
-  pair = sample_pair(design)
-  var files = draft.scanner.pattern.finished_colors(pair.stem)
-  files.sheet.extend(last_line)
-  @save_tagged_pair(draft, files, pair)
-}
-
-// Its last line isn't `end`, so a sample can't pass for the design even if someone renames it.
-fn Folder.save_text_sample(self, draft: Draft, design: Str, last_line: Str) {
-  spec cut = draft.scanner.finished_bytes
-
-  // The file is cut there, and then gets one more line, which counts its colors.
-  claim before io.File.resize(file, size) {
-    identical(file, draft.file) and size == cut and io.File.add never called
-  }
-
-  claim before io.File.add(file, line) {
-    identical(file, draft.file)
-      and io.File.resize returned _
-      and io.File.add never called
-      and line == last_line
-  }
-
-  claim before Draft.publish(published, target) {
-    identical(published, draft)
-      and identical(target, @file(sample_name(:text, design)))
-      and io.File.add returned _
-  }
-
-  claim before io.File.add(_, _) { io.rename never called }
-  claim before io.File.resize(_, _) { io.rename never called }
-  claim if succeeds { io.rename returned _ }
-
-  disk.use(draft.path, () => {
-    draft.file.resize(draft.scanner.finished_bytes)
-    draft.file.add(last_line)
-  })
-
-  draft.publish(@file(sample_name(:text, design)))
 }
 
 fn Folder.remove(self, name: Str) {
