@@ -44,13 +44,13 @@ claim never uses io.create_new except [
   output.Folder.new_draft,
   output.Folder.add_receipt,
   output.Folder.add_tag,
-  output.Folder.save_pair,
+  output.Folder.publish_pair,
 ]
 
 claim never uses io.File.add except [
   output.Draft.add,
   output.Folder.save_sample,
-  output.Folder.save_pair,
+  output.Folder.publish_pair,
 ]
 
 claim never uses io.File.resize except [output.Folder.save_sample]
@@ -58,22 +58,22 @@ claim never uses io.File.resize except [output.Folder.save_sample]
 claim never uses io.remove except [
   output.Folder.open,
   output.Folder.save_whole,
-  output.Folder.save_tagged_pair,
+  output.Folder.tag_and_publish_pair,
   output.Folder.discard_draft,
 ]
 
-claim never uses io.rename except [output.Draft.publish, output.Folder.save_pair]
+claim never uses io.rename except [output.Draft.publish, output.Folder.publish_pair]
 claim never uses output.Draft.publish except [output.Folder.save_whole, output.Folder.save_sample]
 
-claim never uses output.Folder.save_pair except [output.Folder.save_tagged_pair]
+claim never uses output.Folder.publish_pair except [output.Folder.tag_and_publish_pair]
 
-claim never uses output.Folder.save_tagged_pair except [
+claim never uses output.Folder.tag_and_publish_pair except [
   output.Folder.save_whole,
   output.Folder.save_sample,
 ]
 
 claim never uses output.Folder.add_tag except [
-  output.Folder.save_tagged_pair,
+  output.Folder.tag_and_publish_pair,
   output.Folder.tag_older_pair,
 ]
 

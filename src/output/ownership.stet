@@ -94,12 +94,12 @@ fn Folder.has_full_label(self, pair: PairName) -> Bool {
   })
 }
 
-fn Folder.save_tagged_pair(self, draft: Draft, files: Files, pair: PairName) {
+fn Folder.tag_and_publish_pair(self, draft: Draft, files: Files, pair: PairName) {
   spec machine_tag = tags.name(pair.machine(), sha256.sha256(files.machine))
   spec sheet_tag = tags.name(pair.sheet(), sha256.sha256(files.sheet))
 
   // Both tags are on the disk before anything visible changes.
-  claim before Folder.save_pair(folder, _, saved_files, name) {
+  claim before Folder.publish_pair(folder, _, saved_files, name) {
     identical(folder, self)
       and saved_files == files
       and name == pair
@@ -110,7 +110,7 @@ fn Folder.save_tagged_pair(self, draft: Draft, files: Files, pair: PairName) {
 
   // The old files keep theirs until they've been replaced.
   claim before Folder.remove_tags(folder, name, kept) {
-    Folder.save_pair returned _
+    Folder.publish_pair returned _
       and identical(folder, self)
       and name == pair
       and kept.has(machine_tag)
@@ -122,7 +122,7 @@ fn Folder.save_tagged_pair(self, draft: Draft, files: Files, pair: PairName) {
   @add_tag(machine)
   @add_tag(sheet)
   disk.use(@path, () => io.sync(@path))
-  @save_pair(draft, files, pair)
+  @publish_pair(draft, files, pair)
   @remove_tags(pair, kept: [machine, sheet]) catch _ {}
 }
 

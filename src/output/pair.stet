@@ -2,15 +2,16 @@
 // goes first and the new one comes last. In between, a machine file stands alone.
 part of output
 
-// Saves a whole design, and returns the digest of its two files.
-fn Folder.save_machine_file(
+// Saves a whole design's two files and its receipt, and removes its sample. Returns the pair's
+// digest.
+fn Folder.save_whole_as_pair(
   self,
   draft: Draft,
   files: Files,
   design: Str,
   source: Digest?,
 ) -> Digest {
-  claim before Folder.save_pair(folder, filled, saved_files, pair) {
+  claim before Folder.publish_pair(folder, filled, saved_files, pair) {
     identical(folder, self)
       and identical(filled, draft)
       and saved_files == files
@@ -25,33 +26,34 @@ fn Folder.save_machine_file(
   }
 
   // The sample is removed once the design is saved, and not before.
-  claim if succeeds { Folder.save_pair returned _ and Folder.remove_pair called }
+  claim if succeeds { Folder.publish_pair returned _ and Folder.remove_pair called }
   claim before Folder.remove_pair(folder, pair) {
-    Folder.save_pair returned _ and identical(folder, self) and pair == sample_pair(design)
+    Folder.publish_pair returned _ and identical(folder, self) and pair == sample_pair(design)
   }
 
   // Only the pairs that it has replaced or removed lose their tags.
   claim before Folder.remove_tags(_, pair, _) {
-    Folder.save_pair(_, _, _, pair) returned _ or Folder.remove_pair(_, pair) returned _
+    Folder.publish_pair(_, _, _, pair) returned _ or Folder.remove_pair(_, pair) returned _
   }
 
   claim never uses files except [
     Folder.add_receipt,
-    Folder.save_tagged_pair,
+    Folder.tag_and_publish_pair,
     Folder.remove_pair,
     Folder.remove_tags,
   ]
 
   saved = receipts.digest_of_pair(sha256.sha256(files.machine), sha256.sha256(files.sheet))
   if source is some(digest) { @add_receipt(@receipt(design, saved, digest)) }
-  @save_tagged_pair(draft, files, whole_pair(design))
+  @tag_and_publish_pair(draft, files, whole_pair(design))
   sample = sample_pair(design)
   @remove_pair(sample) catch _ { return saved }
   @remove_tags(sample, kept: []) catch _ {}
   saved
 }
 
-fn Folder.save_pair(self, draft: Draft, files: Files, pair: PairName) {
+// Writes the two drafts, and gives them their names.
+fn Folder.publish_pair(self, draft: Draft, files: Files, pair: PairName) {
   spec machine_path = @file(pair.machine())
   spec sheet_path = @file(pair.sheet())
   spec sheet_draft_path = @file(naming.sheet_draft_name(@draft_name))

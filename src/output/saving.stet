@@ -8,12 +8,12 @@ pub fn Folder.save_whole(self, draft: Draft, design: Str, source: Digest?) {
   proved require draft.scanner.is_whole() and draft.scanner.seen == draft.written
 
   // A machine file sews just what the converter gave.
-  claim before Folder.save_machine_file(_, _, files, _, _) {
+  claim before Folder.save_whole_as_pair(_, _, files, _, _) {
     sewing.sews(files.machine, sewing.holes_in(draft.written))
   }
 
   // The draft is saved under this design's name, in the folder's form.
-  claim before Folder.save_text(folder, saved, name, digest) {
+  claim before Folder.save_whole_as_text(folder, saved, name, digest) {
     identical(folder, self)
       and identical(saved, draft)
       and name == design
@@ -21,7 +21,7 @@ pub fn Folder.save_whole(self, draft: Draft, design: Str, source: Digest?) {
       and @form is :text
   }
 
-  claim before Folder.save_machine_file(folder, saved, files, name, digest) {
+  claim before Folder.save_whole_as_pair(folder, saved, files, name, digest) {
     identical(folder, self)
       and identical(saved, draft)
       and name == design
@@ -45,20 +45,25 @@ pub fn Folder.save_whole(self, draft: Draft, design: Str, source: Digest?) {
         or any receipts.outdated(known, of, saved) returned old_receipts {
           identical(known, @earlier_receipts)
             and of == receipt_subject(@form, design)
-            and (Folder.save_text returned saved or Folder.save_machine_file returned saved)
+            and (Folder.save_whole_as_text returned saved
+              or Folder.save_whole_as_pair returned saved)
             and old_receipts.has(name)
         })
   }
 
-  claim never uses files except [Folder.save_text, Folder.save_machine_file, Folder.remove]
+  claim never uses files except [
+    Folder.save_whole_as_text,
+    Folder.save_whole_as_pair,
+    Folder.remove,
+  ]
   claim before io.create_new(path, _) { is_in(@path, path) }
   claim before io.remove(path, _) { is_in(@path, path) }
 
   saved = match @form {
-    :text => @save_text(draft, design, source)
+    :text => @save_whole_as_text(draft, design, source)
     :dst => {
       files = draft.scanner.pattern.whole(whole_pair(design).stem)
-      @save_machine_file(draft, files, design, source)
+      @save_whole_as_pair(draft, files, design, source)
     }
   }
 
@@ -80,8 +85,8 @@ pub fn Folder.save_sample(self, draft: Draft, design: Str) {
   proved require stitches.is_color_change(draft.written, cut)
   proved require format.is_whole_colors(draft.written[..cut]) and draft.form() == @form
 
-  claim never uses files except [Folder.save_text_sample, Folder.save_tagged_pair]
-  claim before Folder.save_text_sample(folder, saved, name, line) {
+  claim never uses files except [Folder.save_sample_as_text, Folder.tag_and_publish_pair]
+  claim before Folder.save_sample_as_text(folder, saved, name, line) {
     identical(folder, self)
       and identical(saved, draft)
       and name == design
@@ -90,12 +95,12 @@ pub fn Folder.save_sample(self, draft: Draft, design: Str) {
   }
 
   // A machine file sews just the finished colors.
-  claim before Folder.save_pair(_, _, files, _) {
+  claim before Folder.publish_pair(_, _, files, _) {
     sewing.sews(files.machine, sewing.holes_in(draft.written[..cut]))
   }
 
   // Both files are of the finished colors, and the sheet ends with a line that counts them.
-  claim before Folder.save_pair(folder, saved, files, name) {
+  claim before Folder.publish_pair(folder, saved, files, name) {
     identical(folder, self)
       and identical(saved, draft)
       and name == sample_pair(design)
@@ -110,10 +115,10 @@ pub fn Folder.save_sample(self, draft: Draft, design: Str) {
 
   colors = draft.scanner.finished_colors.with_noun("color", "colors")
   last_line = "SAMPLE ONLY: {colors} of an unfinished design\n"
-  if @form is :text { return @save_text_sample(draft, design, last_line) }
+  if @form is :text { return @save_sample_as_text(draft, design, last_line) }
 
   pair = sample_pair(design)
   var files = draft.scanner.pattern.finished_colors(pair.stem)
   files.sheet.extend(last_line)
-  @save_tagged_pair(draft, files, pair)
+  @tag_and_publish_pair(draft, files, pair)
 }

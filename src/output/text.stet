@@ -1,8 +1,8 @@
 // Saves stitches as text. The draft's file already holds them.
 part of output
 
-// Saves a whole design as text, and returns its digest.
-fn Folder.save_text(self, draft: Draft, design: Str, source: Digest?) -> Digest {
+// Saves a whole design's text and its receipt, removes its sample, and returns the text's digest.
+fn Folder.save_whole_as_text(self, draft: Draft, design: Str, source: Digest?) -> Digest {
   proved require draft.form() is :text
 
   // The file is saved just as it was written.
@@ -36,7 +36,7 @@ fn Folder.save_text(self, draft: Draft, design: Str, source: Digest?) -> Digest 
 }
 
 // Its last line isn't `end`, so a sample can't pass for the design even if someone renames it.
-fn Folder.save_text_sample(self, draft: Draft, design: Str, last_line: Str) {
+fn Folder.save_sample_as_text(self, draft: Draft, design: Str, last_line: Str) {
   spec cut = draft.scanner.finished_bytes
 
   // The file is cut there, and then gets one more line, which counts its colors.
