@@ -64,7 +64,7 @@ pub fn Draft.add(edit self, piece: [u8], stops_at_change: Bool = false) -> Bool 
   }
 
   @written = proof_only(@written + piece)
-  if @form() is :text {
+  if @scanner.form is :text {
     @hash.add(piece)
     disk.use(@path, () => @file.add(piece))
   }
