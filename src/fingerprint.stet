@@ -1,4 +1,5 @@
 // Tells files apart by their bytes.
+import codec
 import file_details
 import io
 import sha256 { Sha256 }
@@ -6,6 +7,9 @@ import system
 import ./disk
 
 pub type Digest = [u8; 32]
+
+// A digest as it appears in a file's name: its first 128 bits, in hex.
+pub fn short_hex(digest: Digest) -> Text { codec.hex(digest[..16]) }
 
 // std's proof of SHA-256 covers texts that are shorter than this, which is an exbibyte.
 pub const max_hashed_bytes = 1 << 60

@@ -42,8 +42,7 @@ claim never uses files except [
 // Each step has only these callers, so nothing gets around their claims.
 claim never uses io.create_new except [
   output.Folder.new_draft,
-  output.Folder.add_receipt,
-  output.Folder.add_tag,
+  output.Folder.add_marker,
   output.Folder.publish_pair,
 ]
 
@@ -71,6 +70,8 @@ claim never uses output.Folder.tag_and_publish_pair except [
   output.Folder.save_whole,
   output.Folder.save_sample,
 ]
+
+claim never uses output.Folder.add_marker except [output.Folder.add_receipt, output.Folder.add_tag]
 
 claim never uses output.Folder.add_tag except [
   output.Folder.tag_and_publish_pair,

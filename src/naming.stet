@@ -1,6 +1,7 @@
 // The names of a design's results, its samples and its drafts.
 import codec
 import sha256
+import ./fingerprint
 import ./forms { Form }
 import ./receipts
 import ./tags
@@ -59,7 +60,7 @@ fn cut_to_fit(stem: Str) -> Text {
   claim result.size <= 241
 
   if stem.size <= 241 { return stem }
-  "{stem.first_bytes(208)}-{codec.hex(sha256.sha256(stem)[..16])}"
+  "{stem.first_bytes(208)}-{fingerprint.short_hex(sha256.sha256(stem))}"
 }
 
 // Such a design's machine file could be taken for another's sample, or be replaced by it.

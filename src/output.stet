@@ -116,6 +116,17 @@ fn Folder.file(self, name: Str) -> Path {
   file_in(@path, name)
 }
 
+// Makes a receipt or a tag, which is an empty file whose name says it all.
+fn Folder.add_marker(self, name: Str) {
+  claim before io.create_new(path, _) { identical(path, @file(name)) and is_in(@path, path) }
+  claim if succeeds {
+    io.create_new returned _ or io.create_new failed io.Error { reason: :exists, .. }
+  }
+
+  path = @file(name)
+  disk.use(path, () => io.create_new(path, none).close()) catch io.Error { reason: :exists, .. } {}
+}
+
 fn Folder.remove(self, name: Str) {
   claim before io.remove(path, _) { identical(path, @file(name)) and is_in(@path, path) }
 

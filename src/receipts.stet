@@ -1,9 +1,8 @@
 // A receipt says that a design with this name and these bytes was converted to these stitches. It's
 // an empty, hidden file whose name has the three digests, so it can't be half written. What it says
 // stays true whatever happens to the stitches, so it needn't be saved in one step with them.
-import codec
 import sha256
-import ./fingerprint { Digest }
+import ./fingerprint { Digest, short_hex }
 
 const prefix = ".nextcolor-receipt-"
 
@@ -12,7 +11,7 @@ pub fn is_receipt(name: Str) -> Bool { name.starts_with(prefix) }
 pub fn name(design: Str, stitches: Digest, source: Digest) -> Text {
   claim is_receipt(result)
 
-  "{prefix_for(design)}{short(stitches)}-{short(source)}"
+  "{prefix_for(design)}{short_hex(stitches)}-{short_hex(source)}"
 }
 
 // Stands for the stitches of a machine file and its sheet, so that one receipt covers both.
@@ -44,7 +43,7 @@ spec fn is_alike(a: Digest, b: Digest) -> Bool { a[..16] == b[..16] }
 pub fn is_for_design(receipt: Str, design: Str) -> Bool { receipt.starts_with(prefix_for(design)) }
 
 pub fn is_for_stitches(receipt: Str, stitches: Digest) -> Bool {
-  receipt.contains("-{short(stitches)}-")
+  receipt.contains("-{short_hex(stitches)}-")
 }
 
 // Returns the design's receipts that are for stitches other than these.
@@ -60,11 +59,9 @@ pub fn outdated(receipts: Set<Text>, design: Str, stitches: Digest) -> Set<Text>
   }
 
   own = prefix_for(design)
-  current = "{own}{short(stitches)}"
+  current = "{own}{short_hex(stitches)}"
   receipts.filter(receipt => receipt.starts_with(own) and not receipt.starts_with(current))
 }
 
 // The design's name itself could make the receipt's too long.
-fn prefix_for(design: Str) -> Text { "{prefix}{short(sha256.sha256(design))}-" }
-
-fn short(digest: Digest) -> Text { codec.hex(digest[..16]) }
+fn prefix_for(design: Str) -> Text { "{prefix}{short_hex(sha256.sha256(design))}-" }

@@ -85,12 +85,12 @@ pub proof fn forms_share_no_receipt_subject(as_text: Str, as_dst: Str) {
   claim receipt_subject(:text, as_text) != receipt_subject(:dst, as_dst)
 }
 
-fn Folder.add_receipt(self, name: Str) {
-  claim before io.create_new(path, _) { identical(path, @file(name)) and is_in(@path, path) }
-  claim if succeeds {
-    io.create_new returned _ or io.create_new failed io.Error { reason: :exists, .. }
+fn Folder.add_receipt(self, design: Str, saved: Digest, source: Digest) {
+  claim before Folder.add_marker(folder, name) {
+    identical(folder, self) and name == @receipt(design, saved, source)
   }
 
-  path = @file(name)
-  disk.use(path, () => io.create_new(path, none).close()) catch io.Error { reason: :exists, .. } {}
+  claim if succeeds { Folder.add_marker returned _ }
+
+  @add_marker(@receipt(design, saved, source))
 }

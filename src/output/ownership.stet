@@ -80,8 +80,8 @@ fn Folder.tag_older_pair(self, design: Str) {
     or (not found.is_empty() and @has_full_label(pair))
   if not is_ours { return }
 
-  @add_tag(tags.name(pair.machine(), machine))
-  @add_tag(tags.name(pair.sheet(), sheet))
+  @add_tag(pair.machine(), machine)
+  @add_tag(pair.sheet(), sheet)
 }
 
 fn Folder.has_full_label(self, pair: PairName) -> Bool {
@@ -103,9 +103,9 @@ fn Folder.tag_and_publish_pair(self, draft: Draft, files: Files, pair: PairName)
     identical(folder, self)
       and saved_files == files
       and name == pair
-      and Folder.add_tag(self, machine_tag) returned _
-      and Folder.add_tag(self, sheet_tag) returned _
-      and after Folder.add_tag(_, _) returned _ { io.sync(@path) returned _ }
+      and Folder.add_marker(self, machine_tag) returned _
+      and Folder.add_marker(self, sheet_tag) returned _
+      and after Folder.add_marker(_, _) returned _ { io.sync(@path) returned _ }
   }
 
   // The old files keep theirs until they've been replaced.
@@ -117,23 +117,23 @@ fn Folder.tag_and_publish_pair(self, draft: Draft, files: Files, pair: PairName)
       and kept.has(sheet_tag)
   }
 
-  machine = tags.name(pair.machine(), sha256.sha256(files.machine))
-  sheet = tags.name(pair.sheet(), sha256.sha256(files.sheet))
-  @add_tag(machine)
-  @add_tag(sheet)
+  (machine, sheet) = (sha256.sha256(files.machine), sha256.sha256(files.sheet))
+  @add_tag(pair.machine(), machine)
+  @add_tag(pair.sheet(), sheet)
   disk.use(@path, () => io.sync(@path))
   @publish_pair(draft, files, pair)
-  @remove_tags(pair, kept: [machine, sheet]) catch _ {}
+  kept = [tags.name(pair.machine(), machine), tags.name(pair.sheet(), sheet)]
+  @remove_tags(pair, kept) catch _ {}
 }
 
-fn Folder.add_tag(self, tag: Str) {
-  claim before io.create_new(path, _) { identical(path, @file(tag)) and is_in(@path, path) }
-  claim if succeeds {
-    io.create_new returned _ or io.create_new failed io.Error { reason: :exists, .. }
+fn Folder.add_tag(self, file: Str, bytes: Digest) {
+  claim before Folder.add_marker(folder, name) {
+    identical(folder, self) and name == tags.name(file, bytes)
   }
 
-  path = @file(tag)
-  disk.use(path, () => io.create_new(path, none).close()) catch io.Error { reason: :exists, .. } {}
+  claim if succeeds { Folder.add_marker returned _ }
+
+  @add_marker(tags.name(file, bytes))
 }
 
 // Removes the tags of a pair that has been replaced or removed. Any that stay do no harm, so the

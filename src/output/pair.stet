@@ -21,8 +21,8 @@ fn Folder.save_whole_as_pair(
   // The only receipt that's made is for these two files.
   spec both = receipts.digest_of_pair(sha256.sha256(files.machine), sha256.sha256(files.sheet))
   claim if succeeds { result == both }
-  claim before Folder.add_receipt(folder, name) {
-    identical(folder, self) and source is some(digest) and name == @receipt(design, both, digest)
+  claim before Folder.add_receipt(folder, name, saved, digest) {
+    identical(folder, self) and name == design and saved == both and source == digest
   }
 
   // The sample is removed once the design is saved, and not before.
@@ -44,7 +44,7 @@ fn Folder.save_whole_as_pair(
   ]
 
   saved = receipts.digest_of_pair(sha256.sha256(files.machine), sha256.sha256(files.sheet))
-  if source is some(digest) { @add_receipt(@receipt(design, saved, digest)) }
+  if source is some(digest) { @add_receipt(design, saved, digest) }
   @tag_and_publish_pair(draft, files, whole_pair(design))
   sample = sample_pair(design)
   @remove_pair(sample) catch _ { return saved }

@@ -29,7 +29,7 @@ fn Folder.save_whole_as_text(self, draft: Draft, design: Str, source: Digest?) -
     draft.hash.digest_matches_spec(draft.written)
   }
 
-  if source is some(digest) { @add_receipt(@receipt(design, saved, digest)) }
+  if source is some(digest) { @add_receipt(design, saved, digest) }
   draft.publish(@file(whole_name(:text, design)))
   @remove(sample_name(:text, design)) catch _ {}
   saved
