@@ -94,7 +94,9 @@ fn Folder.has_full_label(self, pair: PairName) -> Bool {
   })
 }
 
-fn Folder.tag_and_publish_pair(self, draft: Draft, files: Files, pair: PairName) {
+fn Folder.tag_and_publish_pair(self, draft: Draft, files: Files, digests: Digests, pair: PairName) {
+  proved require digests.machine == sha256.sha256(files.machine)
+    and digests.sheet == sha256.sha256(files.sheet)
   spec machine_tag = tags.name(pair.machine(), sha256.sha256(files.machine))
   spec sheet_tag = tags.name(pair.sheet(), sha256.sha256(files.sheet))
 
@@ -117,7 +119,7 @@ fn Folder.tag_and_publish_pair(self, draft: Draft, files: Files, pair: PairName)
       and kept.has(sheet_tag)
   }
 
-  (machine, sheet) = (sha256.sha256(files.machine), sha256.sha256(files.sheet))
+  Digests { machine, sheet } = digests
   @add_tag(pair.machine(), machine)
   @add_tag(pair.sheet(), sheet)
   disk.use(@path, () => io.sync(@path))

@@ -2,6 +2,13 @@
 // goes first and the new one comes last. In between, a machine file stands alone.
 part of output
 
+// A pair's receipt and its tags are both named after these.
+data Digests { machine: Digest, sheet: Digest }
+
+fn digests_of(files: Files) -> Digests {
+  Digests { machine: sha256.sha256(files.machine), sheet: sha256.sha256(files.sheet) }
+}
+
 // Saves a whole design's two files and its receipt, and removes its sample. Returns the pair's
 // digest.
 fn Folder.save_whole_as_pair(
@@ -43,9 +50,10 @@ fn Folder.save_whole_as_pair(
     Folder.remove_tags,
   ]
 
-  saved = receipts.digest_of_pair(sha256.sha256(files.machine), sha256.sha256(files.sheet))
+  digests = digests_of(files)
+  saved = receipts.digest_of_pair(digests.machine, digests.sheet)
   if source is some(digest) { @add_receipt(design, saved, digest) }
-  @tag_and_publish_pair(draft, files, whole_pair(design))
+  @tag_and_publish_pair(draft, files, digests, whole_pair(design))
   sample = sample_pair(design)
   @remove_pair(sample) catch _ { return saved }
   @remove_tags(sample, kept: []) catch _ {}

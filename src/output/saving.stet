@@ -120,5 +120,5 @@ pub fn Folder.save_sample(self, draft: Draft, design: Str) {
   pair = sample_pair(design)
   var files = draft.scanner.pattern.finished_colors(pair.stem)
   files.sheet.extend(last_line)
-  @tag_and_publish_pair(draft, files, pair)
+  @tag_and_publish_pair(draft, files, digests_of(files), pair)
 }
