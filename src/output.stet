@@ -1,6 +1,12 @@
 // The output folder, which one run holds at a time. Each result is written to a hidden draft, and
 // gets a visible name only by an atomic rename, after its bytes are on the disk.
-part output/done, output/draft, output/ownership, output/pair, output/saving, output/text
+part output/done
+part output/draft
+part output/earlier_versions
+part output/ownership
+part output/pair
+part output/saving
+part output/text
 
 import file_details
 import io

@@ -6,7 +6,7 @@ import ./records
 import ./sewing { Hole }
 
 pub const header_bytes = 512
-const label_bytes = 16
+pub const label_bytes = 16
 
 // The most that the header's fields can hold.
 const max_records = 9_999_999
@@ -175,11 +175,6 @@ fn label(name: Str) -> List<u8> {
   var bytes = raw.first_items(label_bytes).map(byte => if byte is ' '..='~' { byte } else { '_' })
   bytes.grow_to(label_bytes, ' ')
   bytes
-}
-
-// A label that's full may have been cut short, and so could be another name's.
-pub fn label_spells_out(machine: [u8], name: Str) -> Bool {
-  name.size < label_bytes and machine.starts_with("LA:{name.pad_end(label_bytes)}\r")
 }
 
 fn field(number: Int, width: Int) -> Text { "{number}".pad_start(width) }

@@ -42,10 +42,6 @@ spec fn is_alike(a: Digest, b: Digest) -> Bool { a[..16] == b[..16] }
 
 pub fn is_for_design(receipt: Str, design: Str) -> Bool { receipt.starts_with(prefix_for(design)) }
 
-pub fn is_for_stitches(receipt: Str, stitches: Digest) -> Bool {
-  receipt.contains("-{short_hex(stitches)}-")
-}
-
 // Returns the design's receipts that are for stitches other than these.
 pub fn outdated(receipts: Set<Text>, design: Str, stitches: Digest) -> Set<Text> {
   claim every receipt in result { receipts.has(receipt) }

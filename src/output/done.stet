@@ -70,14 +70,10 @@ fn Folder.receipt(self, design: Str, saved: Digest, source: Digest) -> Text {
 }
 
 // The name that a design has in its receipts. No design's own has a slash, so the two forms never
-// count or remove each other's.
+// count or remove each other's. It's the full name, even with --dst, since a converter may read the
+// same bytes differently under another ending.
 fn receipt_subject(form: Form, design: Str) -> Text {
-  if form is :text { return design }
-
-  // Receipts for "dst/rose.pes" are from before short names. Their files have the old label, so
-  // they mustn't count even if they were renamed by hand. The design is still named in full, since
-  // a converter may read the same bytes differently under another ending.
-  if whole_pair(design).stem == design { "dst/{design}" } else { "dst/short/{design}" }
+  if form is :text { design } else { "dst/{short_name_mark(design)}{design}" }
 }
 
 pub proof fn forms_share_no_receipt_subject(as_text: Str, as_dst: Str) {

@@ -66,34 +66,6 @@ fn Folder.look_at(self, name: Str) -> Found {
   :file(bytes)
 }
 
-// A pair from before tags is known by its receipt. It needs tags all the same, since a save that's
-// cut short may leave only half of it.
-fn Folder.tag_older_pair(self, design: Str) {
-  pair = whole_pair(design)
-  :file(machine) = @look_at(pair.machine()) else return
-  :file(sheet) = @look_at(pair.sheet()) else return
-
-  // Another design's receipt doesn't show what the pair was named, but the label may.
-  saved = receipts.digest_of_pair(machine, sheet)
-  found = @earlier_receipts.filter(receipt => receipts.is_for_stitches(receipt, saved))
-  is_ours = found.any(receipt => receipts.is_for_design(receipt, receipt_subject(:dst, design)))
-    or (not found.is_empty() and @has_full_label(pair))
-  if not is_ours { return }
-
-  @add_tag(pair.machine(), machine)
-  @add_tag(pair.sheet(), sheet)
-}
-
-fn Folder.has_full_label(self, pair: PairName) -> Bool {
-  path = @file(pair.machine())
-  disk.use(path, () => {
-    file = file_details.open_regular_file(path)
-    var input = file.reader()
-    _ = input.fill(pattern.header_bytes)
-    pattern.label_spells_out(input.buffered(), pair.stem)
-  })
-}
-
 fn Folder.tag_and_publish_pair(self, draft: Draft, files: Files, digests: Digests, pair: PairName) {
   proved require digests.machine == sha256.sha256(files.machine)
     and digests.sheet == sha256.sha256(files.sheet)
