@@ -32,9 +32,17 @@ pub fn convert(program: cli.Setting, design: Design, folder: output.Folder) -> O
   }
 
   // Nothing is converted, replaced or removed if a file of the user's is in the way.
-  claim before Converter.start(_, _) { output.Folder.check_way(folder, design.name) returned _ }
-  claim before io.rename(_, _, _) { output.Folder.check_way(folder, design.name) returned _ }
-  claim before io.remove(_, _) { output.Folder.check_way(folder, design.name) returned _ }
+  claim before Converter.start(_, _) {
+    output.Folder.take_over_names(folder, design.name) returned _
+  }
+
+  claim before io.rename(_, _, _) {
+    output.Folder.take_over_names(folder, design.name) returned _
+  }
+
+  claim before io.remove(_, _) {
+    output.Folder.take_over_names(folder, design.name) returned _
+  }
 
   // A receipt is only for a digest that the design had both before the converter ran and after it.
   claim before Converter.start(_, _) { fingerprint.version.calls.size == 1 }
@@ -111,7 +119,7 @@ pub fn convert(program: cli.Setting, design: Design, folder: output.Folder) -> O
   claim before io.File.add(_, _) { io.rename never called }
   claim before io.File.resize(_, _) { io.rename never called }
 
-  folder.check_way(design.name)
+  folder.take_over_names(design.name)
   at_start = fingerprint.version(design.path)
   var draft = folder.new_draft()
   outcome = fill_and_save(program, design, at_start, folder, edit draft) catch e {

@@ -5,8 +5,9 @@ part of output
 // Something of the user's has a name that converting the design may replace or remove.
 pub data InTheWay { name: Text }
 
-// Fails with the first file that's in the design's way. Text results are simply replaced.
-pub fn Folder.check_way(self, design: Str) {
+// Makes sure that the design may replace or remove whatever has its names, or fails with the first
+// file that's in its way. That may add tags to an older pair. Text results are simply replaced.
+pub fn Folder.take_over_names(self, design: Str) {
   claim if succeeds and @form is :dst {
     every name in naming.names_at_stake(design) { Folder.is_free_or_ours(self, name) returned true }
   }
@@ -14,11 +15,22 @@ pub fn Folder.check_way(self, design: Str) {
   claim io.remove never called and io.rename never called
 
   if @form is :text { return }
-  for name in naming.names_at_stake(design) {
-    if @is_free_or_ours(name) { continue }
-    @tag_older_pair(design)
-    if not @is_free_or_ours(name) { fail InTheWay { name } }
+  names = naming.names_at_stake(design)
+  first = @find_in_the_way(names, from: 0) else return
+
+  @tag_older_pair(design)
+  if @find_in_the_way(names, from: first) is some(at) { fail InTheWay { name: names[at] } }
+}
+
+// Returns the position of the next of these names that's neither free nor ours.
+fn Folder.find_in_the_way(self, names: [Text], from: Size) -> Size? {
+  claim never uses files except [files.read]
+
+  for at in from..names.size {
+    if not @is_free_or_ours(names[at]) { return at }
   }
+
+  none
 }
 
 fn Folder.is_free_or_ours(self, name: Str) -> Bool {
