@@ -4,10 +4,10 @@ import exec
 import io
 import tasks
 import ./converter { Converter }
+import ./failures { Failure }
 import ./fingerprint { Digest, Version }
 import ./format
 import ./helpers { Backlog }
-import ./messages { Messages }
 import ./output
 import ./plan { Design }
 import ./presses { Presses, Urgency }
@@ -16,11 +16,14 @@ import ./stitches { Scanner }
 // Without a receipt, a whole design doesn't count as done in the next run.
 pub type Outcome = whole(has_receipt: Bool) | sample(colors: Int) | discarded
 
-// What a draft is to become.
-type Decision = whole | sample | discarded
+// How the reading of the stitches ended.
+type Ending = color_change | exited(exec.StopResult) | bad_line(stitches.BadLine)
 
-// How a conversion ended.
-type Ending = color_change | exited(exec.StopResult) | bad_line(stitches.BadLine) | design_changed
+// What came of a conversion. `source` is the design's digest, if it's known to have been untouched.
+type Verdict = whole(source: Digest?) | color_change | failed(Failure)
+
+// What a draft is to become.
+type Decision = whole(source: Digest?) | sample | discarded
 
 // A converter that closes its output too soon gets this long to exit, so that we can say how.
 const exit_wait = 2s
@@ -141,24 +144,16 @@ fn fill_and_save(
   proved require draft.scanner.seen == draft.written and draft.form() == folder.form
 
   converter = Converter.start(program, design.path)
-  var ending = with Backlog = helpers.Ledger.new() {
+  ending = with Backlog = helpers.Ledger.new() {
     converter.attend(() => copy_stitches(converter, edit draft))
   }
 
-  var source: Digest? = none
-  if draft.scanner.is_whole() and ending is :exited(:exited(0)) {
-    at_end = fingerprint.version(design.path)
-    if fingerprint.has_changed(at_start, at_end) { ending = :design_changed }
-    source = fingerprint.digest_if_untouched(at_start, at_end)
-  }
-
+  verdict = judge(ending, draft.scanner, design.path, at_start)
   urgency = Presses.urgency()
-  if urgency is not :stop_now and trouble(draft.scanner, ending) is some(why) {
-    Messages.say("  failed: {why}")
-  }
+  if urgency is not :stop_now and verdict is :failed(failure) { failures.report(failure) }
 
-  match decide(urgency, draft.scanner, ending) {
-    :whole => {
+  match decide(urgency, verdict, draft.scanner.finished_colors) {
+    :whole(source) => {
       folder.save_whole(draft, design.name, source)
       :whole(source is not none)
     }
@@ -219,36 +214,39 @@ fn copy_stitches(converter: Converter, edit draft: output.Draft) -> Ending {
   :exited(tasks.limit_waits(limit, () => converter.wait()))
 }
 
-// A sample doesn't depend on how the converter ended, since its colors were finished before that.
-fn decide(urgency: Urgency, scanner: Scanner, ending: Ending) -> Decision {
-  claim if urgency is :stop_now { result is :discarded }
-  claim if result is :whole {
-    format.is_design(scanner.seen) and ending is :exited(:exited(0))
+// If the stitches are good, this looks at the design again, to see that it's still `at_start`.
+fn judge(ending: Ending, scanner: Scanner, design: Path, at_start: Version) -> Verdict {
+  claim if succeeds {
+    (result is :whole(_) | :failed(:design_changed))
+      == (format.is_design(scanner.seen) and ending is :exited(:exited(0)))
   }
 
-  // Short of the last press, good work isn't thrown away.
-  claim if urgency is not :stop_now and scanner.is_whole() and ending is :exited(:exited(0)) {
-    result is :whole
+  match ending {
+    :exited(:exited(0)) if scanner.is_whole() => {
+      at_end = fingerprint.version(design)
+      if fingerprint.has_changed(at_start, at_end) { return :failed(:design_changed) }
+      :whole(fingerprint.digest_if_untouched(at_start, at_end))
+    }
+    :exited(:exited(0) | :timed_out | :gone) => :failed(:cut_short)
+    :exited(:exited(code)) => :failed(:exited(code))
+    :exited(:killed(signal)) => :failed(:killed(signal))
+    :bad_line(bad) => :failed(:bad_line(bad))
+    :color_change => :color_change
   }
-
-  claim if urgency is :finish_color and scanner.finished_colors > 0 { result is not :discarded }
-
-  if urgency is :stop_now { return :discarded }
-  if scanner.is_whole() and ending is :exited(:exited(0)) { return :whole }
-  if urgency is :finish_color and scanner.finished_colors > 0 { return :sample }
-
-  :discarded
 }
 
-// Says what went wrong, if anything.
-fn trouble(scanner: Scanner, ending: Ending) -> Text? {
-  match ending {
-    :color_change => none
-    :exited(:exited(0)) if scanner.is_whole() => none
-    :exited(:exited(0) | :timed_out | :gone) => "the stitches stop before their end line"
-    :exited(:exited(code)) => "the converter exited with {code}"
-    :exited(:killed(signal)) => "the converter was killed by signal {signal}"
-    :bad_line(bad) => "line {bad.number} of the stitches: {bad.problem.message}"
-    :design_changed => "the design changed during its conversion"
-  }
+// A sample doesn't depend on how the converter ended, since its colors were finished before that.
+fn decide(urgency: Urgency, verdict: Verdict, finished_colors: Int) -> Decision {
+  claim if urgency is :stop_now { result is :discarded }
+  claim if result is :whole(source) { verdict == :whole(source) }
+
+  // Short of the last press, good work isn't thrown away.
+  claim if urgency is not :stop_now and verdict is :whole(_) { result is :whole(_) }
+  claim if urgency is :finish_color and finished_colors > 0 { result is not :discarded }
+
+  if urgency is :stop_now { return :discarded }
+  if verdict is :whole(source) { return :whole(source) }
+  if urgency is :finish_color and finished_colors > 0 { return :sample }
+
+  :discarded
 }
