@@ -1,9 +1,7 @@
 // Works through the designs in order, and says what became of each.
 import cli
 import io
-import tasks
 import ./converter
-import ./fingerprint
 import ./forms { Form }
 import ./messages { Messages }
 import ./naming
@@ -24,8 +22,8 @@ pub fn run(program: cli.Setting, out: Path, form: Form, paths: [Path]) -> u8 {
   claim before relay.convert(_, _, _) { last Presses.urgency returned :finish_batch }
   claim before relay.convert(_, _, _) {
     (after prepare(_, _, _) returned _ { Presses.urgency called })
-      and (after convert_and_tidy(_, _, _) returned _ { Presses.urgency called })
-      and (after convert_and_tidy(_, _, _) failed _ { Presses.urgency called })
+      and (after relay.convert_and_tidy(_, _, _) returned _ { Presses.urgency called })
+      and (after relay.convert_and_tidy(_, _, _) failed _ { Presses.urgency called })
   }
 
   // Each design is announced before it starts, so a press from then on is told of it.
@@ -44,7 +42,7 @@ pub fn run(program: cli.Setting, out: Path, form: Form, paths: [Path]) -> u8 {
 
   // A design is reported as it was saved, and nothing else gets a note.
   claim before report_saved(_, _, has_receipt) {
-    last convert_and_tidy returned outcome and outcome == :whole(has_receipt)
+    last relay.convert_and_tidy returned outcome and outcome == :whole(has_receipt)
   }
 
   claim never uses Messages.say_with_note except [report_saved]
@@ -84,19 +82,13 @@ pub fn run(program: cli.Setting, out: Path, form: Form, paths: [Path]) -> u8 {
     }
 
     if not presses.announce_design("[{index + 1}/{designs.size}] {design.name}") { break }
-    outcome: relay.Outcome = convert_and_tidy(program, design, folder) catch e {
+    outcome = relay.convert_and_tidy(program, design, folder) catch e {
       Messages.say(match e {
-        output.InTheWay(file) =>
-          "  failed: {file.name} is in the way; move it, or use another output folder"
-        fingerprint.Unreadable(file) => "  failed: {file.cause.unquoted()}"
         converter.CannotStart(cause) => "Can't run {program.text()}: {cause.reason}"
         io.Error(cause) => "Disk error: {cause.unquoted()}"
       })
 
-      if e is output.InTheWay(_) { continue }
-
-      // Unless it's the design's fault, the rest would fail too.
-      if e is fingerprint.Unreadable(_) { :discarded } else { break }
+      break
     }
 
     match outcome {
@@ -108,6 +100,7 @@ pub fn run(program: cli.Setting, out: Path, form: Form, paths: [Path]) -> u8 {
         "  kept {colors.with_noun("color", "colors")} as {naming.sample_name(form, design.name)}"
       )
       :discarded => Messages.say("  discarded")
+      :not_begun => {}
     }
   }
 
@@ -151,42 +144,4 @@ fn prepare(out: Path, form: Form, paths: [Path]) -> (output.Folder, List<Design>
   }
 
   (folder, left)
-}
-
-fn convert_and_tidy(program: cli.Setting, design: Design, folder: output.Folder) -> relay.Outcome {
-  // A draft that wasn't renamed is removed. If the disk refuses that too, the failure is passed on.
-  claim after io.create_new(_, _) returned _ {
-    io.rename returned _ or output.Folder.discard_draft called
-  }
-
-  // That includes a sheet's, when only its machine file was renamed.
-  claim relay.convert never failed or output.Folder.discard_draft called
-
-  claim if succeeds { output.Folder.discard_draft never failed }
-
-  claim if succeeds and result is :whole(_) {
-    any relay.convert(_, converted, _) returned made {
-      identical(converted, design) and made == result
-    }
-  }
-
-  // Nothing is written after the last sync of a file that's renamed.
-  claim before io.rename(_, _, _) {
-    after io.File.add(_, _) returned _ { io.File.sync returned _ }
-  }
-
-  outcome: relay.Outcome = relay.convert(program, design, folder) catch e {
-    // The last press makes whatever was under way fail. But a pair may be half replaced when the
-    // disk itself fails, so that's still reported.
-    is_disk_error = e is io.Error(cause) and cause.reason is not :canceled
-    if tasks.is_canceled() and not (folder.form is :dst and is_disk_error) {
-      :discarded
-    } else {
-      folder.discard_draft()
-      fail e
-    }
-  }
-
-  if outcome is :discarded { folder.discard_draft() }
-  outcome
 }

@@ -82,7 +82,7 @@ claim never uses output.Folder.add_receipt except [output.Folder.save_whole]
 claim never uses output.Folder.save_whole except [relay.convert]
 claim never uses output.Folder.save_sample except [relay.convert]
 claim never uses output.Draft.add except [relay.copy_stitches]
-claim never uses relay.convert except [batch.convert_and_tidy]
+claim never uses relay.convert except [relay.convert_and_tidy]
 claim never uses converter.Converter.start except [relay.convert]
 claim never uses presses.Presses.record except [presses.listen]
 claim never uses presses.Presses.begin except [presses.announce_design]

@@ -7,6 +7,7 @@ import ./converter { Converter }
 import ./failures { Failure }
 import ./fingerprint { Digest, Version }
 import ./format
+import ./forms { Form }
 import ./helpers { Backlog }
 import ./output
 import ./plan { Design }
@@ -14,7 +15,7 @@ import ./presses { Presses, Urgency }
 import ./stitches { Scanner }
 
 // Without a receipt, a whole design doesn't count as done in the next run.
-pub type Outcome = whole(has_receipt: Bool) | sample(colors: Int) | discarded
+pub type Outcome = whole(has_receipt: Bool) | sample(colors: Int) | discarded | not_begun
 
 // How the reading of the stitches ended.
 type Ending = color_change | exited(exec.StopResult) | bad_line(stitches.BadLine)
@@ -28,7 +29,57 @@ type Decision = whole(source: Digest?) | sample | discarded
 // A converter that closes its output too soon gets this long to exit, so that we can say how.
 const exit_wait = 2s
 
-pub fn convert(program: cli.Setting, design: Design, folder: output.Folder) -> Outcome {
+// Reports a failure of the design itself. It fails only if the rest of the batch would fail too.
+pub fn convert_and_tidy(program: cli.Setting, design: Design, folder: output.Folder) -> Outcome {
+  // A draft that wasn't renamed is removed. If the disk refuses that too, the failure is passed on.
+  claim after io.create_new(_, _) returned _ {
+    io.rename returned _ or output.Folder.discard_draft called
+  }
+
+  // That includes a sheet's, when only its machine file was renamed.
+  claim convert never failed or output.Folder.discard_draft called
+
+  claim if succeeds { output.Folder.discard_draft never failed }
+
+  claim if succeeds and result is :whole(_) {
+    any convert(_, converted, _) returned made { identical(converted, design) and made == result }
+  }
+
+  // Nothing is written after the last sync of a file that's renamed.
+  claim before io.rename(_, _, _) {
+    after io.File.add(_, _) returned _ { io.File.sync returned _ }
+  }
+
+  outcome = convert(program, design, folder) catch e {
+    // The last press makes whatever was under way fail.
+    is_stopping = tasks.is_canceled()
+    folder.discard_draft()
+    return match e {
+      io.Error(cause) if may_leave_half_a_pair(folder.form, cause) => fail cause
+      _ if is_stopping => :discarded
+      output.InTheWay(file) => {
+        failures.report(:in_the_way(file.name))
+        :not_begun
+      }
+      fingerprint.Unreadable(file) => {
+        failures.report(:unreadable(file.cause))
+        :discarded
+      }
+      converter.CannotStart(cause) => fail cause
+      io.Error(cause) => fail cause
+    }
+  }
+
+  if outcome is :discarded { folder.discard_draft() }
+  outcome
+}
+
+// A disk that itself fails may do so between a pair's steps, and "discarded" wouldn't be true then.
+fn may_leave_half_a_pair(form: Form, cause: io.Error) -> Bool {
+  form is :dst and cause.reason is not :canceled
+}
+
+fn convert(program: cli.Setting, design: Design, folder: output.Folder) -> Outcome {
   // Only a converter that succeeded gets the real name, and only the second press makes a sample.
   claim before output.Folder.save_whole(_, _, name, _) {
     name == design.name and exec.wait_for_end returned :exited(0)
