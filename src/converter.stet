@@ -1,4 +1,6 @@
 // The user's converter, as a child process that writes one design's stitches to a pipe.
+part converter/helpers
+
 import cli
 import exec
 import io
@@ -8,8 +10,8 @@ import sockets
 import tasks
 import ./disk
 import ./go_between
-import ./helpers { Backlog, Pipe }
 import ./messages
+import ./pipes { Backlog, Pipe }
 
 const max_report_bytes = 65_536
 
@@ -75,7 +77,7 @@ fn launch(program: cli.Setting, design: Path, far_end: net.ConnKey) -> exec.Star
 // Returns the next piece of output, or none if there will be no more. Only the pipe decides that,
 // and not the converter's exit, so that its last words are read even if it has died.
 pub fn Converter.read(self) -> List<u8>? {
-  if helpers.read(@stitches) is :bytes(piece) { piece } else { none }
+  if pipes.read(@stitches) is :bytes(piece) { piece } else { none }
 }
 
 // Returns how the converter ended, or fails if it turns out that it never started.
@@ -97,7 +99,7 @@ pub fn Converter.attend<R: Owned, E>(self, work: fn() -> R fails E) -> R fails E
   with Killed = Flag {} {
     tasks.all(
       () => {
-        outcome = tasks.cancel_when(work, () => @time_helpers()) catch e {
+        outcome = tasks.cancel_when(work, () => @kill_late_helpers()) catch e {
           @kill()
           fail e
         }
@@ -109,14 +111,6 @@ pub fn Converter.attend<R: Owned, E>(self, work: fn() -> R fails E) -> R fails E
       () => if @warnings is some(pipe) { pass_on_warnings(pipe) },
     ).0
   }
-}
-
-// Kills the helpers that outstay the converter, and then waits to be canceled.
-fn Converter.time_helpers(self) {
-  :closed = Net.wait_for_close(@input) else return
-  helpers.wait_out(if @warnings is some(pipe) { [@stitches, pipe] } else { [@stitches] })
-  _ = Exec.signal(@child, :kill, group: true)
-  _ = tasks.sleep(forever)
 }
 
 shared port Killed = Flag { set, is_set }
@@ -131,7 +125,7 @@ fn pass_on_warnings(pipe: Pipe) {
   while tasks.yield_now() {
     // After the kill, one more read takes what's left in the pipe.
     is_last = Killed.is_set() and Backlog.is_empty(pipe.stream)
-    match tasks.limit_waits(warning_wait, () => helpers.read(pipe)) {
+    match tasks.limit_waits(warning_wait, () => pipes.read(pipe)) {
       :bytes(piece) => messages.print_warning(piece)
       :timed_out => {}
       :ended => return

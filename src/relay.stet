@@ -8,8 +8,8 @@ import ./failures { Failure }
 import ./fingerprint { Digest, Version }
 import ./format
 import ./forms { Form }
-import ./helpers { Backlog }
 import ./output
+import ./pipes { Backlog }
 import ./plan { Design }
 import ./presses { Presses, Urgency }
 import ./stitches { Scanner }
@@ -195,7 +195,7 @@ fn fill_and_save(
   proved require draft.scanner.seen == draft.written and draft.form() == folder.form
 
   converter = Converter.start(program, design.path)
-  ending = with Backlog = helpers.Ledger.new() {
+  ending = with Backlog = pipes.BacklogState.new() {
     converter.attend(() => copy_stitches(converter, edit draft))
   }
 

@@ -1,13 +1,7 @@
-// Gives the converter's helpers one second to finish after it exits, as a `tee` needs to. We may be
-// slow to take their output, so it's read ahead for that time, and kept until it's wanted.
+// Reads the converter's two pipes. We may be slow to take what's in them, so once the converter has
+// exited they're read ahead, and the pieces wait in a backlog until they're wanted.
 import exec { Stream }
 import net
-import tasks
-
-const grace = 1s
-
-// The second is counted in ticks, so that a pause of this program costs one at most.
-const tick = 2ms
 
 const pipe_bytes = 65_536
 
@@ -37,17 +31,8 @@ pub fn read(pipe: Pipe) -> Piece {
   }
 }
 
-// Call this once the converter has exited. It returns when the helpers' time is up.
-pub fn wait_out(pipes: [Pipe]) {
-  Backlog.begin()
-  var left = grace
-  while left > 0s and tasks.sleep(tick) is :woke {
-    for pipe in pipes { read_ahead(pipe) }
-    if not Backlog.was_pipe_full() { left -= tick }
-  }
-}
-
-fn read_ahead(pipe: Pipe) {
+// Moves what has arrived to the backlog, without waiting.
+pub fn read_ahead(pipe: Pipe) {
   if not Backlog.may_read_ahead(pipe.stream) { return }
 
   var piece = List<u8>()
@@ -56,21 +41,21 @@ fn read_ahead(pipe: Pipe) {
   Backlog.keep(pipe.stream, piece)
 }
 
-pub shared port Backlog = Ledger {
-  begin,
+pub shared port Backlog = BacklogState {
+  note_exit,
   next,
   end_read,
   keep,
   may_read_ahead,
   is_empty,
-  was_pipe_full,
+  times_full,
 }
 
-pub type Ledger {
+pub type BacklogState {
   stitches: Unread = Unread {},
   warnings: Unread = Unread {},
-  has_begun: Bool = false,
-  has_found_full_pipe: Bool = false,
+  has_exited: Bool = false,
+  full_reads: Int = 0,
 }
 
 type Unread {
@@ -81,16 +66,16 @@ type Unread {
 
 fn Unread.is_flooded(self) -> Bool { @bytes_since_exit > flood_bytes }
 
-pub fn Ledger.new() -> Ledger { Ledger {} }
+pub fn BacklogState.new() -> BacklogState { BacklogState {} }
 
-fn Ledger.of(self, stream: Stream) -> edit Unread {
+fn BacklogState.of(self, stream: Stream) -> edit Unread {
   if stream is :output { @stitches } else { @warnings }
 }
 
-pub fn Ledger.begin(edit self) { @has_begun = true }
+pub fn BacklogState.note_exit(edit self) { @has_exited = true }
 
 // If this returns none, the caller has the pipe to itself until it calls `end_read`.
-pub fn Ledger.next(edit self, stream: Stream) -> Piece? {
+pub fn BacklogState.next(edit self, stream: Stream) -> Piece? {
   edit unread = @of(stream)
 
   // The rest of a flood is dropped, since it could take hours to write or to print.
@@ -100,12 +85,12 @@ pub fn Ledger.next(edit self, stream: Stream) -> Piece? {
   none
 }
 
-pub fn Ledger.end_read(edit self, stream: Stream, size: Size) {
+pub fn BacklogState.end_read(edit self, stream: Stream, size: Size) {
   @of(stream).is_being_read = false
-  if @has_begun { @count(stream, size) }
+  if @has_exited { @count(stream, size) }
 }
 
-pub fn Ledger.keep(edit self, stream: Stream, piece: [u8]) {
+pub fn BacklogState.keep(edit self, stream: Stream, piece: [u8]) {
   if piece.is_empty() { return }
 
   @count(stream, piece.size)
@@ -117,19 +102,19 @@ pub fn Ledger.keep(edit self, stream: Stream, piece: [u8]) {
   }
 }
 
-fn Ledger.count(edit self, stream: Stream, size: Size) {
+fn BacklogState.count(edit self, stream: Stream, size: Size) {
   @of(stream).bytes_since_exit += size
 
   // A pipe is full once each of its pages is in use, and one may be only half used.
-  if size >= pipe_bytes / 2 { @has_found_full_pipe = true }
+  if size >= pipe_bytes / 2 { @full_reads += 1 }
 }
 
 // Two readers at once could get the pieces out of order.
-pub fn Ledger.may_read_ahead(self, stream: Stream) -> Bool {
+pub fn BacklogState.may_read_ahead(self, stream: Stream) -> Bool {
   not @of(stream).is_being_read and not @of(stream).is_flooded()
 }
 
-pub fn Ledger.is_empty(self, stream: Stream) -> Bool { @of(stream).pieces.is_empty() }
+pub fn BacklogState.is_empty(self, stream: Stream) -> Bool { @of(stream).pieces.is_empty() }
 
-// Whether a helper may have had to wait for us since this was last asked.
-pub fn Ledger.was_pipe_full(edit self) -> Bool { replace(edit @has_found_full_pipe, false) }
+// How often a pipe has been found full since the exit. Each time, its writer may have had to wait.
+pub fn BacklogState.times_full(self) -> Int { @full_reads }
