@@ -1,5 +1,5 @@
 // The user's converter, as a child process that writes one design's stitches to a pipe.
-part converter/helpers
+part converter/helpers, converter/reading, converter/warnings
 
 import cli
 import exec
@@ -11,12 +11,12 @@ import tasks
 import ./disk
 import ./go_between
 import ./messages
+import ./output
 import ./pipes { Backlog, Pipe }
+import ./presses { Presses }
+import ./stitches { BadLine }
 
 const max_report_bytes = 65_536
-
-// How soon we stop waiting for warnings from a helper that couldn't be killed.
-const warning_wait = 1s
 
 pub data CannotStart { reason: Text }
 
@@ -74,14 +74,8 @@ fn launch(program: cli.Setting, design: Path, far_end: net.ConnKey) -> exec.Star
   exec.start(go_between.command(design), options)
 }
 
-// Returns the next piece of output, or none if there will be no more. Only the pipe decides that,
-// and not the converter's exit, so that its last words are read even if it has died.
-pub fn Converter.read(self) -> List<u8>? {
-  if pipes.read(@stitches) is :bytes(piece) { piece } else { none }
-}
-
 // Returns how the converter ended, or fails if it turns out that it never started.
-pub fn Converter.wait(self) -> exec.StopResult {
+fn Converter.wait(self) -> exec.StopResult {
   ending = exec.wait_for_end(@child)
   if ending != :exited(go_between.reported) { return ending }
 
@@ -94,49 +88,8 @@ pub fn Converter.wait(self) -> exec.StopResult {
   }
 }
 
-// Runs `work`, and then kills the converter. Its warnings are passed on until then.
-pub fn Converter.attend<R: Owned, E>(self, work: fn() -> R fails E) -> R fails E {
-  with Killed = Flag {} {
-    tasks.all(
-      () => {
-        outcome = tasks.cancel_when(work, () => @kill_late_helpers()) catch e {
-          @kill()
-          fail e
-        }
-
-        @kill()
-        Killed.set()
-        outcome
-      },
-      () => if @warnings is some(pipe) { pass_on_warnings(pipe) },
-    ).0
-  }
-}
-
-shared port Killed = Flag { set, is_set }
-
-type Flag { value: Bool = false }
-
-fn Flag.set(edit self) { @value = true }
-
-fn Flag.is_set(self) -> Bool { @value }
-
-fn pass_on_warnings(pipe: Pipe) {
-  while tasks.yield_now() {
-    // After the kill, one more read takes what's left in the pipe.
-    is_last = Killed.is_set() and Backlog.is_empty(pipe.stream)
-    match tasks.limit_waits(warning_wait, () => pipes.read(pipe)) {
-      :bytes(piece) => messages.print_warning(piece)
-      :timed_out => {}
-      :ended => return
-    }
-
-    if is_last { return }
-  }
-}
-
 // Kills whatever is still running, and waits for it to be gone.
-pub fn Converter.kill(self) {
+fn Converter.kill(self) {
   // It's the signal that can't be ignored, with no time to linger.
   claim exec.stop(@child, :kill, 0s) called
 

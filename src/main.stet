@@ -81,7 +81,7 @@ claim never uses output.Folder.add_tag except [
 claim never uses output.Folder.add_receipt except [output.Folder.save_whole]
 claim never uses output.Folder.save_whole except [relay.convert]
 claim never uses output.Folder.save_sample except [relay.convert]
-claim never uses output.Draft.add except [relay.copy_stitches]
+claim never uses output.Draft.add except [converter.Converter.copy_stitches]
 claim never uses relay.convert except [relay.convert_and_tidy]
 claim never uses converter.Converter.start except [relay.convert]
 claim never uses presses.Presses.record except [presses.listen]

@@ -3,13 +3,12 @@ import cli
 import exec
 import io
 import tasks
-import ./converter { Converter }
+import ./converter { Converter, Ending }
 import ./failures { Failure }
 import ./fingerprint { Digest, Version }
 import ./format
 import ./forms { Form }
 import ./output
-import ./pipes { Backlog }
 import ./plan { Design }
 import ./presses { Presses, Urgency }
 import ./stitches { Scanner }
@@ -17,17 +16,11 @@ import ./stitches { Scanner }
 // Without a receipt, a whole design doesn't count as done in the next run.
 pub type Outcome = whole(has_receipt: Bool) | sample(colors: Int) | discarded | not_begun
 
-// How the reading of the stitches ended.
-type Ending = color_change | exited(exec.StopResult) | bad_line(stitches.BadLine)
-
 // What came of a conversion. `source` is the design's digest, if it's known to have been untouched.
 type Verdict = whole(source: Digest?) | color_change | failed(Failure)
 
 // What a draft is to become.
 type Decision = whole(source: Digest?) | sample | discarded
-
-// A converter that closes its output too soon gets this long to exit, so that we can say how.
-const exit_wait = 2s
 
 // Reports a failure of the design itself. It fails only if the rest of the batch would fail too.
 pub fn convert_and_tidy(program: cli.Setting, design: Design, folder: output.Folder) -> Outcome {
@@ -195,10 +188,7 @@ fn fill_and_save(
   proved require draft.scanner.seen == draft.written and draft.form() == folder.form
 
   converter = Converter.start(program, design.path)
-  ending = with Backlog = pipes.BacklogState.new() {
-    converter.attend(() => copy_stitches(converter, edit draft))
-  }
-
+  ending = converter.read_into(edit draft)
   verdict = judge(ending, draft.scanner, design.path, at_start)
   urgency = Presses.urgency()
   if urgency is not :stop_now and verdict is :failed(failure) { failures.report(failure) }
@@ -215,54 +205,6 @@ fn fill_and_save(
     }
     :discarded => :discarded
   }
-}
-
-fn copy_stitches(converter: Converter, edit draft: output.Draft) -> Ending {
-  proved require draft.scanner.seen == draft.written
-
-  claim draft.form() == (old draft).form() and identical(draft.path, old draft.path)
-
-  // Each piece that's read goes into the draft, once, before the next is read.
-  claim before Converter.read(_) { output.Draft.add.calls.size == Converter.read.calls.size }
-  claim before output.Draft.add(_, piece, _) {
-    output.Draft.add.calls.size + 1 == Converter.read.calls.size
-      and last Converter.read returned some(arrived)
-      and arrived == piece
-  }
-
-  claim last Converter.read returned none
-    or output.Draft.add.calls.size == Converter.read.calls.size
-
-  // The scanner is asked to stop just if the second press was counted by the time the piece came.
-  claim before output.Draft.add(_, _, stops_at_change) {
-    stops_at_change == (last Presses.urgency returned :finish_color)
-      and after Converter.read(_) returned _ { Presses.urgency called }
-  }
-
-  // Once it has stopped, nothing more is read or waited for.
-  claim before Converter.read(_) { output.Draft.add never returned true }
-  claim before Converter.wait(_) { output.Draft.add never returned true }
-  claim if succeeds {
-    (result is :color_change) == (output.Draft.add returned true)
-  }
-
-  // If the output was read to its end, all that was written has been scanned.
-  claim if succeeds and result is :exited(_) { draft.scanner.seen == draft.written }
-
-  // A converter that never pauses would otherwise keep the presses from being heard.
-  while tasks.yield_now() and converter.read() is some(piece) {
-    invariant draft.scanner.seen == draft.written and draft.form() == (old draft).form()
-
-    stops_at_change = Presses.urgency() is :finish_color
-    has_stopped = draft.add(piece, stops_at_change) catch stitches.BadLine(e) {
-      return :bad_line(e)
-    }
-
-    if has_stopped { return :color_change }
-  }
-
-  limit = if draft.scanner.is_whole() { forever } else { exit_wait }
-  :exited(tasks.limit_waits(limit, () => converter.wait()))
 }
 
 // If the stitches are good, this looks at the design again, to see that it's still `at_start`.
