@@ -8,6 +8,7 @@ import ./naming
 import ./output
 import ./plan { Design }
 import ./presses { Presses }
+import ./refusals { Refused }
 import ./relay
 
 // Whether this run has found the design at this path done, or has saved it whole.
@@ -61,7 +62,7 @@ pub fn run(program: cli.Setting, out: Path, form: Form, paths: [Path]) -> u8 {
 
   (folder, designs) = prepare(out, form, paths) catch e {
     Messages.say(match e {
-      plan.Refused(refused) => "Can't start: {refused.reason}"
+      Refused(refused) => "Can't start: {refused.reason}"
       io.Error(cause) if cause.reason is :canceled => "Stopped before the first design."
       io.Error(cause) => "Can't start: {cause.unquoted()}"
     })
@@ -135,7 +136,7 @@ fn prepare(out: Path, form: Form, paths: [Path]) -> (output.Folder, List<Design>
 
   designs = plan.designs(paths, out, form)
   folder = output.Folder.open(out, form) catch io.Error { reason: :busy, .. } {
-    fail plan.Refused { reason: "another run is using {out.display()}" }
+    fail Refused { reason: "another run is using {out.display()}" }
   }
 
   left = plan.remaining(designs, folder) catch e {

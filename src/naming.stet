@@ -6,6 +6,11 @@ import ./forms { Form }
 import ./receipts
 import ./tags
 
+pub fn file_name(path: Str) -> Str {
+  (before, after) = path.cut_last('/')
+  after else before
+}
+
 // What a design's files are named after.
 pub fn stem_of(form: Form, design: Str) -> Str {
   if form is :dst { short_name(design) } else { design }

@@ -1,16 +1,11 @@
 // Checks the whole batch before any work starts, and finds what's left to do.
-import file_details
-import io
 import unicode
-import ./disk
 import ./forms { Form }
-import ./naming
+import ./naming { file_name }
 import ./output
+import ./refusals { Refused }
 
 pub data Design { name: Text, path: Path }
-
-// The batch can't be run as it was given.
-pub data Refused { reason: Text }
 
 // No two of them have the same file name.
 pub spec fn have_own_names(batch: [Design]) -> Bool {
@@ -45,28 +40,14 @@ pub fn designs(paths: [Path], out: Path, form: Form) -> List<Design> {
     invariant every at, design in found {
       identical(design.path, paths[at])
         and design.name == file_name(design.path.display())
-        and path_by_name.has(unicode.lower(naming.stem_of(form, design.name)))
+        and path_by_name.has(name_key(form, design.name))
     }
+
+    refusals.check_design(path, out, form)
 
     shown = path.display()
-    stat = disk.use(path, () => io.stat(path)) else fail io.error(path, :missing)
-    if stat.kind is :folder { fail io.error(path, :is_folder) }
-    if stat.kind is not :file { fail io.error(path, :not_file) }
-
-    if disk.use(
-      path,
-      () => is_result(path, out, form) or (form is :dst and is_own_result(path, out)),
-    ) {
-      fail Refused { reason: "{shown} is a result in the output folder, and not a design" }
-    }
-
     name = file_name(shown)
-    if form is :dst and naming.is_named_like_sample(name) {
-      fail Refused { reason: "{shown} is named like a sample" }
-    }
-
-    // An embroidery machine's memory stick doesn't tell Rose from rose.
-    key = unicode.lower(naming.stem_of(form, name))
+    key = name_key(form, name)
     if path_by_name.get(key) is some(other) {
       fail Refused { reason: "{other} and {shown} would be saved under the same name" }
     }
@@ -78,29 +59,9 @@ pub fn designs(paths: [Path], out: Path, form: Form) -> List<Design> {
   found
 }
 
-// Whether the path leads to a file that a run may replace or remove.
-fn is_result(path: Path, out: Path, form: Form) -> Bool {
-  target = io.real_path(path)
-  name = file_name(target)
-  naming.is_result_name(form, name)
-    and io.exists(out)
-    and target == "{io.real_path(out).trim_suffix("/")}/{name}"
-}
-
-// Whether the design's own machine file or sheet would replace it. `is_result` misses that for a
-// link that leads out of the folder, and for ROSE.DST on a disk that ignores case.
-fn is_own_result(path: Path, out: Path) -> Bool {
-  shown = path.display()
-  design = file_name(shown)
-  naming.whole_pair(design).both().any(name => {
-    name.equals_no_case_ascii(design) and identity("{out}/{name}") == identity(path)
-  })
-}
-
-// Tells one file or link from any other.
-fn identity(path: Path) -> (Int, Int)? {
-  file_details.metadata(path, follow: false).map(found => (found.device, found.inode))
-}
+// Two designs with the same key would be saved under the same name, since an embroidery machine's
+// memory stick doesn't tell Rose from rose.
+fn name_key(form: Form, design: Str) -> Text { unicode.lower(naming.stem_of(form, design)) }
 
 pub fn remaining(batch: [Design], folder: output.Folder) -> List<Design> {
   proved require have_own_names(batch)
@@ -140,9 +101,4 @@ pub fn remaining(batch: [Design], folder: output.Folder) -> List<Design> {
   }
 
   left
-}
-
-fn file_name(path: Str) -> Str {
-  (before, after) = path.cut_last('/')
-  after else before
 }

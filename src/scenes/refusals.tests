@@ -4,7 +4,7 @@ import io
 import system
 import server/scenarios { main_host, read_file, wait, write_file }
 import ../main { with_cat, with_designs }
-import ./support/commands { run_on, start_on }
+import ./support/commands { Form, run_on, start_on }
 import ./support/designs { both, in_red, whole }
 import ./support/reports { blocked, refused, refused_as_result, skipped }
 
@@ -59,6 +59,22 @@ test "only --dst refuses a design that's named like a sample, or is one of its o
     for path in ["old/fern.dst", "sample-book/sampler", design] { write_file(path, in_red) }
     expect run_on("old/fern.dst sample-book/sampler {design}", :dst) == refused("{design} {why}")
     expect run_on(design).exit_code == 0 and read_file(design) == in_red
+  })
+}
+
+test "a name that's too long for the folder refuses the batch, which names the design in full" {
+  long = "n".repeat(249)
+  (design, form, named) = each(
+    (long, Form.text, "out/{long}.stitches"),
+    ("{long}.pes", Form.text, "out/{long}.pes.stitches"),
+    (long, Form.dst, "out/{long}.colors"),
+    ("{long}.pes", Form.dst, "{long}.pes: out/{long}.colors"),
+  )
+
+  with_designs(() => {
+    write_file(design, "")
+    expect run_on("rose {design}", form) == refused("{named}: the path or the operation is invalid")
+    expect Exec.calls.is_empty()
   })
 }
 
