@@ -1,4 +1,5 @@
 // Checks the whole batch before any work starts, and finds what's left to do.
+import io
 import unicode
 import ./forms { Form }
 import ./naming { file_name }
@@ -63,6 +64,7 @@ pub fn designs(paths: [Path], out: Path, form: Form) -> List<Design> {
 // memory stick doesn't tell Rose from rose.
 fn name_key(form: Form, design: Str) -> Text { unicode.lower(naming.stem_of(form, design)) }
 
+// Returns the designs that aren't done. Refuses the batch if a result's name wouldn't fit.
 pub fn remaining(batch: [Design], folder: output.Folder) -> List<Design> {
   proved require have_own_names(batch)
 
@@ -79,6 +81,15 @@ pub fn remaining(batch: [Design], folder: output.Folder) -> List<Design> {
     }
   }
 
+  // A design is left to do only if its file is missing, or it was found not to be done.
+  claim before output.Folder.look_up(checked, _) { identical(checked, folder) }
+  claim if succeeds {
+    every design in result {
+      output.Folder.look_up(_, design.name) returned :absent
+        or output.Folder.is_done(_, design.name, design.path) returned false
+    }
+  }
+
   // A design is left out only if it was found to be done.
   claim if succeeds {
     every design in batch {
@@ -88,17 +99,19 @@ pub fn remaining(batch: [Design], folder: output.Folder) -> List<Design> {
 
   var left = List<Design>()
   for design in batch {
-    is_done = folder.is_done(design.name, design.path) catch e {
-      // The error for a name that's too long has only the short name in it.
-      if e.reason is :invalid and naming.stem_of(folder.form, design.name) != design.name {
-        fail Refused { reason: "{design.path.display()}: {e.unquoted()}" }
-      }
-
-      fail e
+    match folder.look_up(design.name) {
+      :too_long(cause) => fail name_too_long(design, folder.form, cause)
+      :absent => left.push(design)
+      :present => if not folder.is_done(design.name, design.path) { left.push(design) }
     }
-
-    if not is_done { left.push(design) }
   }
 
   left
+}
+
+// `cause` names the result. If that has only part of the design's name, the design is named too.
+fn name_too_long(design: Design, form: Form, cause: io.Error) -> Refused {
+  is_named_in_full = naming.stem_of(form, design.name) == design.name
+  which = if is_named_in_full { "" } else { "{design.path.display()}: " }
+  Refused { reason: "{which}{cause.unquoted()}" }
 }

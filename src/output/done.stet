@@ -1,6 +1,23 @@
 // Records what's done by receipts, and finds it out from them.
 part of output
 
+pub type Lookup = present | absent | too_long(io.Error)
+
+// Asks the disk for the longest of the design's real names. Only it knows how long one may be.
+pub fn Folder.look_up(self, design: Str) -> Lookup {
+  claim never uses files except [files.read]
+  claim before io.exists(path) { identical(path, @file(naming.longest_name(@form, design))) }
+  claim if succeeds { (result is :absent) == (io.exists returned false) }
+
+  path = @file(naming.longest_name(@form, design))
+  is_there = disk.use(path, () => io.exists(path)) catch e {
+    if e.reason is :invalid { return :too_long(e) }
+    fail e
+  }
+
+  if is_there { :present } else { :absent }
+}
+
 // Whether the design's file holds just what was saved from the bytes that are now at `source`.
 pub fn Folder.is_done(self, design: Str, source: Path) -> Bool {
   claim never uses files except [files.read]
@@ -8,21 +25,14 @@ pub fn Folder.is_done(self, design: Str, source: Path) -> Bool {
   // It says yes only for a receipt with this name and the digests that the two files have now.
   claim if succeeds and result { @has_looked_for_receipt(design, source, true) }
 
-  // It says no only if the stitches are missing, a file can't be read, or there's no such receipt.
-  claim before io.exists(path) { identical(path, @file(naming.longest_name(@form, design))) }
+  // It says no only if a file can't be read, or there's no such receipt.
   claim if succeeds {
     fingerprint.digest never failed io.Error { reason: :canceled, .. }
   }
 
   claim if succeeds and not result {
-    io.exists returned false
-      or fingerprint.digest failed _
-      or @has_looked_for_receipt(design, source, false)
+    fingerprint.digest failed _ or @has_looked_for_receipt(design, source, false)
   }
-
-  // This is also where a name that's too long for the folder is refused.
-  path = @file(naming.longest_name(@form, design))
-  if not disk.use(path, () => io.exists(path)) { return false }
 
   // A file that can't be read can't be shown to be right, and mustn't hold up the other designs.
   // But a read that the last press cut short says nothing about its file.
