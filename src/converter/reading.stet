@@ -12,6 +12,13 @@ const exit_wait = 2s
 pub fn Converter.read_into(self, edit draft: output.Draft) -> Ending {
   proved require draft.scanner.seen == draft.written
 
+  claim Converter.kill returned _
+  claim draft.form() == (old draft).form() and identical(draft.path, old draft.path)
+
+  // It reports success only if the go-between did, and an exit only once all has been scanned.
+  claim if succeeds and result is :exited(:exited(0)) { exec.wait_for_end returned :exited(0) }
+  claim if succeeds and result is :exited(_) { draft.scanner.seen == draft.written }
+
   with Backlog = pipes.BacklogState.new(), Killed = Flag {} {
     tasks.all(
       () => @copy_then_kill(edit draft),

@@ -25,6 +25,11 @@ pub fn Folder.take_over_names(self, design: Str) {
 // Returns the position of the next of these names that's neither free nor ours.
 fn Folder.find_in_the_way(self, names: [Text], from: Size) -> Size? {
   claim never uses files except [files.read]
+  claim if succeeds {
+    every at in from..(result else names.size) {
+      at < names.size and Folder.is_free_or_ours(self, names[at]) returned true
+    }
+  }
 
   for at in from..names.size {
     if not @is_free_or_ours(names[at]) { return at }

@@ -34,6 +34,9 @@ pub fn Folder.save_whole(self, draft: Draft, design: Str, source: Digest?) {
     io.rename returned _ and after io.create_new(_, _) returned _ { io.rename returned _ }
   }
 
+  // Nothing is written to a file once it has a visible name.
+  claim before io.File.add(_, _) { io.rename never called }
+
   // The receipt is there in time. The rename syncs the folder, and with it the receipt.
   claim before io.rename(_, _, _) { source is none or Folder.add_receipt returned _ }
 
@@ -112,6 +115,10 @@ pub fn Folder.save_sample(self, draft: Draft, design: Str) {
   claim if succeeds {
     io.rename returned _ and after io.create_new(_, _) returned _ { io.rename returned _ }
   }
+
+  // Nothing is written to a file once it has a visible name.
+  claim before io.File.add(_, _) { io.rename never called }
+  claim before io.File.resize(_, _) { io.rename never called }
 
   colors = draft.scanner.finished_colors.with_noun("color", "colors")
   last_line = "SAMPLE ONLY: {colors} of an unfinished design\n"
