@@ -33,16 +33,12 @@ README.md are the known exceptions to these rules.
   with fewer presses leaves no sample.
 - A second press in the last color finishes the design, which gets its real name.
 - The batch is refused before it starts if a design is missing or isn't a file, if two designs have
-  the same file name (ignoring case), if a name is over 246 bytes (248 with `--dst`), or if a design
-  is one of the results in the output folder, or a link to one. Tags, `.dst` and `.colors` files
-  count as results only with `--dst`. A result that's also named like a sample is refused as a
-  result.
-- With `--dst`, it's the short names that have to differ and to fit.
-- With `--dst`, a design that its own machine file or sheet would replace is refused as a result.
-  That covers a link at `out/rose.dst`, and `out/ROSE.DST` on a disk that ignores case.
-- A pair from before tags is also the program's own for another design of the same short name, if
-  its label spells that name out in under 16 bytes. A label can't show a trailing space, or what a
-  `_` stands for, so such a pair that was renamed to just what its label shows counts as its own too.
+  the same file name (ignoring case), or if a name is over 246 bytes. With `--dst`, it's the short
+  names that have to differ, and to fit in 248 bytes.
+- A link to a result in the output folder is refused like the result itself. With `--dst`, so is a
+  tag, and a design that its own machine file or sheet would replace, such as a link at
+  `out/rose.dst`, or `out/ROSE.DST` on a disk that ignores case. A result that's also named like a
+  sample is refused as a result.
 - If either file of a pair from before tags was edited, it's the machine file that's in the way.
 - On a disk that ignores case, its own `Rose.dst` is also its own as `rose.dst`.
 - Only one run at a time can use an output folder. A second one is refused.
@@ -55,36 +51,24 @@ README.md are the known exceptions to these rules.
   one that was gone when its conversion began, and is back when it ends.
 - An edit that's undone before the conversion ends is noticed only by the time at which the system
   says that the file or its link last changed.
-- After a kill or a power cut, the design that was being saved may be converted again. With `--dst`,
-  those or a disk error may leave its old or new machine file with no sheet, and so may a sample's.
 - The count of records includes the last one, so the line that's too large is the first that leaves
   no room for it.
 - A `color` line that's too large finishes no color, like any other bad line.
 - A sheet's size leaves out 0 0, unless a `stitch` or a `jump` is there.
 - Saving a design removes the receipts for its earlier stitches. Deleting its stitches doesn't.
   The same goes for the tags of the files that a save replaces or removes.
-- A helper's second is counted in ticks of 2 ms, and a busy machine can make it longer. While the
-  relay is paused, no helper is killed.
+- Ctrl-Z pauses only `nextcolor`. The converter runs on until its pipe is full, and no helper is
+  killed meanwhile.
+- A helper's second is counted in ticks of 2 ms, and a busy machine can make it longer.
 - In a sample's name, a design's name of over 241 bytes is cut short, and ends with a digest. With
   `--dst`, both go by the short name.
-- If the disk has hung, the last press waits up to five seconds to remove the partial file. It then
-  says that it couldn't, and leaves that to the next run.
-- A last press in the instant that a conversion is being started may add a line that begins
-  "Limits: denied running" to standard error. It's the runtime's, and is harmless.
 - Messages go to standard output, or to standard error if that fails, as when Ctrl-C ends a `tee`.
-  From the first Ctrl-C on, the terminal also shows each one that went elsewhere. They stay in
-  order, so a full pipe that nobody reads holds them all up. After the last press, those that nobody
-  reads within half a second are dropped.
+  They stay in order, so a full pipe that nobody reads holds them all up.
 - The converter's standard error is a pipe, whose text is passed on unchanged, or dropped if ours is
   broken. If ours is a file, the converter writes straight to it.
 - If the last press comes once the final rename has begun, the file is kept, and reported as saved.
-  If the disk then hangs for five seconds, a disk error is reported, but it may be there, whole.
   With `--dst` that point is the removal of the old sheet. It, the two renames and the removal of
-  the sample each get five seconds, so that a slow disk doesn't leave half of a pair. If the disk
-  fails in one of the first three, that's reported as a disk error.
-- Ctrl-Z pauses only the relay. The converter runs on until its pipe is full.
-- The converter's parent is a second copy of `nextcolor`, which `ps` shows as /proc/self/exe. It
-  ignores Ctrl-C, SIGTERM and the like. The variable NEXTCOLOR_GO_BETWEEN_FOR is reserved for it.
-- An interrupt is timed when it's heard. So those that a log on a hung disk holds up are one press.
-- A helper that runs as another user, as under sudo, or that a service starts for the converter,
-  can't be killed.
+  the sample are the steps that each get five seconds. If the disk fails in one of the first three,
+  that's reported as a disk error.
+- `ps` shows the go-between as /proc/self/exe. It ignores Ctrl-C, SIGTERM and the like. The variable
+  NEXTCOLOR_GO_BETWEEN_FOR is reserved for it.
